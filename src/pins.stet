@@ -32,3 +32,10 @@ pub fn mask_of_range(first: PinNumber, last: PinNumber) -> u32 {
 }
 
 expect mask_of_range(0, 31) == 0xffff_ffff and mask_of_range(4, 6) == 0x70
+
+// A pin's pull resistor. The code is what its 2-bit PULL field holds.
+pub table Pull | code: u32 {
+  floating     | 0
+  up           | 1
+  down         | 2
+}
