@@ -2,7 +2,7 @@
 //
 //     bank PA 16 1.8V 3.3V
 //     route uart0 tx=PA0:3 rx=PA1:3,PA5:4
-import ./pins { BankPins, Pin, max_bank_size }
+import ./pins { BankPins, Pin, Pull, max_bank_size }
 import ./source { Line }
 import ./voltage { Millivolts }
 
@@ -11,6 +11,9 @@ pub type BankSize = Int where 1 <= it <= max_bank_size
 // A value of a pin's 4-bit FUNC field that gives it to a peripheral. 0 to 2 are off, input and
 // output on every pin.
 pub type MuxCode = Int where 3 <= it <= 15
+
+// What a pin does, as the board sees it.
+pub type Setting = off(Pull) | input(Pull) | low | high | peripheral(code: MuxCode, pull: Pull)
 
 // Every pin can be a plain input or output, so a board asks for this peripheral without a route.
 pub const gpio = "gpio"
