@@ -1,0 +1,151 @@
+// Small random chips and boards, and a plain solver for them that shares no code with the program.
+import random { Rng }
+
+const bank_names = ["PA", "PB", "PC"]
+const voltage_names = ["1.8V", "2.5V", "3.3V"]
+const gpio_modes = ["off", "off+down", "input", "input+up", "input+down", "low", "high"]
+const peripheral_modes = ["on", "on+up", "on+down"]
+const bank_size = 4
+const pin_count = 12
+
+// Pins are numbered across the banks, and a voltage is a position in voltage_names.
+pub data WorldSignal { allowed: List<Int>, run: Text, sleep: Text }
+
+// `routes[r][s]` has the pins for signal s on route r. A gpio request has no routes.
+pub data WorldRequest {
+  voltages: List<Int>,
+  routes: List<List<List<Int>>>,
+  signals: List<WorldSignal>,
+}
+
+pub data World { bank_voltages: List<List<Int>>, requests: List<WorldRequest> }
+
+pub fn World.new(seed: u64) -> World {
+  var rng = random.new(seed)
+  bank_voltages = List.filled_by(3, _ => some_of(edit rng, 3, rng.between(2, 3)))
+  World { bank_voltages, requests: List.filled_by(rng.between(2, 6), _ => new_request(edit rng)) }
+}
+
+fn some_of(edit rng: Rng, limit: Int, count: Int) -> List<Int> {
+  rng.sample(List.filled_by(limit, n => Int(n)), count)
+}
+
+fn new_request(edit rng: Rng) -> WorldRequest {
+  route_count = rng.below(4)
+  signals = List.filled_by(rng.between(1, 3), _ => {
+    run = new_mode(edit rng, route_count == 0)
+    sleep = if rng.chance(0.4) { run } else { new_mode(edit rng, route_count == 0) }
+    is_held = rng.chance(if route_count == 0 { 0.8 } else { 0.1 })
+    allowed_count = if is_held { rng.between(1, 6) } else { pin_count }
+    WorldSignal { allowed: some_of(edit rng, pin_count, allowed_count), run, sleep }
+  })
+
+  routes = List.filled_by(route_count, _ => signals.map(_ => {
+    some_of(edit rng, pin_count, if rng.chance(0.05) { 0 } else { rng.between(1, 3) })
+  }))
+
+  WorldRequest { voltages: some_of(edit rng, 3, rng.between(1, 2)), routes, signals }
+}
+
+fn new_mode(edit rng: Rng, is_gpio: Bool) -> Text {
+  if is_gpio or rng.chance(0.5) { gpio_modes[rng.below(7)] } else { peripheral_modes[rng.below(3)] }
+}
+
+pub fn pin_name(pin: Int) -> Text { "{bank_names[pin / bank_size]}{pin % bank_size}" }
+
+fn voltages_text(voltages: [Int]) -> Text { voltages.map(v => "{voltage_names[v]}").join(" ") }
+
+// Request r takes peripheral pr, and its signals are s0, s1 and so on. Returns none if the world
+// can't be written down, because a pin has too many codes or no route has some signal.
+pub fn World.chip_text(self) -> Text? {
+  var text = "", next_code = List.filled(pin_count, 3)
+  for bank, voltages in @bank_voltages {
+    text.add("bank {bank_names[bank]} {bank_size} {voltages_text(voltages)}\n")
+  }
+
+  for r, request in @requests {
+    for s in 0..request.signals.size {
+      if request.routes.size > 0 and request.routes.all(route => route[s].is_empty()) {
+        return none
+      }
+    }
+
+    for route in request.routes {
+      if route.all(pins => pins.is_empty()) { return none }
+      text.add("route p{r}")
+      for s, pins in route {
+        for at, pin in pins {
+          if next_code[pin] > 15 { return none }
+          text.add(if at == 0 { " s{s}=" } else { "," })
+          text.add("{pin_name(pin)}:{next_code[pin]}")
+          next_code[pin] += 1
+        }
+      }
+
+      text.add("\n")
+    }
+  }
+
+  text
+}
+
+pub fn World.board_text(self) -> Text {
+  var text = ""
+  for r, request in @requests {
+    peripheral = if request.routes.is_empty() { "gpio" } else { "p{r}" }
+    text.add("request r{r} {peripheral} {voltages_text(request.voltages)}\n")
+    for s, signal in request.signals {
+      text.add("signal s{s} run={signal.run} sleep={signal.sleep}")
+      if signal.allowed.size < pin_count {
+        text.add(" pins={signal.allowed.map(pin => pin_name(pin)).join(",")}")
+      }
+
+      text.add("\n")
+    }
+  }
+
+  text
+}
+
+// Tries every voltage for each bank, every route and voltage for each request, and every pin.
+pub fn World.can_fit(self, selected: [Size]) -> Bool {
+  requests = selected.map(r => @requests[r])
+  @bank_voltages[0].any(a => @bank_voltages[1].any(b => @bank_voltages[2].any(c => {
+    var dead_ends = Set<(Int, List<Int>)>()
+    fits(requests, [a, b, c], [], edit dead_ends)
+  })))
+}
+
+fn fits(
+  requests: [WorldRequest],
+  supplies: [Int],
+  used: [Int],
+  edit dead_ends: Set<(Int, List<Int>)>,
+) -> Bool {
+  request = requests.first() else return true
+  if not dead_ends.add((requests.size, used.sorted())) { return false }
+  routes = if request.routes.is_empty() {
+    [request.signals.map(signal => signal.allowed)]
+  } else {
+    request.routes
+  }
+
+  for route in routes {
+    for voltage in request.voltages {
+      var partial: List<List<Int>> = [copy used]
+      for s, signal in request.signals {
+        pins =
+          route[s].filter(pin => signal.allowed.has(pin) and supplies[pin / bank_size] == voltage)
+        partial = partial.flat_map(
+          taken => pins.filter(pin => not taken.has(pin)).map(pin => taken + [pin])
+        )
+      }
+
+      for taken in partial {
+        if fits(requests[1..], supplies, taken, edit dead_ends) { return true }
+      }
+    }
+  }
+
+  false
+}
