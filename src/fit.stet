@@ -1,0 +1,57 @@
+// Decides whether a board fits a chip, and if it doesn't, narrows down why.
+import ./board { Request }
+import ./budget { Budget, OutOfBudget }
+import ./chip { Bank, Chip }
+import ./search { Demand }
+import ./ways
+import ./wiring { Wiring }
+
+// The requests at these positions can't all be met. If the conflict is minimal, any one of them can
+// be dropped and the others fit. Otherwise the budget ran out before that was known.
+pub data Conflict { requests: List<Size>, is_minimal: Bool }
+
+pub type Verdict = fits(Wiring) | conflict(Conflict) | out_of_budget
+
+pub fn decide(target: Chip, requests: [Request], take budget: Budget) -> Verdict {
+  demands = requests.map(request => Demand {
+    signal_count: request.signals.size,
+    ways: ways.of(target, request),
+  })
+
+  everything = List.filled_by(demands.size, position => Size(position))
+  outcome = search.solve(target.banks, demands, everything, edit budget) catch OutOfBudget {} {
+    return :out_of_budget
+  }
+
+  match outcome {
+    :placed(placements) => :fits(Wiring.check(target, requests, placements) catch flaw {
+      panic("the search's answer has a flaw: {flaw}")
+    })
+    :conflict(culprits) => :conflict(narrow(target.banks, demands, culprits, edit budget))
+  }
+}
+
+// Drops each culprit in turn, and leaves it out if the rest still conflict.
+fn narrow(
+  banks: [Bank],
+  demands: [Demand],
+  take culprits: List<Size>,
+  edit budget: Budget,
+) -> Conflict {
+  // The culprits before this position are needed. So any smaller conflict begins with them too.
+  var needed = 0
+  while needed < culprits.size {
+    var others = copy culprits
+    _ = others.remove(needed)
+    outcome = search.solve(banks, demands, others, edit budget) catch OutOfBudget {} {
+      return Conflict { requests: culprits, is_minimal: false }
+    }
+
+    match outcome {
+      :placed(_) => needed += 1
+      :conflict(fewer) => culprits = fewer
+    }
+  }
+
+  Conflict { requests: culprits, is_minimal: true }
+}
