@@ -1,6 +1,6 @@
 // Limits a search by its work and not by the clock, so that it ends the same way on every machine.
-// A step is one look at one signal.
-pub type Budget { pub readonly steps_left: Int } where steps_left >= 0
+// A step is one look at one signal. It's unique, so that a copy can't spend the same steps again.
+pub unique type Budget { pub readonly steps_left: Int } where steps_left >= 0
 
 pub data OutOfBudget {}
 

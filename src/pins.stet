@@ -33,9 +33,9 @@ pub fn mask_of_range(first: PinNumber, last: PinNumber) -> u32 {
 
 expect mask_of_range(0, 31) == 0xffff_ffff and mask_of_range(4, 6) == 0x70
 
-// A pin's pull resistor. The code is what its 2-bit PULL field holds.
-pub table Pull | code: u32 {
-  floating     | 0
-  up           | 1
-  down         | 2
+// A pin's pull resistor, with what its 2-bit PULL field holds and how a mode spells it.
+pub table Pull | code: u32 | suffix: Str {
+  floating     | 0         | ""
+  up           | 1         | "+up"
+  down         | 2         | "+down"
 }

@@ -1,0 +1,108 @@
+// These tests run the real main on a simulated machine.
+import server/scenarios { CommandResult, run_command, write_file }
+
+const chip_text = """
+  bank PA 4 1.8V 3.3V
+  bank PB 2 3.3V
+  route uart0 tx=PA0:3 rx=PA1:3
+  route uart0 tx=PB0:4 rx=PB1:4
+  route i2c0 scl=PA0:4 sda=PA1:4
+
+  """
+
+const board_text = """
+  request console uart0 3.3V
+    signal tx sleep=high
+    signal rx run=on+up
+  request sensor i2c0 1.8V
+    signal scl run=on+up sleep=off
+
+  """
+
+fn with_tool(scene: fn()) {
+  scenarios.run(main, autostart: false, files: [("chip", chip_text), ("board", board_text)], scene)
+}
+
+test "a board that fits" with scenarios {
+  stdout = """
+    PIN  VOLTS  SIGNAL      RUNNING      SLEEPING
+    PA0  1.8V   sensor.scl  i2c0.scl+up  off
+    PB0  3.3V   console.tx  uart0.tx     high
+    PB1  3.3V   console.rx  uart0.rx+up  same
+
+    """
+  with_tool(() => { expect run_command("chip board") == CommandResult { stdout } })
+}
+
+test "a conflict lists its requests, and where each could go" with scenarios {
+  stdout = """
+    These 3 requests conflict. Any 2 of them would fit.
+
+    console (uart0, line 1) needs one of these:
+      3.3V tx=PA0 rx=PA1
+      3.3V tx=PB0 rx=PB1
+
+    sensor (i2c0, line 4) needs this:
+      1.8V scl=PA0
+
+    led (gpio, line 8) needs this:
+      3.3V a=PA0-3,PB0-1
+
+    """
+  with_tool(() => {
+    bystander = "request key gpio 1.8V\nsignal a run=input\n"
+    write_file("board", "{board_text}{bystander}request led gpio 3.3V\nsignal a run=low")
+    expect run_command("chip board") == CommandResult { exit_code: 1, stdout }
+  })
+}
+
+test "a request that no bank can power" with scenarios {
+  stdout = """
+    This request can't be met, even by itself.
+
+    relay (gpio, line 6) has no way to reach an allowed pin for every signal at 5V or 12V
+
+    """
+  with_tool(() => {
+    write_file("board", "{board_text}request relay gpio 5V 12V\nsignal a run=low")
+    expect run_command("chip board") == CommandResult { exit_code: 1, stdout }
+  })
+}
+
+test "as the budget grows, it gives up, then names a conflict, then narrows it" with scenarios {
+  with_tool(() => {
+    write_file("board", "{board_text}request led gpio 3.3V\nsignal a run=low")
+    expect run_command("chip board --budget 1").stdout
+      == "The search used up its budget of 1 step without an answer.\n"
+        + "The board may still fit. Try a larger --budget.\n"
+
+    var endings = List<(Int, Text)>()
+    for steps in 0..200 by 10 {
+      ran = run_command("chip board --budget {steps}")
+      endings.push((Int(ran.exit_code), ran.stdout.lines()[if ran.exit_code == 3 { 1 } else { 0 }]))
+    }
+
+    endings.dedup()
+    expect endings == [
+      (3, "The board may still fit. Try a larger --budget."),
+      (1, "These 3 requests conflict. The budget ran out before the list could be narrowed."),
+      (1, "These 3 requests conflict. Any 2 of them would fit."),
+    ]
+  })
+}
+
+test "bad input names its file and line" with scenarios {
+  with_tool(() => {
+    expect run_command("chip nothing")
+      == CommandResult { exit_code: 2, stderr: "pinfit: nothing: no such file or folder\n" }
+    expect run_command("board chip") == CommandResult {
+      exit_code: 2,
+      stderr: "pinfit: board:1: expected 'bank' or 'route', but found 'request'\n",
+    }
+
+    write_file("board", "\nrequest a spi0 3.3V")
+    expect run_command("chip board")
+      == CommandResult { exit_code: 2, stderr: "pinfit: board:2: the chip has no spi0\n" }
+    expect run_command("chip board --budget -1").exit_code == 2
+  })
+}

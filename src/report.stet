@@ -1,0 +1,100 @@
+// Words the results for a person.
+import unicode
+import ./board { Request }
+import ./chip { Chip, Setting }
+import ./fit { Conflict }
+import ./pins { BankPins, Pin }
+import ./voltage
+import ./ways { Way }
+import ./wiring { Wiring }
+
+pub fn pin_table(target: Chip, requests: [Request], wiring: Wiring) -> Text {
+  var rows: List<List<Text>> = [["PIN", "VOLTS", "SIGNAL", "RUNNING", "SLEEPING"]]
+  for wire in wiring.wires.sorted_by(wire => (wire.pin.bank, wire.pin.number)) {
+    request = requests[wire.request]
+    rows.push([
+      target.pin_name(wire.pin),
+      voltage.text(wire.millivolts),
+      "{request.name}.{request.signals[wire.signal].name}",
+      setting_text(target, wire.pin, wire.run),
+      if wire.sleep == wire.run { "same" } else { setting_text(target, wire.pin, wire.sleep) },
+    ])
+  }
+
+  unicode.format_table(rows, [])
+}
+
+fn setting_text(target: Chip, pin: Pin, setting: Setting) -> Text {
+  match setting {
+    :off(pull) => "off{pull.suffix}"
+    :input(pull) => "input{pull.suffix}"
+    :low => "low"
+    :high => "high"
+    :peripheral(code, pull) => {
+      name = target.signal_at(pin, code) else panic("a pin only gets a code from the chip's routes")
+      "{name.peripheral}.{name.signal}{pull.suffix}"
+    }
+  }
+}
+
+// Lists each request with all the ways to meet it, so that the reader can see where they collide.
+pub fn conflict(target: Chip, requests: [Request], found: Conflict) -> Text {
+  count = found.requests.size
+  var text = if count == 1 {
+    "This request can't be met, even by itself.\n"
+  } else if found.is_minimal {
+    "These {count} requests conflict. Any {count - 1} of them would fit.\n"
+  } else {
+    "These {count} requests conflict. The budget ran out before the list could be narrowed.\n"
+  }
+
+  for position in found.requests {
+    request = requests[position]
+    text.add("\n{request.name} ({request.peripheral}, line {request.line})")
+    options = ways.of(target, request)
+    if options.is_empty() {
+      voltages = request.voltages.map(millivolts => voltage.text(millivolts)).join(" or ")
+      text.add(" has no way to reach an allowed pin for every signal at {voltages}\n")
+    } else {
+      text.add(" needs {if options.size == 1 { "this" } else { "one of these" }}:\n")
+      for way in options { text.add("  {way_text(target, request, way)}\n") }
+    }
+  }
+
+  text
+}
+
+fn way_text(target: Chip, request: Request, way: Way) -> Text {
+  var text = voltage.text(way.millivolts)
+  for position, groups in way.choices {
+    names = groups.map(group => ranges_text(target, group)).join(",")
+    text.add(" {request.signals[position].name}={names}")
+  }
+
+  text
+}
+
+// Writes pins as the input files do, as in PA0-3,PA7.
+fn ranges_text(target: Chip, group: BankPins) -> Text {
+  var ranges = List<Text>(), remaining = group.mask
+  while remaining != 0 {
+    first = remaining.trailing_zeros()
+    last = first + (~(remaining >> first)).trailing_zeros() - 1
+    name = target.pin_name(Pin { bank: group.bank, number: first })
+    ranges.push(if last == first { name } else { "{name}-{last}" })
+    remaining &= ~pins.mask_of_range(first, last)
+  }
+
+  ranges.join(",")
+}
+
+pub fn out_of_budget(steps: Int) -> Text {
+  "The search used up its budget of {steps.with_noun("step", "steps")} without an answer.\n"
+    + "The board may still fit. Try a larger --budget.\n"
+}
+
+test "pins are written as ranges" {
+  target = Chip.parse("bank PA 32 3.3V")
+  expect ranges_text(target, BankPins { bank: 0, mask: 0xffff_ffff }) == "PA0-31"
+  expect ranges_text(target, BankPins { bank: 0, mask: 0x8000_00b3 }) == "PA0-1,PA4-5,PA7,PA31"
+}
