@@ -1,0 +1,36 @@
+import ./pins { Pin }
+import ./wiring { Wire }
+
+fn wire(bank: Size, number: PinNumber, run: Setting, sleep: Setting) -> Wire {
+  Wire { request: 0, signal: 0, pin: Pin { bank, number }, millivolts: 3300, run, sleep }
+}
+
+fn texts(writes: [Write]) -> List<Text> {
+  writes.map(write => "{write.bank}.{write.register.label}={write.value.hex(1)}")
+}
+
+test "voltages come first, then levels and pulls, then functions, across all the banks" {
+  sequences = plan(3, Wiring.of([
+    wire(2, 31, :high, :low),
+    wire(0, 1, :peripheral(15, :up), :input(:down)),
+    wire(0, 2, :input(:up), :input(:up)),
+  ]))
+
+  expect texts(sequences.boot) == [
+    "0.VOLT=ce4", "2.VOLT=ce4", "2.LEVEL=80000000", "0.PULL0=14", "0.FUNC0=1f0", "2.FUNC3=20000000",
+  ]
+  expect texts(sequences.sleep) == ["2.LEVEL=0", "0.PULL0=18", "0.FUNC0=110"]
+  expect texts(sequences.wake) == ["2.LEVEL=80000000", "0.PULL0=14", "0.FUNC0=1f0"]
+}
+
+test "boot loads the level and pull that sleep will need, so a switch is one write" {
+  sequences =
+    plan(1, Wiring.of([wire(0, 0, :peripheral(3, :down), :high), wire(0, 1, :high, :input(:up))]))
+  expect texts(sequences.boot) == ["0.VOLT=ce4", "0.LEVEL=3", "0.PULL0=6", "0.FUNC0=23"]
+  expect texts(sequences.sleep) == ["0.FUNC0=12"] and texts(sequences.wake) == ["0.FUNC0=23"]
+}
+
+test "if no pin changes, a switch has no writes" (setting: Setting, number: PinNumber) {
+  sequences = plan(1, Wiring.of([wire(0, number, setting, setting)]))
+  expect sequences.sleep.is_empty() and sequences.wake.is_empty()
+}
