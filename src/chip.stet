@@ -15,6 +15,14 @@ pub type MuxCode = Int where 3 <= it <= 15
 // What a pin does, as the board sees it.
 pub type Setting = off(Pull) | input(Pull) | low | high | peripheral(code: MuxCode, pull: Pull)
 
+// An output has no pull.
+pub fn Setting.pull(self) -> Pull? {
+  match self {
+    :off(pull) | :input(pull) | :peripheral(_, pull) => pull
+    :low | :high => none
+  }
+}
+
 // Every pin can be a plain input or output, so a board asks for this peripheral without a route.
 pub const gpio = "gpio"
 

@@ -1,9 +1,9 @@
 // Turns a wiring into the values of the registers, and into the writes that get from one
 // configuration to the next.
 import ./chip { Setting }
-import ./controller { Fields, Image, Register, fields_in, register_count }
-import ./pins { PinNumber, Pull, max_bank_size }
-import ./wiring { Wiring }
+import ./controller { Fields, Image, Register }
+import ./pins { PinNumber, Pull }
+import ./wiring { Wire, Wiring }
 
 pub data Write { bank: Size, register: Register, value: u32 }
 
@@ -12,27 +12,48 @@ pub data Sequences { boot: List<Write>, sleep: List<Write>, wake: List<Write> }
 
 pub fn plan(bank_count: Size, wiring: Wiring) -> Sequences {
   reset = List.filled(bank_count, controller.reset_image)
-  var running = copy reset, sleeping = copy reset
-  for wire in wiring.wires {
-    bank = wire.pin.bank
-    running[bank] = with_pin(running[bank], wire.pin.number, fields_for(wire.run, wire.sleep))
-    sleeping[bank] = with_pin(sleeping[bank], wire.pin.number, fields_for(wire.sleep, wire.run))
-    running[bank][Int(Register.volt)] = wire.millivolts
-    sleeping[bank][Int(Register.volt)] = wire.millivolts
-  }
-
+  booted = images_for(bank_count, wiring, :booted)
+  asleep = images_for(bank_count, wiring, :asleep)
+  woken = images_for(bank_count, wiring, :woken)
   Sequences {
-    boot: writes_between(reset, running),
-    sleep: writes_between(running, sleeping),
-    wake: writes_between(sleeping, running),
+    boot: writes_between(reset, booted),
+    sleep: writes_between(booted, asleep),
+    wake: writes_between(asleep, woken),
   }
 }
 
-// A field that the setting ignores gets what the pin's other setting needs. That saves a write in
-// each switch. It also means that a pin which stops being an output keeps its level until then, and
-// one that becomes an output keeps its pull, so neither passes through a third state.
+// The pins do the same when booted and when woken, but an output that has woken still has its
+// sleeping pull, disconnected. So the writes that lead to sleep from booted do so from woken too.
+type Stage = booted | asleep | woken
+
+fn images_for(bank_count: Size, wiring: Wiring, stage: Stage) -> List<Image> {
+  var images = List.filled(bank_count, controller.reset_image)
+  for wire in wiring.wires {
+    edit image = images[wire.pin.bank]
+    image = with_pin(image, wire.pin.number, fields_at(stage, wire))
+    image[Int(Register.volt)] = wire.millivolts
+  }
+
+  images
+}
+
+fn fields_at(stage: Stage, wire: Wire) -> Fields {
+  match stage {
+    // Boot can't load an output's sleeping pull, which would tug on the pin until it was driven.
+    :booted => Fields {
+      ..fields_for(wire.run, wire.sleep),
+      pull: (wire.run.pull() else Pull.floating).code,
+    }
+    :asleep => fields_for(wire.sleep, wire.run)
+    :woken => fields_for(wire.run, wire.sleep)
+  }
+}
+
+// A field that the setting ignores gets what the pin's other setting needs. That saves writes in
+// the switches. It also means that a pin which stops being an output keeps its level until then,
+// and one that becomes an output keeps its pull, so neither passes through a third state.
 fn fields_for(setting: Setting, other: Setting) -> Fields {
-  pull = pull_of(setting) else pull_of(other) else Pull.floating
+  pull = setting.pull() else other.pull() else Pull.floating
   is_high = setting is :high or (setting is not :low and other is :high)
   function: u32 = match setting {
     :off(_) => controller.off_code
@@ -42,13 +63,6 @@ fn fields_for(setting: Setting, other: Setting) -> Fields {
   }
 
   Fields { level: if is_high { 1 } else { 0 }, pull: pull.code, function }
-}
-
-fn pull_of(setting: Setting) -> Pull? {
-  match setting {
-    :off(pull) | :input(pull) | :peripheral(_, pull) => pull
-    :low | :high => none
-  }
 }
 
 fn with_pin(image: Image, pin: PinNumber, fields: Fields) -> Image {

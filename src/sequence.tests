@@ -1,5 +1,4 @@
 import ./pins { Pin }
-import ./wiring { Wire }
 
 fn wire(bank: Size, number: PinNumber, run: Setting, sleep: Setting) -> Wire {
   Wire { request: 0, signal: 0, pin: Pin { bank, number }, millivolts: 3300, run, sleep }
@@ -23,11 +22,17 @@ test "voltages come first, then levels and pulls, then functions, across all the
   expect texts(sequences.wake) == ["2.LEVEL=80000000", "0.PULL0=14", "0.FUNC0=1f0"]
 }
 
-test "boot loads the level and pull that sleep will need, so a switch is one write" {
-  sequences =
-    plan(1, Wiring.of([wire(0, 0, :peripheral(3, :down), :high), wire(0, 1, :high, :input(:up))]))
-  expect texts(sequences.boot) == ["0.VOLT=ce4", "0.LEVEL=3", "0.PULL0=6", "0.FUNC0=23"]
-  expect texts(sequences.sleep) == ["0.FUNC0=12"] and texts(sequences.wake) == ["0.FUNC0=23"]
+test "boot loads the level that sleep will need, so a switch is one write" {
+  sequences = plan(1, Wiring.of([wire(0, 0, :peripheral(3, :down), :high)]))
+  expect texts(sequences.boot) == ["0.VOLT=ce4", "0.LEVEL=1", "0.PULL0=2", "0.FUNC0=3"]
+  expect texts(sequences.sleep) == ["0.FUNC0=2"] and texts(sequences.wake) == ["0.FUNC0=3"]
+}
+
+test "an output's sleeping pull is only loaded once the pin is driven" {
+  sequences = plan(1, Wiring.of([wire(0, 0, :low, :off(:up))]))
+  expect texts(sequences.boot) == ["0.VOLT=ce4", "0.FUNC0=2"]
+  expect texts(sequences.sleep) == ["0.PULL0=1", "0.FUNC0=0"]
+  expect texts(sequences.wake) == ["0.FUNC0=2"]
 }
 
 test "if no pin changes, a switch has no writes" (setting: Setting, number: PinNumber) {

@@ -1,0 +1,121 @@
+import ./pins { PinNumber }
+import ./wiring { Wire }
+
+const chip_text = "bank PA 32 1.8V 3.3V\nroute a x=PA:3 y=PA:15"
+
+const settings: List<Setting> = [
+  :off(:floating),
+  :off(:up),
+  :off(:down),
+  :input(:floating),
+  :input(:up),
+  :input(:down),
+  :low,
+  :high,
+  :peripheral(3, :floating),
+  :peripheral(3, :up),
+  :peripheral(15, :down),
+]
+
+fn pa(number: PinNumber) -> Pin { Pin { bank: 0, number } }
+
+fn wiring_of(pins: [(Int, Setting, Setting)]) -> Wiring {
+  Wiring.of(pins.map(((number, run, sleep)) => {
+    Wire { request: 0, signal: 0, pin: pa(number), millivolts: 3300, run, sleep }
+  }))
+}
+
+// PA0 changes its pull and its function, while PA1 holds a power switch on.
+fn replay_damaged(damage: fn(edit Sequences)) -> Replay {
+  wiring = wiring_of([(0, :peripheral(3, :up), :input(:down)), (1, :high, :high)])
+  var sequences = sequence.plan(1, wiring)
+  damage(edit sequences)
+  run(Chip.parse(chip_text), wiring, sequences)
+}
+
+test "it records what each write does to the pins" {
+  expect replay_damaged((edit _) => {}).sleep.map(step => step.changes) == [
+    [Change { pin: pa(0), from: :peripheral(3, :up), to: :peripheral(3, :down) }],
+    [Change { pin: pa(0), from: :peripheral(3, :down), to: :input(:down) }],
+  ]
+}
+
+test "it catches a twitch, even if the next write puts it right" {
+  expect replay_damaged((edit sequences) => {
+    sequences.sleep.push(Write { bank: 0, register: :level, value: 0 })
+    sequences.sleep.push(Write { bank: 0, register: :level, value: 2 })
+  }) fails :twitched(Pin { bank: 0, number: 1 })
+}
+
+test "it catches a write to a pin that nobody asked for" {
+  expect replay_damaged((edit sequences) => {
+    sequences.wake.push(Write { bank: 0, register: :func3, value: 1 })
+  }) fails :twitched(Pin { bank: 0, number: 24 })
+}
+
+test "it catches a function that's set before its pull or its level" {
+  expect replay_damaged((edit sequences) => sequences.sleep.reverse()) fails :glitched(Pin {
+    bank: 0,
+    number: 0,
+  })
+
+  expect replay_damaged((edit sequences) => {
+    level = sequences.boot.remove(1)
+    sequences.boot.push(level)
+  }) fails :glitched(Pin { bank: 0, number: 1 })
+}
+
+test "it catches a sequence that ends in the wrong place" {
+  expect replay_damaged((edit sequences) => sequences.sleep.truncate(1)) fails :wrong_setting(_)
+  expect replay_damaged((edit sequences) => {
+    sequences.boot[0].value = 1800
+  }) fails :wrong_voltage(0)
+
+  expect replay_damaged((edit sequences) => sequences.boot.reverse()) fails :fault(:unpowered_bank)
+  expect replay_damaged((edit sequences) => {
+    sequences.wake.push(Write { bank: 0, register: :level, value: 3 })
+  }) fails :drifted
+}
+
+// One write for a new function or level, and one for a new pull.
+fn fewest_writes(a: Setting, b: Setting) -> Int {
+  if a.pull() is none or b.pull() is none { return Int(a != b) }
+  Int(a.pull() != b.pull()) + Int(with_pull_of(a, b) != b)
+}
+
+test "every pair of settings switches cleanly on every pin, with no write to spare" {
+  target = Chip.parse(chip_text)
+  for running in settings {
+    for sleeping in settings {
+      for number in 0..32 {
+        // The other pins keep still, in a mix of settings.
+        wiring = wiring_of(List.filled_by(32, n => {
+          if n == number {
+            (Int(n), running, sleeping)
+          } else {
+            (Int(n), settings[n % 11], settings[n % 11])
+          }
+        }))
+
+        replayed = run(target, wiring, sequence.plan(1, wiring))
+        needed = fewest_writes(running, sleeping)
+        loads_pull = running.pull() is none and sleeping.pull() is some(:up | :down)
+        expect replayed.sleep.size == needed + Int(loads_pull) and replayed.wake.size == needed
+      }
+    }
+  }
+}
+
+type SettingNumber = Int where 0 <= it < 11
+
+test "many pins can switch at once" (choices: [(SettingNumber, SettingNumber); 32]) {
+  wiring =
+    wiring_of(List.filled_by(32, n => (Int(n), settings[choices[n].0], settings[choices[n].1])))
+  replayed = run(Chip.parse(chip_text), wiring, sequence.plan(1, wiring))
+  expect replayed.wake.all(step => not step.changes.is_empty())
+
+  // The only write that no pin shows is one that loads the pull of a pin that's still an output.
+  expect replayed.sleep.all(
+    step => not step.changes.is_empty() or step.write.register is :pull0 | :pull1
+  )
+}
