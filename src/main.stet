@@ -1,21 +1,24 @@
-// pinfit CHIP BOARD [--budget STEPS]
+// pinfit CHIP BOARD [--budget STEPS] [--trace]
 import cli
 import io
 import system
-import ./board { Request }
+import ./board
 import ./budget { Budget }
 import ./chip { Chip }
 import ./fit
+import ./replay
 import ./report
+import ./sequence
 import ./source { Mistake }
 
 type Steps = Int where it >= 0, "can't be negative"
 
-// Fits a board's peripherals onto a chip's shared pins.
+// Fits a board's peripherals onto a chip's shared pins, and prints the register writes to use them.
 data Options {
   chip: cli.File,               // the chip's banks and routes
   board: cli.File,              // the board's requests
   budget: Steps = 100_000_000,  // give up the search after this many steps
+  trace: Bool,                  // show what each write does to the simulated pins
 }
 
 Options is cli.Cli { chip as "CHIP", board as "BOARD", budget as "--budget STEPS" }
@@ -41,7 +44,17 @@ fn answer(options: Options) -> (Ending, Text) {
   target = read_file(options.chip, text => Chip.parse(text))
   requests = read_file(options.board, text => board.parse(text, target))
   match fit.decide(target, requests, Budget.new(options.budget)) {
-    :fits(wiring) => (:fits, report.pin_table(target, requests, wiring))
+    :fits(wiring) => {
+      replayed = replay.run(
+        target,
+        wiring,
+        sequence.plan(target.banks.size, wiring),
+      ) catch problem {
+        panic("the planned writes failed their replay: {problem}")
+      }
+
+      (:fits, report.plan(target, requests, wiring, replayed, options.trace))
+    }
     :conflict(found) => (:conflict, report.conflict(target, requests, found))
     :out_of_budget => (:out_of_budget, report.out_of_budget(options.budget))
   }

@@ -30,8 +30,44 @@ test "a board that fits" with scenarios {
     PB0  3.3V   console.tx  uart0.tx     high
     PB1  3.3V   console.rx  uart0.rx+up  same
 
+    boot (reset to running): 7 writes
+      0x02000000 = 0x00000708  PA.VOLT
+      0x02000020 = 0x00000ce4  PB.VOLT
+      0x02000024 = 0x00000001  PB.LEVEL
+      0x02000008 = 0x00000001  PA.PULL0
+      0x02000028 = 0x00000004  PB.PULL0
+      0x02000010 = 0x00000004  PA.FUNC0
+      0x02000030 = 0x00000044  PB.FUNC0
+
+    sleep (running to sleeping): 3 writes
+      0x02000008 = 0x00000000  PA.PULL0
+      0x02000010 = 0x00000000  PA.FUNC0
+      0x02000030 = 0x00000042  PB.FUNC0
+
+    wake (sleeping to running): 3 writes
+      0x02000008 = 0x00000001  PA.PULL0
+      0x02000010 = 0x00000004  PA.FUNC0
+      0x02000030 = 0x00000044  PB.FUNC0
+
+    Replayed on the simulated controller: 2 pins switched cleanly, and 1 held still.
+
     """
   with_tool(() => { expect run_command("chip board") == CommandResult { stdout } })
+}
+
+test "a trace shows what each write does" with scenarios {
+  sleep = """
+    sleep (running to sleeping): 3 writes
+      0x02000008 = 0x00000000  PA.PULL0
+          PA0: i2c0.scl+up -> i2c0.scl
+      0x02000010 = 0x00000000  PA.FUNC0
+          PA0: i2c0.scl -> off
+      0x02000030 = 0x00000042  PB.FUNC0
+          PB0: uart0.tx -> high
+    """
+  with_tool(() => {
+    expect run_command("chip board --trace").stdout.split_text("\n\n").get(2) == sleep
+  })
 }
 
 test "a conflict lists its requests, and where each could go" with scenarios {

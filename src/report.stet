@@ -2,13 +2,52 @@
 import unicode
 import ./board { Request }
 import ./chip { Chip, Setting }
+import ./controller
 import ./fit { Conflict }
 import ./pins { BankPins, Pin }
+import ./replay { Replay, Step }
 import ./voltage
 import ./ways { Way }
 import ./wiring { Wiring }
 
-pub fn pin_table(target: Chip, requests: [Request], wiring: Wiring) -> Text {
+// With a trace, each write is followed by what it did to the pins.
+pub fn plan(
+  target: Chip,
+  requests: [Request],
+  wiring: Wiring,
+  replayed: Replay,
+  has_trace: Bool,
+) -> Text {
+  steady = wiring.wires.count(wire => wire.run == wire.sleep)
+  [
+    pin_table(target, requests, wiring),
+    sequence_text(target, "boot (reset to running)", replayed.boot, has_trace),
+    sequence_text(target, "sleep (running to sleeping)", replayed.sleep, has_trace),
+    sequence_text(target, "wake (sleeping to running)", replayed.wake, has_trace),
+    "Replayed on the simulated controller: {(wiring.wires.size - steady).with_noun("pin", "pins")}"
+      + " switched cleanly, and {steady} held still.\n",
+  ].join("\n")
+}
+
+fn sequence_text(target: Chip, title: Str, steps: [Step], has_trace: Bool) -> Text {
+  var text = "{title}: {steps.size.with_noun("write", "writes")}\n"
+  for step in steps {
+    write = step.write
+    address = controller.address_of(write.bank, write.register)
+    name = "{target.banks[write.bank].name}.{write.register.label}"
+    text.add("  0x{address.hex(8)} = 0x{write.value.hex(8)}  {name}\n")
+    if not has_trace { continue }
+    for change in step.changes {
+      from = setting_text(target, change.pin, change.from)
+      to = setting_text(target, change.pin, change.to)
+      text.add("      {target.pin_name(change.pin)}: {from} -> {to}\n")
+    }
+  }
+
+  text
+}
+
+fn pin_table(target: Chip, requests: [Request], wiring: Wiring) -> Text {
   var rows: List<List<Text>> = [["PIN", "VOLTS", "SIGNAL", "RUNNING", "SLEEPING"]]
   for wire in wiring.wires.sorted_by(wire => (wire.pin.bank, wire.pin.number)) {
     request = requests[wire.request]
