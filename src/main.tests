@@ -142,3 +142,38 @@ test "bad input names its file and line" with scenarios {
     expect run_command("chip board --budget -1").exit_code == 2
   })
 }
+
+const lx100: [u8] = embed "../examples/lx100.chip"
+const sensor: [u8] = embed "../examples/sensor.board"
+const doorbell: [u8] = embed "../examples/doorbell.board"
+
+test "the README's examples" with scenarios {
+  with_tool(() => {
+    write_file("chip", lx100)
+    write_file("board", sensor)
+    expect run_command("chip board").stdout
+      .ends_with("6 pins switched cleanly, and 4 held still.\n")
+    write_file("board", doorbell)
+    expect run_command("chip board").stdout.starts_with("These 4 requests conflict. Any 3")
+  })
+}
+
+// Replaces one byte of either file with one that means something to the parsers.
+test "damaged input is refused or answered, and never crashes it" (
+  is_chip: Bool,
+  position: u16,
+  pick: u8,
+) {
+  var files = [copy lx100, copy sensor]
+  edit damaged = files[if is_chip { 0 } else { 1 }]
+  symbols = " \n#=:,-+.019ABV".bytes
+  damaged[Int(position) % damaged.size] = symbols[Int(pick) % symbols.size]
+
+  target = Chip.parse(files[0].utf8_lossy()) catch Mistake { .. } { return }
+  requests = board.parse(files[1].utf8_lossy(), target) catch Mistake { .. } { return }
+  match fit.decide(target, requests, Budget.new(1_000_000)) {
+    :fits(wiring) => _ = replay.run(target, wiring, sequence.plan(target.banks.size, wiring))
+    :conflict(found) => expect report.conflict(target, requests, found).contains("line")
+    :out_of_budget => panic("a board this small is settled within the budget")
+  }
+}

@@ -1,0 +1,128 @@
+#!/usr/bin/env python3
+"""Runs the built program on large boards, and checks what it prints with a controller of its own."""
+import os
+import random
+import subprocess
+
+MODES = ["low", "high", "off", "off+up", "input", "input+up", "input+down"]
+PULLS = ["", "+up", "+down"]
+
+
+def bank_name(bank):
+    return "P" + chr(65 + bank // 26) + chr(65 + bank % 26)
+
+
+def run(chip, board, *options):
+    for name, lines in [("chip", chip), ("board", board)]:
+        with open(name, "w") as file:
+            file.write("\n".join(lines))
+    command = [os.environ["PROGRAM"], "chip", "board", *options]
+    done = subprocess.run(command, capture_output=True, text=True, timeout=120)
+    assert done.stderr == "", done.stderr
+    return done.returncode, done.stdout
+
+
+class Planted:
+    """A board that's known to fit, with each real route hidden among two decoys."""
+
+    def __init__(self, seed, banks, fill):
+        self.rng = rng = random.Random(seed)
+        self.banks = banks
+        self.chip = [f"bank {bank_name(bank)} 32 1.8V 3.3V" for bank in range(banks)]
+        self.board = []
+        self.codes = {}  # for each pin, the signals of its codes from 3 up
+        self.wanted = {}  # for each signal, its voltage and its two modes
+        self.routes = {}  # for each peripheral, the lists of pins that it can take
+        groups = []
+        for bank in range(banks):
+            volts, first = rng.choice(["1.8V", "3.3V"]), 0
+            while first < 32:
+                size = min(32 - first, rng.choice([1, 2, 2, 4, 4, 6, 8]))
+                if rng.random() < fill:
+                    groups.append((bank, first, size, volts))
+                first += size
+        rng.shuffle(groups)
+        for number, group in enumerate(groups):
+            self.add_request(f"p{number}", *group)
+
+    def add_request(self, name, bank, first, size, volts):
+        rng = self.rng
+        is_gpio = rng.random() < 0.25
+        modes = MODES if is_gpio else MODES + ["on", "on+up", "on+down"]
+        self.board.append(f"request {name} {'gpio' if is_gpio else name} {volts}")
+        for n in range(size):
+            running = rng.choice(modes)
+            sleeping = rng.choice([running, rng.choice(modes)])
+            self.board.append(f"signal s{n} run={running} sleep={sleeping}")
+            self.wanted[f"{name}.s{n}"] = (volts, running, sleeping)
+        if is_gpio:
+            return
+        starts = [(rng.randrange(self.banks), rng.randrange(33 - size)) for _ in range(2)]
+        starts.insert(rng.randrange(3), (bank, first))
+        self.routes[name] = [[(b, start + n) for n in range(size)] for b, start in starts]
+        for pins in self.routes[name]:
+            words = []
+            for n, pin in enumerate(pins):
+                self.codes.setdefault(pin, []).append(f"{name}.s{n}")
+                words.append(f"s{n}={bank_name(pin[0])}{pin[1]}:{2 + len(self.codes[pin])}")
+            self.chip.append(f"route {name} {' '.join(words)}")
+
+    def mode(self, registers, pin, signal):
+        bank, n = pin
+        level = registers[bank][1] >> n & 1
+        pull = PULLS[registers[bank][2 + n // 16] >> n % 16 * 2 & 3]
+        function = registers[bank][4 + n // 8] >> n % 8 * 4 & 15
+        if function == 2:
+            return ["low", "high"][level]
+        if function > 2:
+            assert self.codes[pin][function - 3] == signal
+        return {0: "off", 1: "input"}.get(function, "on") + pull
+
+    def check(self):
+        code, output = run(self.chip, self.board)
+        assert code == 0, output
+        table, boot, sleep, wake, _ = [part.splitlines()[1:] for part in output.split("\n\n")]
+        signals = {}
+        for row in table:
+            name, volts, signal = row.split()[:3]
+            pin = ((ord(name[1]) - 65) * 26 + ord(name[2]) - 65, int(name[3:]))
+            assert pin not in signals and volts == self.wanted[signal][0]
+            signals[pin] = signal
+        assert sorted(signals.values()) == sorted(self.wanted)
+        pins = {signal: pin for pin, signal in signals.items()}
+        for name, routes in self.routes.items():
+            assert [pins[f"{name}.s{n}"] for n in range(len(routes[0]))] in routes
+
+        registers = [[0] * 8 for _ in range(self.banks)]
+        for writes, goal in [(boot, 1), (sleep, 2), (wake, 1), (sleep, 2), (wake, 1)]:
+            has_set_function = False
+            for write in writes:
+                address, _, value, _ = write.split()
+                bank, register = divmod((int(address, 16) - 0x02000000) // 4, 8)
+                assert register >= 4 or not has_set_function
+                has_set_function = register >= 4
+                registers[bank][register] = int(value, 16)
+                for pin in [(bank, n) for n in range(32)]:
+                    _, running, sleeping = self.wanted.get(signals.get(pin), ("", "off", "off"))
+                    if running == sleeping and writes is not boot:
+                        assert self.mode(registers, pin, signals.get(pin)) == running
+            for pin, signal in signals.items():
+                assert self.mode(registers, pin, signal) == self.wanted[signal][goal]
+                assert f"{registers[pin[0]][0] / 1000}V" == self.wanted[signal][0]
+
+
+# Chips of a real size that are full to the last pin, and then one of 8,192 pins.
+for seed in range(10):
+    Planted(seed, banks=8, fill=1.0).check()
+Planted(0, banks=256, fill=0.3).check()
+
+# A board that fits isn't called impossible when the budget is short.
+planted = Planted(0, banks=8, fill=1.0)
+code, output = run(planted.chip, planted.board, "--budget", "1000")
+assert code == 3 and "may still fit" in output, output
+
+# One pin too many, which plain backtracking would never finish with.
+chip = [f"bank {bank_name(bank)} 32 3.3V" for bank in range(16)]
+board = [f"request r{n} gpio 3.3V\nsignal s run=low" for n in range(513)]
+code, output = run(chip, board)
+assert code == 1 and output.startswith("These 513 requests conflict. Any 512 of them would fit.")
