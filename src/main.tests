@@ -161,10 +161,11 @@ test "the README's examples" with scenarios {
 // Replaces one byte of either file with one that means something to the parsers.
 test "damaged input is refused or answered, and never crashes it" (
   is_chip: Bool,
+  fits: Bool,
   position: u16,
   pick: u8,
 ) {
-  var files = [copy lx100, copy sensor]
+  var files = [copy lx100, if fits { copy sensor } else { copy doorbell }]
   edit damaged = files[if is_chip { 0 } else { 1 }]
   symbols = " \n#=:,-+.019ABV".bytes
   damaged[Int(position) % damaged.size] = symbols[Int(pick) % symbols.size]
