@@ -1,7 +1,7 @@
 // Turns a wiring into the values of the registers, and into the writes that get from one
 // configuration to the next.
 import ./chip { Setting }
-import ./controller { Fields, Image, Register }
+import ./controller { Fields, Image, Register, fields_in, register_count }
 import ./pins { PinNumber, Pull }
 import ./wiring { Wire, Wiring }
 
@@ -27,6 +27,13 @@ pub fn plan(bank_count: Size, wiring: Wiring) -> Sequences {
 type Stage = booted | asleep | woken
 
 fn images_for(bank_count: Size, wiring: Wiring, stage: Stage) -> List<Image> {
+  claim result.size == bank_count
+  claim every wire in wiring.wires {
+    wire.pin.bank < bank_count
+      and fields_in(result[wire.pin.bank], wire.pin.number) == fields_at(stage, wire)
+      and result[wire.pin.bank][Int(Register.volt)] == wire.millivolts
+  }
+
   var images = List.filled(bank_count, controller.reset_image)
   for wire in wiring.wires {
     edit image = images[wire.pin.bank]
@@ -38,6 +45,9 @@ fn images_for(bank_count: Size, wiring: Wiring, stage: Stage) -> List<Image> {
 }
 
 fn fields_at(stage: Stage, wire: Wire) -> Fields {
+  claim result.setting() == if stage == :asleep { wire.sleep } else { wire.run }
+  claim result.level <= 1 and result.pull <= 3 and result.function <= 15
+
   match stage {
     // Boot can't load an output's sleeping pull, which would tug on the pin until it was driven.
     :booted => Fields {
@@ -66,6 +76,14 @@ fn fields_for(setting: Setting, other: Setting) -> Fields {
 }
 
 fn with_pin(image: Image, pin: PinNumber, fields: Fields) -> Image {
+  require fields.level <= 1 and fields.pull <= 3 and fields.function <= 15
+  claim fields_in(result, pin) == fields
+  claim every other in 0..32 {
+    other == pin or fields_in(result, other) == fields_in(image, other)
+  }
+
+  claim result[Int(Register.volt)] == image[Int(Register.volt)]
+
   level = Int(Register.level)
   pull = Int(Register.pull0) + pin / 16
   function = Int(Register.func0) + pin / 8
@@ -85,6 +103,18 @@ inline fn with_bits(word: u32, mask: u32, shift: Int, value: u32) -> u32 {
 // first, then every level and pull, and the functions last.
 fn writes_between(from: [Image], to: [Image]) -> List<Write> {
   require from.size == to.size
+  claim every write in result {
+    write.bank < to.size
+      and write.value == to[write.bank][Int(write.register)]
+      and write.value != from[write.bank][Int(write.register)]
+  }
+
+  claim is_in_order(result)
+  claim every bank in 0..to.size {
+    every register in 0..register_count {
+      from[bank][register] == to[bank][register] or is_written(result, bank, register)
+    }
+  }
 
   var writes = List<Write>()
   for register in Register.all {
@@ -95,4 +125,19 @@ fn writes_between(from: [Image], to: [Image]) -> List<Write> {
   }
 
   writes
+}
+
+spec fn is_written(writes: [Write], bank: Int, register: Int) -> Bool {
+  any write in writes { write.bank == bank and Int(write.register) == register }
+}
+
+// Voltages come before levels, levels before pulls and pulls before functions, and no register is
+// written twice.
+pub spec fn is_in_order(writes: [Write]) -> Bool {
+  every i in 0..writes.size {
+    every j in 0..i {
+      Int(writes[j].register) < Int(writes[i].register)
+        or (writes[j].register == writes[i].register and writes[j].bank < writes[i].bank)
+    }
+  }
 }
