@@ -13,6 +13,11 @@ pub data Conflict { requests: List<Size>, is_minimal: Bool }
 pub type Verdict = fits(Wiring) | conflict(Conflict) | out_of_budget
 
 pub fn decide(target: Chip, requests: [Request], take budget: Budget) -> Verdict {
+  // A conflict is only reported if a search ended in it, and giving up only if the budget ran out.
+  claim if result is :conflict(found) { was_found(found.requests) }
+  claim if result is :out_of_budget { Budget.spend failed _ }
+  claim if result is :fits(_) { Wiring.check returned _ }
+
   demands = requests.map(request => Demand {
     signal_count: request.signals.size,
     ways: ways.of(target, request),
@@ -38,6 +43,9 @@ fn narrow(
   take culprits: List<Size>,
   edit budget: Budget,
 ) -> Conflict {
+  claim result.requests == old culprits or was_found(result.requests)
+  claim result.is_minimal == Budget.spend never failed _
+
   // The culprits before this position are needed. So any smaller conflict begins with them too.
   var needed = 0
   while needed < culprits.size {
@@ -54,4 +62,8 @@ fn narrow(
   }
 
   Conflict { requests: culprits, is_minimal: true }
+}
+
+spec fn was_found(culprits: [Size]) -> Bool {
+  any search.solve(_, _, _, _) returned :conflict(found) { found == culprits }
 }

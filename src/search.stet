@@ -25,6 +25,8 @@ pub type Outcome = placed(List<Placement>) | conflict(List<Size>)
 
 // Fits the demands at the selected positions. If the budget runs out, it fails and has no Outcome.
 pub fn solve(banks: [Bank], demands: [Demand], selected: [Size], edit budget: Budget) -> Outcome {
+  claim fails == Budget.spend failed _
+
   var search = Search.new(banks, demands, selected)
   for request in 0..selected.size { search.offer_pins(request, edit budget) }
   loop {

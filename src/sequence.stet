@@ -1,5 +1,7 @@
 // Turns a wiring into the values of the registers, and into the writes that get from one
 // configuration to the next.
+part proofs/sequence
+
 import ./chip { Setting }
 import ./controller { Fields, Image, Register, fields_in, register_count }
 import ./pins { PinNumber, Pull }
@@ -11,15 +13,44 @@ pub data Write { bank: Size, register: Register, value: u32 }
 pub data Sequences { boot: List<Write>, sleep: List<Write>, wake: List<Write> }
 
 pub fn plan(bank_count: Size, wiring: Wiring) -> Sequences {
+  claim is_in_order(result.boot) and is_in_order(result.sleep) and is_in_order(result.wake)
+
+  // Each sequence leaves every wired pin as the board asked, in a bank at the wire's voltage.
+  claim every wire in wiring.wires {
+    booted = after_writes(controller.reset_image, wire.pin.bank, result.boot)
+    asleep = after_writes(booted, wire.pin.bank, result.sleep)
+    woken = after_writes(asleep, wire.pin.bank, result.wake)
+    shows(booted, wire, wire.run)
+      and shows(asleep, wire, wire.sleep)
+      and shows(woken, wire, wire.run)
+  }
+
+  // A pin that doesn't change never twitches.
+  claim every wire in wiring.wires {
+    booted = after_writes(controller.reset_image, wire.pin.bank, result.boot)
+    asleep = after_writes(booted, wire.pin.bank, result.sleep)
+    woken = after_writes(asleep, wire.pin.bank, result.wake)
+    if wire.run == wire.sleep {
+      holds_still(wire, booted, result.sleep)
+        and holds_still(wire, asleep, result.wake)
+        and holds_still(wire, woken, result.sleep)
+    }
+  }
+
   reset = List.filled(bank_count, controller.reset_image)
   booted = images_for(bank_count, wiring, :booted)
   asleep = images_for(bank_count, wiring, :asleep)
   woken = images_for(bank_count, wiring, :woken)
-  Sequences {
-    boot: writes_between(reset, booted),
-    sleep: writes_between(booted, asleep),
-    wake: writes_between(asleep, woken),
-  }
+  boot = writes_between(reset, booted)
+  sleep = writes_between(booted, asleep)
+  wake = writes_between(asleep, woken)
+  proof every_bank_arrives(reset, booted, boot)
+  proof every_bank_arrives(booted, asleep, sleep)
+  proof every_bank_arrives(asleep, woken, wake)
+  proof steady_pins_hold_still(wiring.wires, booted, asleep, sleep)
+  proof steady_pins_hold_still(wiring.wires, asleep, woken, wake)
+  proof steady_pins_hold_still(wiring.wires, woken, asleep, sleep)
+  Sequences { boot, sleep, wake }
 }
 
 // The pins do the same when booted and when woken, but an output that has woken still has its
@@ -110,11 +141,7 @@ fn writes_between(from: [Image], to: [Image]) -> List<Write> {
   }
 
   claim is_in_order(result)
-  claim every bank in 0..to.size {
-    every register in 0..register_count {
-      from[bank][register] == to[bank][register] or is_written(result, bank, register)
-    }
-  }
+  claim every bank in 0..to.size { covers(from[bank], to[bank], bank, result) }
 
   var writes = List<Write>()
   for register in Register.all {
@@ -127,10 +154,6 @@ fn writes_between(from: [Image], to: [Image]) -> List<Write> {
   writes
 }
 
-spec fn is_written(writes: [Write], bank: Int, register: Int) -> Bool {
-  any write in writes { write.bank == bank and Int(write.register) == register }
-}
-
 // Voltages come before levels, levels before pulls and pulls before functions, and no register is
 // written twice.
 pub spec fn is_in_order(writes: [Write]) -> Bool {
@@ -139,5 +162,25 @@ pub spec fn is_in_order(writes: [Write]) -> Bool {
       Int(writes[j].register) < Int(writes[i].register)
         or (writes[j].register == writes[i].register and writes[j].bank < writes[i].bank)
     }
+  }
+}
+
+// One bank's registers after these writes.
+pub spec fn after_writes(start: Image, bank: Int, writes: [Write]) -> Image {
+  last = writes.last() else return start
+  var image = after_writes(start, bank, writes[..writes.size - 1])
+  if last.bank == bank { image[Int(last.register)] = last.value }
+  image
+}
+
+pub spec fn shows(image: Image, wire: Wire, setting: Setting) -> Bool {
+  fields_in(image, wire.pin.number).setting() == setting
+    and image[Int(Register.volt)] == wire.millivolts
+}
+
+// Wherever the writes are stopped, the pin is as it is while running.
+pub spec fn holds_still(wire: Wire, start: Image, writes: [Write]) -> Bool {
+  every count in 0..=writes.size {
+    shows(after_writes(start, wire.pin.bank, writes[..count]), wire, wire.run)
   }
 }
