@@ -44,8 +44,9 @@ pub fn plan(bank_count: Size, wiring: Wiring) -> Sequences {
   boot = writes_between(reset, booted)
   sleep = writes_between(booted, asleep)
   wake = writes_between(asleep, woken)
+
   proof every_bank_arrives(reset, booted, boot)
-  proof every_bank_arrives(booted, asleep, sleep)
+  proof every_bank_arrives(booted, asleep, sleep)  // Each sequence starts where the last ended.
   proof every_bank_arrives(asleep, woken, wake)
   proof steady_pins_hold_still(wiring.wires, booted, asleep, sleep)
   proof steady_pins_hold_still(wiring.wires, asleep, woken, wake)
