@@ -14,3 +14,18 @@
 4. Levels and pulls are set before functions change, and a sequence ends in what I asked for.
 5. If I'm told that some requests conflict, they really do.
 6. A search that runs out of budget says so, and never calls my board impossible.
+
+## Other rules
+- All of one request's signals get the same voltage, since a device has one supply.
+- A peripheral can be requested once, apart from gpio. A second request is a mistake in the file.
+- A code means one signal on each pin. A chip that gives it two is refused.
+- A route that lacks one of a request's signals isn't used for that request.
+- A pin that nobody asked for stays off with no pull, and a bank with no assigned pin stays unpowered.
+- The same files and budget always give the same answer. If several assignments fit, none is
+  promised, and the choice doesn't try to shorten the sequences.
+- A conflict isn't always the board's smallest, or its only one. Fixing it may reveal another.
+- Narrowing a conflict spends what's left of the same budget.
+- Boot loads the level that a pin will drive in sleep. It doesn't load the pull that an output will
+  have in sleep, which would tug on the pin before it's driven.
+- Sleep and wake write whole registers, so they assume that nothing else has written to them.
+  Firmware that drives a gpio itself has to merge its own levels into a LEVEL write.

@@ -1,3 +1,80 @@
 # pinfit
 
-Fits a board's peripherals onto an invented chip's shared pins. SPEC.md says what it has to do.
+Fits a board's peripherals onto an invented chip's shared pins. If they fit, it prints the pins and
+the register writes for boot, sleep and wake, after replaying them on a simulated pin controller.
+If they don't, it names a small set of requests that conflict.
+
+    stet build -o tmp/pinfit
+    tmp/pinfit examples/lx100.chip examples/sensor.board
+    tmp/pinfit examples/lx100.chip examples/sensor.board --trace     # what each write does
+    tmp/pinfit examples/lx100.chip examples/doorbell.board           # a conflict
+    tmp/pinfit examples/lx100.chip examples/doorbell.board --budget 20   # gives up
+
+| Exit code | Meaning |
+|-|-|
+| 0 | The board fits. |
+| 1 | It can't fit. Drop any one of the listed requests and the other listed ones fit, unless the report says that the budget ran out before it could narrow the list. |
+| 2 | A file or an option is wrong. |
+| 3 | The search ran out of budget. The board may still fit. |
+| 4 | The output couldn't be written. |
+
+The budget counts steps, so a run ends the same way on every machine. The default of 100 million
+takes 2 to 5 seconds on chips of up to 2,000 pins. A full chip of 256 pins with three routes for
+each peripheral is fitted in about 10 ms. With five routes each, some such boards need more budget.
+
+## The chip
+
+    bank PA 16 1.8V 3.3V                      # PA0 to PA15, at either voltage
+    route uart0 tx=PA0:3 rx=PA1:3,PA5:4       # rx is function 3 of PA1, or function 4 of PA5
+    route uart0 tx=PA8:3 rx=PA9:3             # another route
+
+A peripheral takes all of its signals from one route. A bank has up to 32 pins, and comes before the
+routes that use it. Pins are written `PA3`, `PA3-7`, or `PA` for the whole bank.
+
+## The board
+
+    request console uart0 3.3V                # a name, a peripheral, and the voltages that will do
+      signal tx sleep=high
+      signal rx run=on+up
+    request panel gpio 1.8V 3.3V              # any pin can be gpio
+      signal led run=high sleep=low
+      signal button run=input+up pins=PA12-15
+
+Only the signals that are listed get pins, and `pins=` limits where one may go. A mode is `on` (the
+peripheral has the pin), `input` or `off`, each with an optional `+up` or `+down`, or else `low` or
+`high`. `run` is `on` unless it's given, and `sleep` is the same as `run`.
+
+## The pin controller
+
+Bank n's registers begin at `0x02000000 + 0x20 * n`. They have 32 bits, are written whole, and are 0
+after a reset. The lowest pin has the lowest bits.
+
+| Offset | Register | Holds |
+|-|-|-|
+| 0x00 | VOLT | The supply in millivolts. It can't change while a pin is in use. |
+| 0x04 | LEVEL | 1 bit a pin, which an output drives. |
+| 0x08 | PULL0-1 | 2 bits a pin: 0 none, 1 up, 2 down. An output's resistor is disconnected. |
+| 0x10 | FUNC0-3 | 4 bits a pin: 0 off, 1 input, 2 output, and 3 to 15 as the routes say. |
+
+## How sure it is
+
+**Proved,** about the planned writes and the controller as src/controller.stet defines it:
+- An assigned pin that's the same running and sleeping keeps its setting and its voltage after
+  every write of sleep and wake.
+- Boot, then sleep, then wake each leave every assigned pin with its setting and its voltage.
+- Each sequence sets voltages, then levels, then pulls, then functions, and writes no register twice.
+- A conflict is only reported if a search ended in it without running out of budget, and the command
+  only gives up if the budget did run out.
+
+**Checked on every run,** before anything is printed:
+- No pin serves two functions, and all the pins in a bank agree on voltage. This check is proved to
+  accept exactly the assignments that obey both rules.
+- Each signal's pin and voltage are ones that the chip and the board allow.
+- In the replay, no write breaks the controller's rules, unassigned pins never move, a changing pin
+  passes through nothing but its new pull, and a second sleep ends as the first did.
+
+**Only tested:**
+- That the search is right when it finds a conflict, and that the conflict needs each of its
+  requests. It's compared with a brute-force solver on thousands of small boards.
+- Reading the files, turning modes into settings, the registers' addresses and the printing.
+  test/large.py runs the printed writes on a separate controller, for chips of up to 8,192 pins.
