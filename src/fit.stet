@@ -2,9 +2,10 @@
 import ./board { Request }
 import ./budget { Budget, OutOfBudget }
 import ./chip { Bank, Chip }
+import ./layout { Placement }
 import ./search { Demand }
 import ./ways
-import ./wiring { Wiring }
+import ./wiring { Wiring, wires_the_board }
 
 // The requests at these positions can't all be met. If the conflict is minimal, any one of them can
 // be dropped and the others fit. Otherwise the budget ran out before that was known.
@@ -16,7 +17,11 @@ pub fn decide(target: Chip, requests: [Request], take budget: Budget) -> Verdict
   // A conflict is only reported if a search ended in it, and giving up only if the budget ran out.
   claim if result is :conflict(found) { was_found(found.requests) }
   claim if result is :out_of_budget { Budget.spend failed _ }
-  claim if result is :fits(_) { Wiring.check returned _ }
+
+  // A board that fits has every signal wired as it asked.
+  claim if result is :fits(found) {
+    any placements: List<Placement> { wires_the_board(target, requests, placements, found.wires) }
+  }
 
   demands = requests.map(request => Demand {
     signal_count: request.signals.size,

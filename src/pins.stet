@@ -13,7 +13,11 @@ pub data BankPins { bank: Size, mask: u32 }
 
 pub inline fn Pin.bit(self) -> u32 { u32(1) << @number }
 
-pub inline fn BankPins.has(self, pin: Pin) -> Bool { @bank == pin.bank and @mask & pin.bit() != 0 }
+pub inline fn BankPins.has(self, pin: Pin) -> Bool {
+  claim result == (@bank == pin.bank and (@mask >> pin.number) & 1 == 1)
+
+  @bank == pin.bank and @mask & pin.bit() != 0
+}
 
 // Visits the pins in ascending order.
 pub inline fn BankPins.each_pin<E>(self, visit: fn(Pin) fails E) {

@@ -14,7 +14,7 @@ import ./matching { Matching }
 import ./pins { BankPins, Pin }
 import ./voltage { Millivolts }
 import ./ways { Way }
-import ./wiring { Placement }
+import ./layout { Placement }
 
 // What one request needs. It has at least one signal.
 pub data Demand { signal_count: Size, ways: List<Way> }

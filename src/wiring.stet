@@ -1,12 +1,10 @@
 // A finished assignment of pins. The search only proposes one, and everything after it works from
 // a Wiring, which can't be made without passing the checks here.
 import ./board { Mode, Request, Signal }
-import ./chip { Chip, MuxCode, Setting }
+import ./chip { Chip, Mux, MuxCode, Setting }
+import ./layout { Placement, is_routed, is_usable, muxes_of }
 import ./pins { Pin }
 import ./voltage { Millivolts }
-
-// Where one request goes. It has a pin for each signal, in order. A gpio request has no route.
-pub data Placement { route: Size?, millivolts: Millivolts, pins: List<Pin> }
 
 // `request` and `signal` are positions in the board's lists.
 pub data Wire {
@@ -36,18 +34,91 @@ pub spec fn banks_agree(wires: [Wire]) -> Bool {
   }
 }
 
+// Every signal has exactly one wire, and there are no others. A request's wires all follow its one
+// placement, so they have the same route and the same voltage.
+pub spec fn wires_the_board(
+  target: Chip,
+  requests: [Request],
+  placements: [Placement],
+  wires: [Wire],
+) -> Bool {
+  (every position, request in requests {
+    every index in 0..request.signals.size { has_wire(wires, position, index) }
+  })
+    and wires.all_distinct(wire => (wire.request, wire.signal))
+    and every wire in wires { is_as_asked(target, requests, placements, wire) }
+}
+
+pub spec fn has_wire(wires: [Wire], request: Int, signal: Int) -> Bool {
+  any wire in wires { wire.request == request and wire.signal == signal }
+}
+
+pub spec fn is_as_asked(
+  target: Chip,
+  requests: [Request],
+  placements: [Placement],
+  wire: Wire,
+) -> Bool {
+  request = requests.get(wire.request) else return false
+  signal = request.signals.get(wire.signal) else return false
+  placement = placements.get(wire.request) else return false
+  muxes = muxes_of(target, request, placement.route, signal)
+  placement.pins.get(wire.signal) == wire.pin
+    and wire.millivolts == placement.millivolts
+    and request.voltages.has(wire.millivolts)
+    and is_usable(target, signal, wire.millivolts, wire.pin)
+    and is_routed(target, request, placement.route, signal, wire.pin)
+    and is_in_mode(wire.run, signal.run, wire.pin, muxes)
+    and is_in_mode(wire.sleep, signal.sleep, wire.pin, muxes)
+}
+
+// `on` takes the code that the route gives for this pin.
+pub spec fn is_in_mode(setting: Setting, mode: Mode, pin: Pin, muxes: [Mux]) -> Bool {
+  match setting {
+    :off(pull) => mode == :off(pull)
+    :input(pull) => mode == :input(pull)
+    :low => mode == :low
+    :high => mode == :high
+    :peripheral(code, pull) => mode == :on(pull)
+      and any mux in muxes { mux.pins.has(pin) and mux.code == code }
+  }
+}
+
 pub type Flaw = missing_pins | unavailable_pin | unavailable_voltage | shared_pin | mixed_voltages
 
 // Checks a placement for each request against the chip and the board, and against the others.
 pub fn Wiring.check(target: Chip, requests: [Request], placements: [Placement]) -> Wiring {
+  claim if succeeds { wires_the_board(target, requests, placements, result.wires) }
+
   if placements.size != requests.size { fail Flaw.missing_pins }
 
   var wires = List<Wire>()
   for position, request in requests {
+    invariant every wire in wires {
+      wire.request < position and is_as_asked(target, requests, placements, wire)
+    }
+
+    invariant wires.all_distinct(wire => (wire.request, wire.signal))
+    invariant every done in 0..position {
+      every index in 0..requests[done].signals.size { has_wire(wires, done, index) }
+    }
+
     placement = placements[position]
     millivolts = placement.millivolts
     if placement.pins.size != request.signals.size { fail Flaw.missing_pins }
     for index, signal in request.signals {
+      invariant every wire in wires {
+        (wire.request < position or (wire.request == position and wire.signal < index))
+          and is_as_asked(target, requests, placements, wire)
+      }
+
+      invariant wires.all_distinct(wire => (wire.request, wire.signal))
+      invariant every done in 0..position {
+        every each in 0..requests[done].signals.size { has_wire(wires, done, each) }
+      }
+
+      invariant every each in 0..index { has_wire(wires, position, each) }
+
       pin = placement.pins[index]
       bank = target.banks.get(pin.bank) else fail Flaw.unavailable_pin
       if pin.number >= bank.size or not signal.allows(pin) { fail Flaw.unavailable_pin }

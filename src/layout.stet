@@ -1,0 +1,40 @@
+// Where the chip and the board allow a request to go. The claims about both verdicts use these
+// definitions, which share no code with the search or with the check of its answer.
+import ./board { Request, Signal }
+import ./chip { Chip, Mux }
+import ./pins { BankPins, Pin }
+import ./voltage { Millivolts }
+
+// Where one request goes. It has a pin for each signal, in order. A gpio request has no route.
+pub data Placement { route: Size?, millivolts: Millivolts, pins: List<Pin> }
+
+pub spec fn is_among(pin: Pin, groups: [BankPins]) -> Bool {
+  any group in groups { group.has(pin) }
+}
+
+// The pins that a route has for a signal.
+pub spec fn muxes_of(target: Chip, request: Request, route: Size?, signal: Signal) -> [Mux] {
+  routes = target.routes.get(request.peripheral) else return []
+  position = route else return []
+  found = routes.get(position) else return []
+  found.signals.get(signal.name) else []
+}
+
+// The chip has the pin and can run it at this voltage, and the board allows it for the signal.
+pub spec fn is_usable(target: Chip, signal: Signal, millivolts: Millivolts, pin: Pin) -> Bool {
+  target.banks.get(pin.bank) is some(bank)
+    and pin.number < bank.size
+    and bank.voltages.has(millivolts)
+    and (signal.only_pins is not some(groups) or is_among(pin, groups))
+}
+
+pub spec fn is_routed(
+  target: Chip,
+  request: Request,
+  route: Size?,
+  signal: Signal,
+  pin: Pin,
+) -> Bool {
+  request.peripheral == chip.gpio
+    or any mux in muxes_of(target, request, route, signal) { mux.pins.has(pin) }
+}
