@@ -37,6 +37,25 @@ pub fn plan(bank_count: Size, wiring: Wiring) -> Sequences {
     }
   }
 
+  // A pin that nobody asked for stays as a reset left it, and a bank of such pins is never written.
+  claim every bank in 0..bank_count {
+    every number in 0..32 {
+      is_wired(wiring.wires, bank, number) or is_left_alone(bank, number, result)
+    }
+  }
+
+  claim every write in result.boot + result.sleep + result.wake {
+    any wire in wiring.wires { wire.pin.bank == write.bank }
+  }
+
+  // A second sleep ends as the first did, so all of this holds however often the board switches.
+  claim every bank in 0..bank_count {
+    booted = after_writes(controller.reset_image, bank, result.boot)
+    asleep = after_writes(booted, bank, result.sleep)
+    woken = after_writes(asleep, bank, result.wake)
+    after_writes(woken, bank, result.sleep) == asleep
+  }
+
   reset = List.filled(bank_count, controller.reset_image)
   booted = images_for(bank_count, wiring, :booted)
   asleep = images_for(bank_count, wiring, :asleep)
@@ -48,9 +67,15 @@ pub fn plan(bank_count: Size, wiring: Wiring) -> Sequences {
   proof every_bank_arrives(reset, booted, boot)
   proof every_bank_arrives(booted, asleep, sleep)  // Each sequence starts where the last ended.
   proof every_bank_arrives(asleep, woken, wake)
+  proof sleep_suits_woken(wiring.wires, booted, asleep, woken, sleep)
+  proof every_bank_arrives(woken, asleep, sleep)
   proof steady_pins_hold_still(wiring.wires, booted, asleep, sleep)
   proof steady_pins_hold_still(wiring.wires, asleep, woken, wake)
   proof steady_pins_hold_still(wiring.wires, woken, asleep, sleep)
+  proof spare_pins_stay_off(wiring.wires, reset, booted, boot)
+  proof spare_pins_stay_off(wiring.wires, booted, asleep, sleep)
+  proof spare_pins_stay_off(wiring.wires, asleep, woken, wake)
+  proof spare_pins_stay_off(wiring.wires, woken, asleep, sleep)
   Sequences { boot, sleep, wake }
 }
 
@@ -60,11 +85,9 @@ type Stage = booted | asleep | woken
 
 fn images_for(bank_count: Size, wiring: Wiring, stage: Stage) -> List<Image> {
   claim result.size == bank_count
-  claim every wire in wiring.wires {
-    wire.pin.bank < bank_count
-      and fields_in(result[wire.pin.bank], wire.pin.number) == fields_at(stage, wire)
-      and result[wire.pin.bank][Int(Register.volt)] == wire.millivolts
-  }
+  claim has_wires_at(stage, wiring.wires, result)
+  claim has_spare_pins_off(wiring.wires, result)
+  claim has_spare_banks_reset(wiring.wires, result)
 
   var images = List.filled(bank_count, controller.reset_image)
   for wire in wiring.wires {
@@ -184,4 +207,27 @@ pub spec fn holds_still(wire: Wire, start: Image, writes: [Write]) -> Bool {
   every count in 0..=writes.size {
     shows(after_writes(start, wire.pin.bank, writes[..count]), wire, wire.run)
   }
+}
+
+pub spec fn is_wired(wires: [Wire], bank: Int, number: Int) -> Bool {
+  any wire in wires { wire.pin.bank == bank and wire.pin.number == number }
+}
+
+pub spec fn is_left_alone(bank: Int, number: PinNumber, sequences: Sequences) -> Bool {
+  booted = after_writes(controller.reset_image, bank, sequences.boot)
+  asleep = after_writes(booted, bank, sequences.sleep)
+  woken = after_writes(asleep, bank, sequences.wake)
+  stays_off(bank, number, controller.reset_image, sequences.boot)
+    and stays_off(bank, number, booted, sequences.sleep)
+    and stays_off(bank, number, asleep, sequences.wake)
+    and stays_off(bank, number, woken, sequences.sleep)
+}
+
+// Wherever the writes are stopped, all of the pin's bits are 0.
+pub spec fn stays_off(bank: Int, number: PinNumber, start: Image, writes: [Write]) -> Bool {
+  every count in 0..=writes.size { is_blank(after_writes(start, bank, writes[..count]), number) }
+}
+
+pub spec fn is_blank(image: Image, number: PinNumber) -> Bool {
+  fields_in(image, number) == Fields { level: 0, pull: 0, function: 0 }
 }

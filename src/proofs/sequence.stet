@@ -78,3 +78,128 @@ proof fn steady_pins_hold_still(wires: [Wire], from: [Image], to: [Image], write
     if wire.run == wire.sleep { stays(wire, from[wire.pin.bank], to[wire.pin.bank], writes) }
   }
 }
+
+spec fn has_wires_at(stage: Stage, wires: [Wire], images: [Image]) -> Bool {
+  every wire in wires {
+    wire.pin.bank < images.size
+      and fields_in(images[wire.pin.bank], wire.pin.number) == fields_at(stage, wire)
+      and images[wire.pin.bank][Int(Register.volt)] == wire.millivolts
+  }
+}
+
+spec fn has_spare_banks_reset(wires: [Wire], images: [Image]) -> Bool {
+  every bank, image in images {
+    image == controller.reset_image or any wire in wires { wire.pin.bank == bank }
+  }
+}
+
+spec fn has_spare_pins_off(wires: [Wire], images: [Image]) -> Bool {
+  every bank, image in images {
+    every number in 0..32 { is_wired(wires, bank, number) or is_blank(image, number) }
+  }
+}
+
+proof fn stays_blank(bank: Int, number: PinNumber, from: Image, to: Image, writes: [Write]) {
+  require leads_to(to, bank, writes), is_blank(from, number), is_blank(to, number)
+  claim stays_off(bank, number, from, writes)
+
+  prove every count in 0..=writes.size {
+    is_blank(after_writes(from, bank, writes[..count]), number)
+  } by {
+    is_old_or_new(from, to, bank, writes[..count])
+  }
+}
+
+proof fn spare_pins_stay_off(wires: [Wire], from: [Image], to: [Image], writes: [Write]) {
+  require from.size == to.size
+  require every bank in 0..to.size { leads_to(to[bank], bank, writes) }
+  require has_spare_pins_off(wires, from), has_spare_pins_off(wires, to)
+  claim every bank in 0..to.size {
+    every number in 0..32 {
+      is_wired(wires, bank, number) or stays_off(bank, number, from[bank], writes)
+    }
+  } by {
+    if not is_wired(wires, bank, number) { stays_blank(bank, number, from[bank], to[bank], writes) }
+  }
+}
+
+spec fn is_staged(stage: Stage, wires: [Wire], images: [Image]) -> Bool {
+  has_wires_at(stage, wires, images)
+    and has_spare_pins_off(wires, images)
+    and has_spare_banks_reset(wires, images)
+}
+
+// Each of the fields comes from one of the other two.
+spec fn is_mix(mixed: Fields, a: Fields, b: Fields) -> Bool {
+  (mixed.level == a.level or mixed.level == b.level)
+    and (mixed.pull == a.pull or mixed.pull == b.pull)
+    and (mixed.function == a.function or mixed.function == b.function)
+}
+
+proof fn same_fields_are_equal(a: u32, b: u32) {
+  claim if every n in 0..32 { (a >> n) & 1 == (b >> n) & 1 } { a == b } by bits
+  claim if every n in 0..16 { (a >> (n * 2)) & 3 == (b >> (n * 2)) & 3 } { a == b } by bits
+  claim if every n in 0..8 { (a >> (n * 4)) & 15 == (b >> (n * 4)) & 15 } { a == b } by bits
+}
+
+proof fn mix_keeps_register(mixed: Image, a: Image, b: Image, register: Int) {
+  require 1 <= register < register_count, a[register] == b[register]
+  require every n in 0..32 {
+    is_mix(fields_in(mixed, n), fields_in(a, n), fields_in(b, n))
+  }
+
+  claim mixed[register] == b[register]
+
+  if register == 1 {
+    prove every n in 0..32 { (mixed[register] >> n) & 1 == (b[register] >> n) & 1 } by {
+      prove is_mix(fields_in(mixed, n), fields_in(a, n), fields_in(b, n))
+    }
+  } else if register < 4 {
+    prove every n in 0..16 {
+      (mixed[register] >> (n * 2)) & 3 == (b[register] >> (n * 2)) & 3
+    } by {
+      spec pin = (register - 2) * 16 + n
+      prove is_mix(fields_in(mixed, pin), fields_in(a, pin), fields_in(b, pin))
+    }
+  } else {
+    prove every n in 0..8 {
+      (mixed[register] >> (n * 4)) & 15 == (b[register] >> (n * 4)) & 15
+    } by {
+      spec pin = (register - 4) * 8 + n
+      prove is_mix(fields_in(mixed, pin), fields_in(a, pin), fields_in(b, pin))
+    }
+  }
+
+  same_fields_are_equal(mixed[register], b[register])
+}
+
+// A woken pin's fields are a mix of its booted and sleeping ones. So a register that sleep doesn't
+// have to write after boot, it doesn't have to write after wake.
+proof fn sleep_suits_woken(
+  wires: [Wire],
+  booted: [Image],
+  asleep: [Image],
+  woken: [Image],
+  sleep: [Write],
+) {
+  require booted.size == asleep.size, woken.size == asleep.size
+  require is_staged(:booted, wires, booted), is_staged(:asleep, wires, asleep)
+  require is_staged(:woken, wires, woken)
+  require every bank in 0..asleep.size { covers(booted[bank], asleep[bank], bank, sleep) }
+  claim every bank in 0..asleep.size { covers(woken[bank], asleep[bank], bank, sleep) } by {
+    prove every n in 0..32 {
+      is_mix(fields_in(woken[bank], n), fields_in(booted[bank], n), fields_in(asleep[bank], n))
+    } by {
+      cases is_wired(wires, bank, n)
+    }
+
+    prove woken[bank][0] == asleep[bank][0]
+    prove every register in 1..register_count {
+      if booted[bank][register] == asleep[bank][register] {
+        woken[bank][register] == asleep[bank][register]
+      }
+    } by {
+      mix_keeps_register(woken[bank], booted[bank], asleep[bank], register)
+    }
+  }
+}
