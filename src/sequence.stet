@@ -1,10 +1,10 @@
 // Turns a wiring into the values of the registers, and into the writes that get from one
 // configuration to the next.
-part proofs/sequence
+part proofs/sequence, proofs/glitches
 
 import ./chip { Setting }
 import ./controller { Fields, Image, Register, fields_in, register_count }
-import ./pins { PinNumber, Pull }
+import ./pins { Pin, PinNumber, Pull }
 import ./wiring { Wire, Wiring }
 
 pub data Write { bank: Size, register: Register, value: u32 }
@@ -36,6 +36,20 @@ pub fn plan(bank_count: Size, wiring: Wiring) -> Sequences {
         and holds_still(wire, woken, result.sleep)
     }
   }
+
+  // A pin that changes passes through nothing but its new pull.
+  claim every wire in wiring.wires {
+    booted = after_writes(controller.reset_image, wire.pin.bank, result.boot)
+    asleep = after_writes(booted, wire.pin.bank, result.sleep)
+    woken = after_writes(asleep, wire.pin.bank, result.wake)
+    goes_straight(wire.pin, :off(:floating), wire.run, controller.reset_image, result.boot)
+      and goes_straight(wire.pin, wire.run, wire.sleep, booted, result.sleep)
+      and goes_straight(wire.pin, wire.sleep, wire.run, asleep, result.wake)
+      and goes_straight(wire.pin, wire.run, wire.sleep, woken, result.sleep)
+  }
+
+  // Only boot sets a voltage, which it does before any pin is in use.
+  claim every write in result.sleep + result.wake { write.register != :volt }
 
   // A pin that nobody asked for stays as a reset left it, and a bank of such pins is never written.
   claim every bank in 0..bank_count {
@@ -76,6 +90,10 @@ pub fn plan(bank_count: Size, wiring: Wiring) -> Sequences {
   proof spare_pins_stay_off(wiring.wires, booted, asleep, sleep)
   proof spare_pins_stay_off(wiring.wires, asleep, woken, wake)
   proof spare_pins_stay_off(wiring.wires, woken, asleep, sleep)
+  proof boot_is_clean(wiring.wires, reset, booted, boot)
+  proof switch_is_clean(wiring.wires, :booted, :asleep, booted, asleep, sleep)
+  proof switch_is_clean(wiring.wires, :asleep, :woken, asleep, woken, wake)
+  proof switch_is_clean(wiring.wires, :woken, :asleep, woken, asleep, sleep)
   Sequences { boot, sleep, wake }
 }
 
@@ -206,6 +224,33 @@ pub spec fn shows(image: Image, wire: Wire, setting: Setting) -> Bool {
 pub spec fn holds_still(wire: Wire, start: Image, writes: [Write]) -> Bool {
   every count in 0..=writes.size {
     shows(after_writes(start, wire.pin.bank, writes[..count]), wire, wire.run)
+  }
+}
+
+pub spec fn goes_straight(
+  pin: Pin,
+  start: Setting,
+  goal: Setting,
+  image: Image,
+  writes: [Write],
+) -> Bool {
+  every done in 0..writes.size {
+    before = fields_in(after_writes(image, pin.bank, writes[..done]), pin.number)
+    after = fields_in(after_writes(image, pin.bank, writes[..done + 1]), pin.number)
+    is_fair_move(before.setting(), after.setting(), start, goal)
+  }
+}
+
+// A write leaves the pin as it was, takes it to its goal, or gives it its new pull and nothing
+// else.
+pub spec fn is_fair_move(before: Setting?, after: Setting?, start: Setting, goal: Setting) -> Bool {
+  if after == before or after == goal { return true }
+  pull = goal.pull() else return false
+  before == start and match start {
+    :off(_) => after == Setting.off(pull)
+    :input(_) => after == Setting.input(pull)
+    :peripheral(code, _) => after == Setting.peripheral(code, pull)
+    :low | :high => false
   }
 }
 
