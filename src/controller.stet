@@ -30,7 +30,25 @@ const base_address = 0x0200_0000
 const register_bytes = 4
 
 pub fn address_of(bank: Size, register: Register) -> Int {
+  claim result == documented_address(bank, register)
+
   base_address + (bank * register_count + Int(register)) * register_bytes
+}
+
+// The README's memory map, written out so that it can't follow a change to the table above.
+pub spec fn documented_address(bank: Int, register: Register) -> Int {
+  offset = match register {
+    :volt => 0x00
+    :level => 0x04
+    :pull0 => 0x08
+    :pull1 => 0x0c
+    :func0 => 0x10
+    :func1 => 0x14
+    :func2 => 0x18
+    :func3 => 0x1c
+  }
+
+  0x0200_0000 + 0x20 * bank + offset
 }
 
 // One pin's share of its bank's registers.

@@ -2,7 +2,7 @@
 import cli
 import io
 import system
-import ./board
+import ./board { Request }
 import ./budget { Budget }
 import ./chip { Chip }
 import ./fit
@@ -10,6 +10,7 @@ import ./replay
 import ./report
 import ./sequence
 import ./source { Mistake }
+import ./wiring { Wiring }
 
 type Steps = Int where it >= 0, "can't be negative"
 
@@ -40,7 +41,36 @@ fn read_file<T: Owned>(file: cli.File, parse: fn(Str) -> T fails Mistake) -> T {
   }
 }
 
+// This is the exit code that the README gives for the verdict, and this is its report.
+spec fn tells_verdict(exit_code: u8, text: [u8]) -> Bool {
+  any fit.decide(target, requests, _) returned verdict {
+    match verdict {
+      :fits(wiring) => exit_code == 0 and tells_plan(target, requests, wiring, text)
+      :conflict(found) => exit_code == 1 and text == report.conflict(target, requests, found)
+      :out_of_budget => exit_code == 3
+        and any report.out_of_budget(_) returned told { text == told }
+    }
+  }
+}
+
+// The report lists the very writes that were planned for this wiring.
+spec fn tells_plan(target: Chip, requests: [Request], wiring: Wiring, text: [u8]) -> Bool {
+  any report.plan(_, _, _, replayed, has_trace) returned _ {
+    replayed.follows(sequence.plan(target.banks.size, wiring))
+      and text == report.plan(target, requests, wiring, replayed, has_trace)
+  }
+}
+
 fn answer(options: Options) -> (Ending, Text) {
+  claim if succeeds { tells_verdict(result.0.exit_code, result.1) }
+  claim fit.decide.calls.size == if succeeds { 1 } else { 0 }
+
+  // The verdict is about the chip and the whole board, as they were read.
+  claim before fit.decide(decided, asked, _) {
+    (any Chip.parse(_) returned parsed { identical(parsed, decided) })
+      and any board.parse(_, _) returned parsed { parsed == asked }
+  }
+
   target = read_file(options.chip, text => Chip.parse(text))
   requests = read_file(options.board, text => board.parse(text, target))
   match fit.decide(target, requests, Budget.new(options.budget)) {
@@ -61,6 +91,17 @@ fn answer(options: Options) -> (Ending, Text) {
 }
 
 fn main() -> u8 {
+  // There's at most one verdict. It's all that is printed, and it sets the exit code.
+  claim fit.decide.calls.size <= 1
+  claim not fit.decide called
+    or (result == 4 and io.write_stdout failed _)
+    or (io.printed() is some(text) and tells_verdict(result, text))
+
+  // Without a verdict, the command line or a file was refused.
+  claim fit.decide called
+    or cli.report called
+    or (answer failed _ and result == 2 and io.write_stdout never called)
+
   options = cli.read<Options>("pinfit") catch e { return cli.report(e) }
   (ending, text) = answer(options) catch e {
     return io.report(Ending.bad_input.exit_code, "pinfit: {system.unquoted_line(e.message)}")

@@ -13,6 +13,13 @@ pub data Step { write: Write, changes: List<Change> }
 
 pub data Replay { boot: List<Step>, sleep: List<Step>, wake: List<Step> }
 
+// It has a step for each write, in order.
+pub spec fn Replay.follows(self, sequences: Sequences) -> Bool {
+  @boot.map(step => step.write) == sequences.boot
+    and @sleep.map(step => step.write) == sequences.sleep
+    and @wake.map(step => step.write) == sequences.wake
+}
+
 pub type Problem =
   | fault(Fault)
   | twitched(Pin)  // a pin that should have stayed as it was
@@ -25,6 +32,8 @@ pub type Problem =
 type Configuration = Map<Pin, Setting>
 
 pub fn run(target: Chip, wiring: Wiring, sequences: Sequences) -> Replay {
+  claim if succeeds { result.follows(sequences) }
+
   running = Map.of(wiring.wires, wire => (wire.pin, wire.run))
   sleeping = Map.of(wiring.wires, wire => (wire.pin, wire.sleep))
 
@@ -50,6 +59,8 @@ fn switch(
   from: Configuration,
   to: Configuration,
 ) -> List<Step> {
+  claim if succeeds { result.map(step => step.write) == writes }
+
   var steps = List<Step>()
   for write in writes {
     changes = apply(edit simulated, write)

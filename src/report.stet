@@ -5,7 +5,7 @@ import ./chip { Chip, Setting }
 import ./controller
 import ./fit { Conflict }
 import ./pins { BankPins, Pin }
-import ./replay { Replay, Step }
+import ./replay { Change, Replay, Step }
 import ./voltage
 import ./ways { Way }
 import ./wiring { Wiring }
@@ -18,30 +18,76 @@ pub fn plan(
   replayed: Replay,
   has_trace: Bool,
 ) -> Text {
-  steady = wiring.wires.count(wire => wire.run == wire.sleep)
+  claim result
+    == pin_table(target, requests, wiring)
+      + "\n"
+      + listing(target, "boot (reset to running)", replayed.boot, has_trace)
+      + "\n"
+      + listing(target, "sleep (running to sleeping)", replayed.sleep, has_trace)
+      + "\n"
+      + listing(target, "wake (sleeping to running)", replayed.wake, has_trace)
+      + "\n"
+      + summary(wiring)
+
   [
     pin_table(target, requests, wiring),
     sequence_text(target, "boot (reset to running)", replayed.boot, has_trace),
     sequence_text(target, "sleep (running to sleeping)", replayed.sleep, has_trace),
     sequence_text(target, "wake (sleeping to running)", replayed.wake, has_trace),
-    "Replayed on the simulated controller: {(wiring.wires.size - steady).with_noun("pin", "pins")}"
-      + " switched cleanly, and {steady} held still.\n",
+    summary(wiring),
   ].join("\n")
 }
 
+// A heading, and then a line for each write, in order. Only a trace comes between them.
+spec fn listing(target: Chip, title: Str, steps: [Step], has_trace: Bool) -> [u8] {
+  heading(title, steps.size) + steps.flat_map(step => step_lines(target, step, has_trace))
+}
+
+spec fn step_lines(target: Chip, step: Step, has_trace: Bool) -> [u8] {
+  write = step.write
+  address = Int.of(controller.documented_address(write.bank, write.register)) else return []
+  bank = target.banks.get(write.bank) else return []
+  line = "  0x{address.hex(8)} = 0x{write.value.hex(8)}  {bank.name}.{write.register.label}\n"
+  if has_trace { line + trace_text(target, step.changes) } else { line }
+}
+
+fn summary(wiring: Wiring) -> Text {
+  steady = wiring.wires.count(wire => wire.run == wire.sleep)
+  "Replayed on the simulated controller: {(wiring.wires.size - steady).with_noun("pin", "pins")}"
+    + " switched cleanly, and {steady} held still.\n"
+}
+
+fn heading(title: Str, write_count: Int) -> Text {
+  "{title}: {write_count.with_noun("write", "writes")}\n"
+}
+
 fn sequence_text(target: Chip, title: Str, steps: [Step], has_trace: Bool) -> Text {
-  var text = "{title}: {steps.size.with_noun("write", "writes")}\n"
-  for step in steps {
+  claim result == listing(target, title, steps, has_trace)
+
+  var text = heading(title, steps.size)
+  for at, step in steps {
+    invariant text
+      == heading(title, steps.size)
+        + steps[..at].flat_map(done => step_lines(target, done, has_trace))
+
+    spec before = text
     write = step.write
     address = controller.address_of(write.bank, write.register)
     name = "{target.banks[write.bank].name}.{write.register.label}"
     text.add("  0x{address.hex(8)} = 0x{write.value.hex(8)}  {name}\n")
-    if not has_trace { continue }
-    for change in step.changes {
-      from = setting_text(target, change.pin, change.from)
-      to = setting_text(target, change.pin, change.to)
-      text.add("      {target.pin_name(change.pin)}: {from} -> {to}\n")
-    }
+    if has_trace { text.add(trace_text(target, step.changes)) }
+    prove text == before + step_lines(target, step, has_trace)
+  }
+
+  text
+}
+
+fn trace_text(target: Chip, changes: [Change]) -> Text {
+  var text = ""
+  for change in changes {
+    from = setting_text(target, change.pin, change.from)
+    to = setting_text(target, change.pin, change.to)
+    text.add("      {target.pin_name(change.pin)}: {from} -> {to}\n")
   }
 
   text

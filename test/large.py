@@ -126,3 +126,9 @@ chip = [f"bank {bank_name(bank)} 32 3.3V" for bank in range(16)]
 board = [f"request r{n} gpio 3.3V\nsignal s run=low" for n in range(513)]
 code, output = run(chip, board)
 assert code == 1 and output.startswith("These 513 requests conflict. Any 512 of them would fit.")
+
+# A report that nobody is left to read doesn't end with a verdict's exit code.
+reader, writer = os.pipe()
+os.close(reader)
+done = subprocess.run([os.environ["PROGRAM"], "chip", "board"], stdout=writer, stderr=subprocess.PIPE)
+assert done.returncode == 4 and b"the output is incomplete" in done.stderr, done
