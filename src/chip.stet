@@ -42,6 +42,21 @@ pub type Chip {
   bank_positions: Map<Text, Size> = Map(),
   mux_signals: Map<(Pin, Int), SignalName> = Map(),
 }
+  // A route only names pins that the chip has.
+  claim every _, options in @routes {
+    every route in options { is_on_chip(@banks, route.signals) }
+  }
+
+pub spec fn is_on_chip(banks: [Bank], signals: Map<Text, List<Mux>>) -> Bool {
+  every _, muxes in signals {
+    every mux in muxes { is_in_bank(banks, mux.pins) }
+  }
+}
+
+pub spec fn is_in_bank(banks: [Bank], group: BankPins) -> Bool {
+  banks.get(group.bank) is some(bank)
+    and every number in 0..32 { number < bank.size or (group.mask >> number) & 1 == 0 }
+}
 
 pub fn Chip.parse(text: Str) -> Chip {
   var chip = Chip {}
@@ -64,11 +79,18 @@ pub fn Chip.signal_at(self, pin: Pin, code: Int) -> read SignalName? {
 }
 
 pub fn Chip.whole_bank(self, bank: Size) -> BankPins {
+  claim bank < @banks.size
+  claim every pin: Pin {
+    result.has(pin) == (pin.bank == bank and pin.number < @banks[bank].size)
+  }
+
   BankPins { bank, mask: pins.mask_of_range(0, @banks[bank].size - 1) }
 }
 
 // Reads a pin (PA3), a range (PA3-7) or a whole bank (PA).
 pub fn Chip.parse_pins(self, line: Line, word: Str) -> BankPins {
+  claim if succeeds { is_in_bank(@banks, result) }
+
   name = word[..word.skip(0, letters)]
   bank = @bank_positions.get(name) else fail line.mistake("'{word}' isn't in any bank")
   if name == word { return @whole_bank(bank) }
@@ -110,6 +132,8 @@ fn Chip.add_route(edit self, line: Line) {
 
   var signals = Map<Text, List<Mux>>()
   for word in line.words[1..] {
+    invariant is_on_chip(@banks, signals)
+
     (signal, some(choices)) =
       word.cut('=') else fail line.mistake("expected SIGNAL=PIN:CODE, but found '{word}'")
     line.check_name(signal)
@@ -117,6 +141,8 @@ fn Chip.add_route(edit self, line: Line) {
 
     var muxes = List<Mux>()
     for choice in choices.split(',') {
+      invariant every listed in muxes { is_in_bank(@banks, listed.pins) }
+
       mux = @parse_mux(line, choice)
       if muxes.any(
         other => other.pins.bank == mux.pins.bank and other.pins.mask & mux.pins.mask != 0

@@ -38,3 +38,20 @@ pub spec fn is_routed(
   request.peripheral == chip.gpio
     or any mux in muxes_of(target, request, route, signal) { mux.pins.has(pin) }
 }
+
+pub spec fn has_route(target: Chip, request: Request, route: Size?) -> Bool {
+  if request.peripheral == chip.gpio { return route is none }
+  routes = target.routes.get(request.peripheral) else return false
+  route is some(position) and position < routes.size
+}
+
+// The placement would do on an otherwise empty chip, except that it may repeat a pin.
+pub spec fn is_allowed(target: Chip, request: Request, placement: Placement) -> Bool {
+  has_route(target, request, placement.route)
+    and request.voltages.has(placement.millivolts)
+    and placement.pins.size == request.signals.size
+    and every index, signal in request.signals {
+      is_usable(target, signal, placement.millivolts, placement.pins[index])
+        and is_routed(target, request, placement.route, signal, placement.pins[index])
+    }
+}
