@@ -2,8 +2,8 @@
 import ./board { Request }
 import ./budget { Budget, OutOfBudget }
 import ./chip { Bank, Chip }
-import ./layout { Placement }
-import ./search { Demand }
+import ./layout { Placement, can_fit }
+import ./search { Demand, can_meet, is_ascending, is_well_formed }
 import ./ways
 import ./wiring { Wiring, wires_the_board }
 
@@ -17,6 +17,9 @@ pub fn decide(target: Chip, requests: [Request], take budget: Budget) -> Verdict
   // A conflict is only reported if a search ended in it, and giving up only if the budget ran out.
   claim if result is :conflict(found) { was_found(found.requests) }
   claim if result is :out_of_budget { Budget.spend failed _ }
+
+  // The requests in a conflict can't all be met, on any pins and at any voltages.
+  claim if result is :conflict(found) { not can_fit(target, requests, found.requests) }
 
   // A board that fits has every signal wired as it asked.
   claim if result is :fits(found) {
@@ -48,12 +51,17 @@ fn narrow(
   take culprits: List<Size>,
   edit budget: Budget,
 ) -> Conflict {
+  proved require is_ascending(culprits) and not can_meet(demands, culprits)
+  proved require every demand in demands { is_well_formed(banks, demand) }
+  claim not can_meet(demands, result.requests)
   claim result.requests == old culprits or was_found(result.requests)
   claim result.is_minimal == Budget.spend never failed _
 
   // The culprits before this position are needed. So any smaller conflict begins with them too.
   var needed = 0
   while needed < culprits.size {
+    invariant is_ascending(culprits) and not can_meet(demands, culprits)
+
     var others = copy culprits
     _ = others.remove(needed)
     outcome = search.solve(banks, demands, others, edit budget) catch OutOfBudget {} {

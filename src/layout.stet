@@ -1,5 +1,5 @@
-// Where the chip and the board allow a request to go. The claims about both verdicts use these
-// definitions, which share no code with the search or with the check of its answer.
+// Where a request may go, and what it means for several to fit. The claims about both verdicts use
+// these definitions, which share no code with the search or with the check of its answer.
 import ./board { Request, Signal }
 import ./chip { Chip, Mux }
 import ./pins { BankPins, Pin }
@@ -54,4 +54,36 @@ pub spec fn is_allowed(target: Chip, request: Request, placement: Placement) -> 
       is_usable(target, signal, placement.millivolts, placement.pins[index])
         and is_routed(target, request, placement.route, signal, placement.pins[index])
     }
+}
+
+// Placements for some of a board's requests, by position.
+pub spec data Layout { placements: List<Placement?> }
+
+pub spec fn Layout.at(self, request: Int) -> Placement? {
+  if 0 <= request < @placements.size { @placements[request] } else { none }
+}
+
+// No pin serves two signals, and the pins in a bank agree on voltage.
+pub spec fn Layout.has_no_clash(self) -> Bool {
+  every a: Size {
+    every b: Size {
+      @at(a) is not some(first) or @at(b) is not some(second) or every i, pin in first.pins {
+        every j, other in second.pins {
+          (pin != other or (a == b and i == j))
+            and (pin.bank != other.bank or first.millivolts == second.millivolts)
+        }
+      }
+    }
+  }
+}
+
+// The requests at these positions can all be met at once.
+pub spec fn can_fit(target: Chip, requests: [Request], chosen: [Size]) -> Bool {
+  any layout: Layout {
+    layout.has_no_clash() and every position in chosen {
+      requests.get(position) is some(request)
+        and layout.at(position) is some(placement)
+        and is_allowed(target, request, placement)
+    }
+  }
 }

@@ -7,14 +7,16 @@
 //
 // Each dead end says which requests and banks are to blame. The search jumps back over any choice
 // that isn't among them, and the blame that's left when no choice remains is a conflict.
+part proofs/offers, proofs/conflicts
+
 import bitset { BitSet }
 import ./budget { Budget }
 import ./chip { Bank }
-import ./matching { Matching }
+import ./matching { Matching, is_crowd }
 import ./pins { BankPins, Pin }
 import ./voltage { Millivolts }
-import ./ways { Way }
-import ./layout { Placement }
+import ./ways { Way, any_admits }
+import ./layout { Layout, Placement, is_among }
 
 // What one request needs. It has at least one signal.
 pub data Demand { signal_count: Size, ways: List<Way> }
@@ -23,16 +25,62 @@ pub data Demand { signal_count: Size, ways: List<Way> }
 // demands that can't all be met, in the order in which they were selected.
 pub type Outcome = placed(List<Placement>) | conflict(List<Size>)
 
+// Each way has a list of pins for each signal, in banks that support the way's voltage.
+pub spec fn is_well_formed(banks: [Bank], demand: Demand) -> Bool {
+  (every way in demand.ways { way.choices.size == demand.signal_count })
+    and every placement: Placement {
+      not any_admits(demand.ways, placement) or every pin in placement.pins {
+        banks.get(pin.bank) is some(bank) and bank.voltages.has(placement.millivolts)
+      }
+    }
+}
+
+pub spec fn is_ascending(positions: [Size]) -> Bool {
+  every i in 0..positions.size {
+    every j in 0..i { positions[j] < positions[i] }
+  }
+}
+
+pub spec fn meets(layout: Layout, demands: [Demand], chosen: [Size]) -> Bool {
+  layout.has_no_clash() and every position in chosen {
+    demands.get(position) is some(demand)
+      and layout.at(position) is some(placement)
+      and any_admits(demand.ways, placement)
+  }
+}
+
+pub spec fn can_meet(demands: [Demand], chosen: [Size]) -> Bool {
+  any layout: Layout { meets(layout, demands, chosen) }
+}
+
 // Fits the demands at the selected positions. If the budget runs out, it fails and has no Outcome.
 pub fn solve(banks: [Bank], demands: [Demand], selected: [Size], edit budget: Budget) -> Outcome {
+  proved require is_ascending(selected), every demand in demands { is_well_formed(banks, demand) }
   claim fails == Budget.spend failed _
+  claim if succeeds and result is :conflict(culprits) {
+    not can_meet(demands, culprits)
+      and is_ascending(culprits)
+      and every culprit in culprits { selected.has(culprit) }
+  }
 
   var search = Search.new(banks, demands, selected)
-  for request in 0..selected.size { search.offer_pins(request, edit budget) }
+  spec problem = search.problem
+  for request in 0..selected.size {
+    invariant search.problem == problem and search.is_laid_out() and search.decisions.is_empty()
+    invariant search.is_as_decided(none)
+    invariant every done in 0..request { search.has_offered(done) }
+
+    search.offer_pins(request, edit budget)
+  }
+
   loop {
+    invariant search.problem == problem and search.is_ready()
+
     if search.matching.complete(edit budget) is some(crowd) {
       if search.backtrack(search.blame_for(crowd), edit budget) is some(blame) {
-        return :conflict(blame.requests.list().map(request => selected[request]))
+        culprits = blame.requests.list().map(request => selected[request])
+        proof blame_is_a_conflict(problem, demands, selected, blame, culprits)
+        return :conflict(culprits)
       }
     } else {
       match search.inspect(edit budget) {
@@ -79,27 +127,58 @@ type Search {
   owners: List<Size>,  // for each signal, its request
   matching: Matching,
   decisions: List<Decision> = [],
+  problem: ProofOnly<Problem>,
 }
 
 fn Search.new(chip_banks: [Bank], demands: [Demand], selected: [Size]) -> Search {
+  proved require every demand in demands { is_well_formed(chip_banks, demand) }
+  claim is_selection(result.problem, demands, selected) and result.is_laid_out()
+  claim result.decisions.is_empty() and result.is_as_decided(none)
+
   var banks = chip_banks.map(bank => BankState { voltages: bank.voltages })
   var requests = List<RequestState>(), owners = List<Size>()
   for request, position in selected {
+    invariant has_users(banks, chip_banks, requests)
+
     demand = demands[position]
     requests.push(RequestState { demand, first_signal: owners.size })
     owners.grow_by(demand.signal_count, request)
-    for way in demand.ways {
-      for groups in way.choices {
-        for group in groups {
-          edit users = banks[group.bank].users
-          if users.last() != request { users.push(request) }
-        }
-      }
-    }
+    add_user(edit banks, request, demand)
   }
 
   matching = Matching.new(owners.size, banks.size)
-  Search { requests, banks, owners, matching }
+  spec problem = Problem {
+    banks: copy chip_banks,
+    demands: requests.map(state => copy state.demand),
+    first_signals: requests.map(state => state.first_signal),
+    owners,
+    users: banks.map(state => state.users),
+  }
+
+  Search { requests, banks, owners, matching, problem: proof_only(problem) }
+}
+
+fn add_user(edit banks: [BankState], request: Size, demand: Demand) {
+  claim has_more_users(banks, old banks) and lists_user(banks, request, demand.ways)
+
+  for position, way in demand.ways {
+    invariant has_more_users(banks, old banks)
+      and lists_user(banks, request, demand.ways[..position])
+
+    spec before_way = banks
+    for signal, groups in way.choices {
+      invariant has_more_users(banks, before_way)
+      invariant every done in way.choices[..signal] { are_used_by(banks, request, done) }
+
+      spec before_signal = banks
+      for at, group in groups {
+        invariant has_more_users(banks, before_signal) and are_used_by(banks, request, groups[..at])
+
+        edit users = banks[group.bank].users
+        if users.last() != request { users.push(request) }
+      }
+    }
+  }
 }
 
 inline fn RequestState.is_open_to(self, way: Size) -> Bool { @way is none or @way == way }
@@ -110,6 +189,13 @@ inline fn BankState.is_open_to(self, millivolts: Millivolts) -> Bool {
 
 // Tells the matching which pins the request's signals may take, under the choices made so far.
 fn Search.offer_pins(edit self, request: Size, edit budget: Budget) {
+  proved require @is_laid_out()
+  claim @is_laid_out()
+  claim if succeeds { @has_offered(request) }
+  claim every other in 0..@requests.size {
+    other == request or not (old self).has_offered(other) or @has_offered(other)
+  }
+
   state = @requests[request]
   budget.spend(state.demand.signal_count)
   var offered = List<BankPins>()
@@ -128,6 +214,11 @@ fn Search.offer_pins(edit self, request: Size, edit budget: Budget) {
 
 // Makes a choice, or reopens it if the option is none.
 fn Search.set(edit self, choice: Choice, option: Size?, edit budget: Budget) {
+  proved require @is_laid_out() and @has_offered_all() and @is_as_decided(choice)
+  claim if succeeds {
+    @is_laid_out() and @has_offered_all() and @is_as_decided(choice) and @is_set_to(choice, option)
+  }
+
   match choice {
     :way(request) => {
       @requests[request].way = option
@@ -135,30 +226,69 @@ fn Search.set(edit self, choice: Choice, option: Size?, edit budget: Budget) {
     }
     :supply(bank) => {
       @banks[bank].supply = option.map(position => @banks[bank].voltages[position])
-      for at in 0..@banks[bank].users.size { @offer_pins(@banks[bank].users[at], edit budget) }
+      proof others_are_still_offered(old self, self, bank)
+      for at in 0..@banks[bank].users.size {
+        invariant @is_laid_out()
+        invariant every request in 0..@requests.size {
+          @has_offered(request)
+            or any later in at..@banks[bank].users.size { @banks[bank].users[later] == request }
+        }
+
+        @offer_pins(@banks[bank].users[at], edit budget)
+      }
     }
   }
 }
 
 fn Search.decide(edit self, take decision: Decision, edit budget: Budget) {
+  proved require @is_laid_out() and @has_offered_all() and @is_as_decided(decision.choice)
+  proved require are_justified(@problem, @decisions)
+  proved require rules_out_options(
+    @problem, decision.blame, @decisions, decision.choice, decision.option,
+  )
+  claim if succeeds { @is_ready() }
+
   @set(decision.choice, decision.option, edit budget)
   @decisions.push(decision)
 }
 
 // A crowd is the fault of its own requests, and of each bank whose voltage keeps it from a pin.
 fn Search.blame_for(edit self, crowd: [Size]) -> Blame {
+  proved require @is_ready() and is_crowd(crowd, @matching.choices, @matching.assigned)
+  claim @is_ready() and rules_out(@problem, result, @decisions)
+
   var blame = Blame {}
-  for signal in crowd {
+  for at, signal in crowd {
+    invariant every done in crowd[..at] { @accounts_for(blame, done) }
+
+    spec earlier = blame
     state = @requests[@owners[signal]]
     blame.requests.add(@owners[signal])
     for position, way in state.demand.ways {
+      invariant includes(blame, earlier) and blame.requests.has(@owners[signal])
+      invariant every tried, done in state.demand.ways[..position] {
+        (state.way is some(other) and other != tried)
+          or (done.choices.get(signal - state.first_signal) is some(groups)
+            and has_closed_banks(blame.banks, groups, done.millivolts, @supplies()))
+      }
+
       if not state.is_open_to(position) { continue }
-      for group in way.choices[signal - state.first_signal] {
+      spec before = blame
+      for index, group in way.choices[signal - state.first_signal] {
+        invariant includes(blame, before)
+        invariant has_closed_banks(
+          blame.banks,
+          way.choices[signal - state.first_signal][..index],
+          way.millivolts,
+          @supplies(),
+        )
+
         if not @banks[group.bank].is_open_to(way.millivolts) { blame.banks.add(group.bank) }
       }
     }
   }
 
+  proof crowd_is_to_blame(self, blame, crowd)
   for request in blame.requests.iter() { @requests[request].dead_ends += 1 }
   for bank in blame.banks.iter() { @banks[bank].dead_ends += 1 }
   blame
@@ -167,15 +297,24 @@ fn Search.blame_for(edit self, crowd: [Size]) -> Blame {
 // Moves on to the next option of the latest choice that's to blame. If there's no such option, it
 // returns the blame, which then holds whatever is chosen.
 fn Search.backtrack(edit self, take blame: Blame, edit budget: Budget) -> Blame? {
+  proved require @is_ready() and rules_out(@problem, blame, @decisions)
+  claim if succeeds {
+    if result is some(left) { rules_out(@problem, left, []) } else { @is_ready() }
+  }
+
   while @decisions.pop() is some(decision) {
+    invariant @is_ready() and rules_out(@problem, blame, @decisions)
+
     (is_blamed, option_count) = match decision.choice {
       :way(request) => (blame.requests.has(request), @requests[request].demand.ways.size)
       :supply(bank) => (blame.banks.has(bank), @banks[bank].voltages.size)
     }
 
     if is_blamed {
+      spec latest = blame
       blame.requests.add_all(decision.blame.requests)
       blame.banks.add_all(decision.blame.banks)
+      proof one_more_option_fails(@problem, latest, blame, @decisions, decision)
       if decision.option + 1 < option_count {
         @decide(
           Decision { choice: decision.choice, option: decision.option + 1, blame },
@@ -183,6 +322,10 @@ fn Search.backtrack(edit self, take blame: Blame, edit budget: Budget) -> Blame?
         )
         return none
       }
+
+      proof every_option_fails(@problem, blame, @decisions, decision.choice, decision.option + 1)
+    } else {
+      proof jump_is_safe(@problem, blame, @decisions, decision)
     }
 
     @set(decision.choice, none, edit budget)
