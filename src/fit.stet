@@ -1,9 +1,11 @@
 // Decides whether a board fits a chip, and if it doesn't, narrows down why.
+part proofs/fit
+
 import ./board { Request }
 import ./budget { Budget, OutOfBudget }
 import ./chip { Bank, Chip }
-import ./layout { Placement, can_fit }
-import ./search { Demand, can_meet, is_ascending, is_well_formed }
+import ./layout { Layout, Placement, can_fit }
+import ./search { Demand, can_meet, is_ascending, is_well_formed, meets }
 import ./ways
 import ./wiring { Wiring, wires_the_board }
 
@@ -20,6 +22,13 @@ pub fn decide(target: Chip, requests: [Request], take budget: Budget) -> Verdict
 
   // The requests in a conflict can't all be met, on any pins and at any voltages.
   claim if result is :conflict(found) { not can_fit(target, requests, found.requests) }
+
+  // If it's called minimal, then without any one of its requests, the others fit.
+  claim if result is :conflict(found) and found.is_minimal {
+    every dropped in found.requests {
+      can_fit(target, requests, found.requests.filter(other => other != dropped))
+    }
+  }
 
   // A board that fits has every signal wired as it asked.
   claim if result is :fits(found) {
@@ -54,6 +63,10 @@ fn narrow(
   proved require is_ascending(culprits) and not can_meet(demands, culprits)
   proved require every demand in demands { is_well_formed(banks, demand) }
   claim not can_meet(demands, result.requests)
+  claim if result.is_minimal {
+    every dropped in result.requests { is_needed(demands, result.requests, dropped) }
+  }
+
   claim result.requests == old culprits or was_found(result.requests)
   claim result.is_minimal == Budget.spend never failed _
 
@@ -61,6 +74,8 @@ fn narrow(
   var needed = 0
   while needed < culprits.size {
     invariant is_ascending(culprits) and not can_meet(demands, culprits)
+    invariant 0 <= needed <= culprits.size
+    invariant every kept in culprits[..needed] { is_needed(demands, culprits, kept) }
 
     var others = copy culprits
     _ = others.remove(needed)
@@ -69,8 +84,14 @@ fn narrow(
     }
 
     match outcome {
-      :placed(_) => needed += 1
-      :conflict(fewer) => culprits = fewer
+      :placed(_) => {
+        proof rest_can_be_met(demands, culprits, others, culprits[needed])
+        needed += 1
+      }
+      :conflict(fewer) => {
+        proof needed_ones_stay(demands, culprits, fewer, needed)
+        culprits = fewer
+      }
     }
   }
 

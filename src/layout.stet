@@ -59,6 +59,10 @@ pub spec fn is_allowed(target: Chip, request: Request, placement: Placement) -> 
 // Placements for some of a board's requests, by position.
 pub spec data Layout { placements: List<Placement?> }
 
+pub spec fn Layout.of(placements: [Placement]) -> Layout {
+  Layout { placements: placements.map(placement => some(placement)) }
+}
+
 pub spec fn Layout.at(self, request: Int) -> Placement? {
   if 0 <= request < @placements.size { @placements[request] } else { none }
 }

@@ -7,7 +7,7 @@
 //
 // Each dead end says which requests and banks are to blame. The search jumps back over any choice
 // that isn't among them, and the blame that's left when no choice remains is a conflict.
-part proofs/offers, proofs/conflicts
+part proofs/offers, proofs/conflicts, proofs/placements
 
 import bitset { BitSet }
 import ./budget { Budget }
@@ -53,6 +53,15 @@ pub spec fn can_meet(demands: [Demand], chosen: [Size]) -> Bool {
   any layout: Layout { meets(layout, demands, chosen) }
 }
 
+// Each placement follows a way of the demand that was selected there, and no two of them clash.
+pub spec fn places(placements: [Placement], demands: [Demand], selected: [Size]) -> Bool {
+  placements.size == selected.size
+    and Layout.of(placements).has_no_clash()
+    and every request, position in selected {
+      demands.get(position) is some(demand) and any_admits(demand.ways, placements[request])
+    }
+}
+
 // Fits the demands at the selected positions. If the budget runs out, it fails and has no Outcome.
 pub fn solve(banks: [Bank], demands: [Demand], selected: [Size], edit budget: Budget) -> Outcome {
   proved require is_ascending(selected), every demand in demands { is_well_formed(banks, demand) }
@@ -61,6 +70,10 @@ pub fn solve(banks: [Bank], demands: [Demand], selected: [Size], edit budget: Bu
     not can_meet(demands, culprits)
       and is_ascending(culprits)
       and every culprit in culprits { selected.has(culprit) }
+  }
+
+  claim if succeeds and result is :placed(found) {
+    places(found, demands, selected) and can_meet(demands, selected)
   }
 
   var search = Search.new(banks, demands, selected)
@@ -84,7 +97,11 @@ pub fn solve(banks: [Bank], demands: [Demand], selected: [Size], edit budget: Bu
       }
     } else {
       match search.inspect(edit budget) {
-        :settled(ways) => return :placed(search.placements(ways))
+        :settled(ways) => {
+          placements = search.placements(ways)
+          proof placing_meets(placements, demands, selected)
+          return :placed(placements)
+        }
         :straddles(choice) =>
           search.decide(Decision { choice, option: 0, blame: Blame {} }, edit budget)
       }
@@ -337,9 +354,14 @@ fn Search.backtrack(edit self, take blame: Blame, edit budget: Budget) -> Blame?
 // Sees whether the matched pins are a real answer. If they straddle several choices, it picks the
 // one that has been in the most dead ends, so that the hard part of a board is tried first.
 fn Search.inspect(self, edit budget: Budget) -> Inspection {
+  proved require @is_laid_out()
+  claim if succeeds and result is :settled(found) { @is_settled(found) }
+
   budget.spend(@owners.size)
   var supplies = @banks.map(bank => bank.supply), ways = List<Size>(), hardest: Choice? = none
   for request in 0..@requests.size {
+    invariant hardest is not none or (ways.size == request and @are_pencilled(ways, supplies))
+
     match @settle(request, edit supplies) {
       :follows(way) => ways.push(way)
       :straddles(choice) => if hardest is not some(other)
@@ -357,9 +379,15 @@ type Settling = follows(way: Size) | straddles(Choice)
 // Looks for a way that the request's pins follow, at a voltage that agrees with the supplies that
 // earlier requests have pencilled in, and pencils in its own. A choice that it returns is open.
 fn Search.settle(self, request: Size, edit supplies: [Millivolts?]) -> Settling {
+  proved require @is_laid_out()
+  claim keeps_supplies(supplies, old supplies)
+  claim if result is :follows(found) { @is_pencilled(request, found, supplies) }
+
   state = @requests[request]
   var straddled = Choice.way(request)
   for position, way in state.demand.ways {
+    invariant supplies == old supplies
+
     if not state.is_open_to(position) or not @follows(state, way) { continue }
     if @clashing_bank(state, way, supplies) is some(bank) {
       straddled = :supply(bank)
@@ -367,6 +395,17 @@ fn Search.settle(self, request: Size, edit supplies: [Millivolts?]) -> Settling 
     }
 
     for signal in 0..state.demand.signal_count {
+      invariant keeps_supplies(supplies, old supplies)
+      invariant every bank, supply in supplies {
+        supply == (old supplies)[bank] or supply == way.millivolts
+      }
+
+      invariant every done in 0..signal {
+        @pin_at(state.first_signal + done) is some(pin)
+          and pin.bank < supplies.size
+          and supplies[pin.bank] == way.millivolts
+      }
+
       supplies[@pin_of(state, signal).bank] = way.millivolts
     }
 
@@ -377,6 +416,12 @@ fn Search.settle(self, request: Size, edit supplies: [Millivolts?]) -> Settling 
 }
 
 fn Search.follows(self, state: RequestState, way: Way) -> Bool {
+  claim if result {
+    every signal, groups in way.choices {
+      @pin_at(state.first_signal + signal) is some(pin) and is_among(pin, groups)
+    }
+  }
+
   for signal, groups in way.choices {
     pin = @pin_of(state, signal)
     if not @banks[pin.bank].is_open_to(way.millivolts) or not groups.any(group => group.has(pin)) {
@@ -388,6 +433,13 @@ fn Search.follows(self, state: RequestState, way: Way) -> Bool {
 }
 
 fn Search.clashing_bank(self, state: RequestState, way: Way, supplies: [Millivolts?]) -> Size? {
+  claim if result is none {
+    every signal in 0..state.demand.signal_count {
+      @pin_at(state.first_signal + signal) is some(pin)
+        and not is_closed(supplies, pin.bank, way.millivolts)
+    }
+  }
+
   for signal in 0..state.demand.signal_count {
     bank = @pin_of(state, signal).bank
     if supplies[bank] is some(supply) and supply != way.millivolts { return bank }
@@ -408,10 +460,20 @@ inline fn Search.pin_of(self, state: RequestState, signal: Size) -> Pin {
 }
 
 fn Search.placements(self, ways: [Size]) -> List<Placement> {
-  List.filled_by(@requests.size, request => {
-    state = @requests[request]
-    way = state.demand.ways[ways[request]]
-    pins = List.filled_by(state.demand.signal_count, signal => @pin_of(state, signal))
-    Placement { route: way.route, millivolts: way.millivolts, pins }
-  })
+  proved require @is_laid_out() and @is_settled(ways)
+  claim result.size == @requests.size and Layout.of(result).has_no_clash()
+  claim every request, demand in @problem.demands { any_admits(demand.ways, result[request]) }
+
+  placements = List.filled_by(@requests.size, request => @placement(Size(request), ways[request]))
+  proof settled_pins_are_valid(self, ways, placements)
+  placements
+}
+
+fn Search.placement(self, request: Size, position: Size) -> Placement {
+  claim @is_placement(request, position, result)
+
+  state = @requests[request]
+  way = state.demand.ways[position]
+  pins = List.filled_by(state.demand.signal_count, signal => @pin_of(state, signal))
+  Placement { route: way.route, millivolts: way.millivolts, pins }
 }
