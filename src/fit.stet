@@ -35,6 +35,9 @@ pub fn decide(target: Chip, requests: [Request], take budget: Budget) -> Verdict
     any placements: List<Placement> { wires_the_board(target, requests, placements, found.wires) }
   }
 
+  // The search's answer always passes its check, so the panic below is never reached.
+  claim Wiring.check never failed
+
   demands = requests.map(request => Demand {
     signal_count: request.signals.size,
     ways: ways.of(target, request),

@@ -91,3 +91,10 @@ pub spec fn can_fit(target: Chip, requests: [Request], chosen: [Size]) -> Bool {
     }
   }
 }
+
+// There's a placement for each request, and together they meet the whole board.
+pub spec fn is_solution(target: Chip, requests: [Request], placements: [Placement]) -> Bool {
+  placements.size == requests.size
+    and Layout.of(placements).has_no_clash()
+    and every position, request in requests { is_allowed(target, request, placements[position]) }
+}

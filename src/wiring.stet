@@ -2,7 +2,7 @@
 // a Wiring, which can't be made without passing the checks here.
 import ./board { Mode, Request, Signal }
 import ./chip { Chip, Mux, MuxCode, Setting }
-import ./layout { Placement, is_routed, is_usable, muxes_of }
+import ./layout { Layout, Placement, is_routed, is_solution, is_usable, muxes_of }
 import ./pins { Pin }
 import ./voltage { Millivolts }
 
@@ -89,6 +89,7 @@ pub type Flaw = missing_pins | unavailable_pin | unavailable_voltage | shared_pi
 // Checks a placement for each request against the chip and the board, and against the others.
 pub fn Wiring.check(target: Chip, requests: [Request], placements: [Placement]) -> Wiring {
   claim if succeeds { wires_the_board(target, requests, placements, result.wires) }
+  claim if is_solution(target, requests, placements) { succeeds }
 
   if placements.size != requests.size { fail Flaw.missing_pins }
 
@@ -134,6 +135,7 @@ pub fn Wiring.check(target: Chip, requests: [Request], placements: [Placement]) 
     }
   }
 
+  proof solution_has_no_clash(target, requests, placements, wires)
   Wiring.of(wires)
 }
 
@@ -188,5 +190,23 @@ fn setting_for(mode: Mode, code: MuxCode?) -> Setting {
     :low => :low
     :high => :high
     :on(pull) => :peripheral(code else panic("the board's parser refuses 'on' for gpio"), pull)
+  }
+}
+
+proof fn solution_has_no_clash(
+  target: Chip,
+  requests: [Request],
+  placements: [Placement],
+  wires: [Wire],
+) {
+  require wires_the_board(target, requests, placements, wires)
+  claim if is_solution(target, requests, placements) {
+    no_pin_is_shared(wires) and banks_agree(wires)
+  }
+
+  prove every wire in wires {
+    Layout.of(placements).at(wire.request) is some(placement)
+      and placement.pins.get(wire.signal) == wire.pin
+      and placement.millivolts == wire.millivolts
   }
 }
