@@ -1,5 +1,6 @@
 // These tests run the real main on a simulated machine.
 import server/scenarios { CommandResult, run_command, write_file }
+import ./worlds { World }
 
 const chip_text = """
   bank PA 4 1.8V 3.3V
@@ -155,6 +156,65 @@ test "the README's examples" with scenarios {
       .ends_with("6 pins switched cleanly, and 4 held still.\n")
     write_file("board", doorbell)
     expect run_command("chip board").stdout.starts_with("These 4 requests conflict. Any 3")
+  })
+}
+
+// Requests and banks that come before a world's own, and have nothing to do with them. There are
+// too many for one word of a set, and each request leaves the search a route to choose.
+fn padding() -> (Text, Text) {
+  var chip_lines = "", board_lines = ""
+  for n in 0..70 {
+    bank = "F{"X".repeat(n)}"
+    chip_lines.add("bank {bank} 4 1.8V 3.3V\n")
+    chip_lines.add("route f{n} x={bank}0:3 y={bank}3:3\nroute f{n} x={bank}2:3 y={bank}1:3\n")
+    chip_lines.add("route g{n} x={bank}0:4,{bank}2:4\n")
+    board_lines.add("request g{n} g{n} 3.3V\nsignal x\n")
+    board_lines.add("request f{n} f{n} 1.8V 3.3V\nsignal x\nsignal y\n")
+  }
+
+  (chip_lines, board_lines)
+}
+
+fn check_conflict(world: World, lines: [Str]) {
+  listed = lines.filter(line => line.contains(", line ")).map(line => {
+    Size(line.cut(' ').0.strip_prefix("r")?.to_int() else panic("it blames the padding: {line}"))
+  })
+
+  expect lines[0]
+    == if listed.size == 1 {
+      "This request can't be met, even by itself."
+    } else {
+      "These {listed.size} requests conflict. Any {listed.size - 1} of them would fit."
+    }
+
+  expect not world.can_fit(listed)
+  expect listed.all(dropped => world.can_fit(listed.filter(r => r != dropped)))
+}
+
+// This covers what the proofs start from and end at: reading the files, and wording the answer.
+test "on wide banks and a long board, the report is true of the files" with scenarios {
+  set_time_limit(120s)
+  with_tool(() => {
+    (chip_padding, board_padding) = padding()
+    var fitted = 0, conflicts = 0
+    for seed in 0..200 {
+      world = World.spread(u64(seed))
+      write_file("chip", chip_padding + (world.chip_text() else continue))
+      write_file("board", board_padding + world.board_text())
+      ran = run_command("chip board")
+      if world.can_fit(List.filled_by(world.requests.size, r => Size(r))) {
+        expect ran.exit_code == 0
+        table = ran.stdout.cut_text("\n\n").0.lines()
+        world.check_table(table[1..].filter(line => not line.starts_with("F")))
+        fitted += 1
+      } else {
+        expect ran.exit_code == 1
+        check_conflict(world, ran.stdout.lines())
+        conflicts += 1
+      }
+    }
+
+    expect fitted > 50 and conflicts > 50
   })
 }
 

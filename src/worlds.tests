@@ -18,12 +18,29 @@ pub data WorldRequest {
   signals: List<WorldSignal>,
 }
 
-pub data World { bank_voltages: List<List<Int>>, requests: List<WorldRequest> }
+// If there are `numbers`, each bank has 32 pins, and these are the ones that the world uses.
+pub data World {
+  bank_voltages: List<List<Int>>,
+  requests: List<WorldRequest>,
+  numbers: List<Int>? = none,
+}
 
 pub fn World.new(seed: u64) -> World {
   var rng = random.new(seed)
   bank_voltages = List.filled_by(3, _ => some_of(edit rng, 3, rng.between(2, 3)))
   World { bank_voltages, requests: List.filled_by(rng.between(2, 6), _ => new_request(edit rng)) }
+}
+
+// Scatters the world's pins over whole banks, always with the lowest and the highest bit.
+pub fn World.spread(seed: u64) -> World {
+  var rng = random.new(seed), numbers = List<Int>()
+  for _ in bank_names {
+    var picked = some_of(edit rng, 30, 2).map(n => n + 1) + [0, 31]
+    rng.shuffle(edit picked)
+    numbers.append(picked)
+  }
+
+  World { ..World.new(seed), numbers }
 }
 
 fn some_of(edit rng: Rng, limit: Int, count: Int) -> List<Int> {
@@ -51,7 +68,10 @@ fn new_mode(edit rng: Rng, is_gpio: Bool) -> Text {
   if is_gpio or rng.chance(0.5) { gpio_modes[rng.below(7)] } else { peripheral_modes[rng.below(3)] }
 }
 
-pub fn pin_name(pin: Int) -> Text { "{bank_names[pin / bank_size]}{pin % bank_size}" }
+fn World.pin_name(self, pin: Int) -> Text {
+  number = if @numbers is some(numbers) { numbers[pin] } else { pin % bank_size }
+  "{bank_names[pin / bank_size]}{number}"
+}
 
 fn voltages_text(voltages: [Int]) -> Text { voltages.map(v => "{voltage_names[v]}").join(" ") }
 
@@ -60,7 +80,8 @@ fn voltages_text(voltages: [Int]) -> Text { voltages.map(v => "{voltage_names[v]
 pub fn World.chip_text(self) -> Text? {
   var text = "", next_code = List.filled(pin_count, 3)
   for bank, voltages in @bank_voltages {
-    text.add("bank {bank_names[bank]} {bank_size} {voltages_text(voltages)}\n")
+    size = if @numbers is none { bank_size } else { 32 }
+    text.add("bank {bank_names[bank]} {size} {voltages_text(voltages)}\n")
   }
 
   for r, request in @requests {
@@ -77,7 +98,7 @@ pub fn World.chip_text(self) -> Text? {
         for at, pin in pins {
           if next_code[pin] > 15 { return none }
           text.add(if at == 0 { " s{s}=" } else { "," })
-          text.add("{pin_name(pin)}:{next_code[pin]}")
+          text.add("{@pin_name(pin)}:{next_code[pin]}")
           next_code[pin] += 1
         }
       }
@@ -96,8 +117,8 @@ pub fn World.board_text(self) -> Text {
     text.add("request r{r} {peripheral} {voltages_text(request.voltages)}\n")
     for s, signal in request.signals {
       text.add("signal s{s} run={signal.run} sleep={signal.sleep}")
-      if signal.allowed.size < pin_count {
-        text.add(" pins={signal.allowed.map(pin => pin_name(pin)).join(",")}")
+      if signal.allowed.size < pin_count or @numbers is not none {
+        text.add(" pins={signal.allowed.map(pin => @pin_name(pin)).join(",")}")
       }
 
       text.add("\n")
@@ -105,6 +126,32 @@ pub fn World.board_text(self) -> Text {
   }
 
   text
+}
+
+// Expects a report's table of pins to have a row for each signal, as the world allows.
+pub fn World.check_table(self, lines: [Str]) {
+  rows = lines.map(line => line.words().list())
+  var taken = Set<Int>(), supplies = Map<Int, Int>()
+  expect rows.size == @requests.sum(request => request.signals.size)
+  for r, request in @requests {
+    var pins = List<Int>(), voltages = Set<Int>()
+    for s, signal in request.signals {
+      row = rows.first_where(row => row[2] == "r{r}.s{s}") else panic("r{r}.s{s} has no row")
+      pin = signal.allowed.first_where(pin => @pin_name(pin) == row[0]) else panic("a stray pin")
+      voltage = voltage_names.find_where(name => name == row[1]) else panic("a stray voltage")
+      expect taken.add(pin) and supplies.get_or_insert(pin / bank_size, voltage) == voltage
+      expect request.voltages.has(voltage) and @bank_voltages[pin / bank_size].has(voltage)
+      expect row[3] == signal.run.replace("on", "p{r}.s{s}")
+      sleep = if signal.sleep == signal.run { "same" } else { signal.sleep }
+      expect row[4] == sleep.replace("on", "p{r}.s{s}")
+      pins.push(pin)
+      voltages.add(voltage)
+    }
+
+    expect voltages.size == 1
+    expect request.routes.is_empty()
+      or request.routes.any(route => every s, pin in pins { route[s].has(pin) })
+  }
 }
 
 // Tries every voltage for each bank, every route and voltage for each request, and every pin.
