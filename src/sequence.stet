@@ -245,7 +245,11 @@ pub spec fn goes_straight(
 // else.
 pub spec fn is_fair_move(before: Setting?, after: Setting?, start: Setting, goal: Setting) -> Bool {
   if after == before or after == goal { return true }
-  pull = goal.pull() else return false
+  pull = match goal {
+    :off(wanted) | :input(wanted) | :peripheral(_, wanted) => wanted
+    :low | :high => return false
+  }
+
   before == start and match start {
     :off(_) => after == Setting.off(pull)
     :input(_) => after == Setting.input(pull)
