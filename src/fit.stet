@@ -77,7 +77,8 @@ fn narrow(
   var needed = 0
   while needed < culprits.size {
     invariant is_ascending(culprits) and not can_meet(demands, culprits)
-    invariant 0 <= needed <= culprits.size
+
+    // Without any one of those, the rest can be met.
     invariant every kept in culprits[..needed] { is_needed(demands, culprits, kept) }
 
     var others = copy culprits

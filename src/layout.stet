@@ -1,5 +1,6 @@
 // Where a request may go, and what it means for several to fit. The claims about both verdicts use
-// these definitions, which share no code with the search or with the check of its answer.
+// these definitions, which share only `BankPins.has` with the code, and that has a claim of its
+// own.
 import ./board { Request, Signal }
 import ./chip { Chip, Mux }
 import ./pins { BankPins, Pin }

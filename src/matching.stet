@@ -103,7 +103,6 @@ fn Matching.place(edit self, newcomer: Size) -> Bool {
   @visits.push(Visit { signal: newcomer, asked_by: none })
   var at = 0
   while at < @visits.size {
-    invariant 0 <= at <= @visits.size and @assigned == old @assigned
     invariant is_walk(newcomer, @visits, @visited, @assigned)
     invariant every done in @visits[..at] {
       done.signal < @choices.size and are_marked(@visited, @choices[done.signal])
@@ -115,24 +114,17 @@ fn Matching.place(edit self, newcomer: Size) -> Bool {
       return true
     }
 
-    spec visits = @visits
-    spec visited = @visited
     for position, group in @choices[signal] {
-      invariant is_walk(newcomer, @visits, @visited, @assigned)
-      invariant visits.is_prefix_of(@visits) and has_all_marks(@visited, visited)
       invariant are_marked(@visited, @choices[signal][..position])
 
-      spec marked = @visited
       var unvisited = group.mask & ~@visited[group.bank]
       while unvisited != 0 {
         invariant is_walk(newcomer, @visits, @visited, @assigned)
-        invariant visits.is_prefix_of(@visits) and has_all_marks(@visited, marked)
         invariant group.bank < @visited.size and unvisited == group.mask & ~@visited[group.bank]
 
         pin = Pin { bank: group.bank, number: unvisited.trailing_zeros() }
         proof lowest_bit_is_marked(group.mask, @visited[group.bank], pin.number)
         prove group.has(pin) and not is_marked(@visited, pin) and is_marked(@taken, pin)
-        spec earlier = @visits
         spec earlier_marks = @visited
         @visits.push(Visit { signal: @holders[pin.bank][pin.number], asked_by: at })
         @visited[pin.bank] |= pin.bit()
@@ -141,8 +133,6 @@ fn Matching.place(edit self, newcomer: Size) -> Bool {
           is_marked(@visited, other) == (other == pin or is_marked(earlier_marks, other))
         }
       }
-
-      prove every pin: Pin { not group.has(pin) or is_marked(@visited, pin) }
     }
 
     at += 1
@@ -159,9 +149,7 @@ fn Matching.free_pin(self, signal: Size) -> Pin? {
     are_marked(@taken, @choices[signal])
   }
 
-  for at, group in @choices[signal] {
-    invariant are_marked(@taken, @choices[signal][..at])
-
+  for group in @choices[signal] {
     free = group.mask & ~@taken[group.bank]
     if free != 0 {
       return Pin { bank: group.bank, number: free.trailing_zeros() }

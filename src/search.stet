@@ -12,11 +12,11 @@ part proofs/offers, proofs/conflicts, proofs/placements
 import bitset { BitSet }
 import ./budget { Budget }
 import ./chip { Bank }
+import ./layout { Layout, Placement, is_among }
 import ./matching { Matching, is_crowd }
 import ./pins { BankPins, Pin }
 import ./voltage { Millivolts }
 import ./ways { Way, any_admits }
-import ./layout { Layout, Placement, is_among }
 
 // What one request needs. It has at least one signal.
 pub data Demand { signal_count: Size, ways: List<Way> }
@@ -183,9 +183,8 @@ fn add_user(edit banks: [BankState], request: Size, demand: Demand) {
       and lists_user(banks, request, demand.ways[..position])
 
     spec before_way = banks
-    for signal, groups in way.choices {
+    for groups in way.choices {
       invariant has_more_users(banks, before_way)
-      invariant every done in way.choices[..signal] { are_used_by(banks, request, done) }
 
       spec before_signal = banks
       for at, group in groups {
@@ -276,6 +275,7 @@ fn Search.blame_for(edit self, crowd: [Size]) -> Blame {
 
   var blame = Blame {}
   for at, signal in crowd {
+    // The blame has all that keeps each signal so far from other pins.
     invariant every done in crowd[..at] { @accounts_for(blame, done) }
 
     spec earlier = blame
@@ -386,8 +386,6 @@ fn Search.settle(self, request: Size, edit supplies: [Millivolts?]) -> Settling 
   state = @requests[request]
   var straddled = Choice.way(request)
   for position, way in state.demand.ways {
-    invariant supplies == old supplies
-
     if not state.is_open_to(position) or not @follows(state, way) { continue }
     if @clashing_bank(state, way, supplies) is some(bank) {
       straddled = :supply(bank)
@@ -396,15 +394,6 @@ fn Search.settle(self, request: Size, edit supplies: [Millivolts?]) -> Settling 
 
     for signal in 0..state.demand.signal_count {
       invariant keeps_supplies(supplies, old supplies)
-      invariant every bank, supply in supplies {
-        supply == (old supplies)[bank] or supply == way.millivolts
-      }
-
-      invariant every done in 0..signal {
-        @pin_at(state.first_signal + done) is some(pin)
-          and pin.bank < supplies.size
-          and supplies[pin.bank] == way.millivolts
-      }
 
       supplies[@pin_of(state, signal).bank] = way.millivolts
     }

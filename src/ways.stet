@@ -32,15 +32,8 @@ pub fn of(target: Chip, request: Request) -> List<Way> {
   var ways = List<Way>()
   route_count = if request.is_gpio() { 1 } else { target.routes[request.peripheral].size }
   for position in 0..route_count {
-    invariant every way in ways { way.choices.size == request.signals.size }
-    invariant every placement: Placement {
-      any_admits(ways, placement)
-        == (is_allowed(target, request, placement) and (placement.route else 0) < position)
-    }
-
     route: Size? = if request.is_gpio() { none } else { position }
     for at, millivolts in request.voltages {
-      invariant every way in ways { way.choices.size == request.signals.size }
       invariant every placement: Placement {
         any_admits(ways, placement)
           == (is_allowed(target, request, placement)
@@ -50,12 +43,6 @@ pub fn of(target: Chip, request: Request) -> List<Way> {
 
       choices =
         request.signals.map(signal => usable_pins(target, request, route, millivolts, signal))
-      prove every placement: Placement {
-        Way { route, millivolts, choices }.admits(placement)
-          == (is_allowed(target, request, placement)
-            and placement.route == route
-            and placement.millivolts == millivolts)
-      }
 
       if choices.all(groups => not groups.is_empty()) {
         ways.push(Way { route, millivolts, choices })

@@ -130,5 +130,6 @@ assert code == 1 and output.startswith("These 513 requests conflict. Any 512 of 
 # A report that nobody is left to read doesn't end with a verdict's exit code.
 reader, writer = os.pipe()
 os.close(reader)
-done = subprocess.run([os.environ["PROGRAM"], "chip", "board"], stdout=writer, stderr=subprocess.PIPE)
+command = [os.environ["PROGRAM"], "chip", "board"]
+done = subprocess.run(command, stdout=writer, stderr=subprocess.PIPE, timeout=120)
 assert done.returncode == 4 and b"the output is incomplete" in done.stderr, done

@@ -123,10 +123,6 @@ proof fn takes_an_open_way(search: Search, blame: Blame, layout: Layout, request
       (search.requests[request].way is not some(other) or other == position)
         and way.admits(placement)
     }
-
-  if search.requests[request].way is some(option) {
-    prove agrees(search.problem, layout, :way(request), option)
-  }
 }
 
 proof fn blamed_bank_is_open(
@@ -152,32 +148,14 @@ proof fn takes_an_offered_pin(search: Search, blame: Blame, layout: Layout, sign
   spec request = search.owners[signal]
   spec state = search.requests[request]
   spec index = signal - state.first_signal
-  prove 0 <= index < state.demand.signal_count
   prove search.has_offered(request)
-  prove offers(
-    search.matching.choices[signal],
-    index,
-    state.demand.ways,
-    state.way,
-    search.supplies(),
-  )
   takes_an_open_way(search, blame, layout, request)
   if layout.at(request) is some(placement) {
-    prove index < placement.pins.size
     spec taken = placement.pins[index]
-    prove pin_in(search.problem, layout, signal) == taken
     if blame.banks.has(taken.bank) {
       blamed_bank_is_open(search, blame, layout, request, placement, taken)
     }
-
-    prove is_among(taken, search.matching.choices[signal])
   }
-}
-
-proof fn signals_take_other_pins(problem: Problem, layout: Layout, a: Size, b: Size) {
-  require is_valid(problem, layout), a != b
-  claim pin_in(problem, layout, a) is none
-    or pin_in(problem, layout, a) != pin_in(problem, layout, b)
 }
 
 proof fn crowd_is_short(search: Search, blame: Blame, crowd: [Size], layout: Layout) {
@@ -192,14 +170,6 @@ proof fn crowd_is_short(search: Search, blame: Blame, crowd: [Size], layout: Lay
         and held.has(pin_in(search.problem, layout, signal))
     } by {
       takes_an_offered_pin(search, blame, layout, signal)
-    }
-
-    prove every i in 0..crowd.size {
-      every j in 0..i {
-        pin_in(search.problem, layout, crowd[i]) != pin_in(search.problem, layout, crowd[j])
-      }
-    } by {
-      signals_take_other_pins(search.problem, layout, crowd[i], crowd[j])
     }
 
     pigeonhole(crowd, signal => pin_in(search.problem, layout, signal), held)
@@ -220,10 +190,6 @@ proof fn crowd_is_to_blame(search: Search, blame: Blame, crowd: [Size]) {
 proof fn jump_is_safe(problem: Problem, blame: Blame, earlier: [Decision], last: Decision) {
   require rules_out(problem, blame, earlier + [last]), not blames(blame, last.choice)
   claim rules_out(problem, blame, earlier)
-
-  prove every layout: Layout { not defies(problem, layout, blame, earlier) } by {
-    prove not defies(problem, layout, blame, earlier + [last])
-  }
 }
 
 proof fn one_more_option_fails(
@@ -237,18 +203,6 @@ proof fn one_more_option_fails(
   require rules_out_options(problem, last.blame, earlier, last.choice, last.option)
   require includes(merged, blame), includes(merged, last.blame)
   claim rules_out_options(problem, merged, earlier, last.choice, last.option + 1)
-
-  prove every layout: Layout {
-    every option in 0..last.option + 1 {
-      not defies(problem, layout, merged, earlier)
-        or not agrees(problem, layout, last.choice, option)
-    }
-  } by {
-    if defies(problem, layout, merged, earlier) {
-      prove defies(problem, layout, last.blame, earlier)
-      prove not defies(problem, layout, blame, earlier + [last])
-    }
-  }
 }
 
 spec fn options_of(problem: Problem, choice: Choice) -> Int {
@@ -270,12 +224,6 @@ proof fn some_supply_agrees(
   require layout.at(request) == placement, placement.pins.has(pin), pin.bank == bank
   claim any option in 0..options_of(problem, :supply(bank)) {
     agrees(problem, layout, :supply(bank), option)
-  }
-
-  prove problem.banks.get(bank) is some(found) and found.voltages.has(placement.millivolts)
-
-  if problem.banks[bank].voltages.find(placement.millivolts) is some(position) {
-    prove agrees(problem, layout, :supply(bank), position)
   }
 }
 

@@ -8,10 +8,6 @@ spec fn is_needed(demands: [Demand], culprits: [Size], dropped: Size) -> Bool {
 proof fn fewer_can_be_met(demands: [Demand], more: [Size], fewer: [Size]) {
   require can_meet(demands, more), every position in fewer { more.has(position) }
   claim can_meet(demands, fewer)
-
-  prove every layout: Layout {
-    not meets(layout, demands, more) or meets(layout, demands, fewer)
-  }
 }
 
 proof fn rest_can_be_met(demands: [Demand], culprits: [Size], others: [Size], dropped: Size) {
@@ -30,7 +26,6 @@ proof fn needed_one_stays(demands: [Demand], culprits: [Size], fewer: [Size], ke
 
   spec rest = culprits.filter(other => other != kept)
   if not fewer.has(kept) { fewer_can_be_met(demands, rest, fewer) }
-  rest_can_be_met(demands, fewer, rest, kept)
 }
 
 proof fn begins_alike(more: [Size], fewer: [Size], count: Int) {
@@ -39,13 +34,7 @@ proof fn begins_alike(more: [Size], fewer: [Size], count: Int) {
   claim count <= fewer.size and every at in 0..count { fewer[at] == more[at] }
   decreases count
 
-  if count > 0 {
-    begins_alike(more, fewer, count - 1)
-    prove fewer.has(more[count - 1])
-    prove count <= fewer.size
-    prove more.has(fewer[count - 1])
-    prove fewer[count - 1] == more[count - 1]
-  }
+  if count > 0 { begins_alike(more, fewer, count - 1) }
 }
 
 proof fn needed_ones_stay(demands: [Demand], culprits: [Size], fewer: [Size], needed: Int) {

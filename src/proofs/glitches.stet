@@ -52,7 +52,6 @@ proof fn write_moves_the_cut(from: Image, to: Image, bank: Int, writes: [Write],
   )
 
   is_old_or_new(from, to, bank, writes[..done])
-  is_old_or_new(from, to, bank, writes[..done + 1])
 }
 
 proof fn moving_the_cut_is_fair(
@@ -98,8 +97,6 @@ proof fn pin_goes_straight(
       write_moves_the_cut(from, to, pin.bank, writes, done)
       spec cut = Int(writes[done].register)
       moving_the_cut_is_fair(pin.number, start, goal, from, to, cut, earlier, later)
-    } else {
-      prove earlier == later
     }
   }
 }

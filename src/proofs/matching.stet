@@ -10,10 +10,6 @@ spec fn are_marked(masks: [u32], groups: [BankPins]) -> Bool {
   every pin: Pin { not is_among(pin, groups) or is_marked(masks, pin) }
 }
 
-spec fn has_all_marks(masks: [u32], others: [u32]) -> Bool {
-  every pin: Pin { not is_marked(others, pin) or is_marked(masks, pin) }
-}
-
 spec fn holds(assigned: [Pin?], signal: Size, pin: Pin) -> Bool {
   signal < assigned.size and assigned[signal] == pin
 }

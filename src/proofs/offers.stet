@@ -175,14 +175,5 @@ proof fn others_are_still_offered(before: Search, after: Search, bank: Size) {
 
   claim every request in 0..after.requests.size {
     after.has_offered(request) or before.banks[bank].users.has(Size(request))
-  } by {
-    if not before.banks[bank].users.has(Size(request)) {
-      prove before.has_offered(request)
-      prove every way in before.requests[request].demand.ways {
-        every groups in way.choices {
-          every group in groups { group.bank != bank }
-        }
-      }
-    }
   }
 }

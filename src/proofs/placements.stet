@@ -60,7 +60,6 @@ proof fn pins_are_apart(
   } by {
     spec first = search.requests[a].first_signal + i
     spec second = search.requests[b].first_signal + j
-    prove search.pin_at(first) == pin and search.pin_at(second) == other
     prove search.owners[first] == a and search.owners[second] == b
   }
 }
@@ -102,10 +101,6 @@ proof fn pencilled_pins_are_valid(
   claim Layout.of(placements).has_no_clash()
   claim every request, demand in search.problem.demands {
     any_admits(demand.ways, placements[request])
-  } by {
-    prove search.is_pencilled(request, ways[request], supplies)
-      and search.is_placement(request, ways[request], placements[request])
-    prove demand.ways[ways[request]].admits(placements[request])
   }
 
   prove every a, first in placements {

@@ -99,17 +99,6 @@ spec fn has_spare_pins_off(wires: [Wire], images: [Image]) -> Bool {
   }
 }
 
-proof fn stays_blank(bank: Int, number: PinNumber, from: Image, to: Image, writes: [Write]) {
-  require leads_to(to, bank, writes), is_blank(from, number), is_blank(to, number)
-  claim stays_off(bank, number, from, writes)
-
-  prove every count in 0..=writes.size {
-    is_blank(after_writes(from, bank, writes[..count]), number)
-  } by {
-    is_old_or_new(from, to, bank, writes[..count])
-  }
-}
-
 proof fn spare_pins_stay_off(wires: [Wire], from: [Image], to: [Image], writes: [Write]) {
   require from.size == to.size
   require every bank in 0..to.size { leads_to(to[bank], bank, writes) }
@@ -118,8 +107,6 @@ proof fn spare_pins_stay_off(wires: [Wire], from: [Image], to: [Image], writes: 
     every number in 0..32 {
       is_wired(wires, bank, number) or stays_off(bank, number, from[bank], writes)
     }
-  } by {
-    if not is_wired(wires, bank, number) { stays_blank(bank, number, from[bank], to[bank], writes) }
   }
 }
 
@@ -151,6 +138,7 @@ proof fn mix_keeps_register(mixed: Image, a: Image, b: Image, register: Int) {
   claim mixed[register] == b[register]
 
   if register == 1 {
+    // LEVEL has one bit for each pin, as PULL below has two and FUNC has four.
     prove every n in 0..32 { (mixed[register] >> n) & 1 == (b[register] >> n) & 1 } by {
       prove is_mix(fields_in(mixed, n), fields_in(a, n), fields_in(b, n))
     }
