@@ -70,8 +70,9 @@ pub spec fn Layout.at(self, request: Int) -> Placement? {
 
 // No pin serves two signals, and the pins in a bank agree on voltage.
 pub spec fn Layout.has_no_clash(self) -> Bool {
-  every a: Size {
-    every b: Size {
+  opaque
+  every a in 0..@placements.size {
+    every b in 0..@placements.size {
       @at(a) is not some(first) or @at(b) is not some(second) or every i, pin in first.pins {
         every j, other in second.pins {
           (pin != other or (a == b and i == j))

@@ -50,6 +50,7 @@ pub spec fn meets(layout: Layout, demands: [Demand], chosen: [Size]) -> Bool {
 }
 
 pub spec fn can_meet(demands: [Demand], chosen: [Size]) -> Bool {
+  opaque
   any layout: Layout { meets(layout, demands, chosen) }
 }
 
@@ -216,8 +217,16 @@ fn Search.offer_pins(edit self, request: Size, edit budget: Budget) {
   budget.spend(state.demand.signal_count)
   var offered = List<BankPins>()
   for signal in 0..state.demand.signal_count {
+    // Saying this keeps the proof short.
+    invariant every done in 0..signal {
+      @matching.choices.get(state.first_signal + done) is some(groups)
+        and offers(groups, done, state.demand.ways, state.way, @supplies())
+    }
+
     offered.clear()
     for position, way in state.demand.ways {
+      invariant offers(offered, signal, state.demand.ways[..position], state.way, @supplies())
+
       if not state.is_open_to(position) { continue }
       for group in way.choices[signal] {
         if @banks[group.bank].is_open_to(way.millivolts) { offered.push(group) }

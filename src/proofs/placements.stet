@@ -117,24 +117,26 @@ proof fn pencilled_pins_are_valid(
   }
 }
 
+// Moving placements to other positions can't make them clash, as long as none is repeated.
+proof fn moving_adds_no_clash(from: Layout, to: Layout, origins: [Int]) {
+  require from.has_no_clash(), origins.size == to.placements.size
+  require every position, origin in origins { to.at(position) == from.at(origin) }
+  require every a in 0..origins.size {
+    every b in 0..origins.size { a == b or origins[a] != origins[b] or to.at(a) is none }
+  }
+
+  claim to.has_no_clash()
+}
+
 // The same placements, each at its demand's position.
 proof fn placing_meets(placements: [Placement], demands: [Demand], selected: [Size]) {
   require places(placements, demands, selected), is_ascending(selected)
   claim can_meet(demands, selected)
 
-  spec layout = Layout {
-    placements: range_list(0, demands.size).map(
-      position => Layout.of(placements).at(selected.find_where(each => each == position) else -1)
-    ),
-  }
-
-  prove every position: Size {
-    layout.at(position) is none or any request, each in selected {
-      each == position and layout.at(position) == Layout.of(placements).at(request)
-    }
-  }
-
+  spec origins = range_list(0, demands.size)
+    .map(position => Int(selected.find_where(each => each == position) else -1))
+  spec layout = Layout { placements: origins.map(origin => Layout.of(placements).at(origin)) }
+  moving_adds_no_clash(Layout.of(placements), layout, origins)
   prove every request, position in selected { layout.at(position) == placements[request] }
-  prove layout.has_no_clash()
   prove meets(layout, demands, selected)
 }
