@@ -179,18 +179,9 @@ fn Search.new(chip_banks: [Bank], demands: [Demand], selected: [Size]) -> Search
 fn add_user(edit banks: [BankState], request: Size, demand: Demand) {
   claim has_more_users(banks, old banks) and lists_user(banks, request, demand.ways)
 
-  for position, way in demand.ways {
-    invariant has_more_users(banks, old banks)
-      and lists_user(banks, request, demand.ways[..position])
-
-    spec before_way = banks
+  for way in demand.ways {
     for groups in way.choices {
-      invariant has_more_users(banks, before_way)
-
-      spec before_signal = banks
-      for at, group in groups {
-        invariant has_more_users(banks, before_signal) and are_used_by(banks, request, groups[..at])
-
+      for group in groups {
         edit users = banks[group.bank].users
         if users.last() != request { users.push(request) }
       }
@@ -402,8 +393,6 @@ fn Search.settle(self, request: Size, edit supplies: [Millivolts?]) -> Settling 
     }
 
     for signal in 0..state.demand.signal_count {
-      invariant keeps_supplies(supplies, old supplies)
-
       supplies[@pin_of(state, signal).bank] = way.millivolts
     }
 

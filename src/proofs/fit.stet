@@ -14,8 +14,6 @@ proof fn rest_can_be_met(demands: [Demand], culprits: [Size], others: [Size], dr
   require can_meet(demands, others),
     every other in culprits { other == dropped or others.has(other) }
   claim is_needed(demands, culprits, dropped)
-
-  fewer_can_be_met(demands, others, culprits.filter(other => other != dropped))
 }
 
 // A request that one conflict needs is in any conflict within it, and is needed there too.

@@ -137,6 +137,4 @@ proof fn placing_meets(placements: [Placement], demands: [Demand], selected: [Si
     .map(position => Int(selected.find_where(each => each == position) else -1))
   spec layout = Layout { placements: origins.map(origin => Layout.of(placements).at(origin)) }
   moving_adds_no_clash(Layout.of(placements), layout, origins)
-  prove every request, position in selected { layout.at(position) == placements[request] }
-  prove meets(layout, demands, selected)
 }

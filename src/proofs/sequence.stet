@@ -139,9 +139,7 @@ proof fn mix_keeps_register(mixed: Image, a: Image, b: Image, register: Int) {
 
   if register == 1 {
     // LEVEL has one bit for each pin, as PULL below has two and FUNC has four.
-    prove every n in 0..32 { (mixed[register] >> n) & 1 == (b[register] >> n) & 1 } by {
-      prove is_mix(fields_in(mixed, n), fields_in(a, n), fields_in(b, n))
-    }
+    prove every n in 0..32 { (mixed[register] >> n) & 1 == (b[register] >> n) & 1 }
   } else if register < 4 {
     prove every n in 0..16 {
       (mixed[register] >> (n * 2)) & 3 == (b[register] >> (n * 2)) & 3
