@@ -20,10 +20,9 @@ pub fn decide(target: Chip, requests: [Request], take budget: Budget) -> Verdict
   claim if result is :conflict(found) { was_found(found.requests) }
   claim if result is :out_of_budget { Budget.spend failed _ }
 
-  // A budget that runs out is always owned up to.
-  claim Budget.spend never failed _
-    or result is :out_of_budget
-    or (result is :conflict(found) and not found.is_minimal)
+  // The verdict says that the budget ran out if it did, and only then.
+  claim (Budget.spend failed _)
+    == (result is :out_of_budget or (result is :conflict(found) and not found.is_minimal))
 
   // The requests in a conflict can't all be met, on any pins and at any voltages.
   claim if result is :conflict(found) { not can_fit(target, requests, found.requests) }

@@ -98,6 +98,7 @@ fn main() -> u8 {
     or (io.printed() is some(text) and tells_verdict(result, text))
 
   // Without a verdict, the command line or a file was refused.
+  claim answer never failed _ or result == 2
   claim fit.decide called
     or cli.report called
     or (answer failed _ and result == 2 and io.write_stdout never called)
