@@ -58,23 +58,46 @@ after a reset. The lowest pin has the lowest bits.
 
 ## How sure it is
 
-**Proved,** about the planned writes and the controller as src/controller.stet defines it:
+The proofs start from the chip and the board as they were read, and cover every run that ends with
+an answer. src/layout.stet defines what it means to fit, and src/controller.stet what a register's
+bits mean.
+
+**Proved about the verdict:**
+- If the board fits, each signal gets exactly one pin, with the modes that the board gave. The pin,
+  its route and its voltage are ones that the chip and the board allow, and all of a request's
+  signals have the same route and voltage.
+- No pin serves two signals, and all the assigned pins in a bank agree on voltage.
+- The requests in a conflict can't all be met, on any pins, routes and voltages.
+- Without any one of them the other listed ones fit, unless the budget ran out while narrowing.
+- The command only gives up if the budget ran out. If it did run out, the verdict either gives up
+  or marks its conflict, which is still real, as not narrowed.
+
+**Proved about the writes,** for boot and any number of sleeps and wakes after it:
+- Each sequence leaves every assigned pin with its setting and its voltage.
 - An assigned pin that's the same running and sleeping keeps its setting and its voltage after
   every write of sleep and wake.
-- Boot, then sleep, then wake each leave every assigned pin with its setting and its voltage.
-- Each sequence sets voltages, then levels, then pulls, then functions, and writes no register twice.
-- A conflict is only reported if a search ended in it without running out of budget, and the command
-  only gives up if the budget did run out.
+- A pin that nobody asked for stays off with no pull after every write, and a bank with no assigned
+  pin is never written.
+- A pin that changes, at boot too, passes through nothing but its old function with its new pull.
+- Each sequence sets voltages, then levels, then pulls, then functions, and writes no register
+  twice. Only boot sets a voltage.
 
-**Checked on every run,** before anything is printed:
-- No pin serves two functions, and all the pins in a bank agree on voltage. This check is proved to
-  accept exactly the assignments that obey both rules.
-- Each signal's pin and voltage are ones that the chip and the board allow.
-- In the replay, no write breaks the controller's rules, unassigned pins never move, a changing pin
-  passes through nothing but its new pull, and a second sleep ends as the first did.
+**Proved about the output:**
+- Under each sequence's heading are exactly its planned writes, in order, at the addresses above.
+  With `--trace`, a write's trace follows it. Stet's own library writes the hex digits.
+- A verdict's report is all that's printed, and the exit code is 0, 1 or 3 as the table says, or 4
+  if the report couldn't be written. A file that's refused gives 2.
+
+**Checked on every run,** before anything is printed. A failure here would be a crash:
+- In the replay, no write breaks the controller's rules, such as by a code that the pin doesn't
+  have. The replay also watches the pins again, and it's only tested that it accepts a good plan.
+- Indexes, and a few assumptions inside the search, such as that a waiting signal has no pin.
 
 **Only tested:**
-- That the search is right when it finds a conflict, and that the conflict needs each of its
-  requests. It's compared with a brute-force solver on thousands of small boards.
-- Reading the files, turning modes into settings, the registers' addresses and the printing.
-  test/large.py runs the printed writes on a separate controller, for chips of up to 8,192 pins.
+- Reading the files and the options, and the rest of the printed text: the table of pins, a trace,
+  a conflict's list of requests and the words for giving up. Tables and conflicts are checked
+  against a brute-force solver, on small boards that are spread over 32-pin banks and follow 140
+  other requests.
+- That the search ends, and that the default budget is enough for a board of a real size.
+- That src/controller.stet puts each pin's bits where this page says. test/large.py runs the printed
+  writes on a separate controller, for chips of up to 8,192 pins.
