@@ -4,6 +4,7 @@
 It compares processor times with each other, so the speed of the machine doesn't matter.
 """
 import os
+import random
 import resource
 import subprocess
 
@@ -15,13 +16,23 @@ def bank_name(bank):
     return "P" + "".join(chr(65 + bank // 26**place % 26) for place in range(3))
 
 
-def hard_board(banks, size):
-    """A full chip whose signals don't split into whole banks of each voltage."""
-    chip = [f"bank {bank_name(bank)} {size} 1.8V 3.3V" for bank in range(banks)]
+def hard_board(banks, size, voltages=0, routes=0, spare_banks=0, is_overfull=False):
+    """A full chip whose signals don't split into whole banks of each voltage.
+
+    The other parameters give a step more to look at: further voltages that some requests accept,
+    routes to each bank for 13 of them, and banks that none can use. An overfull board has one
+    signal too many instead, so its budget goes on narrowing the conflict.
+    """
+    high = " ".join(["3.3V"] + [f"4.{n:03}V" for n in range(voltages)])
+    chip = [f"bank {bank_name(bank)} {size} 1.8V {high}" for bank in range(banks)]
+    chip += [f"bank {bank_name(banks + bank)} 1 12V" for bank in range(spare_banks)]
     board = []
-    for n in range(banks * size):
-        volts = "1.8V" if n <= banks // 2 * size else "3.3V"
-        board.append(f"request r{n} gpio {volts}\nsignal s run=low")
+    for n in range(banks * size + is_overfull):
+        volts = "1.8V" if n <= banks // 2 * size and not is_overfull else high
+        is_routed = routes > 0 and n < 13
+        if is_routed:
+            chip += [f"route p{n} s={bank_name(bank)}:{3 + n}" for bank in range(banks)] * routes
+        board.append(f"request r{n} {f'p{n}' if is_routed else 'gpio'} {volts}\nsignal s run=low")
     return chip, board
 
 
@@ -41,6 +52,24 @@ def search_seconds(chip, board):
     return seconds_for(STEPS) - seconds_for(0)
 
 
+shapes = [
+    dict(banks=250, size=8),
+    dict(banks=250, size=8, is_overfull=True),
+    dict(banks=24, size=8, voltages=30),
+    dict(banks=24, size=2, routes=20),
+    dict(banks=24, size=2, spare_banks=15_000),
+]
+rng = random.Random(0)
+for _ in range(10):
+    shapes.append(dict(
+        banks=rng.choice([24, 62, 200]),
+        size=rng.choice([2, 4, 8]),
+        voltages=rng.choice([0, 2, 12]),
+        routes=rng.choice([0, 1, 8]),
+        spare_banks=rng.choice([0, 1000]),
+    ))
+
 usual = search_seconds(*hard_board(banks=14, size=8))
-seconds = search_seconds(*hard_board(banks=250, size=8))
-assert seconds < SLACK * usual, f"{seconds:.2f} s on 250 banks, and {usual:.2f} s on 14"
+ratios = [(search_seconds(*hard_board(**shape)) / usual, shape) for shape in shapes]
+slow = [f"{ratio:.0f} times as long on {shape}" for ratio, shape in ratios if ratio > SLACK]
+assert not slow, "\n".join(slow)
