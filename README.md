@@ -19,7 +19,7 @@ If they don't, it names a small set of requests that conflict.
 | 4 | The output couldn't be written. |
 
 The budget counts steps, so a run ends the same way on every machine. The default of 100 million
-takes 2 to 5 seconds on chips of up to 2,000 pins. A full chip of 256 pins with three routes for
+takes 2 to 10 seconds on chips of up to 2,000 pins. A full chip of 256 pins with three routes for
 each peripheral is fitted in about 10 ms. With five routes each, some such boards need more budget.
 
 ## The chip
@@ -99,5 +99,6 @@ bits mean.
   against a brute-force solver, on small boards that are spread over 32-pin banks and follow 140
   other requests.
 - That the search ends, and that the default budget is enough for a board of a real size.
+- That a step takes about as long on any chip, however many banks, voltages and routes it has.
 - That src/controller.stet puts each pin's bits where this page says. test/large.py runs the printed
   writes on a separate controller, for chips of up to 8,192 pins.

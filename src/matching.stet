@@ -18,6 +18,7 @@ pub type Matching {
   // These belong to `place`, and are only kept here to save allocations.
   visits: List<Visit>,
   visited: List<u32>,
+  masks_seen: Size = 0,  // by the last call of `place`
 }
   claim records_agree(@assigned, @taken, @holders, none)
   // No two signals have the same pin.
@@ -84,7 +85,7 @@ pub fn Matching.complete(edit self, edit budget: Budget) -> List<Size>? {
 
   while @waiting.first() is some(signal) {
     is_placed = @place(signal)
-    budget.spend(@visits.size)
+    budget.spend(signals: @visits.size, masks: @masks_seen)
     if not is_placed { return @visits.map(visit => visit.signal) }
     _ = @waiting.pop_front()
   }
@@ -100,6 +101,7 @@ fn Matching.place(edit self, newcomer: Size) -> Bool {
 
   @visited.fill(0)
   @visits.clear()
+  @masks_seen = 0
   @visits.push(Visit { signal: newcomer, asked_by: none })
   var at = 0
   while at < @visits.size {
@@ -109,6 +111,7 @@ fn Matching.place(edit self, newcomer: Size) -> Bool {
     }
 
     signal = @visits[at].signal
+    @masks_seen += @choices[signal].size
     if @free_pin(signal) is some(pin) {
       @move_along(at, pin)
       return true

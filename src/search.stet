@@ -78,6 +78,7 @@ pub fn solve(banks: [Bank], demands: [Demand], selected: [Size], edit budget: Bu
   }
 
   var search = Search.new(banks, demands, selected)
+  budget.spend(signals: 0, masks: search.mask_count())  // Narrowing sets up many searches.
   spec problem = search.problem
   for request in 0..selected.size {
     invariant search.problem == problem and search.is_laid_out() and search.decisions.is_empty()
@@ -91,7 +92,8 @@ pub fn solve(banks: [Bank], demands: [Demand], selected: [Size], edit budget: Bu
     invariant search.problem == problem and search.is_ready()
 
     if search.matching.complete(edit budget) is some(crowd) {
-      if search.backtrack(search.blame_for(crowd), edit budget) is some(blame) {
+      blamed = search.blame_for(crowd, edit budget)
+      if search.backtrack(blamed, edit budget) is some(blame) {
         culprits = blame.requests.list().map(request => selected[request])
         proof blame_is_a_conflict(problem, demands, selected, blame, culprits)
         return :conflict(culprits)
@@ -127,6 +129,7 @@ type Inspection = settled(List<Size>) | straddles(Choice)
 type RequestState {
   demand: read Demand,
   first_signal: Size,
+  mask_count: Size,  // in all of its ways
   way: Size? = none,
   dead_ends: Size = 0,
 }
@@ -159,7 +162,8 @@ fn Search.new(chip_banks: [Bank], demands: [Demand], selected: [Size]) -> Search
     invariant has_users(banks, chip_banks, requests)
 
     demand = demands[position]
-    requests.push(RequestState { demand, first_signal: owners.size })
+    mask_count = demand.ways.sum(way => way.choices.sum(groups => groups.size))
+    requests.push(RequestState { demand, first_signal: owners.size, mask_count })
     owners.grow_by(demand.signal_count, request)
     add_user(edit banks, request, demand)
   }
@@ -189,6 +193,9 @@ fn add_user(edit banks: [BankState], request: Size, demand: Demand) {
   }
 }
 
+// What a pass over the whole search looks at. A bank counts as one mask.
+fn Search.mask_count(self) -> Size { @banks.size + @requests.sum(state => state.mask_count) }
+
 inline fn RequestState.is_open_to(self, way: Size) -> Bool { @way is none or @way == way }
 
 inline fn BankState.is_open_to(self, millivolts: Millivolts) -> Bool {
@@ -205,7 +212,7 @@ fn Search.offer_pins(edit self, request: Size, edit budget: Budget) {
   }
 
   state = @requests[request]
-  budget.spend(state.demand.signal_count)
+  budget.spend(signals: state.demand.signal_count, masks: state.mask_count)
   var offered = List<BankPins>()
   for signal in 0..state.demand.signal_count {
     // Saying this keeps the proof short.
@@ -269,9 +276,10 @@ fn Search.decide(edit self, take decision: Decision, edit budget: Budget) {
 }
 
 // A crowd is the fault of its own requests, and of each bank whose voltage keeps it from a pin.
-fn Search.blame_for(edit self, crowd: [Size]) -> Blame {
+fn Search.blame_for(edit self, crowd: [Size], edit budget: Budget) -> Blame {
   proved require @is_ready() and is_crowd(crowd, @matching.choices, @matching.assigned)
-  claim @is_ready() and rules_out(@problem, result, @decisions)
+  claim fails == Budget.spend failed _
+  claim if succeeds { @is_ready() and rules_out(@problem, result, @decisions) }
 
   var blame = Blame {}
   for at, signal in crowd {
@@ -306,8 +314,16 @@ fn Search.blame_for(edit self, crowd: [Size]) -> Blame {
   }
 
   proof crowd_is_to_blame(self, blame, crowd)
-  for request in blame.requests.iter() { @requests[request].dead_ends += 1 }
+  var masks_seen: Size = 0
+  for request in blame.requests.iter() {
+    @requests[request].dead_ends += 1
+    masks_seen += @requests[request].mask_count
+  }
+
   for bank in blame.banks.iter() { @banks[bank].dead_ends += 1 }
+
+  // The matching has paid for these signals, but not for the masks that were closed to them.
+  budget.spend(signals: 0, masks: masks_seen)
   blame
 }
 
@@ -315,6 +331,7 @@ fn Search.blame_for(edit self, crowd: [Size]) -> Blame {
 // returns the blame, which then holds whatever is chosen.
 fn Search.backtrack(edit self, take blame: Blame, edit budget: Budget) -> Blame? {
   proved require @is_ready() and rules_out(@problem, blame, @decisions)
+  claim fails == Budget.spend failed _
   claim if succeeds {
     if result is some(left) { rules_out(@problem, left, []) } else { @is_ready() }
   }
@@ -357,7 +374,7 @@ fn Search.inspect(self, edit budget: Budget) -> Inspection {
   proved require @is_laid_out()
   claim if succeeds and result is :settled(found) { @is_settled(found) }
 
-  budget.spend(@owners.size)
+  budget.spend(signals: @owners.size, masks: @mask_count())
   var supplies = @banks.map(bank => bank.supply), ways = List<Size>(), hardest: Choice? = none
   for request in 0..@requests.size {
     invariant hardest is not none or (ways.size == request and @are_pencilled(ways, supplies))
