@@ -144,6 +144,22 @@ test "bad input names its file and line" with scenarios {
   })
 }
 
+test "a # in a signal's name doesn't hide the rest of its line" with scenarios {
+  stderr = "pinfit: board:2: 'tx#' isn't a name: use letters, digits and underscores\n"
+  with_tool(() => {
+    write_file("board", "request console uart0 3.3V\n  signal tx# sleep=high pins=PB0")
+    expect run_command("chip board") == CommandResult { exit_code: 2, stderr }
+  })
+}
+
+test "a comment ends with its line, even if that ends in a lone CR" with scenarios {
+  with_tool(() => {
+    write_file("board", "# A relay.\rrequest relay gpio 5V\rsignal coil run=low\r")
+    ran = run_command("chip board")
+    expect ran.exit_code == 1 and ran.stdout.contains("relay (gpio, line 2)")
+  })
+}
+
 const lx100: [u8] = embed "../examples/lx100.chip"
 const sensor: [u8] = embed "../examples/sensor.board"
 const doorbell: [u8] = embed "../examples/doorbell.board"
