@@ -18,6 +18,7 @@
 ## Other rules
 - All of one request's signals get the same voltage, since a device has one supply.
 - A peripheral can be requested once, apart from gpio. A second request is a mistake in the file.
+- A line may end in LF, CR LF or CR.
 - A code means one signal on each pin. A chip that gives it two is refused.
 - A route that lacks one of a request's signals isn't used for that request.
 - A pin that nobody asked for stays off with no pull, and a bank with no assigned pin stays unpowered.

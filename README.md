@@ -22,6 +22,9 @@ The budget counts steps, so a run ends the same way on every machine. The defaul
 takes 2 to 10 seconds on chips of up to 2,000 pins. A full chip of 256 pins with three routes for
 each peripheral is fitted in about 10 ms. With five routes each, some such boards need more budget.
 
+Both files are UTF-8 text. A `#` starts a comment at the start of a line or after a space, and is a
+mistake inside a word, so write a datasheet's `CS#` as `cs_n`.
+
 ## The chip
 
     bank PA 16 1.8V 3.3V                      # PA0 to PA15, at either voltage

@@ -254,3 +254,17 @@ test "damaged input is refused or answered, and never crashes it" (
     :out_of_budget => panic("a board this small is settled within the budget")
   }
 }
+
+test "a # at the end of any word is refused" {
+  is_chip = each(true, false)
+  text = if is_chip { chip_text } else { board_text }
+  for at in 1..text.size {
+    if not text[at].is_space() or text[at - 1].is_space() { continue }
+    marked = "{text[..at]}#{text[at..]}"
+    if is_chip {
+      expect Chip.parse(marked) fails Mistake { .. }
+    } else {
+      expect board.parse(marked, Chip.parse(chip_text)) fails Mistake { .. }
+    }
+  }
+}

@@ -1,16 +1,18 @@
-// What the chip's file and the board's have in common: lines of words, with comments after a #.
+// What the chip's file and the board's have in common: lines of words, and comments.
 
 // A mistake in an input file. Lines are numbered from 1.
 pub data Mistake { line: Int, message: Text }
 
 pub data Line { number: Int, keyword: Str, words: List<Str> }
 
-// Returns the lines that have something on them. A line's first word is its keyword.
+// Returns the lines that have something on them. A line ends with LF, CR LF or CR, its first word
+// is its keyword, and a word that begins with # starts a comment.
 pub fn lines_of(text: Str) -> List<Line> {
   var lines = List<Line>()
-  for index, line in text.lines() {
-    (content, _) = line.cut('#')
-    var words = content.words().list()
+  for index, line in text.lines().flat_map(part => part.split('\r').list()) {
+    // A # inside a word, as in the active-low CS#, stays there for the parser to refuse.
+    var words = line.words().list()
+    if words.find_where(word => word.starts_with("#")) is some(comment) { words.truncate(comment) }
     if words.is_empty() { continue }
     keyword = words.remove(0)
     lines.push(Line { number: index + 1, keyword, words })
