@@ -71,6 +71,11 @@ fn answer(options: Options) -> (Ending, Text) {
       and any board.parse(_, _) returned parsed { parsed == asked }
   }
 
+  // The search gets the whole budget that was given, and the report follows the options.
+  claim before fit.decide(_, _, given) { given.steps_left == options.budget }
+  claim before report.out_of_budget(steps) { steps == options.budget }
+  claim before report.plan(_, _, _, _, has_trace) { has_trace == options.trace }
+
   target = read_file(options.chip, text => Chip.parse(text))
   requests = read_file(options.board, text => board.parse(text, target))
   match fit.decide(target, requests, Budget.new(options.budget)) {
