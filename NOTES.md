@@ -4,8 +4,15 @@
 - **May a peripheral move to other pins during sleep?** The spec doesn't say. A board's wires are
   soldered, so here each signal keeps one pin, and each bank one voltage, in both configurations.
 - **What may a pin that does change do on the way?** Pulls are set before functions, as the spec
-  asks, so between the two writes it has its old function and its new pull. An input that loses its
-  pull as it goes back to a peripheral floats for that moment. Nothing else may come in between.
+  asks, so between the two writes it has its old function and its new pull. Nothing else may come in
+  between, but that can be a glitch. A chip select with `run=on sleep=input+up` floats for a moment
+  on waking, and a clock with `run=on+up sleep=input+down` is pulled down while I2C still has it.
+  Removing a pull after the function would stop the floating, but isn't the spec's order.
+- **May firmware drive a gpio between switches?** Sleep and wake write whole registers, so they
+  assume that nothing else has. If firmware raises a `run=low` pin, a LEVEL write for its neighbor
+  drops it again, unless firmware merges its own levels in. Writes with a mask would avoid that.
+- **Should a board with no requests fit?** It does, with no writes, so an emptied file exits with 0.
+- **Should a comment in another encoding, such as GBK, be allowed?** The whole file is refused.
 
 ## Rules that must always hold
 1. No pin serves two functions, and every signal that I asked for gets a pin that can carry it.
@@ -30,5 +37,3 @@
 - Narrowing a conflict spends what's left of the same budget.
 - Boot loads the level that a pin will drive in sleep. It doesn't load the pull that an output will
   have in sleep, which would tug on the pin before it's driven.
-- Sleep and wake write whole registers, so they assume that nothing else has written to them.
-  Firmware that drives a gpio itself has to merge its own levels into a LEVEL write.

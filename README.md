@@ -21,6 +21,7 @@ If they don't, it names a small set of requests that conflict.
 The budget counts steps, so a run ends the same way on every machine. The default of 100 million
 takes 2 to 10 seconds on chips of up to 2,000 pins. A full chip of 256 pins with three routes for
 each peripheral is fitted in about 10 ms. With five routes each, some such boards need more budget.
+So may a board that's mostly gpio at several voltages, on a chip with 24 or more switchable banks.
 
 Both files are UTF-8 text. A `#` starts a comment at the start of a line or after a space, and is a
 mistake inside a word, so write a datasheet's `CS#` as `cs_n`.
