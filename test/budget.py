@@ -1,15 +1,17 @@
 #!/usr/bin/env python3
 """Checks that a step of the budget takes about as long on any chip, so the budget limits the wait.
 
-It compares processor times with each other, so the speed of the machine doesn't matter.
+It compares processor times with each other, so the speed of the machine doesn't matter. That speed
+drifts on a shared machine, so each board is timed in turn with the usual one.
 """
 import os
 import random
 import resource
+import statistics
 import subprocess
 
 STEPS = 5_000_000
-SLACK = 6  # The widest boards miss the cache, and their steps take 2 to 3 times as long.
+SLACK = 4
 
 
 def bank_name(bank):
@@ -45,20 +47,27 @@ def seconds_for(steps):
 
 
 def search_seconds(chip, board):
-    """The better of two times to spend the budget, without the time to read the files."""
+    """The time to spend the budget, without the time to read the files."""
     for name, lines in [("chip", chip), ("board", board)]:
         with open(name, "w") as file:
             file.write("\n".join(lines))
-    return min(seconds_for(STEPS), seconds_for(STEPS)) - seconds_for(0)
+    return seconds_for(STEPS) - seconds_for(0)
+
+
+def times_the_usual(shape):
+    usual, board = hard_board(banks=14, size=8), hard_board(**shape)
+    return statistics.median(search_seconds(*board) / search_seconds(*usual) for _ in range(3))
 
 
 shapes = [
     dict(banks=250, size=8),
-    dict(banks=250, size=8, is_overfull=True),
     dict(banks=24, size=8, voltages=30),
     dict(banks=24, size=2, routes=20),
     dict(banks=24, size=2, spare_banks=15_000),
 ]
+# Narrowing goes over every mask again and again. These have from 80,000 to 2 million of them.
+for banks, size in [(100, 8), (250, 8), (500, 4), (1000, 2)]:
+    shapes.append(dict(banks=banks, size=size, is_overfull=True))
 rng = random.Random(0)
 for _ in range(10):
     shapes.append(dict(
@@ -69,7 +78,6 @@ for _ in range(10):
         spare_banks=rng.choice([0, 1000]),
     ))
 
-usual = search_seconds(*hard_board(banks=14, size=8))
-ratios = [(search_seconds(*hard_board(**shape)) / usual, shape) for shape in shapes]
-slow = [f"{ratio:.0f} times as long on {shape}" for ratio, shape in ratios if ratio > SLACK]
+ratios = [(times_the_usual(shape), shape) for shape in shapes]
+slow = [f"{ratio:.1f} times as long on {shape}" for ratio, shape in ratios if ratio > SLACK]
 assert not slow, "\n".join(slow)
