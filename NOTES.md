@@ -33,7 +33,8 @@
   promised, and the choice doesn't try to shorten the sequences.
 - A conflict isn't always the board's smallest, or its only one. Fixing it may reveal another.
 - A step is one look at a signal. A signal with more than 16 places to look, counting each bank,
-  route and voltage, costs more steps in proportion.
+  route and voltage, costs more steps in proportion. So does one with more than 4, if the requests
+  being searched have over 100,000 such places in all.
 - Narrowing a conflict spends what's left of the same budget.
 - Boot loads the level that a pin will drive in sleep. It doesn't load the pull that an output will
   have in sleep, which would tug on the pin before it's driven.

@@ -19,7 +19,7 @@ If they don't, it names a small set of requests that conflict.
 | 4 | The output couldn't be written. |
 
 The budget counts steps, so a run ends the same way on every machine. The default of 100 million
-takes 2 to 10 seconds on chips of up to 2,000 pins. A full chip of 256 pins with three routes for
+takes 1 to 10 seconds on chips of up to 2,000 pins. A full chip of 256 pins with three routes for
 each peripheral is fitted in about 10 ms. With five routes each, some such boards need more budget.
 So may a board that's mostly gpio at several voltages, on a chip with 24 or more switchable banks.
 

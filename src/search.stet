@@ -78,6 +78,7 @@ pub fn solve(banks: [Bank], demands: [Demand], selected: [Size], edit budget: Bu
   }
 
   var search = Search.new(banks, demands, selected)
+  budget.begin_search(search.mask_count())
   budget.spend(signals: 0, masks: search.mask_count())  // Narrowing sets up many searches.
   spec problem = search.problem
   for request in 0..selected.size {
