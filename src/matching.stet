@@ -80,6 +80,7 @@ pub fn Matching.pin_of(self, signal: Size) -> Pin {
 // Places every signal and returns none, or else returns a crowd: some signals that have fewer pins
 // between them than they need.
 pub fn Matching.complete(edit self, edit budget: Budget) -> List<Size>? {
+  claim fails == Budget.spend failed _
   claim @choices == old @choices
   claim if succeeds and result is some(crowd) { is_crowd(crowd, @choices, @assigned) }
 

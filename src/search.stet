@@ -206,6 +206,7 @@ inline fn BankState.is_open_to(self, millivolts: Millivolts) -> Bool {
 // Tells the matching which pins the request's signals may take, under the choices made so far.
 fn Search.offer_pins(edit self, request: Size, edit budget: Budget) {
   proved require @is_laid_out()
+  claim fails == Budget.spend failed _
   claim @is_laid_out()
   claim if succeeds { @has_offered(request) }
   claim every other in 0..@requests.size {
@@ -270,6 +271,7 @@ fn Search.decide(edit self, take decision: Decision, edit budget: Budget) {
   proved require rules_out_options(
     @problem, decision.blame, @decisions, decision.choice, decision.option,
   )
+  claim fails == Budget.spend failed _
   claim if succeeds { @is_ready() }
 
   @set(decision.choice, decision.option, edit budget)
@@ -373,6 +375,7 @@ fn Search.backtrack(edit self, take blame: Blame, edit budget: Budget) -> Blame?
 // one that has been in the most dead ends, so that the hard part of a board is tried first.
 fn Search.inspect(self, edit budget: Budget) -> Inspection {
   proved require @is_laid_out()
+  claim fails == Budget.spend failed _
   claim if succeeds and result is :settled(found) { @is_settled(found) }
 
   budget.spend(signals: @owners.size, masks: @mask_count())
