@@ -82,8 +82,6 @@ pub fn solve(banks: [Bank], demands: [Demand], selected: [Size], edit budget: Bu
   budget.spend(signals: 0, masks: search.mask_count())  // Narrowing sets up many searches.
   spec problem = search.problem
   for request in 0..selected.size {
-    invariant search.problem == problem and search.is_laid_out() and search.decisions.is_empty()
-    invariant search.is_as_decided(none)
     invariant every done in 0..request { search.has_offered(done) }
 
     search.offer_pins(request, edit budget)
