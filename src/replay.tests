@@ -119,3 +119,35 @@ test "many pins can switch at once" (choices: [(SettingNumber, SettingNumber); 3
     step => not step.changes.is_empty() or step.write.register is :pull0 | :pull1
   )
 }
+
+// A board that has booted, and whose firmware drives its outputs between the switches.
+type Bench { simulated: Controller, wiring: read Wiring, sequences: Sequences }
+
+fn Bench.booted(target: Chip, wiring: Wiring) -> Bench {
+  sequences = sequence.plan(1, wiring)
+  var simulated = Controller.after_reset(target)
+  for write in sequences.boot { _ = apply(edit simulated, write) }
+  Bench { simulated, wiring, sequences }
+}
+
+// Each pin that's an output while running takes its bit of `levels`.
+fn Bench.drive(edit self, levels: u32) {
+  var word = @simulated.images[0][Int(controller.Register.level)]
+  for wire in @wiring.wires {
+    if wire.run is :low | :high { word = (word & ~wire.pin.bit()) | (levels & wire.pin.bit()) }
+  }
+
+  @simulated.write(controller.address_of(0, :level), word)
+}
+
+fn Bench.sleep(edit self) -> List<Change> {
+  @sequences.sleep.flat_map(write => apply(edit @simulated, write))
+}
+
+test "a modem that firmware has powered stays on while its neighbor goes to sleep" {
+  target = Chip.parse(chip_text)
+  wiring = wiring_of([(0, :low, :low), (1, :high, :low)])
+  var bench = Bench.booted(target, wiring)
+  bench.drive(0b11)
+  expect bench.sleep() == [Change { pin: pa(1), from: :high, to: :low }]
+}
