@@ -144,10 +144,35 @@ fn Bench.sleep(edit self) -> List<Change> {
   @sequences.sleep.flat_map(write => apply(edit @simulated, write))
 }
 
+fn Bench.wake(edit self) -> List<Change> {
+  @sequences.wake.flat_map(write => apply(edit @simulated, write))
+}
+
 test "a modem that firmware has powered stays on while its neighbor goes to sleep" {
   target = Chip.parse(chip_text)
   wiring = wiring_of([(0, :low, :low), (1, :high, :low)])
   var bench = Bench.booted(target, wiring)
   bench.drive(0b11)
   expect bench.sleep() == [Change { pin: pa(1), from: :high, to: :low }]
+}
+
+// Each of the rounds has the levels that firmware sets before a sleep and a wake.
+test "whatever levels firmware sets, a pin that's the same running and sleeping never twitches" (
+  choices: [(SettingNumber, SettingNumber?); 32],
+  rounds: List<u32>,
+) {
+  target = Chip.parse(chip_text)
+  wiring = wiring_of(List.filled_by(32, n => {
+    (running, sleeping) = choices[n]
+    (Int(n), settings[running], settings[sleeping else running])
+  }))
+
+  var bench = Bench.booted(target, wiring)
+  for levels in rounds {
+    bench.drive(levels)
+    for change in bench.sleep() + bench.wake() {
+      wire = wiring.wires[change.pin.number]
+      expect wire.run != wire.sleep
+    }
+  }
 }

@@ -25,15 +25,10 @@ pub fn plan(bank_count: Size, wiring: Wiring) -> Sequences {
       and shows(woken, wire, wire.run)
   }
 
-  // A pin that doesn't change never twitches.
+  // A pin that doesn't change never twitches, whatever firmware has put in the registers.
   claim every wire in wiring.wires {
-    booted = after_writes(controller.reset_image, wire.pin.bank, result.boot)
-    asleep = after_writes(booted, wire.pin.bank, result.sleep)
-    woken = after_writes(asleep, wire.pin.bank, result.wake)
     if wire.run == wire.sleep {
-      holds_still(wire, booted, result.sleep)
-        and holds_still(wire, asleep, result.wake)
-        and holds_still(wire, woken, result.sleep)
+      holds_still(wire.pin, result.sleep) and holds_still(wire.pin, result.wake)
     }
   }
 
@@ -83,9 +78,6 @@ pub fn plan(bank_count: Size, wiring: Wiring) -> Sequences {
   proof every_bank_arrives(asleep, woken, wake)
   proof sleep_suits_woken(wiring.wires, booted, asleep, woken, sleep)
   proof every_bank_arrives(woken, asleep, sleep)
-  proof steady_pins_hold_still(wiring.wires, booted, asleep, sleep)
-  proof steady_pins_hold_still(wiring.wires, asleep, woken, wake)
-  proof steady_pins_hold_still(wiring.wires, woken, asleep, sleep)
   proof spare_pins_stay_off(wiring.wires, reset, booted, boot)
   proof spare_pins_stay_off(wiring.wires, booted, asleep, sleep)
   proof spare_pins_stay_off(wiring.wires, asleep, woken, wake)
@@ -220,10 +212,15 @@ pub spec fn shows(image: Image, wire: Wire, setting: Setting) -> Bool {
     and image[Int(Register.volt)] == wire.millivolts
 }
 
-// Wherever the writes are stopped, the pin is as it is while running.
-pub spec fn holds_still(wire: Wire, start: Image, writes: [Write]) -> Bool {
-  every count in 0..=writes.size {
-    shows(after_writes(start, wire.pin.bank, writes[..count]), wire, wire.run)
+// Whatever the registers hold, and wherever the writes are stopped, the pin's bits and its bank's
+// voltage are as they were.
+pub spec fn holds_still(pin: Pin, writes: [Write]) -> Bool {
+  every start: Image {
+    every count in 0..=writes.size {
+      image = after_writes(start, pin.bank, writes[..count])
+      fields_in(image, pin.number) == fields_in(start, pin.number)
+        and image[Int(Register.volt)] == start[Int(Register.volt)]
+    }
   }
 }
 

@@ -45,40 +45,6 @@ proof fn every_bank_arrives(from: [Image], to: [Image], writes: [Write]) {
   }
 }
 
-spec fn is_alike(wire: Wire, from: Image, to: Image) -> Bool {
-  shows(from, wire, wire.run)
-    and shows(to, wire, wire.run)
-    and fields_in(from, wire.pin.number) == fields_in(to, wire.pin.number)
-}
-
-proof fn stays(wire: Wire, from: Image, to: Image, writes: [Write]) {
-  require leads_to(to, wire.pin.bank, writes)
-  require is_alike(wire, from, to)
-  claim holds_still(wire, from, writes)
-
-  prove every count in 0..=writes.size {
-    shows(after_writes(from, wire.pin.bank, writes[..count]), wire, wire.run)
-  } by {
-    is_old_or_new(from, to, wire.pin.bank, writes[..count])
-  }
-}
-
-proof fn steady_pins_hold_still(wires: [Wire], from: [Image], to: [Image], writes: [Write]) {
-  require every wire in wires {
-    bank = wire.pin.bank
-    bank < from.size
-      and bank < to.size
-      and leads_to(to[bank], bank, writes)
-      and (wire.run != wire.sleep or is_alike(wire, from[bank], to[bank]))
-  }
-
-  claim every wire in wires {
-    wire.run != wire.sleep or holds_still(wire, from[wire.pin.bank], writes)
-  } by {
-    if wire.run == wire.sleep { stays(wire, from[wire.pin.bank], to[wire.pin.bank], writes) }
-  }
-}
-
 spec fn has_wires_at(stage: Stage, wires: [Wire], images: [Image]) -> Bool {
   every wire in wires {
     wire.pin.bank < images.size
