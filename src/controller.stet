@@ -80,6 +80,12 @@ pub fn Fields.setting(self) -> Setting? {
   :peripheral(try MuxCode.of(Int(@function)), pull)
 }
 
+// What a register that held `word` holds after a write.
+pub fn written(word: u32, value: u32, mask: u32?) -> u32 {
+  bits = mask else return value
+  (word & ~bits) | (value & bits)
+}
+
 // A write that would harm a real chip, or whose effect isn't defined.
 pub type Fault =
   | bad_address
@@ -103,15 +109,16 @@ pub fn Controller.setting(self, pin: Pin) -> Setting {
 // Returns 0 if the bank has no power.
 pub fn Controller.millivolts(self, bank: Size) -> u32 { @images[bank][Int(Register.volt)] }
 
-// Stores a whole register, and returns its bank. A write that faults changes nothing.
-pub fn Controller.write(edit self, address: Int, value: u32) -> ignorable Size {
+// Stores the bits under the mask, or else the whole register, and returns its bank. A write that
+// faults changes nothing.
+pub fn Controller.write(edit self, address: Int, value: u32, mask: u32? = none) -> ignorable Size {
   if address < base_address or address % register_bytes != 0 { fail Fault.bad_address }
   word = (address - base_address) / register_bytes
   bank = word / register_count
   if bank >= @images.size { fail Fault.bad_address }
 
   var image = @images[bank]
-  image[word % register_count] = value
+  image[word % register_count] = written(image[word % register_count], value, mask)
   @check_change(bank, image)
   @images[bank] = image
   bank

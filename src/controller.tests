@@ -22,6 +22,14 @@ test "a pin follows its fields, and its neighbors don't" {
   expect controller.setting(Pin { bank: 1, number: each(1, 16, 18) }) == :off(:floating)
 }
 
+test "a write with a mask changes only the bits under it" {
+  target = Chip.parse(chip_text)
+  var controller = Controller.after_reset(target)
+  controller.write(address_of(1, :level), 0b0011)
+  controller.write(address_of(1, :level), 0b1100, mask: 0b0110)
+  expect controller.images[1][Int(Register.level)] == 0b0101
+}
+
 test "a write that breaks the chip's rules faults, and changes nothing" {
   target = Chip.parse(chip_text)
   var controller = Controller.after_reset(target)

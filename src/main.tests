@@ -41,14 +41,14 @@ test "a board that fits" with scenarios {
       0x02000030 = 0x00000044  PB.FUNC0
 
     sleep (running to sleeping): 3 writes
-      0x02000008 = 0x00000000  PA.PULL0
-      0x02000010 = 0x00000000  PA.FUNC0
-      0x02000030 = 0x00000042  PB.FUNC0
+      0x02000008 = 0x00000000 mask 0x00000003  PA.PULL0
+      0x02000010 = 0x00000000 mask 0x0000000f  PA.FUNC0
+      0x02000030 = 0x00000002 mask 0x0000000f  PB.FUNC0
 
     wake (sleeping to running): 3 writes
-      0x02000008 = 0x00000001  PA.PULL0
-      0x02000010 = 0x00000004  PA.FUNC0
-      0x02000030 = 0x00000044  PB.FUNC0
+      0x02000008 = 0x00000001 mask 0x00000003  PA.PULL0
+      0x02000010 = 0x00000004 mask 0x0000000f  PA.FUNC0
+      0x02000030 = 0x00000004 mask 0x0000000f  PB.FUNC0
 
     Replayed on the simulated controller: 2 pins switched cleanly, and 1 held still.
 
@@ -59,15 +59,118 @@ test "a board that fits" with scenarios {
 test "a trace shows what each write does" with scenarios {
   sleep = """
     sleep (running to sleeping): 3 writes
-      0x02000008 = 0x00000000  PA.PULL0
+      0x02000008 = 0x00000000 mask 0x00000003  PA.PULL0
           PA0: i2c0.scl+up -> i2c0.scl
-      0x02000010 = 0x00000000  PA.FUNC0
+      0x02000010 = 0x00000000 mask 0x0000000f  PA.FUNC0
           PA0: i2c0.scl -> off
-      0x02000030 = 0x00000042  PB.FUNC0
+      0x02000030 = 0x00000002 mask 0x0000000f  PB.FUNC0
           PB0: uart0.tx -> high
     """
   with_tool(() => {
     expect run_command("chip board --trace").stdout.split_text("\n\n").get(2) == sleep
+  })
+}
+
+test "a switch's mask leaves out the output beside the one that changes" with scenarios {
+  board_lines = """
+    request panel gpio 3.3V
+      signal modem_en run=low pins=PA0
+      signal led run=high sleep=low pins=PA1
+
+    """
+  stdout = """
+    PIN  VOLTS  SIGNAL          RUNNING  SLEEPING
+    PA0  3.3V   panel.modem_en  low      same
+    PA1  3.3V   panel.led       high     low
+
+    boot (reset to running): 3 writes
+      0x02000000 = 0x00000ce4  PA.VOLT
+      0x02000004 = 0x00000002  PA.LEVEL
+      0x02000010 = 0x00000022  PA.FUNC0
+
+    sleep (running to sleeping): 1 write
+      0x02000004 = 0x00000000 mask 0x00000002  PA.LEVEL
+
+    wake (sleeping to running): 1 write
+      0x02000004 = 0x00000002 mask 0x00000002  PA.LEVEL
+
+    Replayed on the simulated controller: 1 pin switched cleanly, and 1 held still.
+
+    """
+  with_tool(() => {
+    write_file("chip", "bank PA 8 3.3V\n")
+    write_file("board", board_lines)
+    expect run_command("chip board") == CommandResult { stdout }
+  })
+}
+
+test "a mask has the whole of each field that changes" with scenarios {
+  board_lines = """
+    request console uart0 3.3V
+      signal tx sleep=high
+      signal rx run=on+up
+    request panel gpio 3.3V
+      signal button run=input+up sleep=input pins=PA5
+
+    """
+  stdout = """
+    PIN  VOLTS  SIGNAL        RUNNING      SLEEPING
+    PA2  3.3V   console.tx    uart0.tx     high
+    PA3  3.3V   console.rx    uart0.rx+up  same
+    PA5  3.3V   panel.button  input+up     input
+
+    boot (reset to running): 4 writes
+      0x02000000 = 0x00000ce4  PA.VOLT
+      0x02000004 = 0x00000004  PA.LEVEL
+      0x02000008 = 0x00000440  PA.PULL0
+      0x02000010 = 0x00103300  PA.FUNC0
+
+    sleep (running to sleeping): 2 writes
+      0x02000008 = 0x00000000 mask 0x00000c00  PA.PULL0
+      0x02000010 = 0x00000200 mask 0x00000f00  PA.FUNC0
+
+    wake (sleeping to running): 2 writes
+      0x02000008 = 0x00000400 mask 0x00000c00  PA.PULL0
+      0x02000010 = 0x00000300 mask 0x00000f00  PA.FUNC0
+
+    Replayed on the simulated controller: 2 pins switched cleanly, and 1 held still.
+
+    """
+  with_tool(() => {
+    write_file("chip", "bank PA 8 3.3V\nroute uart0 tx=PA2:3 rx=PA3:3\n")
+    write_file("board", board_lines)
+    expect run_command("chip board") == CommandResult { stdout }
+  })
+}
+
+test "equal modes are in no mask, whether or not sleep= is written out" with scenarios {
+  board_lines = """
+    request panel gpio 3.3V
+      signal hold run=high pins=PA0
+      signal led run=low sleep=low pins=PA1
+
+    """
+  stdout = """
+    PIN  VOLTS  SIGNAL      RUNNING  SLEEPING
+    PA0  3.3V   panel.hold  high     same
+    PA1  3.3V   panel.led   low      same
+
+    boot (reset to running): 3 writes
+      0x02000000 = 0x00000ce4  PA.VOLT
+      0x02000004 = 0x00000001  PA.LEVEL
+      0x02000010 = 0x00000022  PA.FUNC0
+
+    sleep (running to sleeping): 0 writes
+
+    wake (sleeping to running): 0 writes
+
+    Replayed on the simulated controller: 0 pins switched cleanly, and 2 held still.
+
+    """
+  with_tool(() => {
+    write_file("chip", "bank PA 8 3.3V\n")
+    write_file("board", board_lines)
+    expect run_command("chip board") == CommandResult { stdout }
   })
 }
 

@@ -85,9 +85,8 @@ fn setting_in(configuration: Configuration, pin: Pin) -> Setting {
 fn apply(edit simulated: Controller, write: Write) -> List<Change> {
   bank_pins = List.filled_by(max_bank_size, number => Pin { bank: write.bank, number })
   before = bank_pins.map(pin => simulated.setting(pin))
-  simulated.write(controller.address_of(write.bank, write.register), write.value) catch fault {
-    fail Problem.fault(fault)
-  }
+  address = controller.address_of(write.bank, write.register)
+  simulated.write(address, write.value, write.mask) catch fault { fail Problem.fault(fault) }
 
   bank_pins
     .map(pin => Change { pin, from: before[pin.number], to: simulated.setting(pin) })

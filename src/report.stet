@@ -47,7 +47,12 @@ spec fn step_lines(target: Chip, step: Step, has_trace: Bool) -> [u8] {
   write = step.write
   address = Int.of(controller.documented_address(write.bank, write.register)) else return []
   bank = target.banks.get(write.bank) else return []
-  line = "  0x{address.hex(8)} = 0x{write.value.hex(8)}  {bank.name}.{write.register.label}\n"
+  name = "{bank.name}.{write.register.label}"
+  line = match write.mask {
+    none => "  0x{address.hex(8)} = 0x{write.value.hex(8)}  {name}\n"
+    some(mask) => "  0x{address.hex(8)} = 0x{write.value.hex(8)} mask 0x{mask.hex(8)}  {name}\n"
+  }
+
   if has_trace { line + trace_text(target, step.changes) } else { line }
 }
 
@@ -74,7 +79,9 @@ fn sequence_text(target: Chip, title: Str, steps: [Step], has_trace: Bool) -> Te
     write = step.write
     address = controller.address_of(write.bank, write.register)
     name = "{target.banks[write.bank].name}.{write.register.label}"
-    text.add("  0x{address.hex(8)} = 0x{write.value.hex(8)}  {name}\n")
+    text.add("  0x{address.hex(8)} = 0x{write.value.hex(8)}")
+    if write.mask is some(mask) { text.add(" mask 0x{mask.hex(8)}") }
+    text.add("  {name}\n")
     if has_trace { text.add(trace_text(target, step.changes)) }
     prove text == before + step_lines(target, step, has_trace)
   }

@@ -7,7 +7,8 @@ import ./controller { Fields, Image, Register, fields_in, register_count }
 import ./pins { Pin, PinNumber, Pull }
 import ./wiring { Wire, Wiring }
 
-pub data Write { bank: Size, register: Register, value: u32 }
+// A write with a mask changes only the bits under it. One without stores the whole register.
+pub data Write { bank: Size, register: Register, value: u32, mask: u32? = none }
 
 // `boot` starts from a reset, and ends in the running configuration, as `wake` does.
 pub data Sequences { boot: List<Write>, sleep: List<Write>, wake: List<Write> }
@@ -43,6 +44,12 @@ pub fn plan(bank_count: Size, wiring: Wiring) -> Sequences {
       and goes_straight(wire.pin, wire.run, wire.sleep, woken, result.sleep)
   }
 
+  // Boot writes whole registers. Sleep and wake have masks, and their values are 0 outside them.
+  claim every write in result.boot { write.mask is none }
+  claim every write in result.sleep + result.wake {
+    write.mask is some(mask) and mask != 0 and write.value & ~mask == 0
+  }
+
   // Only boot sets a voltage, which it does before any pin is in use.
   claim every write in result.sleep + result.wake { write.register != :volt }
 
@@ -65,13 +72,13 @@ pub fn plan(bank_count: Size, wiring: Wiring) -> Sequences {
     after_writes(woken, bank, result.sleep) == asleep
   }
 
-  reset = List.filled(bank_count, controller.reset_image)
+  spec reset = List.filled(bank_count, controller.reset_image)
   booted = images_for(bank_count, wiring, :booted)
   asleep = images_for(bank_count, wiring, :asleep)
   woken = images_for(bank_count, wiring, :woken)
-  boot = writes_between(reset, booted)
-  sleep = writes_between(booted, asleep)
-  wake = writes_between(asleep, woken)
+  boot = writes_to(booted, masks: none)
+  sleep = writes_to(asleep, masks_for(bank_count, wiring, :booted, :asleep))
+  wake = writes_to(woken, masks_for(bank_count, wiring, :asleep, :woken))
 
   proof every_bank_arrives(reset, booted, boot)
   proof every_bank_arrives(booted, asleep, sleep)  // Each sequence starts where the last ended.
@@ -140,6 +147,28 @@ fn fields_for(setting: Setting, other: Setting) -> Fields {
   Fields { level: if is_high { 1 } else { 0 }, pull: pull.code, function }
 }
 
+// Each register's mask, for a switch between two stages.
+fn masks_for(bank_count: Size, wiring: Wiring, from: Stage, to: Stage) -> List<Image> {
+  var masks = List.filled(bank_count, controller.reset_image)
+  for wire in wiring.wires {
+    edit image = masks[wire.pin.bank]
+    image = with_pin(image, wire.pin.number, mask_for(wire, from, to))
+  }
+
+  masks
+}
+
+// All the bits of each field that the switch sets. The rest may hold what firmware put there.
+fn mask_for(wire: Wire, from: Stage, to: Stage) -> Fields {
+  before = fields_at(from, wire)
+  after = fields_at(to, wire)
+  Fields {
+    level: if before.level != after.level { 1 } else { 0 },
+    pull: if before.pull != after.pull { 3 } else { 0 },
+    function: if before.function != after.function { 15 } else { 0 },
+  }
+}
+
 fn with_pin(image: Image, pin: PinNumber, fields: Fields) -> Image {
   require fields.level <= 1 and fields.pull <= 3 and fields.function <= 15
   claim fields_in(result, pin) == fields
@@ -164,28 +193,31 @@ inline fn with_bits(word: u32, mask: u32, shift: Int, value: u32) -> u32 {
   (word & ~(mask << shift)) | (value << shift)
 }
 
-// Writes each register that differs, once. Going by register and then by bank puts every voltage
+// Writes each register that needs it, once. Going by register and then by bank puts every voltage
 // first, then every level and pull, and the functions last.
-fn writes_between(from: [Image], to: [Image]) -> List<Write> {
-  require from.size == to.size
-  claim every write in result {
-    write.bank < to.size
-      and write.value == to[write.bank][Int(write.register)]
-      and write.value != from[write.bank][Int(write.register)]
-  }
-
+fn writes_to(images: [Image], masks: [Image]?) -> List<Write> {
   claim is_in_order(result)
-  claim every bank in 0..to.size { covers(from[bank], to[bank], bank, result) }
 
   var writes = List<Write>()
   for register in Register.all {
-    for bank in 0..to.size {
-      value = to[bank][Int(register)]
-      if value != from[bank][Int(register)] { writes.push(Write { bank, register, value }) }
+    for bank in 0..images.size {
+      if write_for(images, masks, bank, register) is some(write) { writes.push(write) }
     }
   }
 
   writes
+}
+
+// Without masks the writes follow a reset, so a register that's to be 0 needs none.
+fn write_for(images: [Image], masks: [Image]?, bank: Size, register: Register) -> Write? {
+  value = images[bank][Int(register)]
+  match masks {
+    none => if value != 0 { Write { bank, register, value } } else { none }
+    some(all) => {
+      mask = all[bank][Int(register)]
+      if mask != 0 { Write { bank, register, value: value & mask, mask } } else { none }
+    }
+  }
 }
 
 // Voltages come before levels, levels before pulls and pulls before functions, and no register is
@@ -203,7 +235,11 @@ pub spec fn is_in_order(writes: [Write]) -> Bool {
 pub spec fn after_writes(start: Image, bank: Int, writes: [Write]) -> Image {
   last = writes.last() else return start
   var image = after_writes(start, bank, writes[..writes.size - 1])
-  if last.bank == bank { image[Int(last.register)] = last.value }
+  at = Int(last.register)
+  if last.bank == bank {
+    image[at] = controller.written(image[at], last.value, last.mask)
+  }
+
   image
 }
 

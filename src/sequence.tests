@@ -5,7 +5,10 @@ fn wire(bank: Size, number: PinNumber, run: Setting, sleep: Setting) -> Wire {
 }
 
 fn texts(writes: [Write]) -> List<Text> {
-  writes.map(write => "{write.bank}.{write.register.label}={write.value.hex(1)}")
+  writes.map(write => {
+    mask = write.mask.map(bits => "/{bits.hex(1)}") else ""
+    "{write.bank}.{write.register.label}={write.value.hex(1)}{mask}"
+  })
 }
 
 test "voltages come first, then levels and pulls, then functions, across all the banks" {
@@ -18,21 +21,21 @@ test "voltages come first, then levels and pulls, then functions, across all the
   expect texts(sequences.boot) == [
     "0.VOLT=ce4", "2.VOLT=ce4", "2.LEVEL=80000000", "0.PULL0=14", "0.FUNC0=1f0", "2.FUNC3=20000000",
   ]
-  expect texts(sequences.sleep) == ["2.LEVEL=0", "0.PULL0=18", "0.FUNC0=110"]
-  expect texts(sequences.wake) == ["2.LEVEL=80000000", "0.PULL0=14", "0.FUNC0=1f0"]
+  expect texts(sequences.sleep) == ["2.LEVEL=0/80000000", "0.PULL0=8/c", "0.FUNC0=10/f0"]
+  expect texts(sequences.wake) == ["2.LEVEL=80000000/80000000", "0.PULL0=4/c", "0.FUNC0=f0/f0"]
 }
 
 test "boot loads the level that sleep will need, so a switch is one write" {
   sequences = plan(1, Wiring.of([wire(0, 0, :peripheral(3, :down), :high)]))
   expect texts(sequences.boot) == ["0.VOLT=ce4", "0.LEVEL=1", "0.PULL0=2", "0.FUNC0=3"]
-  expect texts(sequences.sleep) == ["0.FUNC0=2"] and texts(sequences.wake) == ["0.FUNC0=3"]
+  expect texts(sequences.sleep) == ["0.FUNC0=2/f"] and texts(sequences.wake) == ["0.FUNC0=3/f"]
 }
 
 test "an output's sleeping pull is only loaded once the pin is driven" {
   sequences = plan(1, Wiring.of([wire(0, 0, :low, :off(:up))]))
   expect texts(sequences.boot) == ["0.VOLT=ce4", "0.FUNC0=2"]
-  expect texts(sequences.sleep) == ["0.PULL0=1", "0.FUNC0=0"]
-  expect texts(sequences.wake) == ["0.FUNC0=2"]
+  expect texts(sequences.sleep) == ["0.PULL0=1/3", "0.FUNC0=0/f"]
+  expect texts(sequences.wake) == ["0.FUNC0=2/f"]
 }
 
 test "if no pin changes, a switch has no writes" (setting: Setting, number: PinNumber) {

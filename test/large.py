@@ -97,11 +97,13 @@ class Planted:
         for writes, goal in [(boot, 1), (sleep, 2), (wake, 1), (sleep, 2), (wake, 1)]:
             has_set_function = False
             for write in writes:
-                address, _, value, _ = write.split()
+                address, _, value, *masked, _ = write.split()
+                assert masked[:1] == ([] if writes is boot else ["mask"])
+                mask = int(masked[1], 16) if masked else 0xFFFFFFFF
                 bank, register = divmod((int(address, 16) - 0x02000000) // 4, 8)
                 assert register >= 4 or not has_set_function
                 has_set_function = register >= 4
-                registers[bank][register] = int(value, 16)
+                registers[bank][register] = registers[bank][register] & ~mask | int(value, 16)
                 for pin in [(bank, n) for n in range(32)]:
                     _, running, sleeping = self.wanted.get(signals.get(pin), ("", "off", "off"))
                     if running == sleeping and writes is not boot:
