@@ -156,6 +156,15 @@ test "a modem that firmware has powered stays on while its neighbor goes to slee
   expect bench.sleep() == [Change { pin: pa(1), from: :high, to: :low }]
 }
 
+test "a heater that firmware has raised comes back low from sleep" {
+  target = Chip.parse(chip_text)
+  wiring = wiring_of([(0, :low, :off(:down))])
+  var bench = Bench.booted(target, wiring)
+  bench.drive(0b1)
+  expect bench.sleep() == [Change { pin: pa(0), from: :high, to: :off(:down) }]
+  expect bench.wake() == [Change { pin: pa(0), from: :off(:down), to: :low }]
+}
+
 // Each of the rounds has the levels that firmware sets before a sleep and a wake.
 test "whatever levels firmware sets, a pin that's the same running and sleeping never twitches" (
   choices: [(SettingNumber, SettingNumber?); 32],
