@@ -185,3 +185,27 @@ test "whatever levels firmware sets, a pin that's the same running and sleeping 
     }
   }
 }
+
+test "whatever levels firmware sets, each pin that changes goes straight to what was asked" (
+  choices: [(SettingNumber, SettingNumber); 32],
+  rounds: List<u32>,
+) {
+  target = Chip.parse(chip_text)
+  wiring =
+    wiring_of(List.filled_by(32, n => (Int(n), settings[choices[n].0], settings[choices[n].1])))
+  var bench = Bench.booted(target, wiring)
+  for levels in rounds {
+    bench.drive(levels)
+    driven = Map.of(wiring.wires, wire => (wire.pin, bench.simulated.setting(wire.pin)))
+    var sleeping = copy driven, running = copy driven
+    for wire in wiring.wires {
+      if wire.run == wire.sleep { continue }
+      sleeping[wire.pin] = wire.sleep
+      running[wire.pin] = wire.run
+    }
+
+    // These fail if a pin twitches, glitches or ends in the wrong setting.
+    _ = switch(edit bench.simulated, bench.sequences.sleep, driven, sleeping)
+    _ = switch(edit bench.simulated, bench.sequences.wake, sleeping, running)
+  }
+}

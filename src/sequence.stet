@@ -16,14 +16,11 @@ pub data Sequences { boot: List<Write>, sleep: List<Write>, wake: List<Write> }
 pub fn plan(bank_count: Size, wiring: Wiring) -> Sequences {
   claim is_in_order(result.boot) and is_in_order(result.sleep) and is_in_order(result.wake)
 
-  // Each sequence leaves every wired pin as the board asked, in a bank at the wire's voltage.
+  // Boot leaves every wired pin as the board asked, in a bank at the wire's voltage. The pin passes
+  // through nothing but its new pull.
   claim every wire in wiring.wires {
-    booted = after_writes(controller.reset_image, wire.pin.bank, result.boot)
-    asleep = after_writes(booted, wire.pin.bank, result.sleep)
-    woken = after_writes(asleep, wire.pin.bank, result.wake)
-    shows(booted, wire, wire.run)
-      and shows(asleep, wire, wire.sleep)
-      and shows(woken, wire, wire.run)
+    shows(after_writes(controller.reset_image, wire.pin.bank, result.boot), wire, wire.run)
+      and goes_straight(wire.pin, :off(:floating), wire.run, controller.reset_image, result.boot)
   }
 
   // A pin that doesn't change never twitches, whatever firmware has put in the registers.
@@ -33,15 +30,16 @@ pub fn plan(bank_count: Size, wiring: Wiring) -> Sequences {
     }
   }
 
-  // A pin that changes passes through nothing but its new pull.
+  // Sleep and wake do as boot does for every other wired pin, whatever levels firmware has set, and
+  // however often the board has switched before.
   claim every wire in wiring.wires {
-    booted = after_writes(controller.reset_image, wire.pin.bank, result.boot)
-    asleep = after_writes(booted, wire.pin.bank, result.sleep)
-    woken = after_writes(asleep, wire.pin.bank, result.wake)
-    goes_straight(wire.pin, :off(:floating), wire.run, controller.reset_image, result.boot)
-      and goes_straight(wire.pin, wire.run, wire.sleep, booted, result.sleep)
-      and goes_straight(wire.pin, wire.sleep, wire.run, asleep, result.wake)
-      and goes_straight(wire.pin, wire.run, wire.sleep, woken, result.sleep)
+    if wire.run != wire.sleep {
+      every earlier: List<u32> {
+        every levels: u32 {
+          switches_cleanly(wire, driven(after_rounds(wire, result, earlier), wire, levels), result)
+        }
+      }
+    }
   }
 
   // Boot writes whole registers. Sleep and wake have masks, and their values are 0 outside them.
@@ -56,7 +54,7 @@ pub fn plan(bank_count: Size, wiring: Wiring) -> Sequences {
   // A pin that nobody asked for stays as a reset left it, and a bank of such pins is never written.
   claim every bank in 0..bank_count {
     every number in 0..32 {
-      is_wired(wiring.wires, bank, number) or is_left_alone(bank, number, result)
+      is_wired(wiring.wires, bank, number) or is_left_alone(Pin { bank, number }, result)
     }
   }
 
@@ -64,7 +62,7 @@ pub fn plan(bank_count: Size, wiring: Wiring) -> Sequences {
     any wire in wiring.wires { wire.pin.bank == write.bank }
   }
 
-  // A second sleep ends as the first did, so all of this holds however often the board switches.
+  // If firmware leaves the levels alone, a second sleep ends as the first did.
   claim every bank in 0..bank_count {
     booted = after_writes(controller.reset_image, bank, result.boot)
     asleep = after_writes(booted, bank, result.sleep)
@@ -243,6 +241,34 @@ pub spec fn after_writes(start: Image, bank: Int, writes: [Write]) -> Image {
   image
 }
 
+// The wire's bank after firmware has stored `levels` in LEVEL. The wire's own level only changes if
+// it's an output while running. Any other pin's may, which is more than firmware is allowed.
+pub spec fn driven(start: Image, wire: Wire, levels: u32) -> Image {
+  kept: u32 = if wire.run is :low | :high { 0 } else { wire.pin.bit() }
+  var image = start
+  image[Int(Register.level)] = (start[Int(Register.level)] & kept) | (levels & ~kept)
+  image
+}
+
+// The wire's bank after boot and some rounds. In each, firmware stores that round's levels, and the
+// board sleeps and wakes.
+pub spec fn after_rounds(wire: Wire, sequences: Sequences, rounds: [u32]) -> Image {
+  bank = wire.pin.bank
+  levels = rounds.last() else return after_writes(controller.reset_image, bank, sequences.boot)
+  running = driven(after_rounds(wire, sequences, rounds[..rounds.size - 1]), wire, levels)
+  after_writes(after_writes(running, bank, sequences.sleep), bank, sequences.wake)
+}
+
+// From these registers, a sleep and then a wake each take the pin straight to what the board asked.
+pub spec fn switches_cleanly(wire: Wire, running: Image, sequences: Sequences) -> Bool {
+  asleep = after_writes(running, wire.pin.bank, sequences.sleep)
+  woken = after_writes(asleep, wire.pin.bank, sequences.wake)
+  shows(asleep, wire, wire.sleep)
+    and shows(woken, wire, wire.run)
+    and goes_straight(wire.pin, wire.run, wire.sleep, running, sequences.sleep)
+    and goes_straight(wire.pin, wire.sleep, wire.run, asleep, sequences.wake)
+}
+
 pub spec fn shows(image: Image, wire: Wire, setting: Setting) -> Bool {
   fields_in(image, wire.pin.number).setting() == setting
     and image[Int(Register.volt)] == wire.millivolts
@@ -295,14 +321,10 @@ pub spec fn is_wired(wires: [Wire], bank: Int, number: Int) -> Bool {
   any wire in wires { wire.pin.bank == bank and wire.pin.number == number }
 }
 
-pub spec fn is_left_alone(bank: Int, number: PinNumber, sequences: Sequences) -> Bool {
-  booted = after_writes(controller.reset_image, bank, sequences.boot)
-  asleep = after_writes(booted, bank, sequences.sleep)
-  woken = after_writes(asleep, bank, sequences.wake)
-  stays_off(bank, number, controller.reset_image, sequences.boot)
-    and stays_off(bank, number, booted, sequences.sleep)
-    and stays_off(bank, number, asleep, sequences.wake)
-    and stays_off(bank, number, woken, sequences.sleep)
+pub spec fn is_left_alone(pin: Pin, sequences: Sequences) -> Bool {
+  stays_off(pin.bank, pin.number, controller.reset_image, sequences.boot)
+    and holds_still(pin, sequences.sleep)
+    and holds_still(pin, sequences.wake)
 }
 
 // Wherever the writes are stopped, all of the pin's bits are 0.
