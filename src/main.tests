@@ -174,6 +174,148 @@ test "equal modes are in no mask, whether or not sleep= is written out" with sce
   })
 }
 
+test "wake reloads the level of an output that was off" with scenarios {
+  board_lines = """
+    request panel gpio 3.3V
+      signal heater run=low sleep=off+down pins=PA0
+
+    """
+  stdout = """
+    PIN  VOLTS  SIGNAL        RUNNING  SLEEPING
+    PA0  3.3V   panel.heater  low      off+down
+
+    boot (reset to running): 2 writes
+      0x02000000 = 0x00000ce4  PA.VOLT
+      0x02000010 = 0x00000002  PA.FUNC0
+          PA0: off -> low
+
+    sleep (running to sleeping): 2 writes
+      0x02000008 = 0x00000002 mask 0x00000003  PA.PULL0
+      0x02000010 = 0x00000000 mask 0x0000000f  PA.FUNC0
+          PA0: low -> off+down
+
+    wake (sleeping to running): 2 writes
+      0x02000004 = 0x00000000 mask 0x00000001  PA.LEVEL
+      0x02000010 = 0x00000002 mask 0x0000000f  PA.FUNC0
+          PA0: off+down -> low
+
+    Replayed on the simulated controller: 1 pin switched cleanly, and 0 held still.
+
+    """
+  with_tool(() => {
+    write_file("chip", "bank PA 8 3.3V\n")
+    write_file("board", board_lines)
+    expect run_command("chip board --trace") == CommandResult { stdout }
+  })
+}
+
+test "a reloaded level joins its bank's LEVEL write, and adds nothing to the trace" with scenarios {
+  board_lines = """
+    request panel gpio 3.3V
+      signal hold run=high pins=PA0
+      signal led run=high sleep=low pins=PA1
+      signal fan run=low sleep=off pins=PA2
+      signal cs run=high sleep=input+up pins=PA3
+      signal sense run=input sleep=high pins=PA4
+      signal mute run=low sleep=high pins=PA5
+
+    """
+  stdout = """
+    PIN  VOLTS  SIGNAL       RUNNING  SLEEPING
+    PA0  3.3V   panel.hold   high     same
+    PA1  3.3V   panel.led    high     low
+    PA2  3.3V   panel.fan    low      off
+    PA3  3.3V   panel.cs     high     input+up
+    PA4  3.3V   panel.sense  input    high
+    PA5  3.3V   panel.mute   low      high
+
+    boot (reset to running): 3 writes
+      0x02000000 = 0x00000ce4  PA.VOLT
+      0x02000004 = 0x0000001b  PA.LEVEL
+      0x02000010 = 0x00212222  PA.FUNC0
+          PA0: off -> high
+          PA1: off -> high
+          PA2: off -> low
+          PA3: off -> high
+          PA4: off -> input
+          PA5: off -> low
+
+    sleep (running to sleeping): 3 writes
+      0x02000004 = 0x00000020 mask 0x00000022  PA.LEVEL
+          PA1: high -> low
+          PA5: low -> high
+      0x02000008 = 0x00000040 mask 0x000000c0  PA.PULL0
+      0x02000010 = 0x00021000 mask 0x000fff00  PA.FUNC0
+          PA2: low -> off
+          PA3: high -> input+up
+          PA4: input -> high
+
+    wake (sleeping to running): 2 writes
+      0x02000004 = 0x0000000a mask 0x0000002e  PA.LEVEL
+          PA1: low -> high
+          PA5: high -> low
+      0x02000010 = 0x00012200 mask 0x000fff00  PA.FUNC0
+          PA2: off -> low
+          PA3: input+up -> high
+          PA4: high -> input
+
+    Replayed on the simulated controller: 5 pins switched cleanly, and 1 held still.
+
+    """
+  with_tool(() => {
+    write_file("chip", "bank PA 8 3.3V\n")
+    write_file("board", board_lines)
+    expect run_command("chip board --trace") == CommandResult { stdout }
+  })
+}
+
+test "reloaded levels come first in every bank, up to the last pin" with scenarios {
+  board_lines = """
+    request flash spi0 1.8V
+      signal clk sleep=input+down
+      signal cs run=high sleep=on+up
+    request panel gpio 3.3V
+      signal led run=low sleep=off pins=PA7
+
+    """
+  stdout = """
+    PIN   VOLTS  SIGNAL     RUNNING   SLEEPING
+    PA7   3.3V   panel.led  low       off
+    PB16  1.8V   flash.clk  spi0.clk  input+down
+    PB31  1.8V   flash.cs   high      spi0.cs+up
+
+    boot (reset to running): 6 writes
+      0x02000000 = 0x00000ce4  PA.VOLT
+      0x02000020 = 0x00000708  PB.VOLT
+      0x02000024 = 0x80000000  PB.LEVEL
+      0x02000010 = 0x20000000  PA.FUNC0
+      0x02000038 = 0x00000004  PB.FUNC2
+      0x0200003c = 0x20000000  PB.FUNC3
+
+    sleep (running to sleeping): 4 writes
+      0x0200002c = 0x40000002 mask 0xc0000003  PB.PULL1
+      0x02000010 = 0x00000000 mask 0xf0000000  PA.FUNC0
+      0x02000038 = 0x00000001 mask 0x0000000f  PB.FUNC2
+      0x0200003c = 0xf0000000 mask 0xf0000000  PB.FUNC3
+
+    wake (sleeping to running): 6 writes
+      0x02000004 = 0x00000000 mask 0x00000080  PA.LEVEL
+      0x02000024 = 0x80000000 mask 0x80000000  PB.LEVEL
+      0x0200002c = 0x00000000 mask 0x00000003  PB.PULL1
+      0x02000010 = 0x20000000 mask 0xf0000000  PA.FUNC0
+      0x02000038 = 0x00000004 mask 0x0000000f  PB.FUNC2
+      0x0200003c = 0x20000000 mask 0xf0000000  PB.FUNC3
+
+    Replayed on the simulated controller: 3 pins switched cleanly, and 0 held still.
+
+    """
+  with_tool(() => {
+    write_file("chip", "bank PA 8 3.3V\nbank PB 32 1.8V\nroute spi0 clk=PB16:4 cs=PB31:15\n")
+    write_file("board", board_lines)
+    expect run_command("chip board") == CommandResult { stdout }
+  })
+}
+
 test "a conflict lists its requests, and where each could go" with scenarios {
   stdout = """
     These 3 requests conflict. Any 2 of them would fit.

@@ -83,6 +83,10 @@ fn fewest_writes(a: Setting, b: Setting) -> Int {
   Int(a.pull() != b.pull()) + Int(with_pull_of(a, b) != b)
 }
 
+fn reloads_level(running: Setting, sleeping: Setting) -> Bool {
+  running.pull() is none and sleeping.pull() is not none
+}
+
 test "every pair of settings switches cleanly on every pin, with no write to spare" {
   target = Chip.parse(chip_text)
   for running in settings {
@@ -100,7 +104,8 @@ test "every pair of settings switches cleanly on every pin, with no write to spa
         replayed = run(target, wiring, sequence.plan(1, wiring))
         needed = fewest_writes(running, sleeping)
         loads_pull = running.pull() is none and sleeping.pull() is some(:up | :down)
-        expect replayed.sleep.size == needed + Int(loads_pull) and replayed.wake.size == needed
+        expect replayed.sleep.size == needed + Int(loads_pull)
+        expect replayed.wake.size == needed + Int(reloads_level(running, sleeping))
       }
     }
   }
@@ -112,9 +117,14 @@ test "many pins can switch at once" (choices: [(SettingNumber, SettingNumber); 3
   wiring =
     wiring_of(List.filled_by(32, n => (Int(n), settings[choices[n].0], settings[choices[n].1])))
   replayed = run(Chip.parse(chip_text), wiring, sequence.plan(1, wiring))
-  expect replayed.wake.all(step => not step.changes.is_empty())
 
-  // The only write that no pin shows is one that loads the pull of a pin that's still an output.
+  // The only write of wake that no pin shows is one that reloads a level.
+  has_reload = wiring.wires.any(wire => reloads_level(wire.run, wire.sleep))
+  expect replayed.wake.all(
+    step => not step.changes.is_empty() or (has_reload and step.write.register == :level)
+  )
+
+  // In sleep, it's one that loads the pull of a pin that's still an output.
   expect replayed.sleep.all(
     step => not step.changes.is_empty() or step.write.register is :pull0 | :pull1
   )

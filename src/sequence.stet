@@ -160,8 +160,11 @@ fn masks_for(bank_count: Size, wiring: Wiring, from: Stage, to: Stage) -> List<I
 fn mask_for(wire: Wire, from: Stage, to: Stage) -> Fields {
   before = fields_at(from, wire)
   after = fields_at(to, wire)
+
+  // If a running output doesn't drive in sleep, its level is still the one that firmware left.
+  reloads_level = to == :woken and wire.run is :low | :high and wire.sleep is not :low | :high
   Fields {
-    level: if before.level != after.level { 1 } else { 0 },
+    level: if reloads_level or before.level != after.level { 1 } else { 0 },
     pull: if before.pull != after.pull { 3 } else { 0 },
     function: if before.function != after.function { 15 } else { 0 },
   }

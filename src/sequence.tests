@@ -35,7 +35,7 @@ test "an output's sleeping pull is only loaded once the pin is driven" {
   sequences = plan(1, Wiring.of([wire(0, 0, :low, :off(:up))]))
   expect texts(sequences.boot) == ["0.VOLT=ce4", "0.FUNC0=2"]
   expect texts(sequences.sleep) == ["0.PULL0=1/3", "0.FUNC0=0/f"]
-  expect texts(sequences.wake) == ["0.FUNC0=2/f"]
+  expect texts(sequences.wake) == ["0.LEVEL=0/1", "0.FUNC0=2/f"]
 }
 
 test "if no pin changes, a switch has no writes" (setting: Setting, number: PinNumber) {
