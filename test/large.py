@@ -6,6 +6,8 @@ import subprocess
 
 MODES = ["low", "high", "off", "off+up", "input", "input+up", "input+down"]
 PULLS = ["", "+up", "+down"]
+LEVELS = ["low", "high"]
+RUNNING, SLEEPING = 1, 2  # where a signal's modes are in Planted.wanted
 
 
 def bank_name(bank):
@@ -73,10 +75,30 @@ class Planted:
         pull = PULLS[registers[bank][2 + n // 16] >> n % 16 * 2 & 3]
         function = registers[bank][4 + n // 8] >> n % 8 * 4 & 15
         if function == 2:
-            return ["low", "high"][level]
+            return LEVELS[level]
         if function > 2:
             assert self.codes[pin][function - 3] == signal
         return {0: "off", 1: "input"}.get(function, "on") + pull
+
+    def needed_masks(self, registers, signals, goal):
+        """The whole of each field that's wrong for the goal, and on waking the levels to reload."""
+        masks = {}
+        for (bank, n), signal in signals.items():
+            mode, sleeping = self.wanted[signal][goal], self.wanted[signal][SLEEPING]
+            role, plus, pull = mode.partition("+")
+            fields = []  # a register, a shift, a width's mask, and the value that's needed
+            if role in LEVELS:
+                fields.append((1, n, 1, LEVELS.index(role) if sleeping in LEVELS else "reload"))
+            else:
+                fields.append((2 + n // 16, n % 16 * 2, 3, PULLS.index(plus + pull)))
+            code = {"off": 0, "input": 1, "low": 2, "high": 2}.get(role)
+            if role == "on":
+                code = 3 + self.codes[bank, n].index(signal)
+            fields.append((4 + n // 8, n % 8 * 4, 15, code))
+            for register, shift, bits, value in fields:
+                if registers[bank][register] >> shift & bits != value:
+                    masks[register, bank] = masks.get((register, bank), 0) | bits << shift
+        return sorted(masks.items())
 
     def check(self):
         code, output = run(self.chip, self.board)
@@ -94,23 +116,44 @@ class Planted:
             assert [pins[f"{name}.s{n}"] for n in range(len(routes[0]))] in routes
 
         registers = [[0] * 8 for _ in range(self.banks)]
-        for writes, goal in [(boot, 1), (sleep, 2), (wake, 1), (sleep, 2), (wake, 1)]:
-            has_set_function = False
-            for write in writes:
-                address, _, value, *masked, _ = write.split()
-                assert masked[:1] == ([] if writes is boot else ["mask"])
-                mask = int(masked[1], 16) if masked else 0xFFFFFFFF
-                bank, register = divmod((int(address, 16) - 0x02000000) // 4, 8)
-                assert register >= 4 or not has_set_function
-                has_set_function = register >= 4
-                registers[bank][register] = registers[bank][register] & ~mask | int(value, 16)
-                for pin in [(bank, n) for n in range(32)]:
-                    _, running, sleeping = self.wanted.get(signals.get(pin), ("", "off", "off"))
-                    if running == sleeping and writes is not boot:
-                        assert self.mode(registers, pin, signals.get(pin)) == running
-            for pin, signal in signals.items():
-                assert self.mode(registers, pin, signal) == self.wanted[signal][goal]
-                assert f"{registers[pin[0]][0] / 1000}V" == self.wanted[signal][0]
+        self.switch(registers, signals, boot, RUNNING, is_boot=True)
+        for writes, goal in [(sleep, SLEEPING), (wake, RUNNING)]:
+            needed = self.needed_masks(registers, signals, goal)
+            assert self.switch(registers, signals, writes, goal) == needed
+
+        # The levels are left alone for one more round, and then firmware drives its outputs.
+        for is_driven in [False, True, True, True]:
+            for (bank, n), signal in signals.items():
+                if is_driven and self.wanted[signal][RUNNING] in LEVELS:
+                    registers[bank][1] ^= self.rng.randrange(2) << n
+            self.switch(registers, signals, sleep, SLEEPING)
+            self.switch(registers, signals, wake, RUNNING)
+
+    def switch(self, registers, signals, writes, goal, is_boot=False):
+        """Makes the writes while it watches the pins, and returns their registers and masks."""
+        steady = {}  # for each wired pin that has to hold still, the mode that it's in
+        for pin, signal in signals.items():
+            if not is_boot and self.wanted[signal][RUNNING] == self.wanted[signal][SLEEPING]:
+                steady[pin] = self.mode(registers, pin, signal)
+
+        masks, has_set_function = [], False
+        for write in writes:
+            address, _, value, *masked, _ = write.split()
+            assert masked[:1] == ([] if is_boot else ["mask"])
+            value, mask = int(value, 16), int(masked[1], 16) if masked else 0xFFFFFFFF
+            assert value & ~mask == 0
+            bank, register = divmod((int(address, 16) - 0x02000000) // 4, 8)
+            assert register >= 4 or not has_set_function
+            has_set_function = register >= 4
+            registers[bank][register] = registers[bank][register] & ~mask | value
+            masks.append(((register, bank), mask))
+            for pin in [(bank, n) for n in range(32)]:
+                if pin in steady or pin not in signals:
+                    assert self.mode(registers, pin, signals.get(pin)) == steady.get(pin, "off")
+        for pin, signal in signals.items():
+            assert self.mode(registers, pin, signal) == steady.get(pin, self.wanted[signal][goal])
+            assert f"{registers[pin[0]][0] / 1000}V" == self.wanted[signal][0]
+        return masks
 
 
 # Chips of a real size that are full to the last pin, and then one of 8,192 pins.
