@@ -1,6 +1,6 @@
 // Turns a wiring into the values of the registers, and into the writes that get from one
 // configuration to the next.
-part proofs/sequence, proofs/glitches
+part proofs/sequence, proofs/glitches, proofs/masks
 
 import ./chip { Setting }
 import ./controller { Fields, Image, Register, fields_in, register_count }
@@ -70,28 +70,24 @@ pub fn plan(bank_count: Size, wiring: Wiring) -> Sequences {
     after_writes(woken, bank, result.sleep) == asleep
   }
 
-  spec reset = List.filled(bank_count, controller.reset_image)
   booted = images_for(bank_count, wiring, :booted)
   asleep = images_for(bank_count, wiring, :asleep)
   woken = images_for(bank_count, wiring, :woken)
-  boot = writes_to(booted, masks: none)
-  sleep = writes_to(asleep, masks_for(bank_count, wiring, :booted, :asleep))
-  wake = writes_to(woken, masks_for(bank_count, wiring, :asleep, :woken))
+  sleep_masks = masks_for(bank_count, wiring, :booted, :asleep)
+  wake_masks = masks_for(bank_count, wiring, :asleep, :woken)
+  sequences = Sequences {
+    boot: writes_to(booted, masks: none),
+    sleep: writes_to(asleep, sleep_masks),
+    wake: writes_to(woken, wake_masks),
+  }
 
-  proof every_bank_arrives(reset, booted, boot)
-  proof every_bank_arrives(booted, asleep, sleep)  // Each sequence starts where the last ended.
-  proof every_bank_arrives(asleep, woken, wake)
-  proof sleep_suits_woken(wiring.wires, booted, asleep, woken, sleep)
-  proof every_bank_arrives(woken, asleep, sleep)
-  proof spare_pins_stay_off(wiring.wires, reset, booted, boot)
-  proof spare_pins_stay_off(wiring.wires, booted, asleep, sleep)
-  proof spare_pins_stay_off(wiring.wires, asleep, woken, wake)
-  proof spare_pins_stay_off(wiring.wires, woken, asleep, sleep)
-  proof boot_is_clean(wiring.wires, reset, booted, boot)
-  proof switch_is_clean(wiring.wires, :booted, :asleep, booted, asleep, sleep)
-  proof switch_is_clean(wiring.wires, :asleep, :woken, asleep, woken, wake)
-  proof switch_is_clean(wiring.wires, :woken, :asleep, woken, asleep, sleep)
-  Sequences { boot, sleep, wake }
+  spec wires = wiring.wires
+  proof boot_is_clean(wires, booted, sequences.boot)
+  proof idle_pins_hold_still(wires, :booted, :asleep, asleep, sleep_masks, sequences.sleep)
+  proof idle_pins_hold_still(wires, :asleep, :woken, woken, wake_masks, sequences.wake)
+  proof every_round_is_clean(wires, booted, asleep, woken, sleep_masks, wake_masks, sequences)
+  proof second_sleep_repeats(wires, booted, asleep, woken, sleep_masks, wake_masks, sequences)
+  sequences
 }
 
 // The pins do the same when booted and when woken, but an output that has woken still has its
@@ -147,6 +143,12 @@ fn fields_for(setting: Setting, other: Setting) -> Fields {
 
 // Each register's mask, for a switch between two stages.
 fn masks_for(bank_count: Size, wiring: Wiring, from: Stage, to: Stage) -> List<Image> {
+  claim result.size == bank_count
+  claim has_masks_for(from, to, wiring.wires, result)
+  claim has_spare_pins_off(wiring.wires, result)
+  claim has_spare_banks_reset(wiring.wires, result)
+  claim every image in result { image[Int(Register.volt)] == 0 }
+
   var masks = List.filled(bank_count, controller.reset_image)
   for wire in wiring.wires {
     edit image = masks[wire.pin.bank]
@@ -197,11 +199,17 @@ inline fn with_bits(word: u32, mask: u32, shift: Int, value: u32) -> u32 {
 // Writes each register that needs it, once. Going by register and then by bank puts every voltage
 // first, then every level and pull, and the functions last.
 fn writes_to(images: [Image], masks: [Image]?) -> List<Write> {
+  require masks is not some(all) or all.size == images.size
   claim is_in_order(result)
+  claim has_writes_before(register_count, 0, images, masks, result)
 
   var writes = List<Write>()
-  for register in Register.all {
+  for at, register in Register.all {
+    invariant is_in_order(writes) and has_writes_before(at, 0, images, masks, writes)
+
     for bank in 0..images.size {
+      invariant is_in_order(writes) and has_writes_before(at, bank, images, masks, writes)
+
       if write_for(images, masks, bank, register) is some(write) { writes.push(write) }
     }
   }

@@ -10,26 +10,12 @@ spec fn is_clean(from: Fields, to: Fields, start: Setting, goal: Setting) -> Boo
     and is_fair_move(pulled.setting(), to.setting(), start, goal)
 }
 
-spec fn setting_at(stage: Stage, wire: Wire) -> Setting {
-  if stage == :asleep { wire.sleep } else { wire.run }
-}
-
 proof fn boot_fields_are_clean(wire: Wire) {
   claim is_clean(
     Fields { level: 0, pull: 0, function: 0 },
     fields_at(:booted, wire),
     :off(:floating),
     wire.run,
-  )
-}
-
-proof fn switch_fields_are_clean(wire: Wire, start: Stage, goal: Stage) {
-  require goal != :booted, (start == :asleep) != (goal == :asleep)
-  claim is_clean(
-    fields_at(start, wire),
-    fields_at(goal, wire),
-    setting_at(start, wire),
-    setting_at(goal, wire),
   )
 }
 
@@ -41,7 +27,7 @@ spec fn is_cut_at(cut: Int, image: Image, from: Image, to: Image) -> Bool {
 }
 
 proof fn write_moves_the_cut(from: Image, to: Image, bank: Int, writes: [Write], done: Int) {
-  require leads_to(to, bank, writes), covers(from, to, bank, writes), is_in_order(writes)
+  require connects(from, to, bank, writes)
   require 0 <= done < writes.size, writes[done].bank == bank
   claim is_cut_at(Int(writes[done].register), after_writes(from, bank, writes[..done]), from, to)
   claim is_cut_at(
@@ -82,7 +68,7 @@ proof fn pin_goes_straight(
   to: Image,
   writes: [Write],
 ) {
-  require leads_to(to, pin.bank, writes), covers(from, to, pin.bank, writes), is_in_order(writes)
+  require connects(from, to, pin.bank, writes)
   require is_clean(fields_in(from, pin.number), fields_in(to, pin.number), start, goal)
   claim goes_straight(pin, start, goal, from, writes)
 
@@ -101,49 +87,31 @@ proof fn pin_goes_straight(
   }
 }
 
-spec fn connects(from: [Image], to: [Image], writes: [Write]) -> Bool {
-  from.size == to.size and is_in_order(writes) and every bank in 0..to.size {
-    leads_to(to[bank], bank, writes) and covers(from[bank], to[bank], bank, writes)
-  }
-}
-
-proof fn boot_is_clean(wires: [Wire], reset: [Image], booted: [Image], writes: [Write]) {
-  require connects(reset, booted, writes), has_wires_at(:booted, wires, booted)
-  require every image in reset { image == controller.reset_image }
+proof fn boot_is_clean(wires: [Wire], booted: [Image], writes: [Write]) {
+  require is_boot(wires, booted, writes)
   claim every wire in wires {
-    goes_straight(wire.pin, :off(:floating), wire.run, controller.reset_image, writes)
+    shows(after_writes(controller.reset_image, wire.pin.bank, writes), wire, wire.run)
+      and goes_straight(wire.pin, :off(:floating), wire.run, controller.reset_image, writes)
   } by {
-    spec bank = wire.pin.bank
+    spec image = booted[wire.pin.bank]
+    arrives(controller.reset_image, image, wire.pin.bank, writes)
     boot_fields_are_clean(wire)
-    pin_goes_straight(wire.pin, :off(:floating), wire.run, reset[bank], booted[bank], writes)
+    pin_goes_straight(wire.pin, :off(:floating), wire.run, controller.reset_image, image, writes)
   }
-}
 
-proof fn switch_is_clean(
-  wires: [Wire],
-  start: Stage,
-  goal: Stage,
-  from: [Image],
-  to: [Image],
-  writes: [Write],
-) {
-  require goal != :booted, (start == :asleep) != (goal == :asleep)
-  require connects(from, to, writes),
-    has_wires_at(start, wires, from),
-    has_wires_at(goal, wires, to)
-  claim every wire in wires {
-    bank = wire.pin.bank
-    goes_straight(wire.pin, setting_at(start, wire), setting_at(goal, wire), from[bank], writes)
+  claim every bank in 0..booted.size {
+    every number in 0..32 {
+      is_wired(wires, bank, number) or stays_off(bank, number, controller.reset_image, writes)
+    }
+  }
+
+  prove every bank in 0..booted.size {
+    every number in 0..32 {
+      if not is_wired(wires, bank, number) {
+        stays_off(bank, number, controller.reset_image, writes)
+      }
+    }
   } by {
-    spec at = wire.pin.bank
-    switch_fields_are_clean(wire, start, goal)
-    pin_goes_straight(
-      wire.pin,
-      setting_at(start, wire),
-      setting_at(goal, wire),
-      from[at],
-      to[at],
-      writes,
-    )
+    stays(Pin { bank, number }, controller.reset_image, booted[bank], writes)
   }
 }

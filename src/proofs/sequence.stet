@@ -6,12 +6,19 @@ spec fn is_written(writes: [Write], bank: Int, register: Int) -> Bool {
   any write in writes { write.bank == bank and Int(write.register) == register }
 }
 
-spec fn leads_to(to: Image, bank: Int, writes: [Write]) -> Bool {
-  every write in writes { write.bank != bank or write.value == to[Int(write.register)] }
+// Each of the bank's writes gives its register the new value, and would do so again.
+spec fn leads_to(from: Image, to: Image, bank: Int, writes: [Write]) -> Bool {
+  every write in writes {
+    at = Int(write.register)
+    if write.bank == bank {
+      controller.written(from[at], write.value, write.mask) == to[at]
+        and controller.written(to[at], write.value, write.mask) == to[at]
+    }
+  }
 }
 
 proof fn is_old_or_new(from: Image, to: Image, bank: Int, writes: [Write]) {
-  require leads_to(to, bank, writes)
+  require leads_to(from, to, bank, writes)
   claim every register in 0..register_count {
     after_writes(from, bank, writes)[register]
       == if is_written(writes, bank, register) { to[register] } else { from[register] }
@@ -27,21 +34,26 @@ spec fn covers(from: Image, to: Image, bank: Int, writes: [Write]) -> Bool {
   }
 }
 
+spec fn connects(from: Image, to: Image, bank: Int, writes: [Write]) -> Bool {
+  leads_to(from, to, bank, writes) and covers(from, to, bank, writes) and is_in_order(writes)
+}
+
 proof fn arrives(from: Image, to: Image, bank: Int, writes: [Write]) {
-  require leads_to(to, bank, writes) and covers(from, to, bank, writes)
+  require connects(from, to, bank, writes)
   claim after_writes(from, bank, writes) == to
 
   is_old_or_new(from, to, bank, writes)
 }
 
-proof fn every_bank_arrives(from: [Image], to: [Image], writes: [Write]) {
-  require from.size == to.size
-  require every bank in 0..to.size {
-    leads_to(to[bank], bank, writes) and covers(from[bank], to[bank], bank, writes)
-  }
-
-  claim every bank in 0..to.size { after_writes(from[bank], bank, writes) == to[bank] } by {
-    arrives(from[bank], to[bank], bank, writes)
+proof fn stays(pin: Pin, from: Image, to: Image, writes: [Write]) {
+  require leads_to(from, to, pin.bank, writes)
+  require fields_in(from, pin.number) == fields_in(to, pin.number)
+  claim every count in 0..=writes.size {
+    image = after_writes(from, pin.bank, writes[..count])
+    fields_in(image, pin.number) == fields_in(from, pin.number)
+      and (image[0] == from[0] or image[0] == to[0])
+  } by {
+    is_old_or_new(from, to, pin.bank, writes[..count])
   }
 }
 
@@ -65,28 +77,34 @@ spec fn has_spare_pins_off(wires: [Wire], images: [Image]) -> Bool {
   }
 }
 
-proof fn spare_pins_stay_off(wires: [Wire], from: [Image], to: [Image], writes: [Write]) {
-  require from.size == to.size
-  require every bank in 0..to.size { leads_to(to[bank], bank, writes) }
-  require has_spare_pins_off(wires, from), has_spare_pins_off(wires, to)
-  claim every bank in 0..to.size {
-    every number in 0..32 {
-      is_wired(wires, bank, number) or stays_off(bank, number, from[bank], writes)
+// These are just the writes that are needed, up to this register of this bank.
+spec fn has_writes_before(
+  at: Int,
+  bank: Int,
+  images: [Image],
+  masks: [Image]?,
+  writes: [Write],
+) -> Bool {
+  (every write in writes {
+    write.bank < images.size
+      and (Int(write.register) < at or (Int(write.register) == at and write.bank < bank))
+      and write_for(images, masks, write.bank, write.register) == write
+  })
+    and every done in 0..images.size {
+      every register: Register {
+        if Int(register) < at or (Int(register) == at and done < bank) {
+          write_for(images, masks, done, register) is none
+            or is_written(writes, done, Int(register))
+        }
+      }
     }
-  }
 }
 
-spec fn is_staged(stage: Stage, wires: [Wire], images: [Image]) -> Bool {
-  has_wires_at(stage, wires, images)
-    and has_spare_pins_off(wires, images)
-    and has_spare_banks_reset(wires, images)
-}
-
-// Each of the fields comes from one of the other two.
-spec fn is_mix(mixed: Fields, a: Fields, b: Fields) -> Bool {
-  (mixed.level == a.level or mixed.level == b.level)
-    and (mixed.pull == a.pull or mixed.pull == b.pull)
-    and (mixed.function == a.function or mixed.function == b.function)
+// The writes take a chip that has been reset to the booted configuration.
+spec fn is_boot(wires: [Wire], booted: [Image], writes: [Write]) -> Bool {
+  has_wires_at(:booted, wires, booted)
+    and has_spare_pins_off(wires, booted)
+    and every bank, image in booted { connects(controller.reset_image, image, bank, writes) }
 }
 
 proof fn same_fields_are_equal(a: u32, b: u32) {
@@ -95,63 +113,27 @@ proof fn same_fields_are_equal(a: u32, b: u32) {
   claim if every n in 0..8 { (a >> (n * 4)) & 15 == (b >> (n * 4)) & 15 } { a == b } by bits
 }
 
-proof fn mix_keeps_register(mixed: Image, a: Image, b: Image, register: Int) {
-  require 1 <= register < register_count, a[register] == b[register]
-  require every n in 0..32 {
-    is_mix(fields_in(mixed, n), fields_in(a, n), fields_in(b, n))
-  }
-
-  claim mixed[register] == b[register]
+proof fn same_pins_make_same_register(a: Image, b: Image, register: Int) {
+  require 1 <= register < register_count
+  require every n in 0..32 { fields_in(a, n) == fields_in(b, n) }
+  claim a[register] == b[register]
 
   if register == 1 {
     // LEVEL has one bit for each pin, as PULL below has two and FUNC has four.
-    prove every n in 0..32 { (mixed[register] >> n) & 1 == (b[register] >> n) & 1 }
+    prove every n in 0..32 { (a[register] >> n) & 1 == (b[register] >> n) & 1 }
   } else if register < 4 {
-    prove every n in 0..16 {
-      (mixed[register] >> (n * 2)) & 3 == (b[register] >> (n * 2)) & 3
-    } by {
+    prove every n in 0..16 { (a[register] >> (n * 2)) & 3 == (b[register] >> (n * 2)) & 3 } by {
       spec pin = (register - 2) * 16 + n
-      prove is_mix(fields_in(mixed, pin), fields_in(a, pin), fields_in(b, pin))
+      prove fields_in(a, pin) == fields_in(b, pin)
     }
   } else {
     prove every n in 0..8 {
-      (mixed[register] >> (n * 4)) & 15 == (b[register] >> (n * 4)) & 15
+      (a[register] >> (n * 4)) & 15 == (b[register] >> (n * 4)) & 15
     } by {
       spec pin = (register - 4) * 8 + n
-      prove is_mix(fields_in(mixed, pin), fields_in(a, pin), fields_in(b, pin))
+      prove fields_in(a, pin) == fields_in(b, pin)
     }
   }
 
-  same_fields_are_equal(mixed[register], b[register])
-}
-
-// A woken pin's fields are a mix of its booted and sleeping ones. So a register that sleep doesn't
-// have to write after boot, it doesn't have to write after wake.
-proof fn sleep_suits_woken(
-  wires: [Wire],
-  booted: [Image],
-  asleep: [Image],
-  woken: [Image],
-  sleep: [Write],
-) {
-  require booted.size == asleep.size, woken.size == asleep.size
-  require is_staged(:booted, wires, booted), is_staged(:asleep, wires, asleep)
-  require is_staged(:woken, wires, woken)
-  require every bank in 0..asleep.size { covers(booted[bank], asleep[bank], bank, sleep) }
-  claim every bank in 0..asleep.size { covers(woken[bank], asleep[bank], bank, sleep) } by {
-    prove every n in 0..32 {
-      is_mix(fields_in(woken[bank], n), fields_in(booted[bank], n), fields_in(asleep[bank], n))
-    } by {
-      cases is_wired(wires, bank, n)
-    }
-
-    prove woken[bank][0] == asleep[bank][0]
-    prove every register in 1..register_count {
-      if booted[bank][register] == asleep[bank][register] {
-        woken[bank][register] == asleep[bank][register]
-      }
-    } by {
-      mix_keeps_register(woken[bank], booted[bank], asleep[bank], register)
-    }
-  }
+  same_fields_are_equal(a[register], b[register])
 }

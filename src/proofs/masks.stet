@@ -1,0 +1,364 @@
+// From any registers, a switch merges in the fields under its masks. So each pin can be followed by
+// itself, through any number of sleeps and wakes.
+part of sequence
+
+spec fn merged(start: Image, to: Image, masks: Image) -> Image {
+  claim every at in 0..register_count {
+    result[at] == controller.written(start[at], to[at], masks[at])
+  }
+
+  var image = start
+  for at in 0..register_count { image[at] = controller.written(start[at], to[at], masks[at]) }
+  image
+}
+
+spec fn merged_fields(start: Fields, to: Fields, mask: Fields) -> Fields {
+  Fields {
+    level: controller.written(start.level, to.level, mask.level),
+    pull: controller.written(start.pull, to.pull, mask.pull),
+    function: controller.written(start.function, to.function, mask.function),
+  }
+}
+
+proof fn merges_each_pin(start: Image, to: Image, masks: Image, pin: PinNumber) {
+  claim fields_in(merged(start, to, masks), pin)
+    == merged_fields(fields_in(start, pin), fields_in(to, pin), fields_in(masks, pin))
+}
+
+// The bank's writes are one for each register that has a mask, which VOLT doesn't.
+spec fn sets_under(to: Image, masks: Image, bank: Int, writes: [Write]) -> Bool {
+  is_in_order(writes)
+    and masks[Int(Register.volt)] == 0
+    and (every at in 0..register_count { masks[at] == 0 or is_written(writes, bank, at) })
+    and every write in writes {
+      at = Int(write.register)
+      if write.bank == bank {
+        write.mask == masks[at] and write.value == to[at] & masks[at]
+      }
+    }
+}
+
+proof fn merges(start: Image, to: Image, masks: Image, bank: Int, writes: [Write]) {
+  require sets_under(to, masks, bank, writes)
+  claim connects(start, merged(start, to, masks), bank, writes)
+  claim after_writes(start, bank, writes) == merged(start, to, masks)
+  claim merged(start, to, masks)[0] == start[0]
+
+  arrives(start, merged(start, to, masks), bank, writes)
+}
+
+spec fn has_masks_for(from: Stage, to: Stage, wires: [Wire], masks: [Image]) -> Bool {
+  every wire in wires {
+    wire.pin.bank < masks.size
+      and fields_in(masks[wire.pin.bank], wire.pin.number) == mask_for(wire, from, to)
+  }
+}
+
+spec fn is_switch(
+  wires: [Wire],
+  from: Stage,
+  to: Stage,
+  images: [Image],
+  masks: [Image],
+  writes: [Write],
+) -> Bool {
+  images.size == masks.size
+    and has_wires_at(to, wires, images)
+    and has_masks_for(from, to, wires, masks)
+    and has_spare_pins_off(wires, masks)
+    and every bank, image in images { sets_under(image, masks[bank], bank, writes) }
+}
+
+proof fn unmasked_pin_holds_still(pin: Pin, to: Image, masks: Image, writes: [Write]) {
+  require sets_under(to, masks, pin.bank, writes), is_blank(masks, pin.number)
+  claim holds_still(pin, writes)
+
+  prove every start: Image {
+    every count in 0..=writes.size {
+      image = after_writes(start, pin.bank, writes[..count])
+      fields_in(image, pin.number) == fields_in(start, pin.number)
+        and image[Int(Register.volt)] == start[Int(Register.volt)]
+    }
+  } by {
+    merges(start, to, masks, pin.bank, writes)
+    merges_each_pin(start, to, masks, pin.number)
+    stays(pin, start, merged(start, to, masks), writes)
+  }
+}
+
+proof fn idle_pins_hold_still(
+  wires: [Wire],
+  from: Stage,
+  to: Stage,
+  images: [Image],
+  masks: [Image],
+  writes: [Write],
+) {
+  require is_switch(wires, from, to, images, masks, writes)
+  claim every wire in wires {
+    if wire.run == wire.sleep { holds_still(wire.pin, writes) }
+  } by {
+    unmasked_pin_holds_still(wire.pin, images[wire.pin.bank], masks[wire.pin.bank], writes)
+  }
+
+  claim every bank in 0..images.size {
+    every number in 0..32 {
+      if not is_wired(wires, bank, number) { holds_still(Pin { bank, number }, writes) }
+    }
+  } by {
+    unmasked_pin_holds_still(Pin { bank, number }, images[bank], masks[bank], writes)
+  }
+}
+
+// The pin is as boot or wake left it, apart from a level that firmware may have changed.
+spec fn is_running(wire: Wire, fields: Fields) -> Bool {
+  booted = fields_at(:booted, wire)
+  fields.function == booted.function
+    and (fields.pull == booted.pull or fields.pull == fields_at(:woken, wire).pull)
+    and if wire.run is :low | :high { fields.level <= 1 } else { fields.level == booted.level }
+}
+
+spec fn after_switch(wire: Wire, from: Stage, to: Stage, start: Fields) -> Fields {
+  merged_fields(start, fields_at(to, wire), mask_for(wire, from, to))
+}
+
+proof fn round_of_fields_is_clean(wire: Wire, running: Fields, asleep: Fields, woken: Fields) {
+  require wire.run != wire.sleep, is_running(wire, running)
+  require asleep == after_switch(wire, :booted, :asleep, running)
+  require woken == after_switch(wire, :asleep, :woken, asleep)
+  claim asleep.setting() == wire.sleep
+  claim woken == fields_at(:woken, wire)
+  claim is_clean(running, asleep, wire.run, wire.sleep)
+  claim is_clean(asleep, woken, wire.sleep, wire.run)
+}
+
+// From any registers, the writes do this to the wire's pin.
+spec fn moves(wire: Wire, from: Stage, to: Stage, writes: [Write]) -> Bool {
+  every start: Image {
+    end = after_writes(start, wire.pin.bank, writes)
+    connects(start, end, wire.pin.bank, writes)
+      and end[0] == start[0]
+      and fields_in(end, wire.pin.number)
+        == after_switch(wire, from, to, fields_in(start, wire.pin.number))
+  }
+}
+
+proof fn switch_moves(
+  wire: Wire,
+  from: Stage,
+  to: Stage,
+  image: Image,
+  masks: Image,
+  writes: [Write],
+) {
+  require sets_under(image, masks, wire.pin.bank, writes)
+  require fields_in(image, wire.pin.number) == fields_at(to, wire)
+  require fields_in(masks, wire.pin.number) == mask_for(wire, from, to)
+  claim moves(wire, from, to, writes)
+
+  prove every start: Image {
+    end = after_writes(start, wire.pin.bank, writes)
+    connects(start, end, wire.pin.bank, writes)
+      and end[0] == start[0]
+      and fields_in(end, wire.pin.number)
+        == after_switch(wire, from, to, fields_in(start, wire.pin.number))
+  } by {
+    merges(start, image, masks, wire.pin.bank, writes)
+    merges_each_pin(start, image, masks, wire.pin.number)
+  }
+}
+
+spec fn is_ready(wire: Wire, image: Image) -> Bool {
+  is_running(wire, fields_in(image, wire.pin.number)) and image[0] == wire.millivolts
+}
+
+proof fn firmware_keeps_it_ready(wire: Wire, image: Image, levels: u32) {
+  require is_ready(wire, image)
+  claim is_ready(wire, driven(image, wire, levels))
+}
+
+spec fn cycles(wire: Wire, sequences: Sequences) -> Bool {
+  wire.run != wire.sleep
+    and moves(wire, :booted, :asleep, sequences.sleep)
+    and moves(wire, :asleep, :woken, sequences.wake)
+}
+
+proof fn round_is_clean(wire: Wire, running: Image, sequences: Sequences) {
+  require cycles(wire, sequences), is_ready(wire, running)
+
+  spec asleep = after_writes(running, wire.pin.bank, sequences.sleep)
+  spec woken = after_writes(asleep, wire.pin.bank, sequences.wake)
+  claim switches_cleanly(wire, running, sequences)
+  claim is_ready(wire, woken)
+
+  spec n = wire.pin.number
+  round_of_fields_is_clean(wire, fields_in(running, n), fields_in(asleep, n), fields_in(woken, n))
+  pin_goes_straight(wire.pin, wire.run, wire.sleep, running, asleep, sequences.sleep)
+  pin_goes_straight(wire.pin, wire.sleep, wire.run, asleep, woken, sequences.wake)
+}
+
+proof fn is_ready_after(wire: Wire, sequences: Sequences, rounds: [u32]) {
+  require cycles(wire, sequences)
+  require is_ready(wire, after_writes(controller.reset_image, wire.pin.bank, sequences.boot))
+  claim is_ready(wire, after_rounds(wire, sequences, rounds))
+
+  if rounds.last() is some(levels) {
+    spec before = after_rounds(wire, sequences, rounds[..rounds.size - 1])
+    is_ready_after(wire, sequences, rounds[..rounds.size - 1])
+    firmware_keeps_it_ready(wire, before, levels)
+    round_is_clean(wire, driven(before, wire, levels), sequences)
+  }
+}
+
+proof fn wire_always_switches_cleanly(wire: Wire, sequences: Sequences) {
+  require cycles(wire, sequences)
+  require is_ready(wire, after_writes(controller.reset_image, wire.pin.bank, sequences.boot))
+  claim every earlier: List<u32> {
+    every levels: u32 {
+      switches_cleanly(
+        wire,
+        driven(after_rounds(wire, sequences, earlier), wire, levels),
+        sequences,
+      )
+    }
+  } by {
+    spec before = after_rounds(wire, sequences, earlier)
+    is_ready_after(wire, sequences, earlier)
+    firmware_keeps_it_ready(wire, before, levels)
+    round_is_clean(wire, driven(before, wire, levels), sequences)
+  }
+}
+
+proof fn every_round_is_clean(
+  wires: [Wire],
+  booted: [Image],
+  asleep: [Image],
+  woken: [Image],
+  sleep_masks: [Image],
+  wake_masks: [Image],
+  sequences: Sequences,
+) {
+  require is_boot(wires, booted, sequences.boot)
+  require is_switch(wires, :booted, :asleep, asleep, sleep_masks, sequences.sleep)
+  require is_switch(wires, :asleep, :woken, woken, wake_masks, sequences.wake)
+  claim every wire in wires {
+    if wire.run != wire.sleep {
+      every earlier: List<u32> {
+        every levels: u32 {
+          switches_cleanly(
+            wire,
+            driven(after_rounds(wire, sequences, earlier), wire, levels),
+            sequences,
+          )
+        }
+      }
+    }
+  } by {
+    spec bank = wire.pin.bank
+    arrives(controller.reset_image, booted[bank], bank, sequences.boot)
+    switch_moves(wire, :booted, :asleep, asleep[bank], sleep_masks[bank], sequences.sleep)
+    switch_moves(wire, :asleep, :woken, woken[bank], wake_masks[bank], sequences.wake)
+    wire_always_switches_cleanly(wire, sequences)
+  }
+}
+
+// A pin's fields after a sleep, and after a wake and a second sleep, are the same.
+spec fn repeats(
+  booted: Fields,
+  asleep: Fields,
+  woken: Fields,
+  sleep: Fields,
+  wake: Fields,
+) -> Bool {
+  slept = merged_fields(booted, asleep, sleep)
+  merged_fields(merged_fields(slept, woken, wake), asleep, sleep) == slept
+}
+
+proof fn wired_pin_repeats(wire: Wire) {
+  claim repeats(
+    fields_at(:booted, wire),
+    fields_at(:asleep, wire),
+    fields_at(:woken, wire),
+    mask_for(wire, :booted, :asleep),
+    mask_for(wire, :asleep, :woken),
+  )
+}
+
+spec fn pin_repeats(
+  n: PinNumber,
+  booted: Image,
+  asleep: Image,
+  woken: Image,
+  sleep: Image,
+  wake: Image,
+) -> Bool {
+  repeats(
+    fields_in(booted, n),
+    fields_in(asleep, n),
+    fields_in(woken, n),
+    fields_in(sleep, n),
+    fields_in(wake, n),
+  )
+}
+
+proof fn bank_repeats(booted: Image, asleep: Image, woken: Image, sleep: Image, wake: Image) {
+  require sleep[0] == 0, wake[0] == 0
+  require every n in 0..32 { pin_repeats(n, booted, asleep, woken, sleep, wake) }
+
+  spec slept = merged(booted, asleep, sleep)
+  spec awake = merged(slept, woken, wake)
+  spec again = merged(awake, asleep, sleep)
+  claim again == slept
+
+  prove every n in 0..32 { fields_in(again, n) == fields_in(slept, n) } by {
+    prove pin_repeats(n, booted, asleep, woken, sleep, wake)
+    merges_each_pin(booted, asleep, sleep, n)
+    merges_each_pin(slept, woken, wake, n)
+    merges_each_pin(awake, asleep, sleep, n)
+  }
+
+  prove every at in 1..register_count { again[at] == slept[at] } by {
+    same_pins_make_same_register(again, slept, at)
+  }
+}
+
+proof fn second_sleep_repeats(
+  wires: [Wire],
+  booted: [Image],
+  asleep: [Image],
+  woken: [Image],
+  sleep_masks: [Image],
+  wake_masks: [Image],
+  sequences: Sequences,
+) {
+  require booted.size == asleep.size, woken.size == asleep.size
+  require is_boot(wires, booted, sequences.boot)
+  require is_switch(wires, :booted, :asleep, asleep, sleep_masks, sequences.sleep)
+  require is_switch(wires, :asleep, :woken, woken, wake_masks, sequences.wake)
+  claim every bank in 0..booted.size {
+    first = after_writes(
+      after_writes(controller.reset_image, bank, sequences.boot),
+      bank,
+      sequences.sleep,
+    )
+    after_writes(after_writes(first, bank, sequences.wake), bank, sequences.sleep) == first
+  } by {
+    prove every n in 0..32 {
+      pin_repeats(n, booted[bank], asleep[bank], woken[bank], sleep_masks[bank], wake_masks[bank])
+    } by {
+      if wires.first_where(wire => wire.pin.bank == bank and wire.pin.number == n) is some(wire) {
+        wired_pin_repeats(wire)
+      } else {
+        prove is_blank(sleep_masks[bank], n) and is_blank(wake_masks[bank], n)
+      }
+    }
+
+    spec slept = merged(booted[bank], asleep[bank], sleep_masks[bank])
+    spec awake = merged(slept, woken[bank], wake_masks[bank])
+    arrives(controller.reset_image, booted[bank], bank, sequences.boot)
+    merges(booted[bank], asleep[bank], sleep_masks[bank], bank, sequences.sleep)
+    merges(slept, woken[bank], wake_masks[bank], bank, sequences.wake)
+    merges(awake, asleep[bank], sleep_masks[bank], bank, sequences.sleep)
+    bank_repeats(booted[bank], asleep[bank], woken[bank], sleep_masks[bank], wake_masks[bank])
+  }
+}
