@@ -205,8 +205,6 @@ fn writes_to(images: [Image], masks: [Image]?) -> List<Write> {
 
   var writes = List<Write>()
   for at, register in Register.all {
-    invariant is_in_order(writes) and has_writes_before(at, 0, images, masks, writes)
-
     for bank in 0..images.size {
       invariant is_in_order(writes) and has_writes_before(at, bank, images, masks, writes)
 

@@ -129,9 +129,6 @@ proof fn same_pins_make_same_register(a: Image, b: Image, register: Int) {
   } else {
     prove every n in 0..8 {
       (a[register] >> (n * 4)) & 15 == (b[register] >> (n * 4)) & 15
-    } by {
-      spec pin = (register - 4) * 8 + n
-      prove fields_in(a, pin) == fields_in(b, pin)
     }
   }
 
