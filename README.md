@@ -48,10 +48,40 @@ Only the signals that are listed get pins, and `pins=` limits where one may go. 
 peripheral has the pin), `input` or `off`, each with an optional `+up` or `+down`, or else `low` or
 `high`. `run` is `on` unless it's given, and `sleep` is the same as `run`.
 
+**A pin whose pull changes can float for a moment.** Pulls are set before functions, so between the
+two writes a pin has its old function and its new pull. On waking, a chip select with
+`run=on sleep=input+up` loses its pull while it's still an input. To cure that, give the pull in
+both modes, as in `run=on+up sleep=input+up`.
+
+## The writes, and your firmware
+
+Boot writes whole registers. Every write of sleep and wake has a mask:
+
+    0x02000004 = 0x00000000 mask 0x00000002  PA.LEVEL
+
+The bits under the mask take the value's, and the others stay as they are. The value is 0 outside
+the mask. So firmware applies it as below, in one store, and lets nothing else, such as an interrupt
+handler, write the register between the read and the store.
+
+    *address = (*address & ~mask) | value;
+
+Between boot or wake and the next sleep, firmware may change the level of any signal whose `run` is
+`low` or `high`. It must change nothing else, and that includes the other bits of LEVEL, where boot
+has loaded the levels that pins will drive in sleep.
+
+- A signal whose two modes are equal, whether or not `sleep=` is written out, is in no mask. It
+  keeps the level that firmware gave it.
+- Every other signal sleeps and wakes as the table says, whatever level firmware gave it.
+
+A mask has the whole of each field that the switch changes on a board that has just booted. Wake
+also loads the running level of each signal that's `low` or `high` running and neither of those
+sleeping. The lines of a trace, and the closing line, describe a board whose levels firmware has
+left alone.
+
 ## The pin controller
 
-Bank n's registers begin at `0x02000000 + 0x20 * n`. They have 32 bits, are written whole, and are 0
-after a reset. The lowest pin has the lowest bits.
+Bank n's registers begin at `0x02000000 + 0x20 * n`. They have 32 bits, and are 0 after a reset.
+The lowest pin has the lowest bits.
 
 | Offset | Register | Holds |
 |-|-|-|
@@ -76,25 +106,30 @@ bits mean.
 - The command only gives up if the budget ran out. If it did run out, the verdict either gives up
   or marks its conflict, which is still real, as not narrowed.
 
-**Proved about the writes,** for boot and any number of sleeps and wakes after it:
-- Each sequence leaves every assigned pin with its setting and its voltage.
-- An assigned pin that's the same running and sleeping keeps its setting and its voltage after
-  every write of sleep and wake.
+**Proved about the writes,** for boot and any number of sleeps and wakes after it, whatever levels
+firmware gives its outputs before each sleep:
+- Boot leaves every assigned pin with its setting and its voltage. So do sleep and wake, for each
+  pin whose two modes differ.
+- An assigned pin that's the same running and sleeping keeps its bits and its voltage after every
+  write of sleep and wake.
 - A pin that nobody asked for stays off with no pull after every write, and a bank with no assigned
   pin is never written.
 - A pin that changes, at boot too, passes through nothing but its old function with its new pull.
 - Each sequence sets voltages, then levels, then pulls, then functions, and writes no register
   twice. Only boot sets a voltage.
+- Boot's writes have no mask. Every other write has one, and its value is 0 outside it.
 
 **Proved about the output:**
-- Under each sequence's heading are exactly its planned writes, in order, at the addresses above.
-  With `--trace`, a write's trace follows it. Stet's own library writes the hex digits.
+- Under each sequence's heading are exactly its planned writes and their masks, in order, at the
+  addresses above. With `--trace`, a write's trace follows it. Stet's own library writes the hex
+  digits.
 - A verdict's report is all that's printed, and the exit code is 0, 1 or 3 as the table says, or 4
   if the report couldn't be written. A file that's refused gives 2.
 
 **Checked on every run,** before anything is printed. A failure here would be a crash:
 - In the replay, no write breaks the controller's rules, such as by a code that the pin doesn't
-  have. The replay also watches the pins again, and it's only tested that it accepts a good plan.
+  have. The replay also watches the pins again, with the levels left alone, and it's only tested
+  that it accepts a good plan.
 - Indexes, and a few assumptions inside the search, such as that a waiting signal has no pin.
 
 **Only tested:**
@@ -104,5 +139,7 @@ bits mean.
   other requests.
 - That the search ends, and that the default budget is enough for a board of a real size.
 - That a step takes about as long on any chip, however many banks, voltages and routes it has.
-- That src/controller.stet puts each pin's bits where this page says. test/large.py runs the printed
-  writes on a separate controller, for chips of up to 8,192 pins.
+- That a mask has just the fields that this page says, and the whole of each.
+- That src/controller.stet places each pin's bits, and applies a mask, as this page says.
+  test/large.py runs the printed writes on a separate controller, with firmware setting levels
+  between them, for chips of up to 8,192 pins.
