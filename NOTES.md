@@ -24,7 +24,7 @@ The owner has settled these:
 - A file that isn't UTF-8 is refused, even if that's only in a comment.
 - Boards that are mostly gpio on 24 or more switchable banks may need a larger budget.
 
-And these follow from the design:
+The rest were decided while building it:
 - All of one request's signals get the same voltage, since a device has one supply.
 - A peripheral can be requested once, apart from gpio. A second request is a mistake in the file.
 - A line may end in LF, CR LF or CR.
