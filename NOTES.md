@@ -13,6 +13,10 @@ None.
    through nothing but its old function with its new pull.
 5. If I'm told that some requests conflict, they really do.
 6. A search that runs out of budget says so, and never calls my board impossible.
+7. If I'm told that no fit changes less, then none moves fewer signals, and none that moves as many
+   changes fewer supplies.
+8. The list of changes is exactly the difference between OLD and the new table.
+9. Keeping pins never makes my board impossible, and never bends a rule of the chip or the board.
 
 ## Other rules
 The owner has settled these:
@@ -23,6 +27,11 @@ The owner has settled these:
 - A board with no requests fits, with no writes.
 - A file that isn't UTF-8 is refused, even if that's only in a comment.
 - Boards that are mostly gpio on 24 or more switchable banks may need a larger budget.
+- If OLD's pins and voltages already meet the whole board, they are the answer, at any budget.
+- A board that fits without `--keep` also fits with it, at the same budget. If no fit is found, the
+  report and the exit code are the same as without it.
+- The default budget should settle one more peripheral on a board of 70 signals and 7 banks, with
+  three routes for each peripheral.
 
 The rest were decided while building it:
 - All of one request's signals get the same voltage, since a device has one supply.
@@ -38,6 +47,11 @@ The rest were decided while building it:
   route and voltage, costs more steps in proportion. So does one with more than 4, if the requests
   being searched have over 100,000 such places in all.
 - Narrowing a conflict spends what's left of the same budget.
+- So does looking for a fit that changes less. The first fit is found without OLD, so a revision that
+  OLD doesn't already meet needs at least the budget that it would need without `--keep`.
+- A row of OLD names its pin as the table does. `PA3-3` is refused, and so is `PA` for a bank of one.
+- An OLD with a heading and no rows is accepted. Every signal is added, on as few banks as can be.
+- A bank counts as used in OLD even if all of its signals have since been removed.
 - Boot loads the level that a pin will drive in sleep. It doesn't load the pull that an output will
   have in sleep, which would tug on the pin before it's driven.
 - Every sleep is the same list of writes. So it loads an output's sleeping pull each time, although
