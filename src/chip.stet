@@ -106,6 +106,16 @@ pub fn Chip.parse_pins(self, line: Line, word: Str) -> BankPins {
   fail line.mistake("'{word}' isn't a pin or a range within {name}0-{size - 1}")
 }
 
+// Reads a pin (PA3), and refuses a range or a bank even if it has only one.
+pub fn Chip.parse_pin(self, line: Line, word: Str) -> Pin {
+  group = @parse_pins(line, word)
+  if word.has('-') or @bank_positions.has(word) {
+    fail line.mistake("expected one pin, but found '{word}'")
+  }
+
+  Pin { bank: group.bank, number: group.mask.trailing_zeros() }
+}
+
 const letters = ascii_set_where(c => c.is_letter())
 
 fn Chip.add_bank(edit self, line: Line) {

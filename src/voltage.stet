@@ -9,13 +9,17 @@ type Volts = Decimal(3)
 pub fn parse_all(line: Line, words: [Str]) -> List<Millivolts> {
   var voltages = List<Millivolts>()
   for word in words {
-    millivolts = parse(word) else fail line.mistake("'{word}' isn't a voltage, such as 3.3V")
+    millivolts = parse_one(line, word)
     if voltages.has(millivolts) { fail line.mistake("{word} is listed twice") }
     voltages.push(millivolts)
   }
 
   if voltages.is_empty() { fail line.mistake("expected a voltage, such as 3.3V") }
   voltages
+}
+
+pub fn parse_one(line: Line, word: Str) -> Millivolts {
+  parse(word) else fail line.mistake("'{word}' isn't a voltage, such as 3.3V")
 }
 
 fn parse(word: Str) -> Millivolts? {
