@@ -1,6 +1,7 @@
 // Words the results for a person.
 import unicode
 import ./board { Request }
+import ./changes { Changes }
 import ./chip { Chip, Setting }
 import ./controller
 import ./fit { Conflict }
@@ -127,6 +128,37 @@ fn setting_text(target: Chip, pin: Pin, setting: Setting) -> Text {
       "{name.peripheral}.{name.signal}{pull.suffix}"
     }
   }
+}
+
+// This follows the plan, if there's an earlier fit to keep.
+pub fn revision(target: Chip, found: Changes, is_least: Bool) -> Text {
+  var text = "\nSignals: {found.stayed} stayed, {found.moved.size} moved, {found.added.size} added,"
+    + " {found.removed.size} removed. Supplies: {found.supplies.size} changed.\n"
+  for move in found.moved {
+    text.add(
+      "  moved {move.label.text()} {target.pin_name(move.from)} -> {target.pin_name(move.to)}\n"
+    )
+  }
+
+  for entry in found.added {
+    text.add("  added {entry.label.text()} {target.pin_name(entry.pin)}\n")
+  }
+
+  for entry in found.removed {
+    text.add("  removed {entry.label.text()} {target.pin_name(entry.pin)}\n")
+  }
+
+  for change in found.supplies {
+    from = if change.from is some(millivolts) { voltage.text(millivolts) } else { "none" }
+    text.add("  supply {target.banks[change.bank].name} {from} -> {voltage.text(change.to)}\n")
+  }
+
+  text
+    + if is_least {
+      "No fit changes less.\n"
+    } else {
+      "The budget ran out, so another fit may change less.\n"
+    }
 }
 
 // Lists each request with all the ways to meet it, so that the reader can see where they collide.
