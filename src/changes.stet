@@ -62,7 +62,7 @@ fn removed_from(earlier: Pinout, entries: [Entry]) -> List<Entry> {
 fn supply_changes(earlier: Pinout, wiring: Wiring) -> List<SupplyChange> {
   var changes = List<SupplyChange>(), seen = Set<Size>()
   for wire in wiring.wires {
-    from: Millivolts? = earlier.supplies.get(wire.pin.bank)
+    from = earlier.supply_of(wire.pin.bank)
     if seen.add(wire.pin.bank) and from != wire.millivolts {
       changes.push(SupplyChange { bank: wire.pin.bank, from, to: wire.millivolts })
     }

@@ -2,6 +2,7 @@
 //
 //     PIN  VOLTS  SIGNAL
 //     PA0  3.3V   console.tx
+import ./board { Request, Signal }
 import ./chip { Chip }
 import ./pins { Pin }
 import ./source { Line, Mistake }
@@ -14,6 +15,12 @@ pub fn Label.text(self) -> Text { "{@request}.{@signal}" }
 
 // `supplies` has the voltage of each bank that was used.
 pub data Pinout { pins: Map<Label, Pin> = Map(), supplies: Map<Size, Millivolts> = Map() }
+
+pub fn Pinout.pin_of(self, request: Request, signal: Signal) -> Pin? {
+  @pins.get(Label { request: request.name, signal: signal.name })
+}
+
+pub fn Pinout.supply_of(self, bank: Size) -> Millivolts? { @supplies.get(bank) }
 
 // The table has to suit the chip, but needn't suit any board.
 pub fn Pinout.parse(text: Str, target: Chip) -> Pinout {

@@ -1,0 +1,101 @@
+// Puts a floor under the number of signals that any fit in a case has to move.
+//
+// Give each pin a price, and have each signal pay for its pin, and 1 more if that's a move. No pin
+// is sold twice, so a fit's moves are at least what its signals pay, less all the prices. And each
+// request pays at least what it would on an otherwise empty chip. That's true whatever the prices
+// are, so nothing that chooses them has to be trusted.
+import ./cases { Case, Problem, Wish }
+import ./pins { BankPins, Pin, max_bank_size }
+import ./voltage { Millivolts }
+import ./ways { Way }
+
+pub type Prices {
+  amounts: List<Size>,  // for each pin of each bank
+  priced: List<u32>,    // for each bank, the pins that aren't free
+}
+
+// Every pin is free at first.
+pub fn Prices.new(bank_count: Size) -> Prices {
+  Prices {
+    amounts: List.filled(bank_count * max_bank_size, Size(0)),
+    priced: List.filled(bank_count, u32(0)),
+  }
+}
+
+pub inline fn Prices.at(self, pin: Pin) -> Size { @amounts[pin.bank * max_bank_size + pin.number] }
+
+pub fn Prices.raise(edit self, pin: Pin, amount: Size) {
+  @amounts[pin.bank * max_bank_size + pin.number] += amount
+  @priced[pin.bank] |= pin.bit()
+}
+
+// Returns the lowest price in a group that isn't empty, and a mask of the pins that have it.
+pub fn Prices.cheapest(self, group: BankPins) -> (Size, u32) {
+  free = group.mask & ~@priced[group.bank]
+  if free != 0 { return (0, free) }
+
+  var lowest = Size(1 << 56), mask: u32 = 0
+  group.each_pin(pin => {
+    if @at(pin) < lowest {
+      lowest = @at(pin)
+      mask = 0
+    }
+
+    if @at(pin) == lowest { mask |= pin.bit() }
+  })
+
+  (lowest, mask)
+}
+
+// No fit in the case moves fewer signals than this. It's none if a request has nowhere left to go.
+pub fn Prices.fewest_moves(self, problem: Problem, case: Case) -> Int? {
+  var paid = 0
+  for request in 0..problem.wishes.size { paid += try @least_for_request(problem, case, request) }
+  paid - @amounts.sum()
+}
+
+fn Prices.least_for_request(self, problem: Problem, case: Case, request: Size) -> Int? {
+  wish = problem.wishes[request]
+  var least: Int? = none
+  for position, way in wish.ways {
+    if not case.allows_way(request, position) { continue }
+    paid = @least_for_way(problem, case, way, wish.old_pins) else continue
+    least = min(paid, least else paid)
+  }
+
+  least
+}
+
+fn Prices.least_for_way(self, problem: Problem, case: Case, way: Way, old_pins: [Pin?]) -> Int? {
+  var paid = 0
+  for signal, groups in way.choices {
+    paid += try @least_for_signal(problem, case, way.millivolts, groups, old_pins[signal])
+  }
+
+  paid
+}
+
+fn Prices.least_for_signal(
+  self,
+  problem: Problem,
+  case: Case,
+  millivolts: Millivolts,
+  groups: [BankPins],
+  old_pin: Pin?,
+) -> Int? {
+  var least: Int? = none
+  for group in groups {
+    if not case.allows_supply(problem, group.bank, millivolts) { continue }
+    paid = @least_in(group, old_pin)
+    least = min(paid, least else paid)
+  }
+
+  least
+}
+
+// What a signal pays for its best pin in the group.
+pub fn Prices.least_in(self, group: BankPins, old_pin: Pin?) -> Int {
+  lowest = @cheapest(group).0
+  pin = old_pin else return lowest
+  if group.has(pin) { min(@at(pin), lowest + 1) } else { lowest + 1 }
+}
