@@ -78,7 +78,8 @@ fn answer(options: Options) -> (Ending, Text) {
 
   target = read_file(options.chip, text => Chip.parse(text))
   requests = read_file(options.board, text => board.parse(text, target))
-  match fit.decide(target, requests, Budget.new(options.budget)) {
+  var budget = Budget.new(options.budget)
+  match fit.decide(target, requests, edit budget) {
     :fits(wiring) => {
       replayed = replay.run(
         target,

@@ -493,7 +493,8 @@ test "damaged input is refused or answered, and never crashes it" (
 
   target = Chip.parse(files[0].utf8_lossy()) catch Mistake { .. } { return }
   requests = board.parse(files[1].utf8_lossy(), target) catch Mistake { .. } { return }
-  match fit.decide(target, requests, Budget.new(1_000_000)) {
+  var budget = Budget.new(1_000_000)
+  match fit.decide(target, requests, edit budget) {
     :fits(wiring) => _ = replay.run(target, wiring, sequence.plan(target.banks.size, wiring))
     :conflict(found) => expect report.conflict(target, requests, found).contains("line")
     :out_of_budget => panic("a board this small is settled within the budget")

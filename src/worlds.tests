@@ -196,3 +196,94 @@ fn fits(
 
   false
 }
+
+// A row of an earlier table. Its request or its signal may not be on today's board.
+pub data OldRow { request: Int, signal: Int, pin: Int, voltage: Int }
+
+// Gives pins to most of the world's signals and to a few others, often where they could stay.
+pub fn World.old_rows(self, seed: u64) -> List<OldRow> {
+  var rng = random.new(seed +% 1), rows = List<OldRow>()
+  supplies = @bank_voltages.map(voltages => voltages[rng.below(voltages.size)])
+  for r, request in @requests {
+    route = rng.choice(request.routes)
+    for s in 0..=request.signals.size {
+      likely = if route is some(pins) { pins.get(s) } else { request.signals.get(s)?.allowed }
+      pin = if rng.chance(0.8) {
+        rng.choice(likely else []) else continue
+      } else {
+        rng.below(pin_count)
+      }
+
+      if rng.chance(0.1) or rows.any(row => row.pin == pin) { continue }
+      rows.push(OldRow { request: r, signal: s, pin, voltage: supplies[pin / bank_size] })
+    }
+  }
+
+  rng.shuffle(edit rows)
+  rows
+}
+
+pub fn World.old_text(self, rows: [OldRow]) -> Text {
+  lines = rows.map(
+    row => "{@pin_name(row.pin)} {voltage_names[row.voltage]} r{row.request}.s{row.signal}\n"
+  )
+  "PIN VOLTS SIGNAL\n" + lines.join("")
+}
+
+// Tries every fit, and returns the fewest moves, and with those the fewest changed supplies.
+pub fn World.least_change(self, rows: [OldRow]) -> (Int, Int)? {
+  var costs = List<(Int, Int)>()
+  for a in @bank_voltages[0] {
+    for b in @bank_voltages[1] {
+      for c in @bank_voltages[2] {
+        supplies = [a, b, c]
+        for used, moves in @fewest_moves(rows, supplies) {
+          changed = [0, 1, 2].count(
+            bank => (used >> (bank * bank_size)) & 15 != 0
+              and not rows.any(row => row.pin / bank_size == bank and row.voltage == supplies[bank])
+          )
+          costs.push((moves, changed))
+        }
+      }
+    }
+  }
+
+  costs.min()
+}
+
+// For each set of pins that the whole board can take at these supplies, as a mask.
+fn World.fewest_moves(self, rows: [OldRow], supplies: [Int]) -> Map<Int, Int> {
+  var so_far = Map.of_pairs([(0, 0)])
+  for r, request in @requests {
+    var next = Map<Int, Int>()
+    anywhere = request.signals.map(signal => signal.allowed)
+    for route in if request.routes.is_empty() { [anywhere] } else { request.routes } {
+      for voltage in request.voltages {
+        var partial = copy so_far
+        for s, signal in request.signals {
+          was = rows.first_where(row => row.request == r and row.signal == s)?.pin
+          var longer = Map<Int, Int>()
+          for pin in route[s] {
+            if not signal.allowed.has(pin) or supplies[pin / bank_size] != voltage { continue }
+            move = if was is none or was == pin { 0 } else { 1 }
+            for used, moves in partial {
+              if (used >> pin) & 1 == 0 { keep_least(edit longer, used | (1 << pin), moves + move) }
+            }
+          }
+
+          partial = longer
+        }
+
+        for used, moves in partial { keep_least(edit next, used, moves) }
+      }
+    }
+
+    so_far = next
+  }
+
+  so_far
+}
+
+fn keep_least(edit fewest: Map<Int, Int>, used: Int, moves: Int) {
+  fewest[used] = min(moves, fewest.get(used) else moves)
+}

@@ -1,0 +1,193 @@
+// Finds the fit that changes least from an earlier one, by branch and bound.
+//
+// It starts with any fit, and with one case that holds them all. An auction gives a case's signals
+// the pins that move fewest, and a floor. If the best fit so far already reaches that floor, the
+// case is dropped. If the pins are a real fit, it's the case's best. Otherwise the case is split by
+// one of the choices that the pins straddle.
+import ./auction { Auction }
+import ./board { Request }
+import ./budget { Budget, OutOfBudget }
+import ./cases { Case, Choice, Problem, Wish }
+import ./changes { Changes }
+import ./chip { Chip }
+import ./fit { Verdict }
+import ./layout { Placement }
+import ./pinout { Pinout }
+import ./pins { Pin }
+import ./voltage { Millivolts }
+import ./ways { Way }
+import ./wiring { Wiring }
+
+// Unless `is_least`, the budget ran out, and another fit may change less.
+pub data Revision { changes: Changes, is_least: Bool }
+
+// There's a revision if the board fits, and there was an earlier fit to keep.
+pub data Answer { verdict: Verdict, revision: Revision? = none }
+
+pub fn decide(target: Chip, requests: [Request], earlier: Pinout?, take budget: Budget) -> Answer {
+  pinout = earlier else return Answer { verdict: fit.decide(target, requests, edit budget) }
+  if as_it_was(target, requests, pinout) is some(wiring) {
+    revision = Revision { changes: changes.between(pinout, requests, wiring), is_least: true }
+    return Answer { verdict: :fits(wiring), revision }
+  }
+
+  // The first fit is found just as it would be with nothing to keep, on the whole budget.
+  verdict = fit.decide(target, requests, edit budget)
+  :fits(first) = verdict else return Answer { verdict }
+
+  var search = Search.new(target, requests, pinout, first), is_least = true
+  search.run(edit budget) catch OutOfBudget {} { is_least = false }
+  Answer { verdict: :fits(search.best), revision: Revision { changes: search.changes, is_least } }
+}
+
+// Returns none unless the earlier pins and voltages meet the whole board.
+fn as_it_was(target: Chip, requests: [Request], earlier: Pinout) -> Wiring? {
+  supplies = List.filled_by(target.banks.size, bank => earlier.supply_of(bank))
+  var placements = List<Placement>()
+  for request in requests {
+    var pins = List<Pin>()
+    for signal in request.signals { pins.push(try earlier.pin_of(request, signal)) }
+    placements.push(try placement_on(ways.of(target, request), pins, supplies))
+  }
+
+  Wiring.check(target, requests, placements) catch _ { return none }
+}
+
+// Looks for a way that the pins follow, at the voltage that their banks have.
+fn placement_on(options: [Way], pins: [Pin], supplies: [Millivolts?]) -> Placement? {
+  way = try options.first_where(
+    way => follows(way, pins) and pins.all(pin => supplies[pin.bank] == way.millivolts)
+  )
+  Placement { route: way.route, millivolts: way.millivolts, pins: copy pins }
+}
+
+fn follows(way: Way, pins: [Pin]) -> Bool {
+  for signal, groups in way.choices {
+    if not groups.any(group => group.has(pins[signal])) { return false }
+  }
+
+  true
+}
+
+// Moves count first.
+data Cost { moves: Int, supplies: Int }
+
+fn Cost.is_below(self, other: Cost) -> Bool {
+  @moves < other.moves or (@moves == other.moves and @supplies < other.supplies)
+}
+
+// A case that may have a better fit, though none below its floor, and the choice to split it by.
+data Lead { case: Case, floor: Cost, choice: Choice }
+
+// `changes` are those of the best fit so far.
+type Search {
+  target: read Chip,
+  requests: [Request],
+  earlier: read Pinout,
+  problem: Problem,
+  auction: Auction,
+  best: Wiring,
+  changes: Changes,
+}
+
+fn Search.new(target: Chip, requests: [Request], earlier: Pinout, take first: Wiring) -> Search {
+  problem = Problem.new(target, requests, earlier)
+  Search {
+    target,
+    requests,
+    earlier,
+    auction: Auction.new(problem),
+    problem,
+    changes: changes.between(earlier, requests, first),
+    best: first,
+  }
+}
+
+fn Search.cost(self) -> Cost {
+  Cost { moves: @changes.moved.size, supplies: @changes.supplies.size }
+}
+
+// Goes depth first, and into the part of a case with the lowest floor first.
+fn Search.run(edit self, edit budget: Budget) {
+  var leads = List<Lead>()
+  if @examine(Case.everything(@problem), edit budget) is some(lead) { leads.push(lead) }
+  while leads.pop() is some(lead) {
+    if not lead.floor.is_below(@cost()) { continue }
+
+    var found = List<Lead>()
+    for part in lead.case.split(@problem, lead.choice) {
+      if @examine(part, edit budget) is some(narrower) { found.push(narrower) }
+    }
+
+    found.sort_by(each => (each.floor.moves, each.floor.supplies))
+    found.reverse()
+    leads.append(found)
+  }
+}
+
+// Returns none if the case has no better fit than the best, which it may just have found there.
+fn Search.examine(edit self, take case: Case, edit budget: Budget) -> Lead? {
+  supplies = case.changed_count()
+  if not Cost { moves: 0, supplies }.is_below(@cost()) { return none }
+
+  too_many = @cost().moves + if supplies < @cost().supplies { 1 } else { 0 }
+  var straddled: Choice? = none
+  if @auction.run(@problem, case, too_many, edit budget) is some(pins) {
+    match @inspect(case, pins) {
+      :settled(placements) => @adopt(placements)
+      :straddles(choice) => straddled = choice
+    }
+  }
+
+  floor = Cost { moves: try @auction.prices.fewest_moves(@problem, case), supplies }
+  if not floor.is_below(@cost()) { return none }
+  Lead { case, floor, choice: straddled else panic("an auction's prices are as good as its pins") }
+}
+
+type Inspection = settled(List<Placement>) | straddles(Choice)
+
+// Sees whether the pins are a real fit, with no supply changed but those that the case changes.
+fn Search.inspect(self, case: Case, pins: [Pin]) -> Inspection {
+  supplies = List.filled_by(case.supplies.size, bank => {
+    if case.supplies[bank] is :changed(supply) { some(supply) } else { @problem.old_supplies[bank] }
+  })
+
+  var placements = List<Placement>(), rest = pins
+  for request, wish in @problem.wishes {
+    own = rest[..wish.old_pins.size]
+    rest = rest[own.size..]
+    placement = placement_on(wish.ways, own, supplies)
+      else return :straddles(@straddled_by(case, request, own, supplies))
+    placements.push(placement)
+  }
+
+  :settled(placements)
+}
+
+// If an open way has all of the request's pins, only a bank's supply is against it.
+fn Search.straddled_by(
+  self,
+  case: Case,
+  request: Size,
+  pins: [Pin],
+  supplies: [Millivolts?],
+) -> Choice {
+  for position, way in @problem.wishes[request].ways {
+    if case.allows_way(request, position)
+        and follows(way, pins)
+        and pins.all(pin => case.allows_supply(@problem, pin.bank, way.millivolts))
+        and pins.first_where(pin => supplies[pin.bank] != way.millivolts) is some(pin) {
+      return :supply(pin.bank)
+    }
+  }
+
+  :way(request)
+}
+
+fn Search.adopt(edit self, placements: [Placement]) {
+  @best = Wiring.check(@target, @requests, placements) catch flaw {
+    panic("the auction's pins have a flaw: {flaw}")
+  }
+
+  @changes = changes.between(@earlier, @requests, @best)
+}
