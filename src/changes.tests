@@ -1,6 +1,7 @@
 import ./budget { Budget }
 import ./chip { Chip }
 import ./fit
+import ./refit { Revision }
 import ./report
 
 // Each board here can be met in only one way. The banks aren't in the order of their names.
@@ -10,7 +11,7 @@ fn changes_text(old_rows: Str, board_text: Str) -> Text {
   var budget = Budget.new(1000)
   :fits(wiring) = fit.decide(target, requests, edit budget) else panic("the board fits")
   earlier = Pinout.parse("PIN VOLTS SIGNAL\n{old_rows}", target)
-  report.revision(target, between(earlier, requests, wiring), true)
+  report.revision(target, Revision { changes: between(earlier, requests, wiring), is_least: true })
 }
 
 test "the kinds come in their order, and each follows the chip's banks and pins" {

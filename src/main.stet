@@ -1,11 +1,12 @@
-// pinfit CHIP BOARD [--budget STEPS] [--trace]
+// pinfit CHIP BOARD [--keep OLD] [--budget STEPS] [--trace]
 import cli
 import io
 import system
 import ./board { Request }
 import ./budget { Budget }
 import ./chip { Chip }
-import ./fit
+import ./pinout { Pinout }
+import ./refit { Revision }
 import ./replay
 import ./report
 import ./sequence
@@ -18,11 +19,14 @@ type Steps = Int where it >= 0, "can't be negative"
 data Options {
   chip: cli.File,               // the chip's banks and routes
   board: cli.File,              // the board's requests
+  keep: cli.File?,              // an earlier fit's output, to change as little as possible
   budget: Steps = 100_000_000,  // give up the search after this many steps
   trace: Bool,                  // show what each write does to the simulated pins
 }
 
-Options is cli.Cli { chip as "CHIP", board as "BOARD", budget as "--budget STEPS" }
+Options is cli.Cli {
+  chip as "CHIP", board as "BOARD", keep as "--keep OLD", budget as "--budget STEPS"
+}
 
 table Ending    | exit_code: u8 {
   fits          | 0
@@ -43,9 +47,10 @@ fn read_file<T: Owned>(file: cli.File, parse: fn(Str) -> T fails Mistake) -> T {
 
 // This is the exit code that the README gives for the verdict, and this is its report.
 spec fn tells_verdict(exit_code: u8, text: [u8]) -> Bool {
-  any fit.decide(target, requests, _) returned verdict {
-    match verdict {
-      :fits(wiring) => exit_code == 0 and tells_plan(target, requests, wiring, text)
+  any refit.decide(target, requests, _, _) returned decided {
+    match decided.verdict {
+      :fits(wiring) =>
+        exit_code == 0 and tells_plan(target, requests, wiring, decided.revision, text)
       :conflict(found) => exit_code == 1 and text == report.conflict(target, requests, found)
       :out_of_budget => exit_code == 3
         and any report.out_of_budget(_) returned told { text == told }
@@ -53,33 +58,51 @@ spec fn tells_verdict(exit_code: u8, text: [u8]) -> Bool {
   }
 }
 
-// The report lists the very writes that were planned for this wiring.
-spec fn tells_plan(target: Chip, requests: [Request], wiring: Wiring, text: [u8]) -> Bool {
+// The report lists the very writes that were planned for this wiring, and then any changes.
+spec fn tells_plan(
+  target: Chip,
+  requests: [Request],
+  wiring: Wiring,
+  revision: Revision?,
+  text: [u8],
+) -> Bool {
   any report.plan(_, _, _, replayed, has_trace) returned _ {
     replayed.follows(sequence.plan(target.banks.size, wiring))
-      and text == report.plan(target, requests, wiring, replayed, has_trace)
+      and text
+        == report.plan(target, requests, wiring, replayed, has_trace)
+          + report.revision(target, revision)
   }
 }
 
 fn answer(options: Options) -> (Ending, Text) {
   claim if succeeds { tells_verdict(result.0.exit_code, result.1) }
-  claim fit.decide.calls.size == if succeeds { 1 } else { 0 }
+  claim refit.decide.calls.size == if succeeds { 1 } else { 0 }
 
   // The verdict is about the chip and the whole board, as they were read.
-  claim before fit.decide(decided, asked, _) {
+  claim before refit.decide(decided, asked, _, _) {
     (any Chip.parse(_) returned parsed { identical(parsed, decided) })
       and any board.parse(_, _) returned parsed { parsed == asked }
   }
 
+  // So is the earlier fit, if one was given.
+  claim before refit.decide(_, _, kept, _) {
+    if kept is some(pinout) {
+      any Pinout.parse(_, _) returned parsed { identical(parsed, pinout) }
+    } else {
+      options.keep is none
+    }
+  }
+
   // The search gets the whole budget that was given, and the report follows the options.
-  claim before fit.decide(_, _, given) { given.steps_left == options.budget }
+  claim before refit.decide(_, _, _, given) { given.steps_left == options.budget }
   claim before report.out_of_budget(steps) { steps == options.budget }
   claim before report.plan(_, _, _, _, has_trace) { has_trace == options.trace }
 
   target = read_file(options.chip, text => Chip.parse(text))
   requests = read_file(options.board, text => board.parse(text, target))
-  var budget = Budget.new(options.budget)
-  match fit.decide(target, requests, edit budget) {
+  earlier = options.keep.map(file => read_file(file, text => Pinout.parse(text, target)))
+  decided = refit.decide(target, requests, earlier, Budget.new(options.budget))
+  match decided.verdict {
     :fits(wiring) => {
       replayed = replay.run(
         target,
@@ -89,7 +112,8 @@ fn answer(options: Options) -> (Ending, Text) {
         panic("the planned writes failed their replay: {problem}")
       }
 
-      (:fits, report.plan(target, requests, wiring, replayed, options.trace))
+      plan = report.plan(target, requests, wiring, replayed, options.trace)
+      (:fits, plan + report.revision(target, decided.revision))
     }
     :conflict(found) => (:conflict, report.conflict(target, requests, found))
     :out_of_budget => (:out_of_budget, report.out_of_budget(options.budget))
@@ -98,14 +122,14 @@ fn answer(options: Options) -> (Ending, Text) {
 
 fn main() -> u8 {
   // There's at most one verdict. It's all that is printed, and it sets the exit code.
-  claim fit.decide.calls.size <= 1
-  claim not fit.decide called
+  claim refit.decide.calls.size <= 1
+  claim not refit.decide called
     or (result == 4 and io.write_stdout failed _)
     or (io.printed() is some(text) and tells_verdict(result, text))
 
   // Without a verdict, the command line or a file was refused.
   claim answer never failed _ or result == 2
-  claim fit.decide called
+  claim refit.decide called
     or cli.report called
     or (answer failed _ and result == 2 and io.write_stdout never called)
 

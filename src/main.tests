@@ -1,5 +1,6 @@
 // These tests run the real main on a simulated machine.
 import server/scenarios { CommandResult, run_command, write_file }
+import ./fit
 import ./worlds { World }
 
 const chip_text = """
@@ -513,4 +514,431 @@ test "a # at the end of any word is refused" {
       expect board.parse(marked, Chip.parse(chip_text)) fails Mistake { .. }
     }
   }
+}
+
+const revision_chip = """
+  bank PA 4 3.3V
+  bank PB 4 1.8V 3.3V
+  route uart0 tx=PA0:3 rx=PA1:3
+  route uart0 tx=PB0:3 rx=PB1:3
+  route pwm0 out=PA0:4,PA3:4
+
+  """
+
+const first_revision = """
+  PIN  VOLTS  SIGNAL      RUNNING      SLEEPING
+  PA0  3.3V   console.tx  uart0.tx     high
+  PA1  3.3V   console.rx  uart0.rx+up  same
+  PA3  3.3V   panel.led   high         low
+
+  boot (reset to running): 4 writes
+    0x02000000 = 0x00000ce4  PA.VOLT
+    0x02000004 = 0x00000009  PA.LEVEL
+    0x02000008 = 0x00000004  PA.PULL0
+    0x02000010 = 0x00002033  PA.FUNC0
+
+  sleep (running to sleeping): 2 writes
+    0x02000004 = 0x00000000 mask 0x00000008  PA.LEVEL
+    0x02000010 = 0x00000002 mask 0x0000000f  PA.FUNC0
+
+  wake (sleeping to running): 2 writes
+    0x02000004 = 0x00000008 mask 0x00000008  PA.LEVEL
+    0x02000010 = 0x00000003 mask 0x0000000f  PA.FUNC0
+
+  Replayed on the simulated controller: 2 pins switched cleanly, and 1 held still.
+
+  """
+
+fn run_keeping(
+  chip_lines: Str,
+  board_lines: Str,
+  old_lines: Str,
+  flags: Str = "",
+) -> CommandResult {
+  write_file("chip", chip_lines)
+  write_file("board", board_lines)
+  write_file("old", old_lines)
+  run_command("chip board --keep old {flags}".trim())
+}
+
+test "a revision moves only the signal that's in the way" with scenarios {
+  board_lines = """
+    request console uart0 3.3V
+      signal tx sleep=high
+      signal rx run=on+up
+    request panel gpio 3.3V
+      signal led run=high sleep=low
+    request chime pwm0 3.3V
+      signal out
+
+    """
+  stdout = """
+    PIN  VOLTS  SIGNAL      RUNNING      SLEEPING
+    PA0  3.3V   console.tx  uart0.tx     high
+    PA1  3.3V   console.rx  uart0.rx+up  same
+    PA2  3.3V   panel.led   high         low
+    PA3  3.3V   chime.out   pwm0.out     same
+
+    boot (reset to running): 4 writes
+      0x02000000 = 0x00000ce4  PA.VOLT
+      0x02000004 = 0x00000005  PA.LEVEL
+      0x02000008 = 0x00000004  PA.PULL0
+      0x02000010 = 0x00004233  PA.FUNC0
+
+    sleep (running to sleeping): 2 writes
+      0x02000004 = 0x00000000 mask 0x00000004  PA.LEVEL
+      0x02000010 = 0x00000002 mask 0x0000000f  PA.FUNC0
+
+    wake (sleeping to running): 2 writes
+      0x02000004 = 0x00000004 mask 0x00000004  PA.LEVEL
+      0x02000010 = 0x00000003 mask 0x0000000f  PA.FUNC0
+
+    Replayed on the simulated controller: 2 pins switched cleanly, and 2 held still.
+
+    Signals: 2 stayed, 1 moved, 1 added, 0 removed. Supplies: 0 changed.
+      moved panel.led PA3 -> PA2
+      added chime.out PA3
+    No fit changes less.
+
+    """
+  with_tool(() => {
+    expect run_keeping(revision_chip, board_lines, first_revision) == CommandResult { stdout }
+  })
+}
+
+test "pins that still meet the board are kept, even with no budget" with scenarios {
+  board_lines = """
+    request panel gpio 3.3V
+      signal led run=high sleep=off+down
+    request console uart0 3.3V
+      signal tx sleep=high
+      signal rx run=on+up
+
+    """
+  old_lines = """
+    PIN  VOLTS  SIGNAL      RUNNING      SLEEPING
+    PA3  3.3V   chime.out   pwm0.out     same
+    PB0  3.3V   console.tx  uart0.tx     high
+    PB1  3.3V   console.rx  uart0.rx+up  same
+    PB3  3.3V   panel.led   high         low
+
+    boot (reset to running): 6 writes
+      0x02000000 = 0x00000ce4  PA.VOLT
+      0x02000020 = 0x00000ce4  PB.VOLT
+      0x02000024 = 0x00000009  PB.LEVEL
+      0x02000028 = 0x00000004  PB.PULL0
+      0x02000010 = 0x00004000  PA.FUNC0
+      0x02000030 = 0x00002033  PB.FUNC0
+
+    sleep (running to sleeping): 2 writes
+      0x02000024 = 0x00000000 mask 0x00000008  PB.LEVEL
+      0x02000030 = 0x00000002 mask 0x0000000f  PB.FUNC0
+
+    wake (sleeping to running): 2 writes
+      0x02000024 = 0x00000008 mask 0x00000008  PB.LEVEL
+      0x02000030 = 0x00000003 mask 0x0000000f  PB.FUNC0
+
+    Replayed on the simulated controller: 2 pins switched cleanly, and 2 held still.
+
+    Signals: 4 stayed, 0 moved, 0 added, 0 removed. Supplies: 0 changed.
+    No fit changes less.
+
+    """
+  stdout = """
+    PIN  VOLTS  SIGNAL      RUNNING      SLEEPING
+    PB0  3.3V   console.tx  uart0.tx     high
+    PB1  3.3V   console.rx  uart0.rx+up  same
+    PB3  3.3V   panel.led   high         off+down
+
+    boot (reset to running): 4 writes
+      0x02000020 = 0x00000ce4  PB.VOLT
+      0x02000024 = 0x00000009  PB.LEVEL
+      0x02000028 = 0x00000004  PB.PULL0
+      0x02000030 = 0x00002033  PB.FUNC0
+
+    sleep (running to sleeping): 2 writes
+      0x02000028 = 0x00000080 mask 0x000000c0  PB.PULL0
+      0x02000030 = 0x00000002 mask 0x0000f00f  PB.FUNC0
+
+    wake (sleeping to running): 2 writes
+      0x02000024 = 0x00000008 mask 0x00000008  PB.LEVEL
+      0x02000030 = 0x00002003 mask 0x0000f00f  PB.FUNC0
+
+    Replayed on the simulated controller: 2 pins switched cleanly, and 1 held still.
+
+    Signals: 3 stayed, 0 moved, 0 added, 1 removed. Supplies: 0 changed.
+      removed chime.out PA3
+    No fit changes less.
+
+    """
+  with_tool(() => {
+    expect run_keeping(revision_chip, board_lines, old_lines, "--budget 0")
+      == CommandResult { stdout }
+  })
+}
+
+test "a supply changes before a signal moves" with scenarios {
+  chip_lines = """
+    bank PB 3 1.8V 3.3V
+    bank PC 3 1.8V
+    route i2c0 scl=PC0:3 sda=PC1:3
+    route i2c0 scl=PB0:3 sda=PB1:3
+
+    """
+  board_lines = """
+    request radio gpio 1.8V
+      signal reset run=high
+    request panel gpio 1.8V 3.3V
+      signal button run=input+up
+    request thermometer i2c0 1.8V
+      signal scl
+      signal sda
+
+    """
+  old_lines = """
+    # From the schematic of revision A
+    PIN VOLTS SIGNAL
+    PC0 1.8V radio.reset
+
+    PB2 3.30V panel.button  # SW1
+
+    """
+  stdout = """
+    PIN  VOLTS  SIGNAL           RUNNING   SLEEPING
+    PB0  1.8V   thermometer.scl  i2c0.scl  same
+    PB1  1.8V   thermometer.sda  i2c0.sda  same
+    PB2  1.8V   panel.button     input+up  same
+    PC0  1.8V   radio.reset      high      same
+
+    boot (reset to running): 6 writes
+      0x02000000 = 0x00000708  PB.VOLT
+      0x02000020 = 0x00000708  PC.VOLT
+      0x02000024 = 0x00000001  PC.LEVEL
+      0x02000008 = 0x00000010  PB.PULL0
+      0x02000010 = 0x00000133  PB.FUNC0
+      0x02000030 = 0x00000002  PC.FUNC0
+
+    sleep (running to sleeping): 0 writes
+
+    wake (sleeping to running): 0 writes
+
+    Replayed on the simulated controller: 0 pins switched cleanly, and 4 held still.
+
+    Signals: 2 stayed, 0 moved, 2 added, 0 removed. Supplies: 1 changed.
+      added thermometer.scl PB0
+      added thermometer.sda PB1
+      supply PB 3.3V -> 1.8V
+    No fit changes less.
+
+    """
+  with_tool(() => {
+    expect run_keeping(chip_lines, board_lines, old_lines) == CommandResult { stdout }
+  })
+}
+
+test "two signals move before four do" with scenarios {
+  chip_lines = """
+    bank PA 16 3.3V
+    route uart1 tx=PA12:3 rx=PA13:3 rts=PA14:3 cts=PA15:3
+    route uart1 tx=PA0:3 rx=PA1:3 rts=PA2:3 cts=PA3:3
+    route i2c0 scl=PA3:4 sda=PA4:4
+    route i2c0 scl=PA6:4 sda=PA7:4
+
+    """
+  board_lines = """
+    request codec i2c0 3.3V
+      signal scl
+      signal sda
+    request panel gpio 3.3V
+      signal red run=low pins=PA6,PA9
+      signal green run=low pins=PA7-8
+    request modem uart1 3.3V
+      signal tx
+      signal rx
+      signal rts
+      signal cts
+
+    """
+  old_lines = """
+    PIN VOLTS SIGNAL
+    PA0 3.3V modem.tx
+    PA1 3.3V modem.rx
+    PA2 3.3V modem.rts
+    PA3 3.3V modem.cts
+    PA6 3.3V panel.red
+    PA7 3.3V panel.green
+
+    """
+  stdout = """
+    PIN  VOLTS  SIGNAL       RUNNING    SLEEPING
+    PA0  3.3V   modem.tx     uart1.tx   same
+    PA1  3.3V   modem.rx     uart1.rx   same
+    PA2  3.3V   modem.rts    uart1.rts  same
+    PA3  3.3V   modem.cts    uart1.cts  same
+    PA6  3.3V   codec.scl    i2c0.scl   same
+    PA7  3.3V   codec.sda    i2c0.sda   same
+    PA8  3.3V   panel.green  low        same
+    PA9  3.3V   panel.red    low        same
+
+    boot (reset to running): 3 writes
+      0x02000000 = 0x00000ce4  PA.VOLT
+      0x02000010 = 0x44003333  PA.FUNC0
+      0x02000014 = 0x00000022  PA.FUNC1
+
+    sleep (running to sleeping): 0 writes
+
+    wake (sleeping to running): 0 writes
+
+    Replayed on the simulated controller: 0 pins switched cleanly, and 8 held still.
+
+    Signals: 4 stayed, 2 moved, 2 added, 0 removed. Supplies: 0 changed.
+      moved panel.green PA7 -> PA8
+      moved panel.red PA6 -> PA9
+      added codec.scl PA6
+      added codec.sda PA7
+    No fit changes less.
+
+    """
+  with_tool(() => {
+    expect run_keeping(chip_lines, board_lines, old_lines) == CommandResult { stdout }
+  })
+}
+
+test "the changes follow a trace, in the chip's order of banks" with scenarios {
+  chip_lines = """
+    bank PC 2 3.3V
+    bank PA 2 1.8V 3.3V
+    bank PB 2 1.8V 3.3V
+    bank PD 2 3.3V
+    route pwm0 out=PC1:5,PA0:5
+
+    """
+  board_lines = """
+    request panel gpio 3.3V
+      signal led run=high sleep=low pins=PA1,PC0
+    request radio gpio 1.8V
+      signal irq run=input pins=PA
+      signal reset run=low pins=PA
+    request chime pwm0 3.3V
+      signal out
+
+    """
+  old_lines = """
+    PIN VOLTS SIGNAL
+    PD0 3.3V fan.enable
+    PB1 1.8V radio.reset
+    PA1 3.3V panel.led
+    PA0 3.3V radio.irq
+    PB0 1.8V radio.busy
+
+    """
+  stdout = """
+    PIN  VOLTS  SIGNAL       RUNNING   SLEEPING
+    PC0  3.3V   panel.led    high      low
+    PC1  3.3V   chime.out    pwm0.out  same
+    PA0  1.8V   radio.irq    input     same
+    PA1  1.8V   radio.reset  low       same
+
+    boot (reset to running): 5 writes
+      0x02000000 = 0x00000ce4  PC.VOLT
+      0x02000020 = 0x00000708  PA.VOLT
+      0x02000004 = 0x00000001  PC.LEVEL
+      0x02000010 = 0x00000052  PC.FUNC0
+          PC0: off -> high
+          PC1: off -> pwm0.out
+      0x02000030 = 0x00000021  PA.FUNC0
+          PA0: off -> input
+          PA1: off -> low
+
+    sleep (running to sleeping): 1 write
+      0x02000004 = 0x00000000 mask 0x00000001  PC.LEVEL
+          PC0: high -> low
+
+    wake (sleeping to running): 1 write
+      0x02000004 = 0x00000001 mask 0x00000001  PC.LEVEL
+          PC0: low -> high
+
+    Replayed on the simulated controller: 1 pin switched cleanly, and 3 held still.
+
+    Signals: 1 stayed, 2 moved, 1 added, 2 removed. Supplies: 2 changed.
+      moved panel.led PA1 -> PC0
+      moved radio.reset PB1 -> PA1
+      added chime.out PC1
+      removed radio.busy PB0
+      removed fan.enable PD0
+      supply PC none -> 3.3V
+      supply PA 3.3V -> 1.8V
+    No fit changes less.
+
+    """
+  with_tool(() => {
+    expect run_keeping(chip_lines, board_lines, old_lines, "--trace") == CommandResult { stdout }
+  })
+}
+
+test "a conflict is reported as it is without --keep" with scenarios {
+  board_lines = """
+    request console uart0 3.3V
+      signal tx pins=PA sleep=high
+      signal rx run=on+up
+    request panel gpio 3.3V
+      signal led run=high sleep=low
+    request chime pwm0 3.3V
+      signal out pins=PA0
+
+    """
+  stdout = """
+    These 2 requests conflict. Any 1 of them would fit.
+
+    console (uart0, line 1) needs this:
+      3.3V tx=PA0 rx=PA1
+
+    chime (pwm0, line 6) needs this:
+      3.3V out=PA0
+
+    """
+  with_tool(() => {
+    expect run_keeping(revision_chip, board_lines, first_revision)
+      == CommandResult { exit_code: 1, stdout }
+  })
+}
+
+test "a bad OLD is refused even if the board doesn't fit" with scenarios {
+  board_lines = """
+    request console uart0 3.3V
+      signal tx pins=PA sleep=high
+      signal rx run=on+up
+    request panel gpio 3.3V
+      signal led run=high sleep=low
+    request chime pwm0 3.3V
+      signal out pins=PA0
+
+    """
+  old_lines = """
+    PIN VOLTS SIGNAL
+    PB0 3.3V console.tx
+    PA3 3.3V panel.led
+    PB1 1.8V console.rx
+
+    """
+  stderr = "pinfit: old:4: PB is already at 3.3V\n"
+  with_tool(() => {
+    expect run_keeping(revision_chip, board_lines, old_lines)
+      == CommandResult { exit_code: 2, stderr }
+  })
+}
+
+test "an empty OLD is refused" with scenarios {
+  board_lines = """
+    request console uart0 3.3V
+      signal tx sleep=high
+      signal rx run=on+up
+    request panel gpio 3.3V
+      signal led run=high sleep=low
+
+    """
+  stderr = "pinfit: old:1: expected a heading that begins 'PIN VOLTS SIGNAL'\n"
+  with_tool(() => {
+    expect run_keeping(revision_chip, board_lines, "") == CommandResult { exit_code: 2, stderr }
+  })
 }

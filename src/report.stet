@@ -1,11 +1,11 @@
 // Words the results for a person.
 import unicode
 import ./board { Request }
-import ./changes { Changes }
 import ./chip { Chip, Setting }
 import ./controller
 import ./fit { Conflict }
 import ./pins { BankPins, Pin }
+import ./refit { Revision }
 import ./replay { Change, Replay, Step }
 import ./voltage
 import ./ways { Way }
@@ -130,8 +130,9 @@ fn setting_text(target: Chip, pin: Pin, setting: Setting) -> Text {
   }
 }
 
-// This follows the plan, if there's an earlier fit to keep.
-pub fn revision(target: Chip, found: Changes, is_least: Bool) -> Text {
+// This follows the plan. It's empty if there was no earlier fit to keep.
+pub fn revision(target: Chip, revised: Revision?) -> Text {
+  some(Revision { changes: found, is_least }) = revised else return ""
   var text = "\nSignals: {found.stayed} stayed, {found.moved.size} moved, {found.added.size} added,"
     + " {found.removed.size} removed. Supplies: {found.supplies.size} changed.\n"
   for move in found.moved {
