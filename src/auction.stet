@@ -62,8 +62,8 @@ fn Auction.offer_pins(edit self, problem: Problem, case: Case) {
   for edit groups in @offers { groups.clear() }
   var first_signal = 0
   for request, wish in problem.wishes {
-    for position, way in wish.ways {
-      if not case.allows_way(request, position) or not has_pins(problem, case, way) { continue }
+    for way in wish.ways {
+      if not case.allows_way(request, way) or not has_pins(problem, case, way) { continue }
       for signal, groups in way.choices {
         for group in groups {
           if case.allows_supply(problem, group.bank, way.millivolts) {

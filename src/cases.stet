@@ -1,5 +1,5 @@
-// The search for the fit that changes least splits all the fits into cases, by the way that a
-// request takes and by what happens to a bank's supply.
+// The search for the fit that changes least splits all the fits into cases, by a request's route
+// and voltage, and by what happens to a bank's supply.
 import ./board { Request }
 import ./chip { Bank, Chip }
 import ./pinout { Label, Pinout }
@@ -27,15 +27,17 @@ pub fn Problem.new(target: Chip, requests: [Request], earlier: Pinout) -> Proble
 // A bank that's `unchanged` has its old supply or isn't used. One that's `changed` is used.
 pub type Supply = undecided | unchanged | changed(Millivolts)
 
-// The fits that agree with these choices. There's a way for each request, unless that's undecided,
-// and a supply for each bank.
-pub data Case { ways: List<Size?>, supplies: List<Supply> }
+// The fits that agree with these choices. A request's route or voltage is none while it's
+// undecided.
+pub data Case { routes: List<Size?>, voltages: List<Millivolts?>, supplies: List<Supply> }
 
-pub type Choice = way(request: Size) | supply(bank: Size)
+// A route is chosen apart from its voltage, or every route would be tried again at each voltage.
+pub type Choice = route(request: Size) | voltage(request: Size) | supply(bank: Size)
 
 pub fn Case.everything(problem: Problem) -> Case {
   Case {
-    ways: List<Size?>.filled(problem.wishes.size, none),
+    routes: List<Size?>.filled(problem.wishes.size, none),
+    voltages: List<Millivolts?>.filled(problem.wishes.size, none),
     supplies: List.filled(problem.banks.size, Supply.undecided),
   }
 }
@@ -43,8 +45,14 @@ pub fn Case.everything(problem: Problem) -> Case {
 // Returns a case for each option of a choice that's still undecided.
 pub fn Case.split(self, problem: Problem, choice: Choice) -> List<Case> {
   match choice {
-    :way(request) =>
-      List.filled_by(problem.wishes[request].ways.size, way => @with_way(request, way))
+    :route(request) => {
+      routes = Set.of(problem.wishes[request].ways.map(way => way.route))
+      routes.map(route => @with_route(request, route))
+    }
+    :voltage(request) => {
+      voltages = Set.of(problem.wishes[request].ways.map(way => way.millivolts))
+      voltages.map(millivolts => @with_voltage(request, millivolts))
+    }
     :supply(bank) => {
       others = problem.banks[bank].voltages.filter(each => each != problem.old_supplies[bank])
       [@with_supply(bank, :unchanged)] + others.map(other => @with_supply(bank, :changed(other)))
@@ -52,11 +60,19 @@ pub fn Case.split(self, problem: Problem, choice: Choice) -> List<Case> {
   }
 }
 
-fn Case.with_way(self, request: Size, way: Size) -> Case {
-  require @ways[request] is none
+fn Case.with_route(self, request: Size, route: Size?) -> Case {
+  require @routes[request] is none
 
   var narrower = copy self
-  narrower.ways[request] = way
+  narrower.routes[request] = route
+  narrower
+}
+
+fn Case.with_voltage(self, request: Size, millivolts: Millivolts) -> Case {
+  require @voltages[request] is none
+
+  var narrower = copy self
+  narrower.voltages[request] = millivolts
   narrower
 }
 
@@ -68,8 +84,9 @@ fn Case.with_supply(self, bank: Size, supply: Supply) -> Case {
   narrower
 }
 
-pub inline fn Case.allows_way(self, request: Size, way: Size) -> Bool {
-  @ways[request] is none or @ways[request] == way
+pub inline fn Case.allows_way(self, request: Size, way: Way) -> Bool {
+  (@routes[request] is none or @routes[request] == way.route)
+    and (@voltages[request] is none or @voltages[request] == way.millivolts)
 }
 
 pub inline fn Case.allows_supply(

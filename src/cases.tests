@@ -38,7 +38,7 @@ test "a bank stays as it was, or changes to one of its other voltages" {
 test "there is no floor if a case leaves a request no pin" {
   problem = new_problem()
   prices = Prices.new(2)
-  at_1800 = Case.everything(problem).split(problem, :way(0))[0]
+  at_1800 = Case.everything(problem).split(problem, :voltage(0))[0]
   expect prices.fewest_moves(problem, at_1800) == 0
   expect at_1800.split(problem, :supply(0)).all(part => prices.fewest_moves(problem, part) is none)
 }

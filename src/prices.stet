@@ -57,8 +57,8 @@ pub fn Prices.fewest_moves(self, problem: Problem, case: Case) -> Int? {
 fn Prices.least_for_request(self, problem: Problem, case: Case, request: Size) -> Int? {
   wish = problem.wishes[request]
   var least: Int? = none
-  for position, way in wish.ways {
-    if not case.allows_way(request, position) { continue }
+  for way in wish.ways {
+    if not case.allows_way(request, way) { continue }
     paid = @least_for_way(problem, case, way, wish.old_pins) else continue
     least = min(paid, least else paid)
   }

@@ -172,16 +172,22 @@ fn Search.straddled_by(
   pins: [Pin],
   supplies: [Millivolts?],
 ) -> Choice {
-  for position, way in @problem.wishes[request].ways {
-    if case.allows_way(request, position)
-        and follows(way, pins)
-        and pins.all(pin => case.allows_supply(@problem, pin.bank, way.millivolts))
+  var has_route = false
+  for way in @problem.wishes[request].ways {
+    if not case.allows_way(request, way) or not follows(way, pins) { continue }
+    has_route = true
+    if pins.all(pin => case.allows_supply(@problem, pin.bank, way.millivolts))
         and pins.first_where(pin => supplies[pin.bank] != way.millivolts) is some(pin) {
       return :supply(pin.bank)
     }
   }
 
-  :way(request)
+  is_routed = case.routes[request] is not none or @requests[request].is_gpio()
+  if is_routed or (has_route and case.voltages[request] is none) {
+    :voltage(request)
+  } else {
+    :route(request)
+  }
 }
 
 fn Search.adopt(edit self, placements: [Placement]) {
