@@ -47,8 +47,8 @@ The rest were decided while building it:
   route and voltage, costs more steps in proportion. So does one with more than 4, if the requests
   being searched have over 100,000 such places in all.
 - Narrowing a conflict spends what's left of the same budget.
-- So does looking for a fit that changes less. The first fit is found without OLD, so a revision that
-  OLD doesn't already meet needs at least the budget that it would need without `--keep`.
+- With `--keep`, the usual search comes first. The search for the least change then has the same
+  budget again, even if the first gave up. So the wait may be twice as long.
 - A row of OLD names its pin as the table does. `PA3-3` is refused, and so is `PA` for a bank of one.
 - An OLD with a heading and no rows is accepted. Every signal is added, on as few banks as can be.
 - A bank counts as used in OLD even if all of its signals have since been removed.

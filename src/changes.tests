@@ -8,8 +8,7 @@ import ./report
 fn changes_text(old_rows: Str, board_text: Str) -> Text {
   target = Chip.parse("bank PB 16 1.8V 3.3V\nbank PA 4 1.8V 3.3V\nbank PC 4 3.3V")
   requests = board.parse(board_text, target)
-  var budget = Budget.new(1000)
-  :fits(wiring) = fit.decide(target, requests, edit budget) else panic("the board fits")
+  :fits(wiring) = fit.decide(target, requests, Budget.new(1000)) else panic("the board fits")
   earlier = Pinout.parse("PIN VOLTS SIGNAL\n{old_rows}", target)
   report.revision(target, Revision { changes: between(earlier, requests, wiring), is_least: true })
 }

@@ -2,8 +2,7 @@ import ./worlds { World }
 
 fn decide_text(chip_text: Str, board_text: Str, steps: Int = 1_000_000) -> Verdict {
   target = Chip.parse(chip_text)
-  var budget = Budget.new(steps)
-  decide(target, board.parse(board_text, target), edit budget)
+  decide(target, board.parse(board_text, target), Budget.new(steps))
 }
 
 test "an empty board fits, even with no budget" {
@@ -45,8 +44,7 @@ test "wherever the budget runs out, nothing false is said" {
     requests = board.parse(world.board_text(), target)
     var steps = 0
     loop {
-      var budget = Budget.new(steps)
-      match decide(target, requests, edit budget) {
+      match decide(target, requests, Budget.new(steps)) {
         :out_of_budget => gave_up += 1
         :fits(_) => break
         :conflict(found) => {

@@ -3,7 +3,6 @@ import cli
 import io
 import system
 import ./board { Request }
-import ./budget { Budget }
 import ./chip { Chip }
 import ./pinout { Pinout }
 import ./refit { Revision }
@@ -94,14 +93,14 @@ fn answer(options: Options) -> (Ending, Text) {
   }
 
   // The search gets the whole budget that was given, and the report follows the options.
-  claim before refit.decide(_, _, _, given) { given.steps_left == options.budget }
+  claim before refit.decide(_, _, _, given) { given == options.budget }
   claim before report.out_of_budget(steps) { steps == options.budget }
   claim before report.plan(_, _, _, _, has_trace) { has_trace == options.trace }
 
   target = read_file(options.chip, text => Chip.parse(text))
   requests = read_file(options.board, text => board.parse(text, target))
   earlier = options.keep.map(file => read_file(file, text => Pinout.parse(text, target)))
-  decided = refit.decide(target, requests, earlier, Budget.new(options.budget))
+  decided = refit.decide(target, requests, earlier, options.budget)
   match decided.verdict {
     :fits(wiring) => {
       replayed = replay.run(

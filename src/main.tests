@@ -1,5 +1,6 @@
 // These tests run the real main on a simulated machine.
 import server/scenarios { CommandResult, run_command, write_file }
+import ./budget { Budget }
 import ./fit
 import ./worlds { World }
 
@@ -494,8 +495,7 @@ test "damaged input is refused or answered, and never crashes it" (
 
   target = Chip.parse(files[0].utf8_lossy()) catch Mistake { .. } { return }
   requests = board.parse(files[1].utf8_lossy(), target) catch Mistake { .. } { return }
-  var budget = Budget.new(1_000_000)
-  match fit.decide(target, requests, edit budget) {
+  match fit.decide(target, requests, Budget.new(1_000_000)) {
     :fits(wiring) => _ = replay.run(target, wiring, sequence.plan(target.banks.size, wiring))
     :conflict(found) => expect report.conflict(target, requests, found).contains("line")
     :out_of_budget => panic("a board this small is settled within the budget")

@@ -1,6 +1,6 @@
 // Finds the fit that changes least from an earlier one, by branch and bound.
 //
-// It starts with any fit, and with one case that holds them all. An auction gives a case's signals
+// It starts with one case that holds all the fits. An auction gives a case's signals
 // the pins that move fewest, and a floor. If the best fit so far already reaches that floor, the
 // case is dropped. If the pins are a real fit, it's the case's best. Otherwise the case is split by
 // one of the choices that the pins straddle.
@@ -24,20 +24,36 @@ pub data Revision { changes: Changes, is_least: Bool }
 // There's a revision if the board fits, and there was an earlier fit to keep.
 pub data Answer { verdict: Verdict, revision: Revision? = none }
 
-pub fn decide(target: Chip, requests: [Request], earlier: Pinout?, take budget: Budget) -> Answer {
-  pinout = earlier else return Answer { verdict: fit.decide(target, requests, edit budget) }
+// The usual search comes first, and has the whole budget, so that keeping pins never loses a fit or
+// alters a conflict. The second has as much again, since it may succeed where the first gave up.
+pub fn decide(target: Chip, requests: [Request], earlier: Pinout?, steps: Int) -> Answer {
+  pinout = earlier else return Answer { verdict: fit.decide(target, requests, Budget.new(steps)) }
   if as_it_was(target, requests, pinout) is some(wiring) {
-    revision = Revision { changes: changes.between(pinout, requests, wiring), is_least: true }
-    return Answer { verdict: :fits(wiring), revision }
+    return Candidate.new(pinout, requests, wiring).answer(is_least: true)
   }
 
-  // The first fit is found just as it would be with nothing to keep, on the whole budget.
-  verdict = fit.decide(target, requests, edit budget)
-  :fits(first) = verdict else return Answer { verdict }
+  verdict = fit.decide(target, requests, Budget.new(steps))
+  if verdict is :conflict(_) { return Answer { verdict } }
 
-  var search = Search.new(target, requests, pinout, first), is_least = true
+  var search = Search.new(target, requests, pinout), budget = Budget.new(steps), is_least = true
+  if verdict is :fits(wiring) { search.consider(wiring) }
   search.run(edit budget) catch OutOfBudget {} { is_least = false }
-  Answer { verdict: :fits(search.best), revision: Revision { changes: search.changes, is_least } }
+  best = search.best else return Answer { verdict }
+  best.answer(is_least)
+}
+
+data Candidate { wiring: Wiring, changes: Changes }
+
+fn Candidate.new(earlier: Pinout, requests: [Request], take wiring: Wiring) -> Candidate {
+  Candidate { changes: changes.between(earlier, requests, wiring), wiring }
+}
+
+fn Candidate.cost(self) -> Cost {
+  Cost { moves: @changes.moved.size, supplies: @changes.supplies.size }
+}
+
+fn Candidate.answer(self, is_least: Bool) -> Answer {
+  Answer { verdict: :fits(@wiring), revision: Revision { changes: @changes, is_least } }
 }
 
 // Returns none unless the earlier pins and voltages meet the whole board.
@@ -79,32 +95,28 @@ fn Cost.is_below(self, other: Cost) -> Bool {
 // A case that may have a better fit, though none below its floor, and the choice to split it by.
 data Lead { case: Case, floor: Cost, choice: Choice }
 
-// `changes` are those of the best fit so far.
 type Search {
   target: read Chip,
   requests: [Request],
   earlier: read Pinout,
   problem: Problem,
   auction: Auction,
-  best: Wiring,
-  changes: Changes,
+  best: Candidate? = none,
+  cost: Cost,  // the best's, or else more than any fit's
 }
 
-fn Search.new(target: Chip, requests: [Request], earlier: Pinout, take first: Wiring) -> Search {
+fn Search.new(target: Chip, requests: [Request], earlier: Pinout) -> Search {
   problem = Problem.new(target, requests, earlier)
-  Search {
-    target,
-    requests,
-    earlier,
-    auction: Auction.new(problem),
-    problem,
-    changes: changes.between(earlier, requests, first),
-    best: first,
-  }
+  cost = Cost { moves: earlier.pins.size + 1, supplies: 0 }
+  Search { target, requests, earlier, auction: Auction.new(problem), problem, cost }
 }
 
-fn Search.cost(self) -> Cost {
-  Cost { moves: @changes.moved.size, supplies: @changes.supplies.size }
+fn Search.consider(edit self, take wiring: Wiring) {
+  candidate = Candidate.new(@earlier, @requests, wiring)
+  if candidate.cost().is_below(@cost) {
+    @cost = candidate.cost()
+    @best = candidate
+  }
 }
 
 // Goes depth first, and into the part of a case with the lowest floor first.
@@ -112,7 +124,7 @@ fn Search.run(edit self, edit budget: Budget) {
   var leads = List<Lead>()
   if @examine(Case.everything(@problem), edit budget) is some(lead) { leads.push(lead) }
   while leads.pop() is some(lead) {
-    if not lead.floor.is_below(@cost()) { continue }
+    if not lead.floor.is_below(@cost) { continue }
 
     var found = List<Lead>()
     for part in lead.case.split(@problem, lead.choice) {
@@ -128,19 +140,21 @@ fn Search.run(edit self, edit budget: Budget) {
 // Returns none if the case has no better fit than the best, which it may just have found there.
 fn Search.examine(edit self, take case: Case, edit budget: Budget) -> Lead? {
   supplies = case.changed_count()
-  if not Cost { moves: 0, supplies }.is_below(@cost()) { return none }
+  if not Cost { moves: 0, supplies }.is_below(@cost) { return none }
 
-  too_many = @cost().moves + if supplies < @cost().supplies { 1 } else { 0 }
+  too_many = @cost.moves + if supplies < @cost.supplies { 1 } else { 0 }
   var straddled: Choice? = none
   if @auction.run(@problem, case, too_many, edit budget) is some(pins) {
     match @inspect(case, pins) {
-      :settled(placements) => @adopt(placements)
+      :settled(placements) => @consider(Wiring.check(@target, @requests, placements) catch flaw {
+        panic("the auction's pins have a flaw: {flaw}")
+      })
       :straddles(choice) => straddled = choice
     }
   }
 
   floor = Cost { moves: try @auction.prices.fewest_moves(@problem, case), supplies }
-  if not floor.is_below(@cost()) { return none }
+  if not floor.is_below(@cost) { return none }
   Lead { case, floor, choice: straddled else panic("an auction's prices are as good as its pins") }
 }
 
@@ -188,12 +202,4 @@ fn Search.straddled_by(
   } else {
     :route(request)
   }
-}
-
-fn Search.adopt(edit self, placements: [Placement]) {
-  @best = Wiring.check(@target, @requests, placements) catch flaw {
-    panic("the auction's pins have a flaw: {flaw}")
-  }
-
-  @changes = changes.between(@earlier, @requests, @best)
 }
