@@ -95,6 +95,9 @@ fn Cost.is_below(self, other: Cost) -> Bool {
 // A case that may have a better fit, though none below its floor, and the choice to split it by.
 data Lead { case: Case, floor: Cost, choice: Choice }
 
+// How often a choice has split a case, and how many leads that has left in all.
+data Record { splits: Size = 0, leads: Size = 0 }
+
 type Search {
   target: read Chip,
   requests: [Request],
@@ -102,6 +105,7 @@ type Search {
   problem: Problem,
   auction: Auction,
   best: Candidate? = none,
+  records: Map<Choice, Record> = Map(),
   cost: Cost,  // the best's, or else more than any fit's
 }
 
@@ -131,6 +135,9 @@ fn Search.run(edit self, edit budget: Budget) {
       if @examine(part, edit budget) is some(narrower) { found.push(narrower) }
     }
 
+    edit record = @records.get_or_insert(lead.choice, Record {})
+    record.splits += 1
+    record.leads += found.size
     found.sort_by(each => (each.floor.moves, each.floor.supplies))
     found.reverse()
     leads.append(found)
@@ -161,21 +168,33 @@ fn Search.examine(edit self, take case: Case, edit budget: Budget) -> Lead? {
 type Inspection = settled(List<Placement>) | straddles(Choice)
 
 // Sees whether the pins are a real fit, with no supply changed but those that the case changes.
+// If they straddle several choices, it picks the one that has left the fewest leads so far.
 fn Search.inspect(self, case: Case, pins: [Pin]) -> Inspection {
   supplies = List.filled_by(case.supplies.size, bank => {
     if case.supplies[bank] is :changed(supply) { some(supply) } else { @problem.old_supplies[bank] }
   })
 
-  var placements = List<Placement>(), rest = pins
+  var placements = List<Placement>(), rest = pins, sharpest: Choice? = none
   for request, wish in @problem.wishes {
     own = rest[..wish.old_pins.size]
     rest = rest[own.size..]
-    placement = placement_on(wish.ways, own, supplies)
-      else return :straddles(@straddled_by(case, request, own, supplies))
-    placements.push(placement)
+    if placement_on(wish.ways, own, supplies) is some(placement) {
+      placements.push(placement)
+    } else {
+      choice = @straddled_by(case, request, own, supplies)
+      if sharpest is not some(other) or @leads_per_split(choice) < @leads_per_split(other) {
+        sharpest = choice
+      }
+    }
   }
 
-  :settled(placements)
+  if sharpest is some(choice) { :straddles(choice) } else { :settled(placements) }
+}
+
+// A choice that hasn't been tried gets its turn first.
+fn Search.leads_per_split(self, choice: Choice) -> F64 {
+  record = @records.get(choice) else return -1.0
+  F64(record.leads) / F64(record.splits)
 }
 
 // If an open way has all of the request's pins, only a bank's supply is against it.

@@ -1,0 +1,128 @@
+#!/usr/bin/env python3
+"""Revises boards of a real size with the built program, and checks the changes that it lists."""
+import os
+import random
+import subprocess
+
+VOLTAGES = ["1.8V", "3.3V"]
+LEAST = "No fit changes less."
+
+
+def run(board, *options):
+    for name, lines in [("chip", board.chip), ("board", board.lines)]:
+        with open(name, "w") as file:
+            file.write("\n".join(lines))
+    command = [os.environ["PROGRAM"], "chip", "board", *options]
+    done = subprocess.run(command, capture_output=True, text=True, timeout=120)
+    assert done.stderr == "", done.stderr
+    return done.returncode, done.stdout
+
+
+def keep(board, old, *options):
+    with open("old", "w") as file:
+        file.write(old)
+    return run(board, "--keep", "old", *options)
+
+
+class Board:
+    """A board that's known to fit, with three routes for each peripheral.
+
+    `gpio` is the share of its requests that are gpio, and `either` the share that take both voltages.
+    """
+
+    def __init__(self, seed, banks, size, signals, widths, gpio, either):
+        self.rng = rng = random.Random(seed)
+        self.size, self.either = size, either
+        self.banks = ["P" + chr(65 + bank // 26) + chr(65 + bank % 26) for bank in range(banks)]
+        self.chip = [f"bank {bank} {size} 1.8V 3.3V" for bank in self.banks]
+        self.lines, self.codes, groups = [], {}, []
+        for bank in self.banks:
+            volts, pins = rng.choice(VOLTAGES), [f"{bank}{n}" for n in range(size)]
+            while pins:
+                width = rng.choice(widths)
+                groups.append((pins[:width], volts))
+                pins = pins[width:]
+        rng.shuffle(groups)
+        for pins, volts in groups:
+            if signals > 0:
+                self.add_request(pins[:signals], volts, rng.random() < gpio)
+            signals -= len(pins)
+
+    def some_pins(self, width):
+        bank = self.rng.choice(self.banks)
+        return [f"{bank}{n}" for n in self.rng.sample(range(self.size), width)]
+
+    def add_request(self, pins, volts, is_gpio=False):
+        name = f"p{len(self.lines)}"
+        volts = "1.8V 3.3V" if self.rng.random() < self.either else volts
+        self.lines.append(f"request {name} {'gpio' if is_gpio else name} {volts}")
+        self.lines += [f"signal s{n} run=low" for n in range(len(pins))]
+        if is_gpio:
+            return
+        routes = [pins, self.some_pins(len(pins)), self.some_pins(len(pins))]
+        for route in self.rng.sample(routes, 3):
+            for pin in route:
+                self.codes[pin] = self.codes.get(pin, 2) + 1
+            words = [f"s{n}={pin}:{self.codes[pin]}" for n, pin in enumerate(route)]
+            self.chip.append(f"route {name} {' '.join(words)}")
+
+    def add_peripheral(self):
+        self.add_request(self.some_pins(self.rng.choice([2, 4, 6])), self.rng.choice(VOLTAGES))
+
+
+def table_of(output):
+    """Each signal's pin and each bank's voltage, in the chip's order."""
+    rows = [line.split() for line in output.split("\n\n")[0].splitlines()[1:]]
+    return {row[2]: row[0] for row in rows}, {row[0][:3]: row[1] for row in rows}
+
+
+def difference(old, new):
+    """The lines that should list the changes, and their cost."""
+    (old_pins, old_supplies), (pins, supplies) = table_of(old), table_of(new)
+    moved = [f"moved {s} {old_pins[s]} -> {p}" for s, p in pins.items() if old_pins.get(s, p) != p]
+    added = [f"added {s} {p}" for s, p in pins.items() if s not in old_pins]
+    removed = [f"removed {s} {p}" for s, p in old_pins.items() if s not in pins]
+    changed = [
+        f"supply {bank} {old_supplies.get(bank, 'none')} -> {volts}"
+        for bank, volts in supplies.items() if old_supplies.get(bank) != volts
+    ]
+    summary = (
+        f"Signals: {len(pins) - len(moved) - len(added)} stayed, {len(moved)} moved, "
+        f"{len(added)} added, {len(removed)} removed. Supplies: {len(changed)} changed."
+    )
+    lines = [summary] + ["  " + line for line in moved + added + removed + changed]
+    return lines, (len(moved), len(changed))
+
+
+def revise(board):
+    """Adds a peripheral, and returns how many signals moved, or None if it doesn't fit."""
+    code, old = run(board)
+    assert code == 0, old
+    first_lines = list(board.lines)
+    board.add_peripheral()
+    usual, (code, new) = run(board), keep(board, old)
+    if code != 0:
+        assert (code, new) == usual
+        return None
+
+    lines, cost = difference(old, new)
+    assert new.split("\n\n")[-1].splitlines() == lines + [LEAST], new
+    assert usual[0] == 3 or cost <= difference(old, usual[1])[1]
+
+    # The output can be the next OLD, and dropping the peripheral again moves nothing.
+    board.lines = first_lines
+    code, last = keep(board, new, "--budget", "0")
+    lines, last_cost = difference(new, last)
+    assert last.split("\n\n")[-1].splitlines() == lines + [LEAST] and last_cost == (0, 0), last
+    return cost[0]
+
+
+# The default budget settles an ordinary revision, on chips from roomy to nearly full.
+moves = [
+    revise(Board(seed, 7, size, 70, widths, gpio, either))
+    for size in [12, 16, 32]
+    for widths in [[1, 2, 2], [2, 4, 4, 6]]
+    for gpio, either in [(0.3, 0), (0.3, 0.5), (0.1, 0.8)]
+    for seed in range(15)
+]
+assert sum(count is not None and count >= 10 for count in moves) > 20, moves
