@@ -42,46 +42,45 @@ pub fn Case.everything(problem: Problem) -> Case {
   }
 }
 
-// Returns a case for each option of a choice that's still undecided.
-pub fn Case.split(self, problem: Problem, choice: Choice) -> List<Case> {
+pub fn Case.choice_count(self) -> Size { @routes.size + @voltages.size + @supplies.size }
+
+pub type Decision =
+  | route(request: Size, route: Size?)
+  | voltage(request: Size, millivolts: Millivolts)
+  | supply(bank: Size, supply: Supply)
+
+pub fn Problem.options(self, choice: Choice) -> List<Decision> {
   match choice {
-    :route(request) => {
-      routes = Set.of(problem.wishes[request].ways.map(way => way.route))
-      routes.map(route => @with_route(request, route))
-    }
-    :voltage(request) => {
-      voltages = Set.of(problem.wishes[request].ways.map(way => way.millivolts))
-      voltages.map(millivolts => @with_voltage(request, millivolts))
-    }
+    :route(request) => Set.of(@wishes[request].ways.map(way => way.route))
+      .keys()
+      .map(route => Decision.route(request, route))
+    :voltage(request) => Set.of(@wishes[request].ways.map(way => way.millivolts))
+      .keys()
+      .map(millivolts => Decision.voltage(request, millivolts))
     :supply(bank) => {
-      others = problem.banks[bank].voltages.filter(each => each != problem.old_supplies[bank])
-      [@with_supply(bank, :unchanged)] + others.map(other => @with_supply(bank, :changed(other)))
+      others = @banks[bank].voltages.filter(millivolts => millivolts != @old_supplies[bank])
+      [Decision.supply(bank, :unchanged)]
+        + others.map(other => Decision.supply(bank, :changed(other)))
     }
   }
 }
 
-fn Case.with_route(self, request: Size, route: Size?) -> Case {
-  require @routes[request] is none
+// Returns the part of the case that agrees with a decision. Its choice has to be still undecided.
+pub fn Case.after(self, decision: Decision) -> Case {
+  require match decision {
+    :route(request, _) => @routes[request] is none
+    :voltage(request, _) => @voltages[request] is none
+    :supply(bank, _) => @supplies[bank] == :undecided
+  }
 
-  var narrower = copy self
-  narrower.routes[request] = route
-  narrower
-}
+  var part = copy self
+  match decision {
+    :route(request, route) => part.routes[request] = route
+    :voltage(request, millivolts) => part.voltages[request] = millivolts
+    :supply(bank, supply) => part.supplies[bank] = supply
+  }
 
-fn Case.with_voltage(self, request: Size, millivolts: Millivolts) -> Case {
-  require @voltages[request] is none
-
-  var narrower = copy self
-  narrower.voltages[request] = millivolts
-  narrower
-}
-
-fn Case.with_supply(self, bank: Size, supply: Supply) -> Case {
-  require @supplies[bank] == :undecided
-
-  var narrower = copy self
-  narrower.supplies[bank] = supply
-  narrower
+  part
 }
 
 pub inline fn Case.allows_way(self, request: Size, way: Way) -> Bool {

@@ -25,6 +25,10 @@ fn floor_at(amounts: [Size]) -> Int? {
   prices.fewest_moves(problem, Case.everything(problem))
 }
 
+fn Case.split(self, problem: Problem, choice: Choice) -> List<Case> {
+  problem.options(choice).map(decision => @after(decision))
+}
+
 test "a bank stays as it was, or changes to one of its other voltages" {
   problem = new_problem()
   case = Case.everything(problem)

@@ -12,6 +12,7 @@ import ./changes { Changes }
 import ./chip { Chip }
 import ./fit { Verdict }
 import ./layout { Placement }
+import ./leads { Cost, Lead, Leads }
 import ./pinout { Pinout }
 import ./pins { Pin }
 import ./voltage { Millivolts }
@@ -85,16 +86,6 @@ fn follows(way: Way, pins: [Pin]) -> Bool {
   true
 }
 
-// Moves count first.
-data Cost { moves: Int, supplies: Int }
-
-fn Cost.is_below(self, other: Cost) -> Bool {
-  @moves < other.moves or (@moves == other.moves and @supplies < other.supplies)
-}
-
-// A case that may have a better fit, though none below its floor, and the choice to split it by.
-data Lead { case: Case, floor: Cost, choice: Choice }
-
 // How often a choice has split a case, and how many leads that has left in all.
 data Record { splits: Size = 0, leads: Size = 0 }
 
@@ -123,25 +114,30 @@ fn Search.consider(edit self, take wiring: Wiring) {
   }
 }
 
-// Goes depth first, and into the part of a case with the lowest floor first.
+// The leads that are set aside may hold this many choices between them, which is about 50 MB.
+const max_stored_choices = 4_000_000
+
 fn Search.run(edit self, edit budget: Budget) {
-  var leads = List<Lead>()
-  if @examine(Case.everything(@problem), edit budget) is some(lead) { leads.push(lead) }
+  everything = Case.everything(@problem)
+  var leads = Leads.new(room: max_stored_choices / (everything.choice_count() + 16))
+  if @examine(everything, edit budget) is some(lead) { leads.add([lead]) }
   while leads.pop() is some(lead) {
-    if not lead.floor.is_below(@cost) { continue }
-
-    var found = List<Lead>()
-    for part in lead.case.split(@problem, lead.choice) {
-      if @examine(part, edit budget) is some(narrower) { found.push(narrower) }
-    }
-
-    edit record = @records.get_or_insert(lead.choice, Record {})
-    record.splits += 1
-    record.leads += found.size
-    found.sort_by(each => (each.floor.moves, each.floor.supplies))
-    found.reverse()
-    leads.append(found)
+    if lead.floor.is_below(@cost) { leads.add(@split(lead, edit budget)) }
   }
+}
+
+// Returns the parts of the lead's case that may still have a better fit.
+fn Search.split(edit self, lead: Lead, edit budget: Budget) -> List<Lead> {
+  var parts = List<Lead>()
+  for decision in @problem.options(lead.choice) {
+    if not lead.floor.is_below(@cost) { break }
+    if @examine(lead.case.after(decision), edit budget) is some(part) { parts.push(part) }
+  }
+
+  edit record = @records.get_or_insert(lead.choice, Record {})
+  record.splits += 1
+  record.leads += parts.size
+  parts
 }
 
 // Returns none if the case has no better fit than the best, which it may just have found there.
