@@ -16,7 +16,11 @@ pub type Auction {
   matching: Matching,
   old_pins: List<Pin?>,
   offers: List<List<BankPins>>,  // for each signal, the pins that the case leaves it
-  bid: List<BankPins> = [],      // only kept here to save allocations
+  masks_seen: Size = 0,          // by this round's bids
+
+  // These are only kept here to save allocations.
+  bid: List<BankPins> = [],
+  marks: List<u32>,
 }
 
 pub fn Auction.new(problem: Problem) -> Auction {
@@ -25,6 +29,7 @@ pub fn Auction.new(problem: Problem) -> Auction {
     prices: Prices.new(problem.banks.size),
     matching: Matching.new(old_pins.size, problem.banks.size),
     offers: List.filled_by(old_pins.size, _ => List<BankPins>()),
+    marks: List.filled(problem.banks.size, u32(0)),
     old_pins,
   }
 }
@@ -41,21 +46,36 @@ pub fn Auction.run(
   @offer_pins(problem, case)
   if @offers.any(groups => groups.is_empty()) { return none }
 
-  masks = @offers.sum(groups => groups.size)
   var raised = 0
   loop {
-    budget.spend(signals: @offers.size, masks: masks)
     var paid = 0
+    @masks_seen = 0
     for signal in 0..@offers.size { paid += @place_bid(signal) }
+    budget.spend(signals: @offers.size, masks: @masks_seen)
     if paid - raised >= limit { return none }
 
     crowd = @matching.complete(edit budget) else break
     wanted = crowd[1..].map(signal => @matching.pin_of(signal))
-    for pin in wanted { @prices.raise(pin, 1) }
-    raised += wanted.size
+    rise = if @is_cornered(crowd, wanted) { limit - (paid - raised) } else { 1 }
+    for pin in wanted { @prices.raise(pin, rise) }
+    raised += wanted.size * rise
   }
 
   List.filled_by(@offers.size, signal => @matching.pin_of(signal))
+}
+
+// What it costs to look at all the offers at these prices, as working out a floor does.
+pub fn Auction.looks_for_floor(self) -> Size {
+  @offers.sum(groups => groups.sum(group => @prices.looks_at(group)))
+}
+
+// Whether the signals have no other pins at any price.
+fn Auction.is_cornered(edit self, crowd: [Size], wanted: [Pin]) -> Bool {
+  for pin in wanted { @marks[pin.bank] |= pin.bit() }
+  is_cornered =
+    crowd.all(signal => @offers[signal].all(group => group.mask & ~@marks[group.bank] == 0))
+  for pin in wanted { @marks[pin.bank] = 0 }
+  is_cornered
 }
 
 fn Auction.offer_pins(edit self, problem: Problem, case: Case) {
@@ -88,6 +108,7 @@ fn Auction.place_bid(edit self, signal: Size) -> Int {
   old_pin = @old_pins[signal]
   var least = Int.max_value()
   @bid.clear()
+  @masks_seen += @offers[signal].size
   if old_pin is some(pin) and @offers[signal].any(group => group.has(pin)) {
     least = @prices.at(pin)
     @bid.push(BankPins { bank: pin.bank, mask: pin.bit() })
@@ -97,6 +118,7 @@ fn Auction.place_bid(edit self, signal: Size) -> Int {
   if least >= cost_of_move {
     for group in @offers[signal] {
       (price, mask) = @prices.cheapest(group)
+      @masks_seen += @prices.looks_at(group)
       if price + cost_of_move < least {
         least = price + cost_of_move
         @bid.clear()

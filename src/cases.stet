@@ -24,6 +24,10 @@ pub fn Problem.new(target: Chip, requests: [Request], earlier: Pinout) -> Proble
   }
 }
 
+pub fn Problem.mask_count(self) -> Size {
+  @wishes.sum(wish => wish.ways.sum(way => way.choices.sum(groups => groups.size)))
+}
+
 // A bank that's `unchanged` has its old supply or isn't used. One that's `changed` is used.
 pub type Supply = undecided | unchanged | changed(Millivolts)
 

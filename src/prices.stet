@@ -47,6 +47,11 @@ pub fn Prices.cheapest(self, group: BankPins) -> (Size, u32) {
   (lowest, mask)
 }
 
+// What `cheapest` costs, in looks at a mask. Unless a pin is free, it has to look at each of them.
+pub inline fn Prices.looks_at(self, group: BankPins) -> Size {
+  if group.mask & ~@priced[group.bank] != 0 { 1 } else { group.mask.count_ones() }
+}
+
 // No fit in the case moves fewer signals than this. It's none if a request has nowhere left to go.
 pub fn Prices.fewest_moves(self, problem: Problem, case: Case) -> Int? {
   var paid = 0

@@ -96,6 +96,8 @@ type Search {
   problem: Problem,
   auction: Auction,
   best: Candidate? = none,
+  signals_per_case: Size,
+  masks_per_case: Size,
   records: Map<Choice, Record> = Map(),
   cost: Cost,  // the best's, or else more than any fit's
 }
@@ -103,7 +105,20 @@ type Search {
 fn Search.new(target: Chip, requests: [Request], earlier: Pinout) -> Search {
   problem = Problem.new(target, requests, earlier)
   cost = Cost { moves: earlier.pins.size + 1, supplies: 0 }
-  Search { target, requests, earlier, auction: Auction.new(problem), problem, cost }
+
+  // Besides its auction's rounds, a case takes a few passes over the board, and over the prices.
+  signals_per_case = 16 + 4 * requests.sum(request => request.signals.size)
+  masks_per_case = 4 * problem.mask_count() + 16 * target.banks.size
+  Search {
+    target,
+    requests,
+    earlier,
+    signals_per_case,
+    masks_per_case,
+    auction: Auction.new(problem),
+    problem,
+    cost,
+  }
 }
 
 fn Search.consider(edit self, take wiring: Wiring) {
@@ -118,6 +133,9 @@ fn Search.consider(edit self, take wiring: Wiring) {
 const max_stored_choices = 4_000_000
 
 fn Search.run(edit self, edit budget: Budget) {
+  if not Cost { moves: 0, supplies: 0 }.is_below(@cost) { return }
+
+  budget.begin_search(@problem.mask_count())
   everything = Case.everything(@problem)
   var leads = Leads.new(room: max_stored_choices / (everything.choice_count() + 16))
   if @examine(everything, edit budget) is some(lead) { leads.add([lead]) }
@@ -142,6 +160,7 @@ fn Search.split(edit self, lead: Lead, edit budget: Budget) -> List<Lead> {
 
 // Returns none if the case has no better fit than the best, which it may just have found there.
 fn Search.examine(edit self, take case: Case, edit budget: Budget) -> Lead? {
+  budget.spend(signals: @signals_per_case, masks: @masks_per_case)
   supplies = case.changed_count()
   if not Cost { moves: 0, supplies }.is_below(@cost) { return none }
 
@@ -156,6 +175,7 @@ fn Search.examine(edit self, take case: Case, edit budget: Budget) -> Lead? {
     }
   }
 
+  budget.spend(signals: 0, masks: @auction.looks_for_floor())
   floor = Cost { moves: try @auction.prices.fewest_moves(@problem, case), supplies }
   if not floor.is_below(@cost) { return none }
   Lead { case, floor, choice: straddled else panic("an auction's prices are as good as its pins") }

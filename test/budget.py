@@ -38,8 +38,8 @@ def hard_board(banks, size, voltages=0, routes=0, spare_banks=0, is_overfull=Fal
     return chip, board
 
 
-def seconds_for(steps):
-    command = [os.environ["PROGRAM"], "chip", "board", "--budget", str(steps)]
+def seconds_for(steps, *options):
+    command = [os.environ["PROGRAM"], "chip", "board", "--budget", str(steps), *options]
     before = resource.getrusage(resource.RUSAGE_CHILDREN).ru_utime
     done = subprocess.run(command, capture_output=True, text=True, timeout=120)
     assert done.returncode in (1, 3) and "budget" in done.stdout.splitlines()[0], done
@@ -57,6 +57,23 @@ def search_seconds(chip, board):
 def times_the_usual(shape):
     usual, board = hard_board(banks=14, size=8), hard_board(**shape)
     return statistics.median(search_seconds(*board) / search_seconds(*usual) for _ in range(3))
+
+
+def keeping_times_the_usual(shape, share):
+    """The same for the second search of --keep, where OLD has this share of the signals."""
+    size = shape["size"]
+    count = int(shape["banks"] * size * share)
+    rows = [f"{bank_name(n // size)}{n % size} 3.3V r{n}.s" for n in range(count)]
+    with open("old", "w") as file:
+        file.write("\n".join(["PIN VOLTS SIGNAL"] + rows))
+
+    def ratio():
+        usual = search_seconds(*hard_board(banks=14, size=8))
+        first = search_seconds(*hard_board(**shape))
+        both = seconds_for(STEPS, "--keep", "old") - seconds_for(0, "--keep", "old")
+        return (both - first) / usual
+
+    return statistics.median(ratio() for _ in range(3))
 
 
 shapes = [
@@ -79,5 +96,8 @@ for _ in range(10):
     ))
 
 ratios = [(times_the_usual(shape), shape) for shape in shapes]
+keeping = shapes[:4] + [dict(banks=24, size=32), dict(banks=62, size=2, voltages=12, routes=8)]
+for shape, share in zip(keeping, [0.9, 0, 0, 0.9, 0.9, 0]):
+    ratios.append((keeping_times_the_usual(shape, share), f"{shape} with --keep"))
 slow = [f"{ratio:.1f} times as long on {shape}" for ratio, shape in ratios if ratio > SLACK]
 assert not slow, "\n".join(slow)

@@ -6,6 +6,7 @@ import subprocess
 
 VOLTAGES = ["1.8V", "3.3V"]
 LEAST = "No fit changes less."
+UNSURE = "The budget ran out, so another fit may change less."
 
 
 def run(board, *options):
@@ -35,7 +36,7 @@ class Board:
         self.size, self.either = size, either
         self.banks = ["P" + chr(65 + bank // 26) + chr(65 + bank % 26) for bank in range(banks)]
         self.chip = [f"bank {bank} {size} 1.8V 3.3V" for bank in self.banks]
-        self.lines, self.codes, groups = [], {}, []
+        self.lines, self.codes, self.rows, groups = [], {}, [], []
         for bank in self.banks:
             volts, pins = rng.choice(VOLTAGES), [f"{bank}{n}" for n in range(size)]
             while pins:
@@ -54,6 +55,7 @@ class Board:
 
     def add_request(self, pins, volts, is_gpio=False):
         name = f"p{len(self.lines)}"
+        self.rows += [f"{pin} {volts} {name}.s{n}" for n, pin in enumerate(pins)]
         volts = "1.8V 3.3V" if self.rng.random() < self.either else volts
         self.lines.append(f"request {name} {'gpio' if is_gpio else name} {volts}")
         self.lines += [f"signal s{n} run=low" for n in range(len(pins))]
@@ -65,6 +67,10 @@ class Board:
                 self.codes[pin] = self.codes.get(pin, 2) + 1
             words = [f"s{n}={pin}:{self.codes[pin]}" for n, pin in enumerate(route)]
             self.chip.append(f"route {name} {' '.join(words)}")
+
+    def planted_table(self):
+        rows = sorted(self.rows, key=lambda row: (row[:3], int(row.split()[0][3:])))
+        return "\n".join(["PIN VOLTS SIGNAL"] + rows)
 
     def add_peripheral(self):
         self.add_request(self.some_pins(self.rng.choice([2, 4, 6])), self.rng.choice(VOLTAGES))
@@ -94,9 +100,9 @@ def difference(old, new):
     return lines, (len(moved), len(changed))
 
 
-def revise(board):
+def revise(board, is_planted=False):
     """Adds a peripheral, and returns how many signals moved, or None if it doesn't fit."""
-    code, old = run(board)
+    code, old = (0, board.planted_table()) if is_planted else run(board)
     assert code == 0, old
     first_lines = list(board.lines)
     board.add_peripheral()
@@ -126,3 +132,18 @@ moves = [
     for seed in range(15)
 ]
 assert sum(count is not None and count >= 10 for count in moves) > 20, moves
+
+# On these larger boards, the first dive ends far from the best fit.
+larger = dict(banks=30, size=32, signals=500, widths=[1, 2, 2, 4, 4, 6], gpio=0.25, either=0.3)
+assert [revise(Board(seed, **larger), is_planted=True) for seed in [3, 8, 9]] == [48, 11, 51]
+
+# This one has to move 60 signals, and needs more than the default budget to be sure of that.
+board = Board(1, **larger)
+old = board.planted_table()
+board.add_peripheral()
+code, new = keep(board, old)
+lines, cost = difference(old, new)
+assert code == 0 and cost >= (60, 1) and new.split("\n\n")[-1].splitlines() == lines + [UNSURE], new
+
+# A chip of 8,192 pins.
+assert revise(Board(0, 256, 32, 2500, [1, 2, 2, 4, 4, 6], 0.25, 0.3), is_planted=True) is not None
