@@ -2,10 +2,11 @@
 // and voltage, and by what happens to a bank's supply.
 import ./board { Request }
 import ./chip { Bank, Chip }
-import ./pinout { Label, Pinout }
-import ./pins { BankPins, Pin }
+import ./layout { Layout, Placement }
+import ./pinout { Pinout }
+import ./pins { Pin }
 import ./voltage { Millivolts }
-import ./ways { Way }
+import ./ways { Way, any_admits }
 
 // What one request needs, and where each of its signals was. An added signal has no old pin.
 pub data Wish { ways: List<Way>, old_pins: List<Pin?> }
@@ -24,6 +25,55 @@ pub fn Problem.new(target: Chip, requests: [Request], earlier: Pinout) -> Proble
   }
 }
 
+// There's a placement for each wish, and together they're a fit.
+pub spec fn Problem.is_met_by(self, placements: [Placement]) -> Bool {
+  placements.size == @wishes.size
+    and Layout.of(placements).has_no_clash()
+    and every request, placement in placements {
+      any_admits(@wishes[request].ways, placement)
+        and placement.pins.size == @wishes[request].old_pins.size
+        and every pin in placement.pins {
+          @banks.get(pin.bank) is some(bank) and bank.voltages.has(placement.millivolts)
+        }
+    }
+}
+
+pub spec fn Problem.old_supply(self, bank: Int) -> Millivolts? {
+  if 0 <= bank < @old_supplies.size { @old_supplies[bank] } else { none }
+}
+
+pub spec fn Problem.changes_supply(self, placements: [Placement], bank: Int) -> Bool {
+  any placement in placements {
+    is_in_bank(placement, bank) and @old_supply(bank) != placement.millivolts
+  }
+}
+
+pub spec fn is_in_bank(placement: Placement, bank: Int) -> Bool {
+  any pin in placement.pins { pin.bank == bank }
+}
+
+pub spec fn Problem.supplies_changed_by(self, placements: [Placement]) -> Int {
+  range_list(0, @banks.size).count(bank => @changes_supply(placements, bank))
+}
+
+pub spec fn Problem.moves_in(self, placements: [Placement]) -> Int {
+  range_list(0, @wishes.size)
+    .sum(request => moves_of(@old_pins_of(request), pins_of(placements, request)))
+}
+
+pub spec fn Problem.old_pins_of(self, request: Int) -> [Pin?] {
+  @wishes.get(request)?.old_pins else []
+}
+
+pub spec fn pins_of(placements: [Placement], request: Int) -> [Pin] {
+  placements.get(request)?.pins else []
+}
+
+pub spec fn moves_of(old_pins: [Pin?], pins: [Pin]) -> Int {
+  range_list(0, old_pins.size)
+    .count(signal => old_pins.get(signal) is some(some(pin)) and pins.get(signal) != pin)
+}
+
 pub fn Problem.mask_count(self) -> Size {
   @wishes.sum(wish => wish.ways.sum(way => way.choices.sum(groups => groups.size)))
 }
@@ -38,7 +88,31 @@ pub data Case { routes: List<Size?>, voltages: List<Millivolts?>, supplies: List
 // A route is chosen apart from its voltage, or every route would be tried again at each voltage.
 pub type Choice = route(request: Size) | voltage(request: Size) | supply(bank: Size)
 
+pub spec fn Case.holds(self, problem: Problem, placements: [Placement]) -> Bool {
+  @supplies.size == problem.banks.size
+    and (every request, placement in placements { @is_open_to(problem, request, placement) })
+    and every bank, supply in @supplies {
+      supply is not :changed(_) or problem.changes_supply(placements, bank)
+    }
+}
+
+pub spec fn Case.is_open_to(self, problem: Problem, request: Int, placement: Placement) -> Bool {
+  (@routes.get(request) is not some(some(route)) or placement.route == route)
+    and (@voltages.get(request) is not some(some(millivolts)) or placement.millivolts == millivolts)
+    and every pin in placement.pins { @can_supply(problem, pin.bank, placement.millivolts) }
+}
+
+pub spec fn Case.can_supply(self, problem: Problem, bank: Int, millivolts: Millivolts) -> Bool {
+  match @supplies.get(bank) {
+    none | some(:undecided) => true
+    some(:unchanged) => problem.old_supply(bank) == millivolts
+    some(:changed(supply)) => supply == millivolts
+  }
+}
+
 pub fn Case.everything(problem: Problem) -> Case {
+  claim every placements: List<Placement> { result.holds(problem, placements) }
+
   Case {
     routes: List<Size?>.filled(problem.wishes.size, none),
     voltages: List<Millivolts?>.filled(problem.wishes.size, none),
@@ -53,7 +127,27 @@ pub type Decision =
   | voltage(request: Size, millivolts: Millivolts)
   | supply(bank: Size, supply: Supply)
 
+pub spec fn Problem.agrees(self, placements: [Placement], decision: Decision) -> Bool {
+  match decision {
+    :route(request, route) =>
+      placements.get(request) is some(placement) and placement.route == route
+    :voltage(request, millivolts) =>
+      placements.get(request) is some(placement) and placement.millivolts == millivolts
+    :supply(_, :undecided) => true
+    :supply(bank, :unchanged) => not @changes_supply(placements, bank)
+    :supply(bank, :changed(supply)) => @changes_supply(placements, bank)
+      and every placement in placements {
+        not is_in_bank(placement, bank) or placement.millivolts == supply
+      }
+  }
+}
+
 pub fn Problem.options(self, choice: Choice) -> List<Decision> {
+  // The options leave out no fit.
+  claim every placements: List<Placement> {
+    not @is_met_by(placements) or any decision in result { @agrees(placements, decision) }
+  }
+
   match choice {
     :route(request) => Set.of(@wishes[request].ways.map(way => way.route))
       .keys()
@@ -75,6 +169,14 @@ pub fn Case.after(self, decision: Decision) -> Case {
     :route(request, _) => @routes[request] is none
     :voltage(request, _) => @voltages[request] is none
     :supply(bank, _) => @supplies[bank] == :undecided
+  }
+
+  claim every problem: Problem {
+    every placements: List<Placement> {
+      if @holds(problem, placements) and problem.agrees(placements, decision) {
+        result.holds(problem, placements)
+      }
+    }
   }
 
   var part = copy self
@@ -106,4 +208,12 @@ pub inline fn Case.allows_supply(
 }
 
 // Every fit in the case changes at least this many supplies.
-pub fn Case.changed_count(self) -> Size { @supplies.count(supply => supply is :changed(_)) }
+pub fn Case.changed_count(self) -> Size {
+  claim every problem: Problem {
+    every placements: List<Placement> {
+      if @holds(problem, placements) { result <= problem.supplies_changed_by(placements) }
+    }
+  }
+
+  @supplies.count(supply => supply is :changed(_))
+}
