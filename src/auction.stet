@@ -42,6 +42,8 @@ pub fn Auction.run(
   limit: Int,
   edit budget: Budget,
 ) -> List<Pin>? {
+  claim fails == Budget.spend failed _
+
   @prices = Prices.new(problem.banks.size)
   @offer_pins(problem, case)
   if @offers.any(groups => groups.is_empty()) { return none }

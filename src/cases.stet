@@ -1,9 +1,12 @@
 // The search for the fit that changes least splits all the fits into cases, by a request's route
 // and voltage, and by what happens to a bank's supply.
+part proofs/cases
+
 import ./board { Request }
+import ./changes
 import ./chip { Bank, Chip }
-import ./layout { Layout, Placement }
-import ./pinout { Pinout }
+import ./layout { Layout, Placement, is_allowed, is_solution }
+import ./pinout { Label, Pinout }
 import ./pins { Pin }
 import ./voltage { Millivolts }
 import ./ways { Way, any_admits }
@@ -15,13 +18,36 @@ pub data Wish { ways: List<Way>, old_pins: List<Pin?> }
 pub data Problem { banks: List<Bank>, old_supplies: List<Millivolts?>, wishes: List<Wish> }
 
 pub fn Problem.new(target: Chip, requests: [Request], earlier: Pinout) -> Problem {
-  Problem {
+  claim result.stands_for(target, requests, earlier)
+
+  problem = Problem {
     banks: target.banks,
     old_supplies: List.filled_by(target.banks.size, bank => earlier.supply_of(bank)),
-    wishes: requests.map(request => Wish {
-      ways: ways.of(target, request),
-      old_pins: request.signals.map(signal => earlier.pin_of(request, signal)),
-    }),
+    wishes: requests.map(request => Wish.new(target, request, earlier)),
+  }
+
+  proof problem_is_faithful(problem, target, requests, earlier)
+  problem
+}
+
+fn Wish.new(target: Chip, request: Request, earlier: Pinout) -> Wish {
+  claim result.stands_for(target, request, earlier)
+
+  Wish {
+    ways: ways.of(target, request),
+    old_pins: request.signals.map(signal => earlier.pin_of(request, signal)),
+  }
+}
+
+// It has every fit of the board, and counts their changes as the report would.
+pub spec fn Problem.stands_for(self, target: Chip, requests: [Request], earlier: Pinout) -> Bool {
+  every placements: List<Placement> {
+    if is_solution(target, requests, placements) {
+      @is_met_by(placements)
+        and @moves_in(placements) == changes.moves_by(placements, earlier, requests)
+        and @supplies_changed_by(placements)
+          == changes.supplies_changed_by(placements, earlier, target.banks.size)
+    }
   }
 }
 

@@ -4,20 +4,22 @@
 // the pins that move fewest, and a floor. If the best fit so far already reaches that floor, the
 // case is dropped. If the pins are a real fit, it's the case's best. Otherwise the case is split by
 // one of the choices that the pins straddle.
+part proofs/refit
+
 import ./auction { Auction }
 import ./board { Request }
 import ./budget { Budget, OutOfBudget }
-import ./cases { Case, Choice, Problem, Wish }
-import ./changes { Changes }
+import ./cases { Case, Choice, Problem }
+import ./changes { Changes, is_difference }
 import ./chip { Chip }
 import ./fit { Verdict }
-import ./layout { Placement }
+import ./layout { Layout, Placement, is_allowed, is_solution }
 import ./leads { Cost, Lead, Leads }
-import ./pinout { Pinout }
+import ./pinout { Label, Pinout }
 import ./pins { Pin }
 import ./voltage { Millivolts }
-import ./ways { Way }
-import ./wiring { Wiring }
+import ./ways { Way, any_admits }
+import ./wiring { Wiring, wires_the_board }
 
 // Unless `is_least`, the budget ran out, and another fit may change less.
 pub data Revision { changes: Changes, is_least: Bool }
@@ -25,22 +27,107 @@ pub data Revision { changes: Changes, is_least: Bool }
 // There's a revision if the board fits, and there was an earlier fit to keep.
 pub data Answer { verdict: Verdict, revision: Revision? = none }
 
+// No fit moves fewer signals than are listed, and none that moves as many changes fewer supplies.
+pub spec fn no_fit_changes_less(
+  target: Chip,
+  requests: [Request],
+  earlier: Pinout,
+  listed: Changes,
+) -> Bool {
+  every other: List<Placement> {
+    moves = changes.moves_by(other, earlier, requests)
+    supplies = changes.supplies_changed_by(other, earlier, target.banks.size)
+    not is_solution(target, requests, other)
+      or moves > listed.moved.size
+      or (moves == listed.moved.size and supplies >= listed.supplies.size)
+  }
+}
+
+// Every signal has its earlier pin, at its earlier voltage.
+pub spec fn is_as_it_was(requests: [Request], earlier: Pinout, placements: [Placement]) -> Bool {
+  every position, request in requests {
+    placements.get(position) is some(placement) and is_kept(request, earlier, placement)
+  }
+}
+
+pub spec fn is_kept(request: Request, earlier: Pinout, placement: Placement) -> Bool {
+  every index, signal in request.signals {
+    placement.pins.get(index) is some(pin)
+      and earlier.pins.get(Label { request: request.name, signal: signal.name }) == pin
+      and earlier.supplies.get(pin.bank) == placement.millivolts
+  }
+}
+
 // The usual search comes first, and has the whole budget, so that keeping pins never loses a fit or
 // alters a conflict. The second has as much again, since it may succeed where the first gave up.
 pub fn decide(target: Chip, requests: [Request], earlier: Pinout?, steps: Int) -> Answer {
+  // The usual search is given the same problem and budget, whether or not there's a fit to keep.
+  claim fit.decide.calls.size <= 1
+  claim before fit.decide(decided, asked, given) {
+    identical(decided, target) and asked == requests and given.steps_left == steps
+  }
+
+  // Without a revision, the verdict is that search's. With a fit to keep, it never loses a fit.
+  claim if result.revision is none {
+    any fit.decide(_, _, _) returned usual { usual == result.verdict }
+  }
+
+  claim (result.revision is not none) == (earlier is not none and result.verdict is :fits(_))
+  claim every fit.decide(_, _, _) returned usual {
+    usual is not :fits(_) or result.verdict is :fits(_)
+  }
+
+  // Keeping pins bends no rule.
+  claim if result.verdict is :fits(found) { is_fit(target, requests, found) }
+
+  claim if earlier is some(kept)
+      and result.verdict is :fits(found)
+      and result.revision is some(revision) {
+    is_difference(revision.changes, kept, requests, found.wires)
+      and if revision.is_least {
+        no_fit_changes_less(target, requests, kept, revision.changes)
+      } else {
+        Budget.spend failed _
+      }
+  }
+
+  // If the earlier pins and voltages meet the whole board, then at any budget they're the answer.
+  claim if earlier is some(kept) and any placements: List<Placement> {
+    is_solution(target, requests, placements) and is_as_it_was(requests, kept, placements)
+  } {
+    result.revision is some(revision)
+      and revision.is_least
+      and revision.changes.moved.is_empty()
+      and revision.changes.added.is_empty()
+      and revision.changes.supplies.is_empty()
+  }
+
   pinout = earlier else return Answer { verdict: fit.decide(target, requests, Budget.new(steps)) }
   if as_it_was(target, requests, pinout) is some(wiring) {
-    return Candidate.new(pinout, requests, wiring).answer(is_least: true)
+    unchanged = Candidate.new(pinout, requests, wiring)
+    proof nothing_changes(target, requests, pinout, unchanged)
+    return unchanged.answer(is_least: true)
   }
 
   verdict = fit.decide(target, requests, Budget.new(steps))
   if verdict is :conflict(_) { return Answer { verdict } }
 
-  var search = Search.new(target, requests, pinout), budget = Budget.new(steps), is_least = true
-  if verdict is :fits(wiring) { search.consider(wiring) }
+  first = if verdict is :fits(wiring) {
+    some(Candidate.new(pinout, requests, wiring))
+  } else {
+    none
+  }
+
+  var search = Search.new(target, requests, pinout, first)
+  var budget = Budget.new(steps)
+  var is_least = true
   search.run(edit budget) catch OutOfBudget {} { is_least = false }
   best = search.best else return Answer { verdict }
   best.answer(is_least)
+}
+
+pub spec fn is_fit(target: Chip, requests: [Request], wiring: Wiring) -> Bool {
+  any placements: List<Placement> { wires_the_board(target, requests, placements, wiring.wires) }
 }
 
 data Candidate { wiring: Wiring, changes: Changes }
@@ -59,19 +146,85 @@ fn Candidate.answer(self, is_least: Bool) -> Answer {
 
 // Returns none unless the earlier pins and voltages meet the whole board.
 fn as_it_was(target: Chip, requests: [Request], earlier: Pinout) -> Wiring? {
-  supplies = List.filled_by(target.banks.size, bank => earlier.supply_of(bank))
-  var placements = List<Placement>()
-  for request in requests {
-    var pins = List<Pin>()
-    for signal in request.signals { pins.push(try earlier.pin_of(request, signal)) }
-    placements.push(try placement_on(ways.of(target, request), pins, supplies))
+  claim if result is some(found) {
+    any placements: List<Placement> {
+      wires_the_board(target, requests, placements, found.wires)
+        and is_as_it_was(requests, earlier, placements)
+    }
   }
 
+  claim every placements: List<Placement> {
+    if is_solution(target, requests, placements) and is_as_it_was(requests, earlier, placements) {
+      result is not none
+    }
+  }
+
+  supplies = List.filled_by(target.banks.size, bank => earlier.supply_of(bank))
+  var placements = List<Placement>()
+  for at, request in requests {
+    invariant placements.size == at and every done, placement in placements {
+      is_allowed(target, requests[done], placement) and is_kept(requests[done], earlier, placement)
+    }
+
+    placements.push(try old_placement(target, request, earlier, supplies))
+  }
+
+  proof any_kept_solution_will_do(target, requests, earlier, placements)
   Wiring.check(target, requests, placements) catch _ { return none }
+}
+
+fn old_placement(
+  target: Chip,
+  request: Request,
+  earlier: Pinout,
+  supplies: [Millivolts?],
+) -> Placement? {
+  proved require supplies.size == target.banks.size
+    and every bank, supply in supplies { supply == earlier.supplies.get(Size(bank)) }
+  claim if result is some(found) {
+    is_allowed(target, request, found) and is_kept(request, earlier, found)
+  }
+
+  claim every placement: Placement {
+    if is_allowed(target, request, placement) and is_kept(request, earlier, placement) {
+      result is not none
+    }
+  }
+
+  var pins = List<Pin>()
+  for at, signal in request.signals {
+    invariant pins.size == at and every done, pin in pins {
+      earlier.pins.get(Label { request: request.name, signal: request.signals[done].name }) == pin
+    }
+
+    pins.push(try earlier.pin_of(request, signal))
+  }
+
+  prove every placement: Placement {
+    if placement.pins.size == pins.size and is_kept(request, earlier, placement) {
+      placement.pins == pins
+    }
+  }
+
+  placement_on(ways.of(target, request), pins, supplies)
 }
 
 // Looks for a way that the pins follow, at the voltage that their banks have.
 fn placement_on(options: [Way], pins: [Pin], supplies: [Millivolts?]) -> Placement? {
+  claim if result is some(found) and every way in options { way.choices.size == pins.size } {
+    any_admits(options, found) and found.pins == pins and every pin in pins {
+      supplies.get(pin.bank) is some(supply) and supply == found.millivolts
+    }
+  }
+
+  claim every placement: Placement {
+    if any_admits(options, placement) and placement.pins == pins and every pin in pins {
+      supplies.get(pin.bank) is some(supply) and supply == placement.millivolts
+    } {
+      result is not none
+    }
+  }
+
   way = try options.first_where(
     way => follows(way, pins) and pins.all(pin => supplies[pin.bank] == way.millivolts)
   )
@@ -102,9 +255,14 @@ type Search {
   cost: Cost,  // the best's, or else more than any fit's
 }
 
-fn Search.new(target: Chip, requests: [Request], earlier: Pinout) -> Search {
+fn Search.new(
+  target: Chip,
+  requests: [Request],
+  earlier: Pinout,
+  take first: Candidate?,
+) -> Search {
   problem = Problem.new(target, requests, earlier)
-  cost = Cost { moves: earlier.pins.size + 1, supplies: 0 }
+  cost = first.map(found => found.cost()) else Cost { moves: earlier.pins.size + 1, supplies: 0 }
 
   // Besides its auction's rounds, a case takes a few passes over the board, and over the prices.
   signals_per_case = 16 + 4 * requests.sum(request => request.signals.size)
@@ -117,11 +275,15 @@ fn Search.new(target: Chip, requests: [Request], earlier: Pinout) -> Search {
     masks_per_case,
     auction: Auction.new(problem),
     problem,
+    best: first,
     cost,
   }
 }
 
 fn Search.consider(edit self, take wiring: Wiring) {
+  proved require @is_sound() and is_fit(@target, @requests, wiring)
+  claim @improves_on(old self) and @is_sound()
+
   candidate = Candidate.new(@earlier, @requests, wiring)
   if candidate.cost().is_below(@cost) {
     @cost = candidate.cost()
@@ -133,6 +295,13 @@ fn Search.consider(edit self, take wiring: Wiring) {
 const max_stored_choices = 4_000_000
 
 fn Search.run(edit self, edit budget: Budget) {
+  proved require @is_sound()
+  claim @improves_on(old self) and @is_sound()
+  claim fails == Budget.spend failed _
+  claim if succeeds {
+    every rival: List<Placement> { not beats(@problem, rival, @cost) }
+  }
+
   if not Cost { moves: 0, supplies: 0 }.is_below(@cost) { return }
 
   budget.begin_search(@problem.mask_count())
@@ -140,14 +309,42 @@ fn Search.run(edit self, edit budget: Budget) {
   var leads = Leads.new(room: max_stored_choices / (everything.choice_count() + 16))
   if @examine(everything, edit budget) is some(lead) { leads.add([lead]) }
   while leads.pop() is some(lead) {
+    invariant @improves_on(old self) and @is_sound()
+
+    // Any better fit is in one of the leads.
+    invariant every rival: List<Placement> {
+      not beats(@problem, rival, @cost)
+        or any open: Lead { leads.has(open) and leads_to(@problem, open, rival) }
+    }
+
     if lead.floor.is_below(@cost) { leads.add(@split(lead, edit budget)) }
   }
 }
 
 // Returns the parts of the lead's case that may still have a better fit.
 fn Search.split(edit self, lead: Lead, edit budget: Budget) -> List<Lead> {
+  proved require @is_sound()
+  claim @improves_on(old self) and @is_sound()
+  claim fails == Budget.spend failed _
+  claim if succeeds {
+    every rival: List<Placement> {
+      if beats(@problem, rival, @cost) and leads_to(@problem, lead, rival) {
+        any part in result { leads_to(@problem, part, rival) }
+      }
+    }
+  }
+
   var parts = List<Lead>()
-  for decision in @problem.options(lead.choice) {
+  options = @problem.options(lead.choice)
+  for at, decision in options {
+    invariant @improves_on(old self) and @is_sound()
+    invariant every rival: List<Placement> {
+      if beats(@problem, rival, @cost) and leads_to(@problem, lead, rival) {
+        (any part in parts { leads_to(@problem, part, rival) })
+          or every done in options[..at] { not @problem.agrees(rival, done) }
+      }
+    }
+
     if not lead.floor.is_below(@cost) { break }
     if @examine(lead.case.after(decision), edit budget) is some(part) { parts.push(part) }
   }
@@ -160,6 +357,17 @@ fn Search.split(edit self, lead: Lead, edit budget: Budget) -> List<Lead> {
 
 // Returns none if the case has no better fit than the best, which it may just have found there.
 fn Search.examine(edit self, take case: Case, edit budget: Budget) -> Lead? {
+  proved require @is_sound()
+  claim @improves_on(old self) and @is_sound()
+  claim fails == Budget.spend failed _
+  claim if succeeds {
+    every rival: List<Placement> {
+      if beats(@problem, rival, @cost) and (old case).holds(@problem, rival) {
+        result is some(lead) and leads_to(@problem, lead, rival)
+      }
+    }
+  }
+
   budget.spend(signals: @signals_per_case, masks: @masks_per_case)
   supplies = case.changed_count()
   if not Cost { moves: 0, supplies }.is_below(@cost) { return none }
