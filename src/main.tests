@@ -942,3 +942,71 @@ test "an empty OLD is refused" with scenarios {
     expect run_keeping(revision_chip, board_lines, "") == CommandResult { exit_code: 2, stderr }
   })
 }
+
+test "as the budget grows, a revision gives up, then is unsure, then is least" with scenarios {
+  board_lines = """
+    request console uart0 3.3V
+      signal tx
+      signal rx
+    request panel gpio 3.3V
+      signal led run=high
+    request chime pwm0 3.3V
+      signal out
+
+    """
+  with_tool(() => {
+    var endings = List<(Int, Text)>()
+    for steps in 0..400 by 10 {
+      ran = run_keeping(revision_chip, board_lines, first_revision, "--budget {steps}")
+      usual = run_command("chip board --budget {steps}")
+      expect ran.exit_code == 0 or ran == usual
+      endings.push((Int(ran.exit_code), ran.stdout.lines().last() else ""))
+    }
+
+    endings.dedup()
+    expect endings == [
+      (3, "The board may still fit. Try a larger --budget."),
+      (0, "The budget ran out, so another fit may change less."),
+      (0, "No fit changes less."),
+    ]
+  })
+}
+
+test "an OLD that's missing or isn't UTF-8 is refused" with scenarios {
+  with_tool(() => {
+    expect run_command("chip board --keep old")
+      == CommandResult { exit_code: 2, stderr: "pinfit: old: no such file or folder\n" }
+    write_file("old", concat(["PIN VOLTS SIGNAL\nboot # ", [u8(0xff)]]))
+    ran = run_command("chip board --keep old")
+    expect ran.exit_code == 2 and ran.stdout == "" and ran.stderr.starts_with("pinfit: old: ")
+  })
+}
+
+test "a board with no requests removes every signal" with scenarios {
+  ending = """
+    Signals: 0 stayed, 0 moved, 0 added, 3 removed. Supplies: 0 changed.
+      removed console.tx PA0
+      removed console.rx PA1
+      removed panel.led PA3
+    No fit changes less.
+
+    """
+  with_tool(() => {
+    ran = run_keeping(revision_chip, "", first_revision, "--budget 0")
+    expect ran.exit_code == 0 and ran.stdout.ends_with(ending)
+    expect run_keeping(revision_chip, "", ran.stdout).stdout.contains("0 added, 0 removed.")
+  })
+}
+
+test "a damaged OLD is refused or kept, and never crashes it" (position: u16, pick: u8) {
+  var damaged = copy first_revision.bytes
+  symbols = " \n#,-.0138ABV".bytes
+  table_size = first_revision.cut_text("boot").0.size
+  damaged[Int(position) % table_size] = symbols[Int(pick) % symbols.size]
+
+  target = Chip.parse(revision_chip)
+  earlier = Pinout.parse(damaged.utf8_lossy(), target) catch Mistake { .. } { return }
+  requests = board.parse("request console uart0 1.8V 3.3V\nsignal tx\nsignal rx", target)
+  expect report.revision(target, refit.decide(target, requests, earlier, 100_000).revision)
+    .ends_with("No fit changes less.\n")
+}

@@ -1,6 +1,7 @@
 // Words the results for a person.
 import unicode
 import ./board { Request }
+import ./changes { Changes }
 import ./chip { Chip, Setting }
 import ./controller
 import ./fit { Conflict }
@@ -132,8 +133,25 @@ fn setting_text(target: Chip, pin: Pin, setting: Setting) -> Text {
 
 // This follows the plan. It's empty if there was no earlier fit to keep.
 pub fn revision(target: Chip, revised: Revision?) -> Text {
-  some(Revision { changes: found, is_least }) = revised else return ""
-  var text = "\nSignals: {found.stayed} stayed, {found.moved.size} moved, {found.added.size} added,"
+  // I'm only told that no fit changes less if the search made sure of it.
+  claim match revised {
+    none => result.is_empty()
+    some(found) if found.is_least => result.ends_with("No fit changes less.\n")
+    some(_) => result.ends_with("The budget ran out, so another fit may change less.\n")
+  }
+
+  some(found) = revised else return ""
+  ending = if found.is_least {
+    "No fit changes less.\n"
+  } else {
+    "The budget ran out, so another fit may change less.\n"
+  }
+
+  "\n" + changes_text(target, found.changes) + ending
+}
+
+fn changes_text(target: Chip, found: Changes) -> Text {
+  var text = "Signals: {found.stayed} stayed, {found.moved.size} moved, {found.added.size} added,"
     + " {found.removed.size} removed. Supplies: {found.supplies.size} changed.\n"
   for move in found.moved {
     text.add(
@@ -155,11 +173,6 @@ pub fn revision(target: Chip, revised: Revision?) -> Text {
   }
 
   text
-    + if is_least {
-      "No fit changes less.\n"
-    } else {
-      "The budget ran out, so another fit may change less.\n"
-    }
 }
 
 // Lists each request with all the ways to meet it, so that the reader can see where they collide.
