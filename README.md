@@ -23,7 +23,7 @@ takes 1 to 10 seconds on chips of up to 2,000 pins. A full chip of 256 pins with
 each peripheral is fitted in about 10 ms. With five routes each, some such boards need more budget.
 So may a board that's mostly gpio at several voltages, on a chip with 24 or more switchable banks.
 
-Both files are UTF-8 text. A `#` starts a comment at the start of a line or after a space, and is a
+The files are UTF-8 text. A `#` starts a comment at the start of a line or after a space, and is a
 mistake inside a word, so write a datasheet's `CS#` as `cs_n`.
 
 ## The chip
@@ -52,6 +52,50 @@ peripheral has the pin), `input` or `off`, each with an optional `+up` or `+down
 two writes a pin has its old function and its new pull. On waking, a chip select with
 `run=on sleep=input+up` loses its pull while it's still an input. To cure that, give the pull in
 both modes, as in `run=on+up sleep=input+up`.
+
+## Revising a board
+
+Save the output when the board is made. When its file changes, pass that output to `--keep`:
+
+    tmp/pinfit examples/lx100.chip examples/sensor.board > tmp/a.txt
+    tmp/pinfit examples/lx100.chip examples/sensor_b.board --keep tmp/a.txt > tmp/b.txt
+
+Revision B adds a modem, which needs two of the flash's pins. tmp/b.txt has the new table and writes
+as usual, and then the changes:
+
+    Signals: 6 stayed, 4 moved, 2 added, 0 removed. Supplies: 1 changed.
+      moved flash.clk PA2 -> PC0
+      moved flash.mosi PA3 -> PC1
+      moved flash.miso PA4 -> PC2
+      moved flash.cs PA5 -> PC3
+      added modem.tx PA4
+      added modem.rx PA5
+      supply PC none -> 1.8V
+    No fit changes less.
+
+Redraw those tracks, and keep tmp/b.txt for revision C. Save it under a new name, as here, since the
+shell empties a file before pinfit can read it.
+
+Of all the fits, you get one that moves the fewest signals, and of those, one that changes the fewest
+supplies. Signals are matched by `request.signal`, so a renamed one is removed and added, and modes
+don't count. A supply has changed if the bank is used now, and wasn't used at that voltage before.
+The old table is only a wish: the chip and the board alone decide what fits.
+
+The old table can be written by hand. It needs the heading, and then rows in any order, up to the
+end or a line whose first word is `boot`. Only a row's first three words count. It's refused if the
+chip can't have its pins and voltages, or if it lists a pin or a signal twice.
+
+    PIN VOLTS SIGNAL
+    PA0 3.3V console.tx
+
+If the old pins and voltages still meet the whole board, they are the answer at any budget.
+Otherwise the usual search runs, and then the search for the least change has the same budget again,
+so the wait may be twice as long. If neither finds a fit, the report is as it is without `--keep`.
+If the budget runs out with a fit in hand, you get the best one found, with exit code 0 and the last
+line `The budget ran out, so another fit may change less.`
+
+One more peripheral on a board of 70 signals and 7 banks usually takes about 10 ms. A revision that
+has to move 50 or more signals of a larger board, or to power many more banks, may need more budget.
 
 ## The writes, and your firmware
 
@@ -92,7 +136,7 @@ The lowest pin has the lowest bits.
 
 ## How sure it is
 
-The proofs start from the chip and the board as they were read, and cover every run that ends with
+The proofs start from the files as they were read, and cover every run that ends with
 an answer. src/layout.stet defines what it means to fit, and src/controller.stet what a register's
 bits mean.
 
@@ -103,8 +147,18 @@ bits mean.
 - No pin serves two signals, and all the assigned pins in a bank agree on voltage.
 - The requests in a conflict can't all be met, on any pins, routes and voltages.
 - Without any one of them the other listed ones fit, unless the budget ran out while narrowing.
-- The command only gives up if the budget ran out. If it did run out, the verdict either gives up
-  or marks its conflict, which is still real, as not narrowed.
+- The command only gives up if the budget ran out. Without `--keep`, if it did run out, the verdict
+  either gives up or marks its conflict, which is still real, as not narrowed.
+
+**Proved about a revision,** besides all that's proved of any fit and its writes:
+- If the last line is `No fit changes less.`, then no fit moves fewer signals than are listed, and
+  none that moves as many changes fewer supplies. Otherwise the budget really ran out.
+- The lists of changes have each difference between the old table and the new one, once, and nothing
+  else. Their order and their wording are only tested.
+- The usual search gets the same chip, board and budget as without `--keep`. If it finds a fit, so
+  does the revision. If there's no fit to print, the verdict is the usual search's.
+- If the old pins and voltages meet the whole board, then at any budget nothing moves, no supply
+  changes, and no fit changes less.
 
 **Proved about the writes,** for boot and any number of sleeps and wakes after it, whatever levels
 firmware gives its outputs before each sleep:
@@ -130,6 +184,8 @@ firmware gives its outputs before each sleep:
 - In the replay, no write breaks the controller's rules, such as by a code that the pin doesn't
   have. The replay also watches the pins again, with the levels left alone, and it's only tested
   that it accepts a good plan.
+- Each fit that the search for the least change proposes obeys the chip and the board. That search
+  also expects its bounds to be tight enough to go on. It's only tested that neither check fails.
 - Indexes, and a few assumptions inside the search, such as that a waiting signal has no pin.
 
 **Only tested:**
@@ -137,7 +193,9 @@ firmware gives its outputs before each sleep:
   a conflict's list of requests and the words for giving up. Tables and conflicts are checked
   against a brute-force solver, on small boards that are spread over 32-pin banks and follow 140
   other requests.
-- That the search ends, and that the default budget is enough for a board of a real size.
+- That the searches end, and that the default budget is enough for a board of a real size and for an
+  ordinary revision. test/keep.py revises some 270 boards, on chips of up to 8,192 pins. The least
+  change is also checked against a brute-force solver, on small boards.
 - That a step takes about as long on any chip, however many banks, voltages and routes it has.
 - That a mask has just the fields that this page says, and the whole of each.
 - That src/controller.stet places each pin's bits, and applies a mask, as this page says.

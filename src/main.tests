@@ -409,6 +409,7 @@ test "a comment ends with its line, even if that ends in a lone CR" with scenari
 
 const lx100: [u8] = embed "../examples/lx100.chip"
 const sensor: [u8] = embed "../examples/sensor.board"
+const sensor_b: [u8] = embed "../examples/sensor_b.board"
 const doorbell: [u8] = embed "../examples/doorbell.board"
 
 test "the README's examples" with scenarios {
@@ -419,6 +420,28 @@ test "the README's examples" with scenarios {
       .ends_with("6 pins switched cleanly, and 4 held still.\n")
     write_file("board", doorbell)
     expect run_command("chip board").stdout.starts_with("These 4 requests conflict. Any 3")
+  })
+}
+
+test "the README's revision" with scenarios {
+  ending = """
+    Signals: 6 stayed, 4 moved, 2 added, 0 removed. Supplies: 1 changed.
+      moved flash.clk PA2 -> PC0
+      moved flash.mosi PA3 -> PC1
+      moved flash.miso PA4 -> PC2
+      moved flash.cs PA5 -> PC3
+      added modem.tx PA4
+      added modem.rx PA5
+      supply PC none -> 1.8V
+    No fit changes less.
+
+    """
+  with_tool(() => {
+    write_file("chip", lx100)
+    write_file("board", sensor)
+    write_file("a.txt", run_command("chip board").stdout)
+    write_file("board", sensor_b)
+    expect run_command("chip board --keep a.txt").stdout.ends_with(ending)
   })
 }
 
