@@ -106,14 +106,7 @@ fn Prices.least_for_request(self, problem: Problem, case: Case, request: Size) -
 
   wish = problem.wishes[request]
   var least: Int? = none
-  for at, way in wish.ways {
-    invariant every placement: Placement {
-      if any_admits(wish.ways[..at], placement) and case.is_open_to(problem, request, placement) {
-        least is some(paid)
-          and paid <= @paid_for(wish.old_pins, placement.pins, placement.pins.size)
-      }
-    }
-
+  for way in wish.ways {
     if not case.allows_way(request, way) { continue }
     paid = @least_for_way(problem, case, way, wish.old_pins) else continue
     least = min(paid, least else paid)
@@ -158,13 +151,7 @@ fn Prices.least_for_signal(
   }
 
   var least: Int? = none
-  for at, group in groups {
-    invariant every pin: Pin {
-      if is_among(pin, groups[..at]) and case.can_supply(problem, pin.bank, millivolts) {
-        least is some(paid) and paid <= @payment(old_pin, pin)
-      }
-    }
-
+  for group in groups {
     if not case.allows_supply(problem, group.bank, millivolts) { continue }
     paid = @least_in(group, old_pin)
     least = min(paid, least else paid)

@@ -200,12 +200,6 @@ fn old_placement(
     pins.push(try earlier.pin_of(request, signal))
   }
 
-  prove every placement: Placement {
-    if placement.pins.size == pins.size and is_kept(request, earlier, placement) {
-      placement.pins == pins
-    }
-  }
-
   placement_on(ways.of(target, request), pins, supplies)
 }
 

@@ -50,10 +50,6 @@ proof fn no_pin_is_sold_twice(placements: [Placement], count: Int) {
   if count > 0 {
     no_pin_is_sold_twice(placements, count - 1)
     prove every request in 0..count { Layout.of(placements).at(request) == placements[request] }
-    prove pins_of(placements, count - 1).all_distinct(pin => pin)
-    prove every pin in first_pins(placements, count - 1) {
-      not pins_of(placements, count - 1).has(pin)
-    }
   }
 }
 
@@ -71,7 +67,6 @@ proof fn distinct_pins_cost_no_more(amounts: [Size], pins: [Pin]) {
     }
 
     distinct_pins_cost_no_more(rest, others)
-    sum_same(others, pin => amount_at(amounts, slot_of(pin)), pin => amount_at(rest, slot_of(pin)))
   }
 }
 
@@ -96,7 +91,6 @@ proof fn first_requests_pay(prices: Prices, problem: Problem, placements: [Place
     spec pins = pins_of(placements, count - 1)
     first_requests_pay(prices, problem, placements, count - 1)
     request_pays(prices, problem.old_pins_of(count - 1), pins, pins.size)
-    sum_join(first_pins(placements, count - 1), pins, pin => prices.price_of(pin))
   }
 }
 

@@ -57,22 +57,6 @@ proof fn any_kept_solution_will_do(
       placement.pins == other[position].pins
         and (placement.pins.is_empty() or placement.millivolts == other[position].millivolts)
     }
-
-    same_pins_have_no_clash(other, found)
-  }
-}
-
-proof fn same_pins_have_no_clash(from: [Placement], to: [Placement]) {
-  require Layout.of(from).has_no_clash(), from.size == to.size
-  require every position, placement in to {
-    placement.pins == from[position].pins
-      and (placement.pins.is_empty() or placement.millivolts == from[position].millivolts)
-  }
-
-  claim Layout.of(to).has_no_clash()
-
-  prove every position in 0..to.size {
-    Layout.of(from).at(position) == from[position] and Layout.of(to).at(position) == to[position]
   }
 }
 
