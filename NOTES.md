@@ -49,7 +49,8 @@ The rest were decided while building it:
 - Narrowing a conflict spends what's left of the same budget.
 - With `--keep`, the usual search comes first. The search for the least change then has the same
   budget again, even if the first gave up. So the wait may be twice as long.
-- A row of OLD names its pin as the table does. `PA3-3` is refused, and so is `PA` for a bank of one.
+- A row of OLD names its pin as the table does. `PA3-3` is refused, and so is `PA` for a bank of
+  one pin.
 - An OLD with a heading and no rows is accepted. Every signal is added, on as few banks as can be.
 - A bank counts as used in OLD even if all of its signals have since been removed.
 - Boot loads the level that a pin will drive in sleep. It doesn't load the pull that an output will

@@ -76,10 +76,10 @@ as usual, and then the changes:
 Redraw those tracks, and keep tmp/b.txt for revision C. Save it under a new name, as here, since the
 shell empties a file before pinfit can read it.
 
-Of all the fits, you get one that moves the fewest signals, and of those, one that changes the fewest
-supplies. Signals are matched by `request.signal`, so a renamed one is removed and added, and modes
-don't count. A supply has changed if the bank is used now, and wasn't used at that voltage before.
-The old table is only a wish: the chip and the board alone decide what fits.
+Of all the fits, you get one that moves the fewest signals, and of those, one that changes the
+fewest supplies. Signals are matched by `request.signal`, so a renamed one is removed and added, and
+modes don't count. A supply has changed if the bank is used now, and wasn't used at that voltage
+before. The old table is only a wish: the chip and the board alone decide what fits.
 
 The old table can be written by hand. It needs the heading, and then rows in any order, up to the
 end or a line whose first word is `boot`. Only a row's first three words count. It's refused if the

@@ -1,9 +1,9 @@
 // Finds the fit that changes least from an earlier one, by branch and bound.
 //
-// It starts with one case that holds all the fits. An auction gives a case's signals
-// the pins that move fewest, and a floor. If the best fit so far already reaches that floor, the
-// case is dropped. If the pins are a real fit, it's the case's best. Otherwise the case is split by
-// one of the choices that the pins straddle.
+// It starts with one case that holds all the fits. An auction gives a case's signals the pins that
+// move fewest, and a floor. If the best fit so far already reaches that floor, the case is dropped.
+// If the pins are a real fit, it's the case's best. Otherwise the case is split by one of the
+// choices that the pins straddle.
 part proofs/refit
 
 import ./auction { Auction }

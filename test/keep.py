@@ -28,7 +28,8 @@ def keep(board, old, *options):
 class Board:
     """A board that's known to fit, with three routes for each peripheral.
 
-    `gpio` is the share of its requests that are gpio, and `either` the share that take both voltages.
+    `gpio` is the share of its requests that are gpio, and `either` the share that take both
+    voltages.
     """
 
     def __init__(self, seed, banks, size, signals, widths, gpio, either):
