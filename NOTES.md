@@ -1,7 +1,11 @@
 # Notes
 
 ## Open questions
-None.
+- **Is a bank idle if one of its signals sleeps as `off+up` or `off+down`?** By the words of the
+  ticket for `--power-down` it is, as that signal isn't `on`, `input`, `low` or `high`. But a pull
+  needs its bank's supply, and the controller refuses to change VOLT under one. The pin would float
+  when I asked for a pull, against rule 4, or rule 3 if it has that pull while running too. So such a
+  bank stays powered, and the output doesn't remark on it. `sleep=off` lets it be switched off.
 
 ## Rules that must always hold
 1. No pin serves two functions, and every signal that I asked for gets a pin that can carry it.
@@ -17,12 +21,18 @@ None.
    changes fewer supplies.
 8. The list of changes is exactly the difference between OLD and the new table.
 9. Keeping pins never makes my board impossible, and never bends a rule of the chip or the board.
+10. A bank that sleep switched off has its voltage back before wake writes anything else to it.
+11. `--power-down` only adds the writes that switch idle banks off and on again.
 
 ## Other rules
 The owner has settled these:
 - Between boot or wake and the next sleep, firmware may change the level of any signal whose `run`
   is `low` or `high`. It changes nothing else.
-- A signal keeps its pin, and a bank its voltage, through sleep.
+- A signal keeps its pin through sleep. A bank keeps its voltage, unless it's idle and I gave
+  `--power-down`. Then sleep ends by switching it off, and wake begins by giving it boot's voltage,
+  both in the chip's order of banks. Its other registers keep their values meanwhile.
+- `--power-down` has no say in the pins or the voltages, and `--keep` doesn't count it as a change
+  of supply.
 - Pulls are set before functions, even where that lets a pin float for a moment.
 - A board with no requests fits, with no writes.
 - A file that isn't UTF-8 is refused, even if that's only in a comment.
@@ -57,3 +67,5 @@ The rest were decided while building it:
   have in sleep, which would tug on the pin before it's driven.
 - Every sleep is the same list of writes. So it loads an output's sleeping pull each time, although
   the pull is still there from the first.
+- A signal that's `off` with no pull, both running and sleeping, doesn't keep its bank powered. Its
+  pin floats either way, so it hasn't twitched, and the closing line counts it as holding still.
