@@ -34,6 +34,25 @@ pub spec fn banks_agree(wires: [Wire]) -> Bool {
   }
 }
 
+// The bank has a signal, and none that needs its supply in sleep. Even a pull does.
+pub spec fn is_idle(wires: [Wire], bank: Int) -> Bool {
+  (any wire in wires { wire.pin.bank == bank }) and every wire in wires {
+    if wire.pin.bank == bank { wire.sleep == :off(:floating) }
+  }
+}
+
+pub fn Wiring.idle_banks(self) -> Set<Size> {
+  claim every bank: Size { result.has(bank) == is_idle(@wires, bank) }
+
+  var used = Set<Size>(), needed = Set<Size>()
+  for wire in @wires {
+    used.add(wire.pin.bank)
+    if wire.sleep != :off(:floating) { needed.add(wire.pin.bank) }
+  }
+
+  used.difference(needed)
+}
+
 // Every signal has exactly one wire, and there are no others. A request's wires all follow its one
 // placement, so they have the same route and the same voltage.
 pub spec fn wires_the_board(

@@ -58,3 +58,24 @@ test "the voltage has to suit both the bank and the device" {
   expect check([pa(0), pa(1)], pb(0), key_supply: 1800) fails :unavailable_voltage
   expect check([pa(0), pa(1)], pb(0), console_supply: 1800) fails :unavailable_voltage
 }
+
+// Each of the pins is high while running.
+fn idle_banks_of(sleeping: [(Pin, Setting)]) -> Set<Size> {
+  Wiring.of(sleeping.map(((pin, sleep)) => {
+    Wire { request: 0, signal: 0, pin, millivolts: 3300, run: :high, sleep }
+  })).idle_banks()
+}
+
+test "a bank is idle if it has a signal, and all of its signals are off in sleep" {
+  off = Setting.off(:floating)
+  expect idle_banks_of([]).is_empty()
+  expect idle_banks_of([(pb(0), off), (pb(3), off)]).keys() == [1]
+
+  busy = each(Setting.peripheral(3, :floating), Setting.input(:floating), Setting.low, Setting.high)
+  expect idle_banks_of([(pa(0), off), (pb(0), off), (pb(1), busy), (pb(2), off)]).keys() == [0]
+}
+
+test "a bank isn't idle if a signal has a pull in sleep" {
+  pulled = each(Setting.off(:up), Setting.off(:down))
+  expect idle_banks_of([(pa(0), pulled), (pa(1), Setting.off(:floating))]).is_empty()
+}
