@@ -31,7 +31,13 @@ pub type Problem =
 // The pins that aren't listed are as a reset leaves them.
 type Configuration = Map<Pin, Setting>
 
-pub fn run(target: Chip, wiring: Wiring, sequences: Sequences) -> Replay {
+// With `powers_down`, sleep has to leave the idle banks without a supply.
+pub fn run(
+  target: Chip,
+  wiring: Wiring,
+  sequences: Sequences,
+  powers_down: Bool = false,
+) -> Replay {
   claim if succeeds { result.follows(sequences) }
 
   running = Map.of(wiring.wires, wire => (wire.pin, wire.run))
@@ -41,7 +47,7 @@ pub fn run(target: Chip, wiring: Wiring, sequences: Sequences) -> Replay {
   boot = switch(edit simulated, sequences.boot, Configuration(), running)
   check_voltages(simulated, wiring)
   sleep = switch(edit simulated, sequences.sleep, running, sleeping)
-  check_voltages(simulated, wiring)
+  check_voltages(simulated, wiring, if powers_down { wiring.idle_banks() } else { Set() })
   asleep = simulated.images
   wake = switch(edit simulated, sequences.wake, sleeping, running)
   check_voltages(simulated, wiring)
@@ -111,10 +117,10 @@ fn with_pull_of(setting: Setting, goal: Setting) -> Setting {
   }
 }
 
-fn check_voltages(simulated: Controller, wiring: Wiring) {
+fn check_voltages(simulated: Controller, wiring: Wiring, unpowered: Set<Size> = Set()) {
   for wire in wiring.wires {
-    if simulated.millivolts(wire.pin.bank) != wire.millivolts {
-      fail Problem.wrong_voltage(wire.pin.bank)
-    }
+    bank = wire.pin.bank
+    expected: u32 = if unpowered.has(bank) { 0 } else { wire.millivolts }
+    if simulated.millivolts(bank) != expected { fail Problem.wrong_voltage(bank) }
   }
 }

@@ -130,6 +130,37 @@ test "many pins can switch at once" (choices: [(SettingNumber, SettingNumber); 3
   )
 }
 
+test "it catches a supply that's switched when it shouldn't be, or isn't when it should" {
+  target = Chip.parse(chip_text)
+  wiring = wiring_of([(0, :high, :off(:floating))])
+  var sequences = sequence.plan(1, wiring, powers_down: true)
+  expect run(target, wiring, sequences) fails :wrong_voltage(0)
+  expect run(target, wiring, sequence.plan(1, wiring), powers_down: true) fails :wrong_voltage(0)
+
+  sequences.wake.reverse()
+  expect run(target, wiring, sequences, powers_down: true) fails :fault(:unpowered_bank)
+  sequences.sleep.reverse()
+  expect run(target, wiring, sequences, powers_down: true) fails :fault(:voltage_changed_under_load)
+}
+
+test "with any pair of settings, a bank is switched off just if the controller allows it" {
+  target = Chip.parse(chip_text)
+  for running in settings {
+    for sleeping in settings {
+      wiring = wiring_of([(0, :high, :off(:floating)), (31, running, sleeping)])
+      plain = sequence.plan(1, wiring)
+      var simulated = Controller.after_reset(target)
+      for write in plain.boot + plain.sleep { _ = apply(edit simulated, write) }
+      var is_allowed = true
+      _ = simulated.write(controller.address_of(0, :volt), 0) catch _ { is_allowed = false }
+
+      replayed = run(target, wiring, sequence.plan(1, wiring, powers_down: true), powers_down: true)
+      expect replayed.sleep.size == plain.sleep.size + Int(is_allowed)
+      expect replayed.wake.size == plain.wake.size + Int(is_allowed)
+    }
+  }
+}
+
 // A board that has booted, and whose firmware drives its outputs between the switches.
 type Bench { simulated: Controller, wiring: read Wiring, sequences: Sequences }
 

@@ -5,7 +5,7 @@ part proofs/sequence, proofs/glitches, proofs/masks
 import ./chip { Setting }
 import ./controller { Fields, Image, Register, fields_in, register_count }
 import ./pins { Pin, PinNumber, Pull }
-import ./wiring { Wire, Wiring }
+import ./wiring { Wire, Wiring, is_idle }
 
 // A write with a mask changes only the bits under it. One without stores the whole register.
 pub data Write { bank: Size, register: Register, value: u32, mask: u32? = none }
@@ -13,8 +13,9 @@ pub data Write { bank: Size, register: Register, value: u32, mask: u32? = none }
 // `boot` starts from a reset, and ends in the running configuration, as `wake` does.
 pub data Sequences { boot: List<Write>, sleep: List<Write>, wake: List<Write> }
 
-pub fn plan(bank_count: Size, wiring: Wiring) -> Sequences {
-  claim is_in_order(result.boot) and is_in_order(result.sleep) and is_in_order(result.wake)
+// With `powers_down`, sleep ends by switching off the idle banks, and wake begins by undoing that.
+pub fn plan(bank_count: Size, wiring: Wiring, powers_down: Bool = false) -> Sequences {
+  claim is_in_order(result.boot) and is_in_sleep_order(result.sleep) and is_in_order(result.wake)
 
   // Boot leaves every wired pin as the board asked, in a bank at the wire's voltage. The pin passes
   // through nothing but its new pull.
@@ -36,7 +37,9 @@ pub fn plan(bank_count: Size, wiring: Wiring) -> Sequences {
     if wire.run != wire.sleep {
       every earlier: List<u32> {
         every levels: u32 {
-          switches_cleanly(wire, driven(after_rounds(wire, result, earlier), wire, levels), result)
+          running = driven(after_rounds(wire, result, earlier), wire, levels)
+          is_switched_off = powers_down and is_idle(wiring.wires, wire.pin.bank)
+          switches_cleanly(wire, running, result, is_switched_off)
         }
       }
     }
@@ -48,8 +51,29 @@ pub fn plan(bank_count: Size, wiring: Wiring) -> Sequences {
     write.mask is some(mask) and mask != 0 and write.value & ~mask == 0
   }
 
-  // Only boot sets a voltage, which it does before any pin is in use.
-  claim every write in result.sleep + result.wake { write.register != :volt }
+  // Sleep and wake only write the supply of a bank that's to be switched off, and write all of it.
+  claim every write in result.sleep + result.wake {
+    if write.register == :volt {
+      powers_down and is_idle(wiring.wires, write.bank) and write.mask == 0xffff_ffff
+    }
+  }
+
+  // Such a bank is off after sleep, and has its voltage back before wake writes anything else to
+  // it. Every other bank keeps its voltage.
+  claim every wire in wiring.wires {
+    if powers_down and is_idle(wiring.wires, wire.pin.bank) {
+      ends_unpowered(wire.pin.bank, result.sleep) and powers_first(wire, result.wake)
+    } else {
+      keeps_voltage(wire.pin.bank, result.sleep) and keeps_voltage(wire.pin.bank, result.wake)
+    }
+  }
+
+  // Whichever banks are called idle, no pin loses its supply if it has a function or a pull in
+  // sleep.
+  claim every wire in wiring.wires {
+    wire.sleep == :off(:floating)
+      or (keeps_voltage(wire.pin.bank, result.sleep) and keeps_voltage(wire.pin.bank, result.wake))
+  }
 
   // A pin that nobody asked for stays as a reset left it, and a bank of such pins is never written.
   claim every bank in 0..bank_count {
@@ -87,7 +111,23 @@ pub fn plan(bank_count: Size, wiring: Wiring) -> Sequences {
   proof idle_pins_hold_still(wires, :asleep, :woken, woken, wake_masks, sequences.wake)
   proof every_round_is_clean(wires, booted, asleep, woken, sleep_masks, wake_masks, sequences)
   proof second_sleep_repeats(wires, booted, asleep, woken, sleep_masks, wake_masks, sequences)
-  sequences
+  if not powers_down { return sequences }
+
+  power_on = supply_writes(wiring.idle_banks(), booted)
+  power_off = power_on.map(write => Write { ..write, value: 0 })
+  Sequences { ..sequences, sleep: sequences.sleep + power_off, wake: power_on + sequences.wake }
+}
+
+// Gives each of these banks the voltage in its image, in the chip's order.
+fn supply_writes(banks: Set<Size>, images: [Image]) -> List<Write> {
+  var writes = List<Write>()
+  for bank, image in images {
+    if not banks.has(bank) { continue }
+    value = image[Int(Register.volt)]
+    writes.push(Write { bank, register: :volt, value, mask: u32.max_value() })
+  }
+
+  writes
 }
 
 // The pins do the same when booted and when woken, but an output that has woken still has its
@@ -231,11 +271,26 @@ fn write_for(images: [Image], masks: [Image]?, bank: Size, register: Register) -
 // written twice.
 pub spec fn is_in_order(writes: [Write]) -> Bool {
   every i in 0..writes.size {
+    every j in 0..i { precedes(writes[j], writes[i]) }
+  }
+}
+
+// The same, except that voltages come last.
+pub spec fn is_in_sleep_order(writes: [Write]) -> Bool {
+  every i in 0..writes.size {
     every j in 0..i {
-      Int(writes[j].register) < Int(writes[i].register)
-        or (writes[j].register == writes[i].register and writes[j].bank < writes[i].bank)
+      if (writes[j].register == :volt) == (writes[i].register == :volt) {
+        precedes(writes[j], writes[i])
+      } else {
+        writes[i].register == :volt
+      }
     }
   }
+}
+
+pub spec fn precedes(first: Write, second: Write) -> Bool {
+  Int(first.register) < Int(second.register)
+    or (first.register == second.register and first.bank < second.bank)
 }
 
 // One bank's registers after these writes.
@@ -269,13 +324,30 @@ pub spec fn after_rounds(wire: Wire, sequences: Sequences, rounds: [u32]) -> Ima
 }
 
 // From these registers, a sleep and then a wake each take the pin straight to what the board asked.
-pub spec fn switches_cleanly(wire: Wire, running: Image, sequences: Sequences) -> Bool {
+pub spec fn switches_cleanly(
+  wire: Wire,
+  running: Image,
+  sequences: Sequences,
+  is_switched_off: Bool,
+) -> Bool {
   asleep = after_writes(running, wire.pin.bank, sequences.sleep)
   woken = after_writes(asleep, wire.pin.bank, sequences.wake)
-  shows(asleep, wire, wire.sleep)
+  fields_in(asleep, wire.pin.number).setting() == wire.sleep
+    and asleep[Int(Register.volt)] == (if is_switched_off { 0 } else { wire.millivolts })
     and shows(woken, wire, wire.run)
     and goes_straight(wire.pin, wire.run, wire.sleep, running, sequences.sleep)
     and goes_straight(wire.pin, wire.sleep, wire.run, asleep, sequences.wake)
+    and is_powered_in_use(wire, running, sequences.sleep)
+    and is_powered_in_use(wire, asleep, sequences.wake)
+}
+
+// Wherever the writes are stopped, the pin has its voltage, or else it's off with no pull.
+pub spec fn is_powered_in_use(wire: Wire, start: Image, writes: [Write]) -> Bool {
+  every count in 0..=writes.size {
+    image = after_writes(start, wire.pin.bank, writes[..count])
+    image[Int(Register.volt)] == wire.millivolts
+      or fields_in(image, wire.pin.number).setting() == Setting.off(:floating)
+  }
 }
 
 pub spec fn shows(image: Image, wire: Wire, setting: Setting) -> Bool {
@@ -283,14 +355,38 @@ pub spec fn shows(image: Image, wire: Wire, setting: Setting) -> Bool {
     and image[Int(Register.volt)] == wire.millivolts
 }
 
-// Whatever the registers hold, and wherever the writes are stopped, the pin's bits and its bank's
-// voltage are as they were.
+// Whatever the registers hold, and wherever the writes are stopped, the pin's bits are as they
+// were.
 pub spec fn holds_still(pin: Pin, writes: [Write]) -> Bool {
   every start: Image {
     every count in 0..=writes.size {
       image = after_writes(start, pin.bank, writes[..count])
       fields_in(image, pin.number) == fields_in(start, pin.number)
-        and image[Int(Register.volt)] == start[Int(Register.volt)]
+    }
+  }
+}
+
+// The same, for a bank's voltage.
+pub spec fn keeps_voltage(bank: Int, writes: [Write]) -> Bool {
+  every start: Image {
+    every count in 0..=writes.size {
+      after_writes(start, bank, writes[..count])[Int(Register.volt)] == start[Int(Register.volt)]
+    }
+  }
+}
+
+pub spec fn ends_unpowered(bank: Int, writes: [Write]) -> Bool {
+  every start: Image { after_writes(start, bank, writes)[Int(Register.volt)] == 0 }
+}
+
+// Whatever the registers hold, the wire's bank has its voltage before each write to any register
+// but a VOLT, and at the end.
+pub spec fn powers_first(wire: Wire, writes: [Write]) -> Bool {
+  every start: Image {
+    every count in 0..=writes.size {
+      if count == writes.size or writes[count].register != :volt {
+        after_writes(start, wire.pin.bank, writes[..count])[Int(Register.volt)] == wire.millivolts
+      }
     }
   }
 }

@@ -42,3 +42,28 @@ test "if no pin changes, a switch has no writes" (setting: Setting, number: PinN
   sequences = plan(1, Wiring.of([wire(0, number, setting, setting)]))
   expect sequences.sleep.is_empty() and sequences.wake.is_empty()
 }
+
+test "powering down ends sleep and begins wake, in the chip's order of banks" {
+  wiring = Wiring.of([
+    Wire { ..wire(3, 0, :high, :off(:floating)), millivolts: 1800 },
+    wire(2, 0, :high, :low),
+    wire(0, 1, :input(:up), :off(:floating)),
+  ])
+
+  sequences = plan(4, wiring, powers_down: true)
+  expect sequences.boot == plan(4, wiring).boot
+  expect texts(sequences.sleep) == [
+    "2.LEVEL=0/1", "0.PULL0=0/c", "0.FUNC0=0/f0", "3.FUNC0=0/f", "0.VOLT=0/ffffffff",
+    "3.VOLT=0/ffffffff",
+  ]
+  expect texts(sequences.wake) == [
+    "0.VOLT=ce4/ffffffff", "3.VOLT=708/ffffffff", "2.LEVEL=1/1", "3.LEVEL=1/1", "0.PULL0=4/c",
+    "0.FUNC0=10/f0", "3.FUNC0=2/f",
+  ]
+}
+
+test "a bank whose signals are always off is switched off too" {
+  sequences = plan(1, Wiring.of([wire(0, 0, :off(:floating), :off(:floating))]), powers_down: true)
+  expect texts(sequences.sleep) == ["0.VOLT=0/ffffffff"]
+  expect texts(sequences.wake) == ["0.VOLT=ce4/ffffffff"]
+}

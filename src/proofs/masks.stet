@@ -188,7 +188,7 @@ proof fn round_is_clean(wire: Wire, running: Image, sequences: Sequences) {
 
   spec asleep = after_writes(running, wire.pin.bank, sequences.sleep)
   spec woken = after_writes(asleep, wire.pin.bank, sequences.wake)
-  claim switches_cleanly(wire, running, sequences)
+  claim switches_cleanly(wire, running, sequences, false)
   claim is_ready(wire, woken)
 
   spec n = wire.pin.number
@@ -219,6 +219,7 @@ proof fn wire_always_switches_cleanly(wire: Wire, sequences: Sequences) {
         wire,
         driven(after_rounds(wire, sequences, earlier), wire, levels),
         sequences,
+        false,
       )
     }
   } by {
@@ -249,6 +250,7 @@ proof fn every_round_is_clean(
             wire,
             driven(after_rounds(wire, sequences, earlier), wire, levels),
             sequences,
+            false,
           )
         }
       }
