@@ -1,4 +1,4 @@
-// pinfit CHIP BOARD [--keep OLD] [--budget STEPS] [--trace]
+// pinfit CHIP BOARD [--keep OLD] [--budget STEPS] [--power-down] [--trace]
 import cli
 import io
 import system
@@ -20,6 +20,7 @@ data Options {
   board: cli.File,              // the board's requests
   keep: cli.File?,              // an earlier fit's output, to change as little as possible
   budget: Steps = 100_000_000,  // give up the search after this many steps
+  power_down: Bool,             // switch off the supplies of idle banks during sleep
   trace: Bool,                  // show what each write does to the simulated pins
 }
 
@@ -66,7 +67,9 @@ spec fn tells_plan(
   text: [u8],
 ) -> Bool {
   any report.plan(_, _, _, replayed, has_trace) returned _ {
-    replayed.follows(sequence.plan(target.banks.size, wiring))
+    (any sequence.plan(_, _, powers_down) returned _ {
+      replayed.follows(sequence.plan(target.banks.size, wiring, powers_down))
+    })
       and text
         == report.plan(target, requests, wiring, replayed, has_trace)
           + report.revision(target, revision)
@@ -95,6 +98,7 @@ fn answer(options: Options) -> (Ending, Text) {
   // The search gets the whole budget that was given, and the report follows the options.
   claim before refit.decide(_, _, _, given) { given == options.budget }
   claim before report.out_of_budget(steps) { steps == options.budget }
+  claim before sequence.plan(_, _, powers_down) { powers_down == options.power_down }
   claim before report.plan(_, _, _, _, has_trace) { has_trace == options.trace }
 
   target = read_file(options.chip, text => Chip.parse(text))
@@ -103,11 +107,8 @@ fn answer(options: Options) -> (Ending, Text) {
   decided = refit.decide(target, requests, earlier, options.budget)
   match decided.verdict {
     :fits(wiring) => {
-      replayed = replay.run(
-        target,
-        wiring,
-        sequence.plan(target.banks.size, wiring),
-      ) catch problem {
+      sequences = sequence.plan(target.banks.size, wiring, options.power_down)
+      replayed = replay.run(target, wiring, sequences, options.power_down) catch problem {
         panic("the planned writes failed their replay: {problem}")
       }
 
