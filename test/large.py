@@ -2,6 +2,7 @@
 """Runs the built program on large boards, and checks what it prints with a controller of its own."""
 import os
 import random
+import re
 import subprocess
 
 MODES = ["low", "high", "off", "off+up", "input", "input+up", "input+down"]
@@ -27,9 +28,10 @@ def run(chip, board, *options):
 class Planted:
     """A board that's known to fit, with each real route hidden among two decoys."""
 
-    def __init__(self, seed, banks, fill):
+    def __init__(self, seed, banks, fill, released=0):
         self.rng = rng = random.Random(seed)
         self.banks = banks
+        self.released = released  # the share of the signals that are made to sleep as `off`
         self.chip = [f"bank {bank_name(bank)} 32 1.8V 3.3V" for bank in range(banks)]
         self.board = []
         self.codes = {}  # for each pin, the signals of its codes from 3 up
@@ -55,6 +57,8 @@ class Planted:
         for n in range(size):
             running = rng.choice(modes)
             sleeping = rng.choice([running, rng.choice(modes)])
+            if self.released and rng.random() < self.released:
+                sleeping = "off"
             self.board.append(f"signal s{n} run={running} sleep={sleeping}")
             self.wanted[f"{name}.s{n}"] = (volts, running, sleeping)
         if is_gpio:
@@ -100,8 +104,8 @@ class Planted:
                     masks[register, bank] = masks.get((register, bank), 0) | bits << shift
         return sorted(masks.items())
 
-    def check(self):
-        code, output = run(self.chip, self.board)
+    def check(self, *options):
+        code, output = run(self.chip, self.board, *options)
         assert code == 0, output
         table, boot, sleep, wake, _ = [part.splitlines()[1:] for part in output.split("\n\n")]
         signals = {}
@@ -117,9 +121,13 @@ class Planted:
 
         registers = [[0] * 8 for _ in range(self.banks)]
         self.switch(registers, signals, boot, RUNNING, is_boot=True)
-        for writes, goal in [(sleep, SLEEPING), (wake, RUNNING)]:
-            needed = self.needed_masks(registers, signals, goal)
-            assert self.switch(registers, signals, writes, goal) == needed
+        busy = {pin[0] for pin, signal in signals.items() if self.wanted[signal][SLEEPING] != "off"}
+        self.idle = {bank for bank, _ in signals} - busy if "--power-down" in options else set()
+        supplies = [((0, bank), 0xFFFFFFFF) for bank in sorted(self.idle)]
+        needed = self.needed_masks(registers, signals, SLEEPING) + supplies
+        assert self.switch(registers, signals, sleep, SLEEPING) == needed
+        needed = supplies + self.needed_masks(registers, signals, RUNNING)
+        assert self.switch(registers, signals, wake, RUNNING) == needed
 
         # The levels are left alone for one more round, and then firmware drives its outputs.
         for is_driven in [False, True, True, True]:
@@ -128,6 +136,7 @@ class Planted:
                     registers[bank][1] ^= self.rng.randrange(2) << n
             self.switch(registers, signals, sleep, SLEEPING)
             self.switch(registers, signals, wake, RUNNING)
+        return output
 
     def switch(self, registers, signals, writes, goal, is_boot=False):
         """Makes the writes while it watches the pins, and returns their registers and masks."""
@@ -143,8 +152,11 @@ class Planted:
             value, mask = int(value, 16), int(masked[1], 16) if masked else 0xFFFFFFFF
             assert value & ~mask == 0
             bank, register = divmod((int(address, 16) - 0x02000000) // 4, 8)
-            assert register >= 4 or not has_set_function
-            has_set_function = register >= 4
+            is_power_off = goal == SLEEPING and register == 0 and bank in self.idle
+            assert register >= 4 or not has_set_function or is_power_off
+            has_set_function |= register >= 4
+            # VOLT is only written with no pin in use, and the others only with the bank powered.
+            assert not any(registers[bank][2:]) if register == 0 else registers[bank][0] != 0
             registers[bank][register] = registers[bank][register] & ~mask | value
             masks.append(((register, bank), mask))
             for pin in [(bank, n) for n in range(32)]:
@@ -152,7 +164,9 @@ class Planted:
                     assert self.mode(registers, pin, signals.get(pin)) == steady.get(pin, "off")
         for pin, signal in signals.items():
             assert self.mode(registers, pin, signal) == steady.get(pin, self.wanted[signal][goal])
-            assert f"{registers[pin[0]][0] / 1000}V" == self.wanted[signal][0]
+            is_off = goal == SLEEPING and pin[0] in self.idle
+            volts = "0.0V" if is_off else self.wanted[signal][0]
+            assert f"{registers[pin[0]][0] / 1000}V" == volts
         return masks
 
 
@@ -160,6 +174,17 @@ class Planted:
 for seed in range(10):
     Planted(seed, banks=8, fill=1.0).check()
 Planted(0, banks=256, fill=0.3).check()
+
+# --power-down adds a line to sleep and to wake for each idle bank, which their headings count.
+for seed, banks, fill in [(seed, 8, 1.0) for seed in range(10)] + [(0, 256, 0.3)]:
+    planted = Planted(seed, banks, fill, released=0.97)
+    usual = planted.check()
+    output = planted.check("--power-down")
+    assert planted.idle
+    for title in ["sleep (running to sleeping): ", "wake (sleeping to running): "]:
+        count = int(usual.split(title)[1].split()[0].replace(",", ""))
+        usual = usual.replace(f"{title}{count:,}", f"{title}{count + len(planted.idle):,}")
+    assert re.sub(r".* mask 0xffffffff  \w+\.VOLT\n", "", output) == usual
 
 # A board that fits isn't called impossible when the budget is short.
 planted = Planted(0, banks=8, fill=1.0)
