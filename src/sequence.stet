@@ -1,6 +1,6 @@
 // Turns a wiring into the values of the registers, and into the writes that get from one
 // configuration to the next.
-part proofs/sequence, proofs/glitches, proofs/masks
+part proofs/sequence, proofs/glitches, proofs/masks, proofs/supplies
 
 import ./chip { Setting }
 import ./controller { Fields, Image, Register, fields_in, register_count }
@@ -35,13 +35,7 @@ pub fn plan(bank_count: Size, wiring: Wiring, powers_down: Bool = false) -> Sequ
   // however often the board has switched before.
   claim every wire in wiring.wires {
     if wire.run != wire.sleep {
-      every earlier: List<u32> {
-        every levels: u32 {
-          running = driven(after_rounds(wire, result, earlier), wire, levels)
-          is_switched_off = powers_down and is_idle(wiring.wires, wire.pin.bank)
-          switches_cleanly(wire, running, result, is_switched_off)
-        }
-      }
+      always_switches_cleanly(wire, result, powers_down and is_idle(wiring.wires, wire.pin.bank))
     }
   }
 
@@ -87,12 +81,7 @@ pub fn plan(bank_count: Size, wiring: Wiring, powers_down: Bool = false) -> Sequ
   }
 
   // If firmware leaves the levels alone, a second sleep ends as the first did.
-  claim every bank in 0..bank_count {
-    booted = after_writes(controller.reset_image, bank, result.boot)
-    asleep = after_writes(booted, bank, result.sleep)
-    woken = after_writes(asleep, bank, result.wake)
-    after_writes(woken, bank, result.sleep) == asleep
-  }
+  claim every bank in 0..bank_count { sleep_repeats(bank, result) }
 
   booted = images_for(bank_count, wiring, :booted)
   asleep = images_for(bank_count, wiring, :asleep)
@@ -107,21 +96,61 @@ pub fn plan(bank_count: Size, wiring: Wiring, powers_down: Bool = false) -> Sequ
 
   spec wires = wiring.wires
   proof boot_is_clean(wires, booted, sequences.boot)
-  proof idle_pins_hold_still(wires, :booted, :asleep, asleep, sleep_masks, sequences.sleep)
-  proof idle_pins_hold_still(wires, :asleep, :woken, woken, wake_masks, sequences.wake)
+  proof steady_pins_hold_still(wires, :booted, :asleep, asleep, sleep_masks, sequences.sleep)
+  proof steady_pins_hold_still(wires, :asleep, :woken, woken, wake_masks, sequences.wake)
   proof every_round_is_clean(wires, booted, asleep, woken, sleep_masks, wake_masks, sequences)
   proof second_sleep_repeats(wires, booted, asleep, woken, sleep_masks, wake_masks, sequences)
   if not powers_down { return sequences }
 
   power_on = supply_writes(wiring.idle_banks(), booted)
   power_off = power_on.map(write => Write { ..write, value: 0 })
-  Sequences { ..sequences, sleep: sequences.sleep + power_off, wake: power_on + sequences.wake }
+  spec plain = sequences
+  spec off = power_off
+  spec on = power_on
+  whole = Sequences {
+    boot: sequences.boot,
+    sleep: sequences.sleep + power_off,
+    wake: power_on + sequences.wake,
+  }
+
+  spec plans = PowerDown { plain, off, on, whole }
+  proof zeroes_switch_off(on, off)
+  prove plans.treats_all(wires, booted)
+  proof idle_banks_are_switched(plans, wires, booted)
+  proof pins_are_still_clean(plans, wires, booted)
+  proof spare_pins_are_still_left_alone(plans, wires, booted)
+  proof second_sleep_still_repeats(plans, wires, booted)
+  whole
+}
+
+// Powering down adds writes to VOLT, after the whole of the usual sleep and before the usual wake.
+pub proof fn powering_down_only_adds(bank_count: Size, wiring: Wiring) {
+  claim if plan(bank_count, wiring, false) returns plain {
+    if plan(bank_count, wiring, true) returns whole { only_adds_supplies(plain, whole) }
+  }
+}
+
+pub spec fn only_adds_supplies(plain: Sequences, whole: Sequences) -> Bool {
+  added = whole.sleep.size - plain.sleep.size
+  added >= 0
+    and whole.wake.size == added + plain.wake.size
+    and whole.boot == plain.boot
+    and whole.sleep[..plain.sleep.size] == plain.sleep
+    and whole.wake[added..] == plain.wake
+    and every write in whole.sleep[plain.sleep.size..] + whole.wake[..added] {
+      write.register == :volt
+    }
 }
 
 // Gives each of these banks the voltage in its image, in the chip's order.
 fn supply_writes(banks: Set<Size>, images: [Image]) -> List<Write> {
+  claim is_in_order(result)
+  claim has_supplies_before(images.size, banks, images, result)
+
   var writes = List<Write>()
   for bank, image in images {
+    invariant is_in_order(writes) and has_supplies_before(bank, banks, images, writes)
+
     if not banks.has(bank) { continue }
     value = image[Int(Register.volt)]
     writes.push(Write { bank, register: :volt, value, mask: u32.max_value() })
@@ -321,6 +350,26 @@ pub spec fn after_rounds(wire: Wire, sequences: Sequences, rounds: [u32]) -> Ima
   levels = rounds.last() else return after_writes(controller.reset_image, bank, sequences.boot)
   running = driven(after_rounds(wire, sequences, rounds[..rounds.size - 1]), wire, levels)
   after_writes(after_writes(running, bank, sequences.sleep), bank, sequences.wake)
+}
+
+pub spec fn sleep_repeats(bank: Int, sequences: Sequences) -> Bool {
+  booted = after_writes(controller.reset_image, bank, sequences.boot)
+  asleep = after_writes(booted, bank, sequences.sleep)
+  woken = after_writes(asleep, bank, sequences.wake)
+  after_writes(woken, bank, sequences.sleep) == asleep
+}
+
+pub spec fn always_switches_cleanly(
+  wire: Wire,
+  sequences: Sequences,
+  is_switched_off: Bool,
+) -> Bool {
+  every earlier: List<u32> {
+    every levels: u32 {
+      running = driven(after_rounds(wire, sequences, earlier), wire, levels)
+      switches_cleanly(wire, running, sequences, is_switched_off)
+    }
+  }
 }
 
 // From these registers, a sleep and then a wake each take the pin straight to what the board asked.

@@ -45,7 +45,16 @@ pub fn Wiring.idle_banks(self) -> Set<Size> {
   claim every bank: Size { result.has(bank) == is_idle(@wires, bank) }
 
   var used = Set<Size>(), needed = Set<Size>()
-  for wire in @wires {
+  for at, wire in @wires {
+    invariant every bank: Size {
+      used.has(bank) == any done in @wires[..at] { done.pin.bank == bank }
+    }
+
+    invariant every bank: Size {
+      needed.has(bank)
+        == any done in @wires[..at] { done.pin.bank == bank and done.sleep != :off(:floating) }
+    }
+
     used.add(wire.pin.bank)
     if wire.sleep != :off(:floating) { needed.add(wire.pin.bank) }
   }

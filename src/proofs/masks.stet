@@ -29,6 +29,7 @@ proof fn merges_each_pin(start: Image, to: Image, masks: Image, pin: PinNumber) 
 spec fn sets_under(to: Image, masks: Image, bank: Int, writes: [Write]) -> Bool {
   is_in_order(writes)
     and masks[Int(Register.volt)] == 0
+    and not is_written(writes, bank, Int(Register.volt))
     and (every at in 0..register_count { masks[at] == 0 or is_written(writes, bank, at) })
     and every write in writes {
       at = Int(write.register)
@@ -86,7 +87,7 @@ proof fn unmasked_pin_holds_still(pin: Pin, to: Image, masks: Image, writes: [Wr
   }
 }
 
-proof fn idle_pins_hold_still(
+proof fn steady_pins_hold_still(
   wires: [Wire],
   from: Stage,
   to: Stage,
@@ -179,6 +180,8 @@ proof fn firmware_keeps_it_ready(wire: Wire, image: Image, levels: u32) {
 
 spec fn cycles(wire: Wire, sequences: Sequences) -> Bool {
   wire.run != wire.sleep
+    and not is_written(sequences.sleep, wire.pin.bank, 0)
+    and not is_written(sequences.wake, wire.pin.bank, 0)
     and moves(wire, :booted, :asleep, sequences.sleep)
     and moves(wire, :asleep, :woken, sequences.wake)
 }
@@ -195,6 +198,8 @@ proof fn round_is_clean(wire: Wire, running: Image, sequences: Sequences) {
   round_of_fields_is_clean(wire, fields_in(running, n), fields_in(asleep, n), fields_in(woken, n))
   pin_goes_straight(wire.pin, wire.run, wire.sleep, running, asleep, sequences.sleep)
   pin_goes_straight(wire.pin, wire.sleep, wire.run, asleep, woken, sequences.wake)
+  voltage_is_kept(wire.pin.bank, sequences.sleep)
+  voltage_is_kept(wire.pin.bank, sequences.wake)
 }
 
 proof fn is_ready_after(wire: Wire, sequences: Sequences, rounds: [u32]) {
@@ -213,7 +218,9 @@ proof fn is_ready_after(wire: Wire, sequences: Sequences, rounds: [u32]) {
 proof fn wire_always_switches_cleanly(wire: Wire, sequences: Sequences) {
   require cycles(wire, sequences)
   require is_ready(wire, after_writes(controller.reset_image, wire.pin.bank, sequences.boot))
-  claim every earlier: List<u32> {
+  claim always_switches_cleanly(wire, sequences, false)
+
+  prove every earlier: List<u32> {
     every levels: u32 {
       switches_cleanly(
         wire,
@@ -243,18 +250,7 @@ proof fn every_round_is_clean(
   require is_switch(wires, :booted, :asleep, asleep, sleep_masks, sequences.sleep)
   require is_switch(wires, :asleep, :woken, woken, wake_masks, sequences.wake)
   claim every wire in wires {
-    if wire.run != wire.sleep {
-      every earlier: List<u32> {
-        every levels: u32 {
-          switches_cleanly(
-            wire,
-            driven(after_rounds(wire, sequences, earlier), wire, levels),
-            sequences,
-            false,
-          )
-        }
-      }
-    }
+    if wire.run != wire.sleep { always_switches_cleanly(wire, sequences, false) }
   } by {
     spec bank = wire.pin.bank
     arrives(controller.reset_image, booted[bank], bank, sequences.boot)
@@ -337,14 +333,7 @@ proof fn second_sleep_repeats(
   require is_boot(wires, booted, sequences.boot)
   require is_switch(wires, :booted, :asleep, asleep, sleep_masks, sequences.sleep)
   require is_switch(wires, :asleep, :woken, woken, wake_masks, sequences.wake)
-  claim every bank in 0..booted.size {
-    first = after_writes(
-      after_writes(controller.reset_image, bank, sequences.boot),
-      bank,
-      sequences.sleep,
-    )
-    after_writes(after_writes(first, bank, sequences.wake), bank, sequences.sleep) == first
-  } by {
+  claim every bank in 0..booted.size { sleep_repeats(bank, sequences) } by {
     prove every n in 0..32 {
       pin_repeats(n, booted[bank], asleep[bank], woken[bank], sleep_masks[bank], wake_masks[bank])
     } by {
