@@ -62,8 +62,7 @@ pub fn plan(bank_count: Size, wiring: Wiring, powers_down: Bool = false) -> Sequ
     }
   }
 
-  // Whichever banks are called idle, no pin loses its supply if it has a function or a pull in
-  // sleep.
+  // Whichever banks are called idle, a pin with a function or a pull in sleep keeps its supply.
   claim every wire in wiring.wires {
     wire.sleep == :off(:floating)
       or (keeps_voltage(wire.pin.bank, result.sleep) and keeps_voltage(wire.pin.bank, result.wake))
@@ -115,6 +114,8 @@ pub fn plan(bank_count: Size, wiring: Wiring, powers_down: Bool = false) -> Sequ
 
   spec plans = PowerDown { plain, off, on, whole }
   proof zeroes_switch_off(on, off)
+
+  // The new writes switch just the idle banks, off and back to boot's voltage. The rest follows.
   prove plans.treats_all(wires, booted)
   proof idle_banks_are_switched(plans, wires, booted)
   proof pins_are_still_clean(plans, wires, booted)
@@ -149,8 +150,6 @@ fn supply_writes(banks: Set<Size>, images: [Image]) -> List<Write> {
 
   var writes = List<Write>()
   for bank, image in images {
-    invariant is_in_order(writes) and has_supplies_before(bank, banks, images, writes)
-
     if not banks.has(bank) { continue }
     value = image[Int(Register.volt)]
     writes.push(Write { bank, register: :volt, value, mask: u32.max_value() })

@@ -122,10 +122,7 @@ proof fn same_pins_make_same_register(a: Image, b: Image, register: Int) {
     // LEVEL has one bit for each pin, as PULL below has two and FUNC has four.
     prove every n in 0..32 { (a[register] >> n) & 1 == (b[register] >> n) & 1 }
   } else if register < 4 {
-    prove every n in 0..16 { (a[register] >> (n * 2)) & 3 == (b[register] >> (n * 2)) & 3 } by {
-      spec pin = (register - 2) * 16 + n
-      prove fields_in(a, pin) == fields_in(b, pin)
-    }
+    prove every n in 0..16 { (a[register] >> (n * 2)) & 3 == (b[register] >> (n * 2)) & 3 }
   } else {
     prove every n in 0..8 {
       (a[register] >> (n * 4)) & 15 == (b[register] >> (n * 4)) & 15

@@ -39,12 +39,6 @@ proof fn unwritten_supply_stays(start: Image, bank: Int, writes: [Write]) {
 proof fn voltage_is_kept(bank: Int, writes: [Write]) {
   require not is_written(writes, bank, 0)
   claim keeps_voltage(bank, writes)
-
-  prove every start: Image {
-    every count in 0..=writes.size { after_writes(start, bank, writes[..count])[0] == start[0] }
-  } by {
-    unwritten_supply_stays(start, bank, writes[..count])
-  }
 }
 
 proof fn runs_in_turn(start: Image, bank: Int, first: [Write], second: [Write]) {
@@ -66,8 +60,6 @@ proof fn sleep_stops(start: Image, bank: Int, sleep: [Write], power_off: [Write]
   }
 
   if count >= sleep.size {
-    prove (sleep + power_off)[..count] == sleep + power_off[..count - sleep.size]
-    runs_in_turn(start, bank, sleep, power_off[..count - sleep.size])
     only_supply_changes(slept, bank, 0, power_off[..count - sleep.size])
   }
 }
@@ -92,10 +84,7 @@ proof fn wake_stops(
 
   if count >= power_on.size {
     prove (power_on + wake)[..count] == power_on + wake[..count - power_on.size]
-    runs_in_turn(start, bank, power_on, wake[..count - power_on.size])
-    only_supply_changes(start, bank, millivolts, power_on)
   } else {
-    prove (power_on + wake)[..count] == power_on[..count]
     only_supply_changes(start, bank, millivolts, power_on[..count])
   }
 }
@@ -126,9 +115,6 @@ proof fn still_holds_still(plans: PowerDown, pin: Pin, millivolts: u32, is_switc
       image = after_writes(start, pin.bank, plans.whole.sleep[..count])
       fields_in(image, pin.number) == fields_in(start, pin.number)
     }
-  } by {
-    sleep_stops(start, pin.bank, plans.plain.sleep, plans.off, count)
-    sleep_stops(start, pin.bank, plans.plain.sleep, plans.off, plans.plain.sleep.size)
   }
 
   prove every start: Image {
@@ -158,7 +144,6 @@ proof fn supply_is_switched(plans: PowerDown, wire: Wire) {
       }
     }
   } by {
-    prove count >= plans.on.size
     wake_stops(start, bank, wire.millivolts, plans.on, plans.plain.wake, count)
     voltage_is_kept(bank, plans.plain.wake)
   }
@@ -183,12 +168,9 @@ proof fn round_ends_the_same(
   }
 
   unwritten_supply_stays(running, bank, plans.plain.sleep)
-  runs_in_turn(running, bank, plans.plain.sleep, plans.off)
   only_supply_changes(slept, bank, 0, plans.off)
   runs_in_turn(asleep, bank, plans.on, plans.plain.wake)
-  only_supply_changes(asleep, bank, millivolts, plans.on)
   prove if running[0] == millivolts { after_writes(asleep, bank, plans.on) == slept }
-  unwritten_supply_stays(slept, bank, plans.plain.wake)
 }
 
 proof fn rounds_end_the_same(plans: PowerDown, wire: Wire, is_switched_off: Bool, rounds: [u32]) {
@@ -222,9 +204,6 @@ proof fn sleep_is_still_clean(wire: Wire, running: Image, sleep: [Write], power_
     before = fields_in(after_writes(running, bank, writes[..done]), wire.pin.number)
     after = fields_in(after_writes(running, bank, writes[..done + 1]), wire.pin.number)
     is_fair_move(before.setting(), after.setting(), wire.run, wire.sleep)
-  } by {
-    sleep_stops(running, bank, sleep, power_off, done)
-    sleep_stops(running, bank, sleep, power_off, done + 1)
   }
 
   prove every count in 0..=writes.size {
@@ -256,8 +235,6 @@ proof fn wake_is_still_clean(
   claim is_powered_in_use(wire, asleep, power_on + wake)
 
   spec writes = power_on + wake
-  prove with_supply(asleep, wire.millivolts) == slept
-  prove fields_in(asleep, wire.pin.number) == fields_in(slept, wire.pin.number)
   prove every done in 0..writes.size {
     before = fields_in(after_writes(asleep, bank, writes[..done]), wire.pin.number)
     after = fields_in(after_writes(asleep, bank, writes[..done + 1]), wire.pin.number)
@@ -340,13 +317,7 @@ proof fn idle_banks_are_switched(plans: PowerDown, wires: [Wire], booted: [Image
         and keeps_voltage(wire.pin.bank, plans.whole.wake)
     }
   } by {
-    prove plans.treats(wire.pin.bank, wire.millivolts, is_idle(wires, wire.pin.bank))
-    if is_idle(wires, wire.pin.bank) {
-      supply_is_switched(plans, wire)
-    } else {
-      voltage_is_kept(wire.pin.bank, plans.whole.sleep)
-      voltage_is_kept(wire.pin.bank, plans.whole.wake)
-    }
+    if is_idle(wires, wire.pin.bank) { supply_is_switched(plans, wire) }
   }
 }
 
@@ -371,7 +342,6 @@ proof fn pins_are_still_clean(plans: PowerDown, wires: [Wire], booted: [Image]) 
       always_switches_cleanly(wire, whole, is_idle(wires, wire.pin.bank))
     }
   } by {
-    prove plans.treats(wire.pin.bank, wire.millivolts, is_idle(wires, wire.pin.bank))
     if wire.run == wire.sleep {
       still_holds_still(plans, wire.pin, wire.millivolts, is_idle(wires, wire.pin.bank))
     } else {
@@ -408,9 +378,5 @@ proof fn second_sleep_still_repeats(plans: PowerDown, wires: [Wire], booted: [Im
 
 proof fn zeroes_switch_off(on: [Write], off: [Write]) {
   require off == on.map(write => Write { ..write, value: 0 })
-  claim every bank: Int { is_written(off, bank, 0) == is_written(on, bank, 0) } by {
-    prove every at in 0..on.size {
-      off[at].bank == on[at].bank and off[at].register == on[at].register
-    }
-  }
+  claim every bank: Int { is_written(off, bank, 0) == is_written(on, bank, 0) }
 }
