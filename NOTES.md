@@ -4,8 +4,8 @@
 - **Is a bank idle if one of its signals sleeps as `off+up` or `off+down`?** By the words of the
   ticket for `--power-down` it is, as that signal isn't `on`, `input`, `low` or `high`. But a pull
   needs its bank's supply, and the controller refuses to change VOLT under one. The pin would float
-  when I asked for a pull, against rule 4, or rule 3 if it has that pull while running too. So such a
-  bank stays powered, and the output doesn't remark on it. `sleep=off` lets it be switched off.
+  when I asked for a pull, against rule 4, or rule 3 if it has that pull while running too. So such
+  a bank stays powered, and the output doesn't remark on it. `sleep=off` lets it be switched off.
 
 ## Rules that must always hold
 1. No pin serves two functions, and every signal that I asked for gets a pin that can carry it.

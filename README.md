@@ -7,6 +7,7 @@ If they don't, it names a small set of requests that conflict.
     stet build -o tmp/pinfit
     tmp/pinfit examples/lx100.chip examples/sensor.board
     tmp/pinfit examples/lx100.chip examples/sensor.board --trace     # what each write does
+    tmp/pinfit examples/lx100.chip examples/trailcam.board --power-down   # idle banks off in sleep
     tmp/pinfit examples/lx100.chip examples/doorbell.board           # a conflict
     tmp/pinfit examples/lx100.chip examples/doorbell.board --budget 20   # gives up
 
@@ -97,6 +98,35 @@ line `The budget ran out, so another fit may change less.`
 One more peripheral on a board of 70 signals and 7 banks usually takes about 10 ms. A revision that
 has to move 50 or more signals of a larger board, or to power many more banks, may need more budget.
 
+## Switching off idle banks
+
+A powered bank draws current even when nothing uses its pins. A bank is idle if it has a signal, and
+all of its signals are `off` in sleep, with no pull. With `--power-down`, sleep ends by switching
+off each idle bank, and wake begins by giving it back its voltage, both in the chip's order of
+banks:
+
+    tmp/pinfit examples/lx100.chip examples/trailcam.board --power-down
+
+    sleep (running to sleeping): 2 writes
+      0x02000070 = 0x00000000 mask 0x000fffff  PD.FUNC0
+      0x02000060 = 0x00000000 mask 0xffffffff  PD.VOLT
+
+    wake (sleeping to running): 3 writes
+      0x02000060 = 0x00000af0 mask 0xffffffff  PD.VOLT
+      0x02000064 = 0x00000000 mask 0x00000010  PD.LEVEL
+      0x02000070 = 0x00025555 mask 0x000fffff  PD.FUNC0
+
+Nothing else changes. The table shows the running voltages, and `--keep` doesn't count switching off
+as a change of supply.
+
+The option has no say in which pins are chosen. Use `pins=` to gather signals into a bank that's to
+be switched off, and to keep the others out of it. The trail camera's lamp has `pins=PD`, and the
+motion sensor that wakes it has `pins=PA`.
+
+**A pull needs its bank's supply.** So a signal that sleeps as `off+up` or `off+down` keeps its bank
+powered, just as `on`, `input`, `low` and `high` do. If the board has a resistor of its own there,
+write `sleep=off`.
+
 ## The writes, and your firmware
 
 Boot writes whole registers. Every write of sleep and wake has a mask:
@@ -117,19 +147,19 @@ has loaded the levels that pins will drive in sleep.
   keeps the level that firmware gave it.
 - Every other signal sleeps and wakes as the table says, whatever level firmware gave it.
 
-A mask has the whole of each field that the switch changes on a board that has just booted. Wake
-also loads the running level of each signal that's `low` or `high` running and neither of those
-sleeping. The lines of a trace, and the closing line, describe a board whose levels firmware has
-left alone.
+The mask of a write to VOLT is the whole register. Any other mask has the whole of each field that
+the switch changes on a board that has just booted. Wake also loads the running level of each signal
+that's `low` or `high` running and neither of those sleeping. The lines of a trace, and the closing
+line, describe a board whose levels firmware has left alone.
 
 ## The pin controller
 
 Bank n's registers begin at `0x02000000 + 0x20 * n`. They have 32 bits, and are 0 after a reset.
-The lowest pin has the lowest bits.
+The lowest pin has the lowest bits. A bank's other registers keep their values while VOLT is 0.
 
 | Offset | Register | Holds |
 |-|-|-|
-| 0x00 | VOLT | The supply in millivolts. It can't change while a pin is in use. |
+| 0x00 | VOLT | The supply in millivolts. It can't change while a pin has a function or a pull. |
 | 0x04 | LEVEL | 1 bit a pin, which an output drives. |
 | 0x08 | PULL0-1 | 2 bits a pin: 0 none, 1 up, 2 down. An output's resistor is disconnected. |
 | 0x10 | FUNC0-3 | 4 bits a pin: 0 off, 1 input, 2 output, and 3 to 15 as the routes say. |
@@ -163,14 +193,18 @@ bits mean.
 **Proved about the writes,** for boot and any number of sleeps and wakes after it, whatever levels
 firmware gives its outputs before each sleep:
 - Boot leaves every assigned pin with its setting and its voltage. So do sleep and wake, for each
-  pin whose two modes differ.
-- An assigned pin that's the same running and sleeping keeps its bits and its voltage after every
-  write of sleep and wake.
+  pin whose two modes differ, except that a bank that's switched off sleeps at 0 V.
+- An assigned pin that's the same running and sleeping keeps its bits after every write of sleep and
+  wake. Every bank keeps its voltage, unless it's idle and `--power-down` was given.
+- With `--power-down`, every idle bank is off after sleep, and has its voltage back before wake
+  writes anything else to it. In sleep and wake, a pin that has a function or a pull is never
+  without its voltage.
+- The option only adds writes to the VOLT of idle banks, at the end of sleep and the start of wake.
 - A pin that nobody asked for stays off with no pull after every write, and a bank with no assigned
   pin is never written.
 - A pin that changes, at boot too, passes through nothing but its old function with its new pull.
-- Each sequence sets voltages, then levels, then pulls, then functions, and writes no register
-  twice. Only boot sets a voltage.
+- Each sequence sets levels, then pulls, then functions, and writes no register twice. Voltages come
+  first in boot and wake, and last in sleep, in the chip's order of banks.
 - Boot's writes have no mask. Every other write has one, and its value is 0 outside it.
 
 **Proved about the output:**
@@ -197,6 +231,7 @@ firmware gives its outputs before each sleep:
   ordinary revision. test/keep.py revises some 270 boards, on chips of up to 8,192 pins. The least
   change is also checked against a brute-force solver, on small boards.
 - That a step takes about as long on any chip, however many banks, voltages and routes it has.
+- That `--power-down` leaves the rest of the output alone.
 - That a mask has just the fields that this page says, and the whole of each.
 - That src/controller.stet places each pin's bits, and applies a mask, as this page says.
   test/large.py runs the printed writes on a separate controller, with firmware setting levels

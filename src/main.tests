@@ -410,6 +410,7 @@ test "a comment ends with its line, even if that ends in a lone CR" with scenari
 const lx100: [u8] = embed "../examples/lx100.chip"
 const sensor: [u8] = embed "../examples/sensor.board"
 const sensor_b: [u8] = embed "../examples/sensor_b.board"
+const trailcam: [u8] = embed "../examples/trailcam.board"
 const doorbell: [u8] = embed "../examples/doorbell.board"
 
 test "the README's examples" with scenarios {
@@ -442,6 +443,25 @@ test "the README's revision" with scenarios {
     write_file("a.txt", run_command("chip board").stdout)
     write_file("board", sensor_b)
     expect run_command("chip board --keep a.txt").stdout.ends_with(ending)
+  })
+}
+
+test "the README's trail camera" with scenarios {
+  switches = """
+    sleep (running to sleeping): 2 writes
+      0x02000070 = 0x00000000 mask 0x000fffff  PD.FUNC0
+      0x02000060 = 0x00000000 mask 0xffffffff  PD.VOLT
+
+    wake (sleeping to running): 3 writes
+      0x02000060 = 0x00000af0 mask 0xffffffff  PD.VOLT
+      0x02000064 = 0x00000000 mask 0x00000010  PD.LEVEL
+      0x02000070 = 0x00025555 mask 0x000fffff  PD.FUNC0
+
+    """
+  with_tool(() => {
+    write_file("chip", lx100)
+    write_file("board", trailcam)
+    expect run_command("chip board --power-down").stdout.contains(switches)
   })
 }
 
