@@ -1,0 +1,61 @@
+# Reviews
+
+## 2027-01-07, at 5f83cb7
+
+I found no wrong table, write or conflict, and no crash. I found three kinds of board on which the
+search gives up, although NOTES.md or README.md says that the default budget will do. Each time, it
+says honestly that the budget ran out.
+
+### What I tried
+- About 31,000 random boards, with `--trace`, `--power-down`, `--keep` and short budgets. The writes
+  ran on a controller of my own for three rounds, with firmware setting levels. On the 18,000 small
+  boards, a brute-force solver checked the verdict, the conflict and the least change. Each
+  revision's output went back in as OLD. The owner's 20 cases match too.
+- Banks named `boot` and `PIN`, a byte-order mark, Chinese comments, control codes, and odd voltages,
+  ranges and options. Files that were empty, cut short, doubled, linked or piped, and a full disk.
+- Full and overfull chips of up to 8,192 pins or 2,000 banks. None took more than 3 s.
+- Several thousand boards of a real size, to see if the default budget is enough.
+
+### Bugs, worst first
+`Board` is the class in test/keep.py. Its boards always fit, and have three routes for each
+peripheral.
+
+1. **The default budget doesn't always settle an ordinary revision.**
+   - Input: `Board(23, banks=7, size=12, signals=70, widths=[2], gpio=0, either=1)`. Fit it, call
+     `add_peripheral()`, and pass the first output to `--keep`.
+   - Right answer: a conflict, with exit code 1, as `--budget 4000000000` gives in 21 s. The owner's
+     rule in NOTES.md is that the default should settle one more peripheral on a board of 70 signals
+     and 7 banks, with three routes for each.
+   - What it did: gave up, with exit code 3. Of seeds 0 to 199, so did 25, 106, 127, 144, 172 and
+     183, and many more gave a conflict that wasn't narrowed. For 19, 66, 77, 95 and 124 it gave up
+     on the first board, which fits. It's rarer on a wider mix: 6 revisions from 3,000 boards, all
+     with 70 signals on 77 or 84 pins, and no gpio.
+
+2. **It gives up on a full chip of 256 pins whose peripherals have one or two signals.**
+   - Input: `Board(0, banks=8, size=32, signals=256, widths=[1, 2, 2], gpio=0, either=0.5)`.
+   - Right answer: a fit. README.md says "A full chip of 256 pins with three routes for each
+     peripheral is fitted in about 10 ms." `--keep` accepts the board's `planted_table()`.
+   - What it did: gave up on each of seeds 0 to 7. With 50 times the budget, seed 0 still gave up,
+     after 151 s. Boards that also had peripherals of four and six signals were fitted at once.
+
+3. **It spends minutes on four plain gpio requests, with fewer than 24 banks.**
+   - Input: 20 banks, PA to PT, each like `bank PA 8 1.8V 3.3V 2.5V 1.2V`. Four gpio requests, with
+     4 signals at 1.8V, 67 at 3.3V, 30 at 2.5V and 34 at 1.2V, all `run=low`.
+   - Right answer: a fit, since they need 1 + 9 + 4 + 5 = 19 banks. With `pins=` to share the banks
+     out so, it fits at once. The owner only excused gpio boards of 24 or more switchable banks.
+   - What it did: gave up, in all 24 orders of the requests. With 100 times the budget it still gave
+     up, after 254 s. The default also gives up on 14 such banks of 16 pins, with 10, 59, 60 and 68
+     signals.
+
+### Known gaps, for the owner to decide
+- **A pull keeps a bank powered, and nothing says so.** On examples/lx100.chip, a lone gpio signal
+  with `run=low sleep=off+down` gets no VOLT write from `--power-down`, though the ticket's words
+  call its bank idle. The reason in NOTES.md is sound, but the bank goes on drawing current, and the
+  only sign is a line that's missing.
+- **A pin can float, or be pulled the other way, between two writes.** `run=on sleep=input+up`
+  floats on waking, which you've accepted. By the same rule, `run=on+up sleep=input+down` is pulled
+  down while its peripheral still has it, which could drop an open-drain line. The closing line
+  calls both "switched cleanly".
+- **An OLD that's cut short at the end of a row is accepted,** as a table written by hand would be.
+  With just the first three lines of sensor.board's output, sensor_b.board gets `0 moved` and `No fit
+  changes less.`, although the flash's four signals have moved. They're listed as added.
