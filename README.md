@@ -166,27 +166,29 @@ The lowest pin has the lowest bits. A bank's other registers keep their values w
 
 ## How sure it is
 
-The proofs start from the files as they were read, and cover every run that ends with
-an answer. src/layout.stet defines what it means to fit, and src/controller.stet what a register's
-bits mean.
+The proofs start from the files as they were read. They cover every run that ends with a verdict: a
+fit, a conflict or giving up. They don't say that the budget will be enough, and most of the
+printing is only tested. src/layout.stet defines what it means to fit, and src/controller.stet what
+a register's bits mean.
 
 **Proved about the verdict:**
-- If the board fits, each signal gets exactly one pin, with the modes that the board gave. The pin,
-  its route and its voltage are ones that the chip and the board allow, and all of a request's
-  signals have the same route and voltage.
+- In a fit, each signal gets exactly one pin, with the modes that the board gave. The pin, its route
+  and its voltage are ones that the chip and the board allow, and all of a request's signals have
+  the same route and voltage.
 - No pin serves two signals, and all the assigned pins in a bank agree on voltage.
 - The requests in a conflict can't all be met, on any pins, routes and voltages.
 - Without any one of them the other listed ones fit, unless the budget ran out while narrowing.
-- The command only gives up if the budget ran out. Without `--keep`, if it did run out, the verdict
-  either gives up or marks its conflict, which is still real, as not narrowed.
+- The command only gives up if the budget ran out.
+- If the budget runs out without `--keep`, the command gives up, or else it has found a real
+  conflict and marks it as not narrowed.
 
 **Proved about a revision,** besides all that's proved of any fit and its writes:
 - If the last line is `No fit changes less.`, then no fit moves fewer signals than are listed, and
   none that moves as many changes fewer supplies. Otherwise the budget really ran out.
 - The lists of changes have each difference between the old table and the new one, once, and nothing
-  else. Their order and their wording are only tested.
-- The usual search gets the same chip, board and budget as without `--keep`. If it finds a fit, so
-  does the revision. If there's no fit to print, the verdict is the usual search's.
+  else. Sorting and printing them is only tested.
+- A board that gets a fit without `--keep` also gets one with it, at the same budget. If no fit is
+  found, the verdict is the same as without it.
 - If the old pins and voltages meet the whole board, then at any budget nothing moves, no supply
   changes, and no fit changes less.
 
@@ -223,16 +225,16 @@ firmware gives its outputs before each sleep:
 - Indexes, and a few assumptions inside the search, such as that a waiting signal has no pin.
 
 **Only tested:**
-- Reading the files and the options, and the rest of the printed text: the table of pins, a trace,
-  a conflict's list of requests and the words for giving up. Tables and conflicts are checked
-  against a brute-force solver, on small boards that are spread over 32-pin banks and follow 140
-  other requests.
-- That the searches end, and that the default budget is enough for a board of a real size and for an
-  ordinary revision. test/keep.py revises some 270 boards, on chips of up to 8,192 pins. The least
-  change is also checked against a brute-force solver, on small boards.
+- Reading the files and the options.
+- The rest of the printed text: the table of pins, the headings and their counts, a trace, the line
+  about the replay, the changes, a conflict's requests and whether it's called narrowed, and the
+  words for giving up. On small boards, a brute-force solver checks the tables, the conflicts and
+  the least change.
+- That the searches end, and that the default budget is usually enough. test/keep.py revises some
+  270 boards, on chips of up to 8,192 pins. REVIEWS.md has boards of a real size where it isn't.
 - That a step takes about as long on any chip, however many banks, voltages and routes it has.
 - That `--power-down` leaves the rest of the output alone.
 - That a mask has just the fields that this page says, and the whole of each.
-- That src/controller.stet places each pin's bits, and applies a mask, as this page says.
-  test/large.py runs the printed writes on a separate controller, with firmware setting levels
+- That src/controller.stet places each pin's bits, reads their codes and applies a mask as this page
+  says. test/large.py runs the printed writes on a separate controller, with firmware setting levels
   between them, for chips of up to 8,192 pins.
