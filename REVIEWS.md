@@ -59,3 +59,68 @@ peripheral.
 - **An OLD that's cut short at the end of a row is accepted,** as a table written by hand would be.
   With just the first three lines of sensor.board's output, sensor_b.board gets `0 moved` and `No fit
   changes less.`, although the flash's four signals have moved. They're listed as added.
+
+## 2027-01-07, a second review, at bf376a8
+
+The code is as it was for the review above, whose bugs are still open. I too found no wrong table or
+conflict. I found two more ways in which the search gives up on an easy question, saying so each
+time, and one wrong exit code.
+
+### What I tried
+- 48,000 copies of the examples with a slip or two in the chip or the board, such as a lost
+  character, a stray word or a moved line. A reader of my own checked which were refused, each row
+  of a table, and each line number, voltage and pin in a conflict. Its only surprise was that `3.V`,
+  `.8V` and `+3.3V` are voltages. Another 12,000 had slips in OLD, and none of those crashed.
+- 1,800 boards on chips shaped like real ones, with 5 to 20 banks, peripherals of up to 22 signals,
+  and routes on neighbouring pins or with several pins for each signal. All were fitted.
+- Revisions of those: a new voltage, `pins=`, name, gpio request or peripheral, up to eight changes
+  at once, and half an OLD. Each of these 12,000 runs with `--keep` was settled. With an OLD of no
+  rows, the budget ran out on 35 of 600, as README.md warns. I didn't check the writes again.
+- The same board with one thing changed: the voltages that it accepts, or the order of its requests.
+- File and folder names that aren't UTF-8, `..` after a link, Unicode spaces, swapped arguments, an
+  empty environment, and closed outputs.
+
+### Bugs, worst first
+`Board` is the class in test/keep.py, as above.
+
+1. **A board that fits at once takes minutes if its devices accept more voltages.**
+   - Input: `Board(2, banks=8, size=32, signals=160, widths=[2, 4], gpio=0, either=1)`, with
+     `1.8V 3.3V` replaced by `1.8V 2.8V 3.3V` in both files. It uses 160 of 256 pins.
+   - Right answer: a fit. Every bank and every device takes every voltage, so voltage rules nothing
+     out. With just `3.3V` in the requests it's fitted in 4 ms, and `--keep` accepts that table for
+     this board. README.md gives about 10 ms for such a chip even when it's full.
+   - What it did: gave up, with exit code 3, and again after 136 s with 100 times the budget. Of
+     seeds 0 to 49, it gave up on none with one voltage, on 7 with two, and on 37 with three.
+   - Bug 1 above may be a case of this one. With just `3.3V` in place of the requests' two voltages,
+     each of its seven revised boards gets a narrowed conflict within 50 ms.
+
+2. **Two requests that plainly conflict are missed if they come last on a hard board.**
+   - Input: the board of bug 2 above, with `bank PZ 4 1.8V 3.3V` added to the chip, and these lines
+     at the end of the board:
+
+         request x gpio 1.8V
+           signal s run=low pins=PZ
+         request y gpio 3.3V
+           signal s run=low pins=PZ
+
+   - Right answer: x and y conflict, since they want one bank at two voltages. No other request can
+     use that bank. With the four lines at the top of the file, it says so in 2 ms.
+   - What it did: gave up with "The board may still fit. Try a larger --budget." With 100 times the
+     budget it still gave up, after 267 s. The order decides it for seeds 1 to 3 too.
+
+3. **Help that can't be written gives exit code 101.** This one is small.
+   - Input: `pinfit --help > /dev/full`.
+   - Right answer: 4, which README.md gives for "The output couldn't be written", as a fit gets.
+   - What it did: printed "The program couldn't write its standard output.", and exited with 101.
+
+### Known gaps, for the owner to decide
+- **A revision can change a device's voltage and report `Supplies: 0 changed`.** Add
+  `request sense gpio 1.8V` with `signal irq run=input pins=PC11` to sensor.board and sensor_b.board,
+  and revise as README.md shows. The flash goes from 3.3V to 1.8V, but no voltage is in the list of
+  changes, since PC was at 1.8V already. That follows the rule, which counts only banks. But someone
+  who just redraws the listed tracks leaves a 3.3V flash driving a 1.8V bank.
+- **A revision can stop a bank from being switched off, and not say so.** On examples/lx100.chip, fit
+  `request eye camera 2.8V` with `signal pclk sleep=off`, and `--power-down` switches PD off. Add
+  `request key gpio 2.8V 3.3V` with `signal wake run=input+up`, and pass `--keep` too. The key gets
+  PD1, with three banks empty, and PD now stays on in sleep. The only change listed is
+  `added key.wake PD1`. README.md does say to keep such signals out by `pins=`.
