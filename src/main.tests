@@ -919,6 +919,154 @@ test "the changes follow a trace, in the chip's order of banks" with scenarios {
   })
 }
 
+test "a device's new voltage is named, even if no supply changes" with scenarios {
+  chip_lines = """
+    bank PA 4 3.3V
+    bank PC 4 1.8V 3.3V
+    route spi0 clk=PA0:4 mosi=PA1:4
+    route spi0 clk=PC0:4 mosi=PC1:4
+    route uart1 tx=PA0:3 rx=PA1:3
+
+    """
+  board_lines = """
+    request flash spi0 1.8V 3.3V
+      signal clk  sleep=low
+      signal mosi sleep=low
+    request sense gpio 1.8V
+      signal irq run=input pins=PC3
+    request modem uart1 3.3V
+      signal tx sleep=high
+      signal rx run=on+up
+
+    """
+  old_lines = """
+    PIN VOLTS SIGNAL
+    PA0 3.3V flash.clk
+    PA1 3.3V flash.mosi
+    PC3 1.8V sense.irq
+
+    """
+  stdout = """
+    PIN  VOLTS  SIGNAL      RUNNING      SLEEPING
+    PA0  3.3V   modem.tx    uart1.tx     high
+    PA1  3.3V   modem.rx    uart1.rx+up  same
+    PC0  1.8V   flash.clk   spi0.clk     low
+    PC1  1.8V   flash.mosi  spi0.mosi    low
+    PC3  1.8V   sense.irq   input        same
+
+    boot (reset to running): 6 writes
+      0x02000000 = 0x00000ce4  PA.VOLT
+      0x02000020 = 0x00000708  PC.VOLT
+      0x02000004 = 0x00000001  PA.LEVEL
+      0x02000008 = 0x00000004  PA.PULL0
+      0x02000010 = 0x00000033  PA.FUNC0
+      0x02000030 = 0x00001044  PC.FUNC0
+
+    sleep (running to sleeping): 2 writes
+      0x02000010 = 0x00000002 mask 0x0000000f  PA.FUNC0
+      0x02000030 = 0x00000022 mask 0x000000ff  PC.FUNC0
+
+    wake (sleeping to running): 2 writes
+      0x02000010 = 0x00000003 mask 0x0000000f  PA.FUNC0
+      0x02000030 = 0x00000044 mask 0x000000ff  PC.FUNC0
+
+    Replayed on the simulated controller: 3 pins switched cleanly, and 2 held still.
+
+    Signals: 1 stayed, 2 moved, 2 added, 0 removed. Supplies: 0 changed.
+      moved flash.clk PA0 -> PC0
+      moved flash.mosi PA1 -> PC1
+      added modem.tx PA0
+      added modem.rx PA1
+      voltage flash 3.3V -> 1.8V
+    No fit changes less.
+
+    """
+  with_tool(() => {
+    expect run_keeping(chip_lines, board_lines, old_lines) == CommandResult { stdout }
+  })
+}
+
+test "voltages follow the board's requests, and each one's old voltages lowest first"
+    with scenarios {
+  chip_lines = """
+    bank PA 4 3.3V
+    bank PB 4 1.8V 3.3V
+    bank PC 4 1.8V 2.8V
+    bank PD 4 1.8V
+
+    """
+  board_lines = """
+    request radio gpio 1.8V 2.8V 3.3V
+      signal reset run=high  pins=PC0
+      signal busy  run=input pins=PC1
+      signal irq   run=input pins=PC2
+    request panel gpio 1.8V 3.3V
+      signal button run=input+up
+    request fan gpio 3.3V
+      signal enable run=low pins=PA3
+    request meter gpio 1.8V
+      signal ready run=input pins=PB0
+    request eye gpio 2.8V
+      signal reset run=high pins=PC3
+
+    """
+  old_lines = """
+    PIN VOLTS SIGNAL
+    PA0 3.3V radio.reset
+    PA1 3.3V meter.alert
+    PA2 3.3V fan.enable
+    PB2 3.3V panel.button
+    PD0 1.8V radio.busy
+    PD1 1.8V radio.irq
+
+    """
+  stdout = """
+    PIN  VOLTS  SIGNAL        RUNNING   SLEEPING
+    PA3  3.3V   fan.enable    low       same
+    PB0  1.8V   meter.ready   input     same
+    PB2  1.8V   panel.button  input+up  same
+    PC0  2.8V   radio.reset   high      same
+    PC1  2.8V   radio.busy    input     same
+    PC2  2.8V   radio.irq     input     same
+    PC3  2.8V   eye.reset     high      same
+
+    boot (reset to running): 8 writes
+      0x02000000 = 0x00000ce4  PA.VOLT
+      0x02000020 = 0x00000708  PB.VOLT
+      0x02000040 = 0x00000af0  PC.VOLT
+      0x02000044 = 0x00000009  PC.LEVEL
+      0x02000028 = 0x00000010  PB.PULL0
+      0x02000010 = 0x00002000  PA.FUNC0
+      0x02000030 = 0x00000101  PB.FUNC0
+      0x02000050 = 0x00002112  PC.FUNC0
+
+    sleep (running to sleeping): 0 writes
+
+    wake (sleeping to running): 0 writes
+
+    Replayed on the simulated controller: 0 pins switched cleanly, and 7 held still.
+
+    Signals: 1 stayed, 4 moved, 2 added, 1 removed. Supplies: 2 changed.
+      moved fan.enable PA2 -> PA3
+      moved radio.reset PA0 -> PC0
+      moved radio.busy PD0 -> PC1
+      moved radio.irq PD1 -> PC2
+      added meter.ready PB0
+      added eye.reset PC3
+      removed meter.alert PA1
+      supply PB 3.3V -> 1.8V
+      supply PC none -> 2.8V
+      voltage radio 1.8V -> 2.8V
+      voltage radio 3.3V -> 2.8V
+      voltage panel 3.3V -> 1.8V
+    No fit changes less.
+
+    """
+  with_tool(() => {
+    expect run_keeping(chip_lines, board_lines, old_lines) == CommandResult { stdout }
+  })
+}
+
 test "a conflict is reported as it is without --keep" with scenarios {
   board_lines = """
     request console uart0 3.3V
