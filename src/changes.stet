@@ -13,13 +13,19 @@ pub data Move { label: Label, from: Pin, to: Pin }
 // `from` is none if the earlier fit didn't use the bank.
 pub data SupplyChange { bank: Size, from: Millivolts?, to: Millivolts }
 
-// Each list is in the chip's order, by the new pin for a move.
+// A signal of this request was at one voltage, and is now at another. `position` is the request's
+// place on the board.
+pub data VoltageChange { position: Size, request: Text, from: Millivolts, to: Millivolts }
+
+// The voltages are in the board's order, and then by `from`. The other lists are in the chip's
+// order, by the new pin for a move.
 pub data Changes {
   stayed: Size,
   moved: List<Move>,
   added: List<Entry>,
   removed: List<Entry>,
   supplies: List<SupplyChange>,
+  voltages: List<VoltageChange>,
 }
 
 // The new table has a row that gives the signal this pin.
@@ -39,6 +45,23 @@ pub spec fn is_supply_change(change: SupplyChange, earlier: Pinout, wires: [Wire
     and any wire in wires {
       wire.pin.bank == change.bank and wire.millivolts == change.to
     }
+}
+
+// The wire's signal is in both tables, at different voltages, whether or not it moved.
+pub spec fn is_voltage_change(
+  change: VoltageChange,
+  earlier: Pinout,
+  requests: [Request],
+  wire: Wire,
+) -> Bool {
+  request = requests.get(wire.request) else return false
+  signal = request.signals.get(wire.signal) else return false
+  old_pin = earlier.pins.get(Label { request: request.name, signal: signal.name }) else return false
+  change.position == wire.request
+    and change.request == request.name
+    and earlier.supplies.get(old_pin.bank) == change.from
+    and change.to == wire.millivolts
+    and change.from != change.to
 }
 
 // Each list has all the changes of its kind and no others, once each.
@@ -66,10 +89,15 @@ pub spec fn is_difference(
     and (every change: SupplyChange {
       changes.supplies.has(change) == is_supply_change(change, earlier, wires)
     })
+    and (every change: VoltageChange {
+      changes.voltages.has(change)
+        == any wire in wires { is_voltage_change(change, earlier, requests, wire) }
+    })
     and changes.moved.all_distinct(move => move.to)
     and changes.added.all_distinct(entry => entry.pin)
     and changes.removed.all_distinct(entry => entry.label)
     and changes.supplies.all_distinct(change => change.bank)
+    and changes.voltages.all_distinct(change => change)
     and changes.stayed == wires.size - changes.moved.size - changes.added.size
 }
 
@@ -115,6 +143,7 @@ pub fn between(earlier: Pinout, requests: [Request], wiring: Wiring) -> Changes 
     added,
     removed: removed_from(earlier, entries),
     supplies: supply_changes(earlier, wiring),
+    voltages: [],
   }
 }
 

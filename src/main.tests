@@ -1067,6 +1067,27 @@ test "voltages follow the board's requests, and each one's old voltages lowest f
   })
 }
 
+test "the changes name every device whose signals get a different voltage, and no other"
+    with scenarios {
+  set_time_limit(120s)
+  with_tool(() => {
+    var unchanged = 0, several = 0
+    for seed in 0..300 {
+      world = World.new(u64(seed))
+      rows = world.old_rows(u64(seed))
+      ran = run_keeping(world.chip_text() else continue, world.board_text(), world.old_text(rows))
+      if ran.exit_code == 1 { continue }
+      expected = world.voltage_lines(rows, ran.stdout.cut_text("\n\n").0.lines())
+      listed = ran.stdout.lines().filter(line => line.starts_with("  voltage "))
+      expect listed.join("\n") == expected.join("\n")
+      if expected.is_empty() { unchanged += 1 }
+      if expected.size >= 3 { several += 1 }
+    }
+
+    expect unchanged > 10 and several > 10
+  })
+}
+
 test "a conflict is reported as it is without --keep" with scenarios {
   board_lines = """
     request console uart0 3.3V

@@ -230,6 +230,22 @@ pub fn World.old_text(self, rows: [OldRow]) -> Text {
   "PIN VOLTS SIGNAL\n" + lines.join("")
 }
 
+// The lines that should name each device's new voltage, given the rows of the new printed table.
+pub fn World.voltage_lines(self, rows: [OldRow], table: [Str]) -> List<Text> {
+  var lines = List<Text>()
+  for r in 0..@requests.size {
+    for voltage, was in voltage_names {
+      for row in rows.filter(row => row.request == r and row.voltage == voltage) {
+        line = table.first_where(line => line.contains(" r{r}.s{row.signal} ")) else continue
+        now = line.words().list()[1]
+        if now != was { lines.push_unique("  voltage r{r} {was} -> {now}") }
+      }
+    }
+  }
+
+  lines
+}
+
 // Tries every fit, and returns the fewest moves, and with those the fewest changed supplies.
 pub fn World.least_change(self, rows: [OldRow]) -> (Int, Int)? {
   var costs = List<(Int, Int)>()

@@ -83,6 +83,16 @@ def table_of(output):
     return {row[2]: row[0] for row in rows}, {row[0][:3]: row[1] for row in rows}
 
 
+def voltage_changes(old, new):
+    """A line for each device whose signals get a different voltage, in the board's order."""
+    (old_pins, old_supplies), (pins, supplies) = table_of(old), table_of(new)
+    found = {
+        (int(s.split(".")[0][1:]), old_supplies[old_pins[s][:3]], supplies[p[:3]])
+        for s, p in pins.items() if s in old_pins
+    }
+    return [f"voltage p{n} {was} -> {now}" for n, was, now in sorted(found) if was != now]
+
+
 def difference(old, new):
     """The lines that should list the changes, and their cost."""
     (old_pins, old_supplies), (pins, supplies) = table_of(old), table_of(new)
@@ -97,8 +107,8 @@ def difference(old, new):
         f"Signals: {len(pins) - len(moved) - len(added)} stayed, {len(moved)} moved, "
         f"{len(added)} added, {len(removed)} removed. Supplies: {len(changed)} changed."
     )
-    lines = [summary] + ["  " + line for line in moved + added + removed + changed]
-    return lines, (len(moved), len(changed))
+    listed = moved + added + removed + changed + voltage_changes(old, new)
+    return [summary] + ["  " + line for line in listed], (len(moved), len(changed))
 
 
 def revise(board, is_planted=False):
