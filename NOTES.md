@@ -19,7 +19,8 @@
 6. A search that runs out of budget says so, and never calls my board impossible.
 7. If I'm told that no fit changes less, then none moves fewer signals, and none that moves as many
    changes fewer supplies.
-8. The list of changes is exactly the difference between OLD and the new table.
+8. The list of changes is exactly the difference between OLD and the new table. It names every
+   device whose signals get a different voltage, with both voltages, and no other.
 9. Keeping pins never makes my board impossible, and never bends a rule of the chip or the board.
 10. A bank that sleep switched off has its voltage back before wake writes anything else to it.
 11. `--power-down` only adds the writes that switch idle banks off and on again.

@@ -72,10 +72,16 @@ as usual, and then the changes:
       added modem.tx PA4
       added modem.rx PA5
       supply PC none -> 1.8V
+      voltage flash 3.3V -> 1.8V
     No fit changes less.
 
-Redraw those tracks, and keep tmp/b.txt for revision C. Save it under a new name, as here, since the
-shell empties a file before pinfit can read it.
+Redraw those tracks, give the flash its new voltage, and keep tmp/b.txt for revision C. Save it
+under a new name, as here, since the shell empties a file before pinfit can read it.
+
+A request gets a `voltage` line if one of its signals is in both tables at different voltages, even
+if it didn't move or no supply changed. The lines follow the board's order of requests. If the old
+table has those signals at several voltages, there's a line for each that differs from the new one,
+lowest first. They aren't counted, and have no say in which fit changes least.
 
 Of all the fits, you get one that moves the fewest signals, and of those, one that changes the
 fewest supplies. Signals are matched by `request.signal`, so a renamed one is removed and added, and
@@ -186,7 +192,8 @@ a register's bits mean.
 - If the last line is `No fit changes less.`, then no fit moves fewer signals than are listed, and
   none that moves as many changes fewer supplies. Otherwise the budget really ran out.
 - The lists of changes have each difference between the old table and the new one, once, and nothing
-  else. Sorting and printing them is only tested.
+  else. That includes each device with a signal that gets a different voltage, with both voltages.
+  Sorting and printing them is only tested.
 - A board that gets a fit without `--keep` also gets one with it, at the same budget. If no fit is
   found, the verdict is the same as without it.
 - If the old pins and voltages meet the whole board, then at any budget nothing moves, no supply

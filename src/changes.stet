@@ -143,7 +143,7 @@ pub fn between(earlier: Pinout, requests: [Request], wiring: Wiring) -> Changes 
     added,
     removed: removed_from(earlier, entries),
     supplies: supply_changes(earlier, wiring),
-    voltages: [],
+    voltages: voltage_changes(earlier, requests, wiring),
   }
 }
 
@@ -253,4 +253,24 @@ fn supply_changes(earlier: Pinout, wiring: Wiring) -> List<SupplyChange> {
   }
 
   changes.sorted_by(change => change.bank)
+}
+
+fn voltage_changes(earlier: Pinout, requests: [Request], wiring: Wiring) -> List<VoltageChange> {
+  claim every change: VoltageChange {
+    result.has(change)
+      == any wire in wiring.wires { is_voltage_change(change, earlier, requests, wire) }
+  }
+
+  claim result.all_distinct(change => change)
+
+  changes = Set.of(wiring.wires.filter_map(wire => voltage_change_of(earlier, requests, wire)))
+  changes.keys().sorted_by(change => (change.position, change.from))
+}
+
+fn voltage_change_of(earlier: Pinout, requests: [Request], wire: Wire) -> VoltageChange? {
+  request = requests[wire.request]
+  old_pin = try earlier.pin_of(request, request.signals[wire.signal])
+  from = try earlier.supply_of(old_pin.bank)
+  if from == wire.millivolts { return none }
+  VoltageChange { position: wire.request, request: request.name, from, to: wire.millivolts }
 }

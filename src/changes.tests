@@ -49,6 +49,7 @@ test "the kinds come in their order, and each follows the chip's banks and pins"
       removed fan.enable PC1
       supply PB 3.3V -> 1.8V
       supply PA none -> 3.3V
+      voltage panel 3.3V -> 1.8V
     No fit changes less.
 
     """

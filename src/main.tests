@@ -434,6 +434,7 @@ test "the README's revision" with scenarios {
       added modem.tx PA4
       added modem.rx PA5
       supply PC none -> 1.8V
+      voltage flash 3.3V -> 1.8V
     No fit changes less.
 
     """
@@ -771,6 +772,7 @@ test "a supply changes before a signal moves" with scenarios {
       added thermometer.scl PB0
       added thermometer.sda PB1
       supply PB 3.3V -> 1.8V
+      voltage panel 3.3V -> 1.8V
     No fit changes less.
 
     """
@@ -911,6 +913,7 @@ test "the changes follow a trace, in the chip's order of banks" with scenarios {
       removed fan.enable PD0
       supply PC none -> 3.3V
       supply PA 3.3V -> 1.8V
+      voltage radio 3.3V -> 1.8V
     No fit changes less.
 
     """
@@ -1072,7 +1075,7 @@ test "the changes name every device whose signals get a different voltage, and n
   set_time_limit(120s)
   with_tool(() => {
     var unchanged = 0, several = 0
-    for seed in 0..300 {
+    for seed in 0..600 {
       world = World.new(u64(seed))
       rows = world.old_rows(u64(seed))
       ran = run_keeping(world.chip_text() else continue, world.board_text(), world.old_text(rows))

@@ -172,6 +172,11 @@ fn changes_text(target: Chip, found: Changes) -> Text {
     text.add("  supply {target.banks[change.bank].name} {from} -> {voltage.text(change.to)}\n")
   }
 
+  for change in found.voltages {
+    from = voltage.text(change.from)
+    text.add("  voltage {change.request} {from} -> {voltage.text(change.to)}\n")
+  }
+
   text
 }
 
