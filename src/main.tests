@@ -340,6 +340,49 @@ test "a conflict lists its requests, and where each could go" with scenarios {
   })
 }
 
+const three_voltages_chip: Str = embed "../test/inputs/three_voltages.chip"
+const three_voltages_board: Str = embed "../test/inputs/three_voltages.board"
+const three_voltages_report: Str = embed "../test/inputs/three_voltages.txt"
+
+test "a conflict is named when every bank and device takes three voltages" with scenarios {
+  with_tool(() => {
+    expect run_board(three_voltages_chip, three_voltages_board, "")
+      == CommandResult { exit_code: 1, stdout: three_voltages_report }
+  })
+}
+
+test "requests conflict if each pair shares a voltage, but not all three" with scenarios {
+  board_lines = """
+    request a gpio 1.8V 2.8V
+      signal s run=low
+    request b gpio 2.8V 3.3V
+      signal s run=low
+    request c gpio 1.8V 3.3V
+      signal s run=low
+
+    """
+  stdout = """
+    These 3 requests conflict. Any 2 of them would fit.
+
+    a (gpio, line 1) needs one of these:
+      1.8V s=PA0-3
+      2.8V s=PA0-3
+
+    b (gpio, line 3) needs one of these:
+      2.8V s=PA0-3
+      3.3V s=PA0-3
+
+    c (gpio, line 5) needs one of these:
+      1.8V s=PA0-3
+      3.3V s=PA0-3
+
+    """
+  with_tool(() => {
+    expect run_board("bank PA 4 1.8V 2.8V 3.3V\n", board_lines, "")
+      == CommandResult { exit_code: 1, stdout }
+  })
+}
+
 test "a request that no bank can power" with scenarios {
   stdout = """
     This request can't be met, even by itself.
