@@ -1,4 +1,4 @@
-// Backtracks over two kinds of choice: which way a request takes, and which voltage a bank has.
+// Backtracks over three kinds of choice: a request's route, its voltage, and a bank's supply.
 //
 // While a choice is open, a signal may take any pin that one of its options would give it. That's
 // more than it really may, so if the signals can't be matched to pins even then, this is a dead
@@ -104,21 +104,27 @@ pub fn solve(banks: [Bank], demands: [Demand], selected: [Size], edit budget: Bu
           proof placing_meets(placements, demands, selected)
           return :placed(placements)
         }
-        :straddles(choice) =>
-          search.decide(Decision { choice, option: 0, blame: Blame {} }, edit budget)
+        :straddles(choice) => {
+          options = search.options(choice, edit budget)
+          proof no_option_is_lost(problem, Blame {}, search.decisions, choice, options)
+          search.decide(choice, options, Blame {}, edit budget)
+        }
       }
     }
   }
 }
 
-type Choice = way(request: Size) | supply(bank: Size)
+// A route is chosen apart from its voltage, or every route would be tried again at each voltage.
+// A request's option is the position of a way that has that route or voltage, and a bank's is a
+// position among its voltages.
+type Choice = route(request: Size) | voltage(request: Size) | supply(bank: Size)
 
-// These requests can't all be met, given the ways that are chosen for them and the voltages that
-// are chosen for these banks.
+// These requests can't all be met, given the routes and voltages that are chosen for them and the
+// supplies that are chosen for these banks.
 data Blame { requests: BitSet = BitSet.new(), banks: BitSet = BitSet.new() }
 
 // `blame` is why the earlier options failed.
-data Decision { choice: Choice, option: Size, blame: Blame }
+data Decision { choice: Choice, option: Size, untried: List<Size>, blame: Blame }
 
 // `settled` has the way that each request's pins follow.
 type Inspection = settled(List<Size>) | straddles(Choice)
@@ -129,7 +135,8 @@ type RequestState {
   demand: read Demand,
   first_signal: Size,
   mask_count: Size,  // in all of its ways
-  way: Size? = none,
+  route: Size? = none,
+  millivolts: Millivolts? = none,
   dead_ends: Size = 0,
 }
 
@@ -195,7 +202,9 @@ fn add_user(edit banks: [BankState], request: Size, demand: Demand) {
 // What a pass over the whole search looks at. A bank counts as one mask.
 fn Search.mask_count(self) -> Size { @banks.size + @requests.sum(state => state.mask_count) }
 
-inline fn RequestState.is_open_to(self, way: Size) -> Bool { @way is none or @way == way }
+inline fn RequestState.is_open_to(self, way: Way) -> Bool {
+  (@route is none or @route == way.route) and (@millivolts is none or @millivolts == way.millivolts)
+}
 
 inline fn BankState.is_open_to(self, millivolts: Millivolts) -> Bool {
   @supply is none or @supply == millivolts
@@ -218,14 +227,14 @@ fn Search.offer_pins(edit self, request: Size, edit budget: Budget) {
     // Saying this keeps the proof short.
     invariant every done in 0..signal {
       @matching.choices.get(state.first_signal + done) is some(groups)
-        and offers(groups, done, state.demand.ways, state.way, @supplies())
+        and offers(groups, done, state.demand.ways, state, @supplies())
     }
 
     offered.clear()
     for position, way in state.demand.ways {
-      invariant offers(offered, signal, state.demand.ways[..position], state.way, @supplies())
+      invariant offers(offered, signal, state.demand.ways[..position], state, @supplies())
 
-      if not state.is_open_to(position) { continue }
+      if not state.is_open_to(way) { continue }
       for group in way.choices[signal] {
         if @banks[group.bank].is_open_to(way.millivolts) { offered.push(group) }
       }
@@ -243,8 +252,14 @@ fn Search.set(edit self, choice: Choice, option: Size?, edit budget: Budget) {
   }
 
   match choice {
-    :way(request) => {
-      @requests[request].way = option
+    :route(request) => {
+      edit state = @requests[request]
+      state.route = if option is some(position) { state.demand.ways[position].route } else { none }
+      @offer_pins(request, edit budget)
+    }
+    :voltage(request) => {
+      edit state = @requests[request]
+      state.millivolts = option.map(position => state.demand.ways[position].millivolts)
       @offer_pins(request, edit budget)
     }
     :supply(bank) => {
@@ -263,17 +278,65 @@ fn Search.set(edit self, choice: Choice, option: Size?, edit budget: Budget) {
   }
 }
 
-fn Search.decide(edit self, take decision: Decision, edit budget: Budget) {
-  proved require @is_laid_out() and @has_offered_all() and @is_as_decided(decision.choice)
+// Returns a choice's options, in the order in which to try them.
+fn Search.options(self, choice: Choice, edit budget: Budget) -> List<Size> {
+  proved require @is_laid_out()
+  claim fails == Budget.spend failed _
+  claim if succeeds { are_all_options(@problem, choice, result) }
+
+  match choice {
+    :route(request) =>
+      one_way_for_each(@requests[request].demand.ways, way => way.route, edit budget)
+    :voltage(request) =>
+      one_way_for_each(@requests[request].demand.ways, way => way.millivolts, edit budget)
+    :supply(bank) => List.filled_by(@banks[bank].voltages.size, position => Size(position))
+  }
+}
+
+// Returns the position of the first way with each key.
+fn one_way_for_each<K: Key + Plain>(
+  ways: [Way],
+  key: fn(Way) -> K,
+  edit budget: Budget,
+) -> List<Size> {
+  claim fails == Budget.spend failed _
+  claim if succeeds {
+    every way in ways {
+      any first in result { first < ways.size and key(ways[first]) == key(way) }
+    }
+  }
+
+  budget.spend(signals: ways.size, masks: 0)
+  var firsts = List<Size>(), seen = Set<K>()
+  for position, way in ways {
+    invariant every done in ways[..position] { seen.has(key(done)) }
+    invariant every found in seen {
+      any first in firsts { first < ways.size and key(ways[first]) == found }
+    }
+
+    if seen.add(key(way)) { firsts.push(position) }
+  }
+
+  firsts
+}
+
+// Takes the first of the options. `blame` is why any others have already failed.
+fn Search.decide(
+  edit self,
+  choice: Choice,
+  take options: List<Size>,
+  take blame: Blame,
+  edit budget: Budget,
+) {
+  proved require @is_laid_out() and @has_offered_all() and @is_as_decided(choice)
   proved require are_justified(@problem, @decisions)
-  proved require rules_out_options(
-    @problem, decision.blame, @decisions, decision.choice, decision.option,
-  )
+  proved require options.is_empty() or leaves_only(@problem, blame, @decisions, choice, options)
   claim fails == Budget.spend failed _
   claim if succeeds { @is_ready() }
 
-  @set(decision.choice, decision.option, edit budget)
-  @decisions.push(decision)
+  option = options.remove(0)
+  @set(choice, option, edit budget)
+  @decisions.push(Decision { choice, option, untried: options, blame })
 }
 
 // A crowd is the fault of its own requests, and of each bank whose voltage keeps it from a pin.
@@ -292,13 +355,13 @@ fn Search.blame_for(edit self, crowd: [Size], edit budget: Budget) -> Blame {
     blame.requests.add(@owners[signal])
     for position, way in state.demand.ways {
       invariant includes(blame, earlier) and blame.requests.has(@owners[signal])
-      invariant every tried, done in state.demand.ways[..position] {
-        (state.way is some(other) and other != tried)
+      invariant every done in state.demand.ways[..position] {
+        not state.is_open_to(done)
           or (done.choices.get(signal - state.first_signal) is some(groups)
             and has_closed_banks(blame.banks, groups, done.millivolts, @supplies()))
       }
 
-      if not state.is_open_to(position) { continue }
+      if not state.is_open_to(way) { continue }
       spec before = blame
       for index, group in way.choices[signal - state.first_signal] {
         invariant includes(blame, before)
@@ -340,9 +403,9 @@ fn Search.backtrack(edit self, take blame: Blame, edit budget: Budget) -> Blame?
   while @decisions.pop() is some(decision) {
     invariant @is_ready() and rules_out(@problem, blame, @decisions)
 
-    (is_blamed, option_count) = match decision.choice {
-      :way(request) => (blame.requests.has(request), @requests[request].demand.ways.size)
-      :supply(bank) => (blame.banks.has(bank), @banks[bank].voltages.size)
+    is_blamed = match decision.choice {
+      :route(request) | :voltage(request) => blame.requests.has(request)
+      :supply(bank) => blame.banks.has(bank)
     }
 
     if is_blamed {
@@ -350,15 +413,12 @@ fn Search.backtrack(edit self, take blame: Blame, edit budget: Budget) -> Blame?
       blame.requests.add_all(decision.blame.requests)
       blame.banks.add_all(decision.blame.banks)
       proof one_more_option_fails(@problem, latest, blame, @decisions, decision)
-      if decision.option + 1 < option_count {
-        @decide(
-          Decision { choice: decision.choice, option: decision.option + 1, blame },
-          edit budget,
-        )
+      if not decision.untried.is_empty() {
+        @decide(decision.choice, decision.untried, blame, edit budget)
         return none
       }
 
-      proof every_option_fails(@problem, blame, @decisions, decision.choice, decision.option + 1)
+      proof every_option_fails(@problem, blame, @decisions, decision.choice)
     } else {
       proof jump_is_safe(@problem, blame, @decisions, decision)
     }
@@ -403,9 +463,10 @@ fn Search.settle(self, request: Size, edit supplies: [Millivolts?]) -> Settling 
   claim if result is :follows(found) { @is_pencilled(request, found, supplies) }
 
   state = @requests[request]
-  var straddled = Choice.way(request)
+  is_route_open = state.route is none and state.demand.ways[0].route is not none
+  var straddled: Choice = if is_route_open { :route(request) } else { :voltage(request) }
   for position, way in state.demand.ways {
-    if not state.is_open_to(position) or not @follows(state, way) { continue }
+    if not state.is_open_to(way) or not @follows(state, way) { continue }
     if @clashing_bank(state, way, supplies) is some(bank) {
       straddled = :supply(bank)
       continue
@@ -456,7 +517,7 @@ fn Search.clashing_bank(self, state: RequestState, way: Way, supplies: [Millivol
 
 fn Search.dead_ends(self, choice: Choice) -> Size {
   match choice {
-    :way(request) => @requests[request].dead_ends
+    :route(request) | :voltage(request) => @requests[request].dead_ends
     :supply(bank) => @banks[bank].dead_ends
   }
 }

@@ -22,10 +22,14 @@ spec fn is_valid(problem: Problem, layout: Layout) -> Bool {
 spec fn agrees(problem: Problem, layout: Layout, choice: Choice, option: Int) -> Bool {
   opaque
   match choice {
-    :way(request) => problem.demands.get(request) is some(demand)
-      and demand.ways.get(option) is some(way)
-      and layout.at(request) is some(placement)
-      and way.admits(placement)
+    :route(request) => layout.at(request) is not some(placement)
+      or (problem.demands.get(request) is some(demand)
+        and demand.ways.get(option) is some(way)
+        and placement.route == way.route)
+    :voltage(request) => layout.at(request) is not some(placement)
+      or (problem.demands.get(request) is some(demand)
+        and demand.ways.get(option) is some(way)
+        and placement.millivolts == way.millivolts)
     :supply(bank) => every request: Size {
       layout.at(request) is not some(placement) or every pin in placement.pins {
         pin.bank != bank
@@ -38,7 +42,7 @@ spec fn agrees(problem: Problem, layout: Layout, choice: Choice, option: Int) ->
 
 spec fn blames(blame: Blame, choice: Choice) -> Bool {
   match choice {
-    :way(request) => blame.requests.has(request)
+    :route(request) | :voltage(request) => blame.requests.has(request)
     :supply(bank) => blame.banks.has(bank)
   }
 }
@@ -60,25 +64,31 @@ spec fn rules_out(problem: Problem, blame: Blame, decisions: [Decision]) -> Bool
   every layout: Layout { not defies(problem, layout, blame, decisions) }
 }
 
-// None of the choice's first `count` options gets round the blame.
-spec fn rules_out_options(
+// A layout can only get round the blame by one of these options.
+spec fn leaves_only(
   problem: Problem,
   blame: Blame,
   decisions: [Decision],
   choice: Choice,
-  count: Int,
+  options: [Size],
 ) -> Bool {
   opaque
   every layout: Layout {
-    every option in 0..count {
-      not defies(problem, layout, blame, decisions) or not agrees(problem, layout, choice, option)
-    }
+    not defies(problem, layout, blame, decisions)
+      or any option in options { agrees(problem, layout, choice, option) }
   }
 }
 
 spec fn are_justified(problem: Problem, decisions: [Decision]) -> Bool {
-  every at, decision in decisions {
-    rules_out_options(problem, decision.blame, decisions[..at], decision.choice, decision.option)
+  every at, decision in decisions { is_justified(problem, decision, decisions[..at]) }
+}
+
+spec fn is_justified(problem: Problem, decision: Decision, earlier: [Decision]) -> Bool {
+  opaque
+  every layout: Layout {
+    not defies(problem, layout, decision.blame, earlier)
+      or agrees(problem, layout, decision.choice, decision.option)
+      or any option in decision.untried { agrees(problem, layout, decision.choice, option) }
   }
 }
 
@@ -86,8 +96,8 @@ spec fn are_justified(problem: Problem, decisions: [Decision]) -> Bool {
 spec fn Search.accounts_for(self, blame: Blame, signal: Size) -> Bool {
   request = @owners.get(signal) else return false
   state = @requests.get(request) else return false
-  blame.requests.has(request) and every position, way in state.demand.ways {
-    (state.way is some(other) and other != position)
+  blame.requests.has(request) and every way in state.demand.ways {
+    not state.is_open_to(way)
       or (way.choices.get(signal - state.first_signal) is some(groups)
         and has_closed_banks(blame.banks, groups, way.millivolts, @supplies()))
   }
@@ -118,11 +128,9 @@ spec fn pin_in(problem: Problem, layout: Layout, signal: Size) -> Pin? {
 proof fn takes_an_open_way(search: Search, blame: Blame, layout: Layout, request: Size) {
   require search.is_laid_out(), search.is_as_decided(none), request < search.requests.size
   require defies(search.problem, layout, blame, search.decisions), blame.requests.has(request)
-  claim layout.at(request) is some(placement)
-    and any position, way in search.requests[request].demand.ways {
-      (search.requests[request].way is not some(other) or other == position)
-        and way.admits(placement)
-    }
+  claim layout.at(request) is some(placement) and any way in search.requests[request].demand.ways {
+    search.requests[request].is_open_to(way) and way.admits(placement)
+  }
 }
 
 proof fn blamed_bank_is_open(
@@ -200,15 +208,26 @@ proof fn one_more_option_fails(
   last: Decision,
 ) {
   require rules_out(problem, blame, earlier + [last])
-  require rules_out_options(problem, last.blame, earlier, last.choice, last.option)
+  require is_justified(problem, last, earlier)
   require includes(merged, blame), includes(merged, last.blame)
-  claim rules_out_options(problem, merged, earlier, last.choice, last.option + 1)
+  claim leaves_only(problem, merged, earlier, last.choice, last.untried)
 }
 
-spec fn options_of(problem: Problem, choice: Choice) -> Int {
+// The options leave out none of the request's routes or voltages, or none of the bank's.
+spec fn are_all_options(problem: Problem, choice: Choice, options: [Size]) -> Bool {
   match choice {
-    :way(request) => problem.demands.get(request)?.ways.size else 0
-    :supply(bank) => problem.banks.get(bank)?.voltages.size else 0
+    :route(request) => problem.demands.get(request) is some(demand) and every way in demand.ways {
+      any option in options {
+        demand.ways.get(option) is some(found) and found.route == way.route
+      }
+    }
+    :voltage(request) => problem.demands.get(request) is some(demand) and every way in demand.ways {
+      any option in options {
+        demand.ways.get(option) is some(found) and found.millivolts == way.millivolts
+      }
+    }
+    :supply(bank) => problem.banks.get(bank) is some(found)
+      and every position in 0..found.voltages.size { options.has(Size(position)) }
   }
 }
 
@@ -216,62 +235,66 @@ proof fn some_supply_agrees(
   problem: Problem,
   layout: Layout,
   bank: Size,
+  options: [Size],
   request: Size,
   placement: Placement,
   pin: Pin,
 ) {
   require are_well_formed(problem), is_valid(problem, layout)
+  require are_all_options(problem, :supply(bank), options)
   require layout.at(request) == placement, placement.pins.has(pin), pin.bank == bank
-  claim any option in 0..options_of(problem, :supply(bank)) {
-    agrees(problem, layout, :supply(bank), option)
-  }
+  claim any option in options { agrees(problem, layout, :supply(bank), option) }
 }
 
-// A bank that the layout doesn't use agrees with any option, so the first will do.
-proof fn some_option_agrees(problem: Problem, layout: Layout, choice: Choice, count: Int) {
+// A request or a bank that the layout doesn't use agrees with any option, so the first will do.
+proof fn some_option_agrees(problem: Problem, layout: Layout, choice: Choice, options: [Size]) {
   require are_well_formed(problem), is_valid(problem, layout)
-  require count >= 1, count >= options_of(problem, choice)
-  require choice is not :way(request) or layout.at(request) is not none
-  claim any option in 0..count { agrees(problem, layout, choice, option) }
+  require options.size >= 1, are_all_options(problem, choice, options)
+  claim any option in options { agrees(problem, layout, choice, option) }
 
-  match choice {
-    :way(request) => if layout.at(request) is some(placement) {
-      prove request < problem.demands.size and any_admits(problem.demands[request].ways, placement)
-      prove every position, way in problem.demands[request].ways {
-        not way.admits(placement) or agrees(problem, layout, choice, position)
+  if not agrees(problem, layout, choice, options[0]) {
+    match choice {
+      :route(request) | :voltage(request) => if layout.at(request) is some(placement) {
+        prove request < problem.demands.size
+          and any_admits(problem.demands[request].ways, placement)
       }
-    }
-    :supply(bank) => if not agrees(problem, layout, choice, 0) {
-      prove every request: Size {
+      :supply(bank) => prove every request: Size {
         every pin in layout.at(request)?.pins else [] {
-          pin.bank != bank or any option in 0..count { agrees(problem, layout, choice, option) }
+          pin.bank != bank or any option in options { agrees(problem, layout, choice, option) }
         }
       } by {
         if layout.at(request) is some(placement) and pin.bank == bank {
-          some_supply_agrees(problem, layout, bank, request, placement, pin)
+          some_supply_agrees(problem, layout, bank, options, request, placement, pin)
         }
       }
     }
   }
 }
 
-proof fn every_option_fails(
+proof fn no_option_is_lost(
   problem: Problem,
   blame: Blame,
   earlier: [Decision],
   choice: Choice,
-  count: Int,
+  options: [Size],
 ) {
-  require are_well_formed(problem), blames(blame, choice)
-  require count >= 1, count >= options_of(problem, choice)
-  require rules_out_options(problem, blame, earlier, choice, count)
-  claim rules_out(problem, blame, earlier)
+  require are_well_formed(problem), are_all_options(problem, choice, options)
+  claim options.is_empty() or leaves_only(problem, blame, earlier, choice, options)
 
-  prove every layout: Layout { not defies(problem, layout, blame, earlier) } by {
-    if defies(problem, layout, blame, earlier) {
-      some_option_agrees(problem, layout, choice, count)
+  prove every layout: Layout {
+    options.is_empty()
+      or not is_valid(problem, layout)
+      or any option in options { agrees(problem, layout, choice, option) }
+  } by {
+    if options.size > 0 and is_valid(problem, layout) {
+      some_option_agrees(problem, layout, choice, options)
     }
   }
+}
+
+proof fn every_option_fails(problem: Problem, blame: Blame, earlier: [Decision], choice: Choice) {
+  require leaves_only(problem, blame, earlier, choice, [])
+  claim rules_out(problem, blame, earlier)
 }
 
 spec fn names(culprits: [Size], selected: [Size], blame: Blame) -> Bool {

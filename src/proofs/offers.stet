@@ -75,11 +75,11 @@ spec fn offers(
   offered: [BankPins],
   signal: Int,
   ways: [Way],
-  chosen: Size?,
+  state: RequestState,
   supplies: [Millivolts?],
 ) -> Bool {
-  every position, way in ways {
-    (chosen is some(other) and other != position)
+  every way in ways {
+    not state.is_open_to(way)
       or way.choices.get(signal) is not some(groups)
       or every group in groups {
         is_closed(supplies, group.bank, way.millivolts) or offered.has(group)
@@ -96,7 +96,7 @@ spec fn Search.supplies(self) -> [Millivolts?] { @banks.map(state => state.suppl
 spec fn Search.has_offered(self, request: Int) -> Bool {
   @requests.get(request) is some(state) and every signal in 0..state.demand.signal_count {
     @matching.choices.get(state.first_signal + signal) is some(offered)
-      and offers(offered, signal, state.demand.ways, state.way, @supplies())
+      and offers(offered, signal, state.demand.ways, state, @supplies())
   }
 }
 
@@ -106,7 +106,18 @@ spec fn Search.has_offered_all(self) -> Bool {
 
 spec fn Search.is_set_to(self, choice: Choice, option: Size?) -> Bool {
   match choice {
-    :way(request) => @requests.get(request) is some(state) and state.way == option
+    :route(request) => @requests.get(request) is some(state)
+      and if option is some(position) {
+        state.demand.ways.get(position) is some(way) and state.route == way.route
+      } else {
+        state.route is none
+      }
+    :voltage(request) => @requests.get(request) is some(state)
+      and if option is some(position) {
+        state.demand.ways.get(position) is some(way) and state.millivolts == way.millivolts
+      } else {
+        state.millivolts is none
+      }
     :supply(bank) => @banks.get(bank) is some(state)
       and if option is some(position) {
         state.voltages.get(position) is some(supply) and state.supply == supply
@@ -119,12 +130,21 @@ spec fn Search.is_set_to(self, choice: Choice, option: Size?) -> Bool {
 // Each choice that has been made is among the decisions, except for one that's being changed.
 spec fn Search.is_as_decided(self, changing: Choice?) -> Bool {
   (every request, state in @requests {
-    state.way is not some(option)
-      or changing == Choice.way(Size(request))
-      or any decision in @decisions {
-        decision.choice == Choice.way(Size(request)) and decision.option == option
-      }
+    state.route is none or changing == Choice.route(Size(request)) or any decision in @decisions {
+      decision.choice == Choice.route(Size(request))
+        and state.demand.ways.get(decision.option) is some(way)
+        and state.route == way.route
+    }
   })
+    and (every request, state in @requests {
+      state.millivolts is none
+        or changing == Choice.voltage(Size(request))
+        or any decision in @decisions {
+          decision.choice == Choice.voltage(Size(request))
+            and state.demand.ways.get(decision.option) is some(way)
+            and state.millivolts == way.millivolts
+        }
+    })
     and every bank, state in @banks {
       state.supply is not some(supply)
         or changing == Choice.supply(Size(bank))
