@@ -56,3 +56,17 @@ assert revisions.count("fit") > 10 and revisions.count("conflict") > 10
 for seed in range(50):
     board = Board(seed, 8, 32, 160, [2, 4], gpio=0, either=0.9)
     assert verdict(run(with_voltages(board, lambda: THREE, lambda: THREE))) == "fit"
+
+# Two requests that want one bank at two voltages are named, although the rest of the board is hard.
+for seed in [0, 3, 5]:
+    board = Board(seed, 8, 32, 256, [1, 2, 2], gpio=0, either=0.5)
+    line = len(board.lines) + 1
+    board.chip.append("bank PZ 4 1.8V 3.3V")
+    board.lines += ["request x gpio 1.8V", "signal s run=low pins=PZ"]
+    board.lines += ["request y gpio 3.3V", "signal s run=low pins=PZ"]
+    done = run(board)
+    assert done == (1, (
+        "These 2 requests conflict. Any 1 of them would fit.\n\n"
+        f"x (gpio, line {line}) needs this:\n  1.8V s=PZ0-3\n\n"
+        f"y (gpio, line {line + 2}) needs this:\n  3.3V s=PZ0-3\n"
+    )), (seed, done)
