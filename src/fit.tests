@@ -66,3 +66,39 @@ test "wherever the budget runs out, nothing false is said" {
 
   expect gave_up > 1000 and cut_short > 100
 }
+
+// Two requests that need 8 and 7 of these 14 banks, which takes a long search to find out. No world
+// has their voltages, so they share no bank with one.
+fn hard_part() -> (Text, List<Text>) {
+  banks = List.filled_by(14, n => "bank H{"X".repeat(n)} 8 5V 12V\n").join("")
+  requests = [(5, 57), (12, 55)].map(((volts, count)) => {
+    "request at{volts} gpio {volts}V\n"
+      + List.filled_by(count, n => "signal s{n} run=low\n").join("")
+  })
+
+  (banks, requests)
+}
+
+test "a conflict is named wherever it stands among hard requests that share no bank with it" {
+  set_time_limit(120s)
+  (hard_banks, hard_requests) = hard_part()
+  expect decide_text(hard_banks, hard_requests.join("")) is :out_of_budget
+
+  // This many of the hard requests come before the world's.
+  ahead = each(0..=2)
+  var conflicts = 0
+  for seed in 0..100 {
+    world = World.new(u64(seed))
+    chip_text = world.chip_text() else continue
+    if world.can_fit(List.filled_by(world.requests.size, r => Size(r))) { continue }
+    board_text =
+      hard_requests[..ahead].join("") + world.board_text() + hard_requests[ahead..].join("")
+    verdict = decide_text(hard_banks + chip_text, board_text)
+    expect verdict is :conflict(found)
+      and found.is_minimal
+      and not world.can_fit(found.requests.map(position => Size(position - ahead)))
+    conflicts += 1
+  }
+
+  expect conflicts > 30
+}
