@@ -7,14 +7,19 @@
 //
 // Each dead end says which requests and banks are to blame. The search jumps back over any choice
 // that isn't among them, and the blame that's left when no choice remains is a conflict.
+//
+// Requests are in one group if they can use the same bank, or are linked by others that can. Groups
+// can't get in each other's way, and take turns, so that a hard one can't hide another's conflict.
 part proofs/offers, proofs/conflicts, proofs/placements
 
 import bitset { BitSet }
+import graph { UnionFind }
 import ./budget { Budget }
 import ./chip { Bank }
 import ./layout { Layout, Placement, is_among }
 import ./matching { Matching, is_crowd }
 import ./pins { BankPins, Pin }
+import ./turns { Turns }
 import ./voltage { Millivolts }
 import ./ways { Way, any_admits }
 
@@ -105,6 +110,7 @@ pub fn solve(banks: [Bank], demands: [Demand], selected: [Size], edit budget: Bu
           return :placed(placements)
         }
         :straddles(choice) => {
+          search.turns.work_on(search.group_of(choice), budget)
           options = search.options(choice, edit budget)
           proof no_option_is_lost(problem, Blame {}, search.decisions, choice, options)
           search.decide(choice, options, Blame {}, edit budget)
@@ -152,6 +158,8 @@ type Search {
   requests: List<RequestState>,
   banks: List<BankState>,
   owners: List<Size>,  // for each signal, its request
+  groups: List<Size>,  // for each request, the first one in its group
+  turns: Turns,
   matching: Matching,
   decisions: List<Decision> = [],
   problem: ProofOnly<Problem>,
@@ -183,7 +191,18 @@ fn Search.new(chip_banks: [Bank], demands: [Demand], selected: [Size]) -> Search
     users: banks.map(state => state.users),
   }
 
-  Search { requests, banks, owners, matching, problem: proof_only(problem) }
+  groups = groups_of(requests.size, banks)
+  turns = Turns.new(requests.size)
+  Search { requests, banks, owners, groups, turns, matching, problem: proof_only(problem) }
+}
+
+fn groups_of(request_count: Size, banks: [BankState]) -> List<Size> {
+  var linked = UnionFind.new()
+  for bank in banks {
+    for user in bank.users { _ = linked.union(bank.users[0], user) }
+  }
+
+  linked.labels(request_count)
 }
 
 fn add_user(edit banks: [BankState], request: Size, demand: Demand) {
@@ -430,27 +449,26 @@ fn Search.backtrack(edit self, take blame: Blame, edit budget: Budget) -> Blame?
 }
 
 // Sees whether the matched pins are a real answer. If they straddle several choices, it picks the
-// one that has been in the most dead ends, so that the hard part of a board is tried first.
+// most urgent.
 fn Search.inspect(self, edit budget: Budget) -> Inspection {
   proved require @is_laid_out()
   claim fails == Budget.spend failed _
   claim if succeeds and result is :settled(found) { @is_settled(found) }
 
   budget.spend(signals: @owners.size, masks: @mask_count())
-  var supplies = @banks.map(bank => bank.supply), ways = List<Size>(), hardest: Choice? = none
+  var supplies = @banks.map(bank => bank.supply), ways = List<Size>(), chosen: Choice? = none
   for request in 0..@requests.size {
-    invariant hardest is not none or (ways.size == request and @are_pencilled(ways, supplies))
+    invariant chosen is not none or (ways.size == request and @are_pencilled(ways, supplies))
 
     match @settle(request, edit supplies) {
       :follows(way) => ways.push(way)
-      :straddles(choice) => if hardest is not some(other)
-          or @dead_ends(choice) > @dead_ends(other) {
-        hardest = choice
+      :straddles(choice) => if chosen is not some(other) or @urgency(choice) > @urgency(other) {
+        chosen = choice
       }
     }
   }
 
-  if hardest is some(choice) { :straddles(choice) } else { :settled(ways) }
+  if chosen is some(choice) { :straddles(choice) } else { :settled(ways) }
 }
 
 type Settling = follows(way: Size) | straddles(Choice)
@@ -513,6 +531,19 @@ fn Search.clashing_bank(self, state: RequestState, way: Way, supplies: [Millivol
   }
 
   none
+}
+
+// The group that has used the fewest turns goes first. Then comes the choice that has been in the
+// most dead ends, so that the hard part of a board is tried first.
+fn Search.urgency(self, choice: Choice) -> (Int, Size) {
+  (-@turns.used_by(@group_of(choice)), @dead_ends(choice))
+}
+
+fn Search.group_of(self, choice: Choice) -> Size {
+  match choice {
+    :route(request) | :voltage(request) => @groups[request]
+    :supply(bank) => @groups[@banks[bank].users[0]]
+  }
 }
 
 fn Search.dead_ends(self, choice: Choice) -> Size {
