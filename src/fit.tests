@@ -102,3 +102,29 @@ test "a conflict is named wherever it stands among hard requests that share no b
 
   expect conflicts > 30
 }
+
+const gpio_voltages = ["1.8V", "3.3V", "2.5V", "1.2V"]
+
+// Each request is a position in gpio_voltages and a number of signals.
+fn decide_gpio(bank_count: Int, bank_size: Int, requests: [(Int, Int)]) -> Verdict {
+  var chip_text = "", board_text = ""
+  for n in 0..bank_count {
+    chip_text.add("bank P{"X".repeat(n)} {bank_size} 1.8V 3.3V 2.5V 1.2V\n")
+  }
+
+  for position, (voltage, count) in requests {
+    board_text.add("request g{position} gpio {gpio_voltages[voltage]}\n")
+    for n in 0..count { board_text.add("signal s{n} run=low\n") }
+  }
+
+  decide_text(chip_text, board_text)
+}
+
+test "four plain gpio requests are fitted in any order" {
+  (bank_count, bank_size, counts) = each((20, 8, [4, 67, 30, 34]), (14, 16, [10, 59, 60, 68]))
+  var requests = [0, 1, 2].map(voltage => (voltage, counts[voltage]))
+  requests.swap(0, each(0..2))
+  requests.swap(2, each(0..3))
+  requests.insert(each(0..4), (3, counts[3]))
+  expect decide_gpio(bank_count, bank_size, requests) is :fits(_)
+}

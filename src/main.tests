@@ -418,6 +418,26 @@ test "as the budget grows, it gives up, then names a conflict, then narrows it" 
   })
 }
 
+test "four plain gpio requests need a budget, and the default is enough" with scenarios {
+  var chip_lines = "", board_lines = ""
+  for letter in "ABCDEFGHIJKLMNOPQRST".chars {
+    chip_lines.add("bank P{letter} 8 1.8V 3.3V 2.5V 1.2V\n")
+  }
+
+  for position, (volts, count) in [("1.8V", 4), ("3.3V", 67), ("2.5V", 30), ("1.2V", 34)] {
+    board_lines.add("request g{position} gpio {volts}\n")
+    for n in 0..count { board_lines.add("signal s{n} run=low\n") }
+  }
+
+  stdout = "The search used up its budget of 0 steps without an answer.\n"
+    + "The board may still fit. Try a larger --budget.\n"
+  with_tool(() => {
+    expect run_board(chip_lines, board_lines, "--budget 0")
+      == CommandResult { exit_code: 3, stdout }
+    expect run_command("chip board").exit_code == 0
+  })
+}
+
 test "bad input names its file and line" with scenarios {
   with_tool(() => {
     expect run_command("chip nothing")
