@@ -1,3 +1,4 @@
+import random
 import ./worlds { World }
 
 fn decide_text(chip_text: Str, board_text: Str, steps: Int = 1_000_000) -> Verdict {
@@ -127,4 +128,26 @@ test "four plain gpio requests are fitted in any order" {
   requests.swap(2, each(0..3))
   requests.insert(each(0..4), (3, counts[3]))
   expect decide_gpio(bank_count, bank_size, requests) is :fits(_)
+}
+
+// Each board needs every bank, and some have several requests at a voltage.
+test "plain gpio is fitted whenever there are enough equal banks" {
+  set_time_limit(120s)
+  for seed in 0..200 {
+    var rng = random.new(u64(seed)), requests = List<(Int, Int)>(), bank_count = 0
+    bank_size = rng.between(2, 32)
+    for voltage in 0..rng.between(2, 4) {
+      needed = rng.between(1, 10)
+      bank_count += needed
+      var left = needed * bank_size - rng.below(bank_size)
+      while left > 0 {
+        count = if rng.chance(0.5) { left } else { rng.between(1, left) }
+        requests.push((voltage, count))
+        left -= count
+      }
+    }
+
+    rng.shuffle(edit requests)
+    expect decide_gpio(bank_count, bank_size, requests) is :fits(_)
+  }
 }
