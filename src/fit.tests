@@ -104,17 +104,19 @@ test "a conflict is named wherever it stands among hard requests that share no b
   expect conflicts > 30
 }
 
-const gpio_voltages = ["1.8V", "3.3V", "2.5V", "1.2V"]
+const one_each = ["1.8V", "3.3V", "2.5V", "1.2V"]
+const two_each = ["1.8V 1.9V", "3.3V 3V", "2.5V 2.8V", "1.2V 1.1V"]
 
-// Each request is a position in gpio_voltages and a number of signals.
-fn decide_gpio(bank_count: Int, bank_size: Int, requests: [(Int, Int)]) -> Verdict {
+// Each request is a position in `kinds`, which has the voltages that it takes, and a number of
+// signals. Every bank takes them all.
+fn decide_gpio(bank_count: Int, bank_size: Int, kinds: [Str], requests: [(Int, Int)]) -> Verdict {
   var chip_text = "", board_text = ""
   for n in 0..bank_count {
-    chip_text.add("bank P{"X".repeat(n)} {bank_size} 1.8V 3.3V 2.5V 1.2V\n")
+    chip_text.add("bank P{"X".repeat(n)} {bank_size} {kinds.join(" ")}\n")
   }
 
-  for position, (voltage, count) in requests {
-    board_text.add("request g{position} gpio {gpio_voltages[voltage]}\n")
+  for position, (kind, count) in requests {
+    board_text.add("request g{position} gpio {kinds[kind]}\n")
     for n in 0..count { board_text.add("signal s{n} run=low\n") }
   }
 
@@ -127,12 +129,13 @@ test "four plain gpio requests are fitted in any order" {
   requests.swap(0, each(0..2))
   requests.swap(2, each(0..3))
   requests.insert(each(0..4), (3, counts[3]))
-  expect decide_gpio(bank_count, bank_size, requests) is :fits(_)
+  expect decide_gpio(bank_count, bank_size, one_each, requests) is :fits(_)
 }
 
 // Each board needs every bank, and some have several requests at a voltage.
 test "plain gpio is fitted whenever there are enough equal banks" {
   set_time_limit(120s)
+  kinds = each(one_each, two_each)
   for seed in 0..200 {
     var rng = random.new(u64(seed)), requests = List<(Int, Int)>(), bank_count = 0
     bank_size = rng.between(2, 32)
@@ -148,6 +151,6 @@ test "plain gpio is fitted whenever there are enough equal banks" {
     }
 
     rng.shuffle(edit requests)
-    expect decide_gpio(bank_count, bank_size, requests) is :fits(_)
+    expect decide_gpio(bank_count, bank_size, kinds, requests) is :fits(_)
   }
 }

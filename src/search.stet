@@ -15,7 +15,7 @@ part proofs/offers, proofs/conflicts, proofs/placements
 import bitset { BitSet }
 import graph { UnionFind }
 import ./budget { Budget }
-import ./chip { Bank }
+import ./chip { Bank, BankSize }
 import ./layout { Layout, Placement, is_among }
 import ./matching { Matching, is_crowd }
 import ./pins { BankPins, Pin }
@@ -148,6 +148,7 @@ type RequestState {
 
 // `users` are the requests that have a way with a pin in the bank.
 type BankState {
+  size: BankSize,
   voltages: [Millivolts],
   users: List<Size> = [],
   supply: Millivolts? = none,
@@ -170,7 +171,7 @@ fn Search.new(chip_banks: [Bank], demands: [Demand], selected: [Size]) -> Search
   claim is_selection(result.problem, demands, selected) and result.is_laid_out()
   claim result.decisions.is_empty() and result.is_as_decided(none)
 
-  var banks = chip_banks.map(bank => BankState { voltages: bank.voltages })
+  var banks = chip_banks.map(bank => BankState { size: bank.size, voltages: bank.voltages })
   var requests = List<RequestState>(), owners = List<Size>()
   for request, position in selected {
     invariant has_users(banks, chip_banks, requests)
@@ -308,8 +309,39 @@ fn Search.options(self, choice: Choice, edit budget: Budget) -> List<Size> {
       one_way_for_each(@requests[request].demand.ways, way => way.route, edit budget)
     :voltage(request) =>
       one_way_for_each(@requests[request].demand.ways, way => way.millivolts, edit budget)
-    :supply(bank) => List.filled_by(@banks[bank].voltages.size, position => Size(position))
+    :supply(bank) => {
+      state = @banks[bank]
+      budget.spend(signals: state.voltages.size, masks: 0)
+
+      // The matching can't see that a bank is wasted until nearly every other has its supply too.
+      // So the voltage that would fill the most of its pins comes first.
+      shortfalls = @shortfalls(@group_of(choice))
+      filled = state.voltages.map(supply => (shortfalls.get(supply) else 0).clamp(0, state.size))
+      List
+        .filled_by(filled.size, position => Size(position))
+        .sorted_by(position => -filled[position])
+    }
   }
+}
+
+// For each voltage, the group's signals that want it, less the pins that already have it. A request
+// that still has a choice counts toward its lowest, so that those with the same choices agree.
+fn Search.shortfalls(self, group: Size) -> Map<Millivolts, Int> {
+  var shortfalls = Map<Millivolts, Int>()
+  for request, state in @requests {
+    if @groups[request] != group { continue }
+    lowest = state.demand.ways.min_by(way => way.millivolts) else continue
+    wanted = state.millivolts else lowest.millivolts
+    shortfalls.get_or_insert(wanted, 0) += state.demand.signal_count
+  }
+
+  for state in @banks {
+    if state.users.first() is not some(user) or @groups[user] != group { continue }
+    supply = if state.voltages is [only] { only } else { state.supply else continue }
+    shortfalls.get_or_insert(supply, 0) -= state.size
+  }
+
+  shortfalls
 }
 
 // Returns the position of the first way with each key.

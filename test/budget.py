@@ -18,15 +18,18 @@ def bank_name(bank):
     return "P" + "".join(chr(65 + bank // 26**place % 26) for place in range(3))
 
 
-def hard_board(banks, size, voltages=0, routes=0, spare_banks=0, is_overfull=False):
+def hard_board(
+    banks, size, voltages=0, routes=0, spare_banks=0, spare_voltages=0, is_overfull=False
+):
     """A full chip whose signals don't split into whole banks of each voltage.
 
     The other parameters give a step more to look at: further voltages that some requests accept,
-    routes to each bank for 13 of them, and banks that none can use. An overfull board has one
-    signal too many instead, so its budget goes on narrowing the conflict.
+    routes to each bank for 13 of them, and banks and voltages that none can use. An overfull board
+    has one signal too many instead, so its budget goes on narrowing the conflict.
     """
     high = " ".join(["3.3V"] + [f"4.{n:03}V" for n in range(voltages)])
-    chip = [f"bank {bank_name(bank)} {size} 1.8V {high}" for bank in range(banks)]
+    spare = " ".join(f"5.{n:03}V" for n in range(spare_voltages))
+    chip = [f"bank {bank_name(bank)} {size} 1.8V {high} {spare}" for bank in range(banks)]
     chip += [f"bank {bank_name(banks + bank)} 1 12V" for bank in range(spare_banks)]
     board = []
     for n in range(banks * size + is_overfull):
@@ -81,6 +84,7 @@ shapes = [
     dict(banks=24, size=8, voltages=30),
     dict(banks=24, size=2, routes=20),
     dict(banks=24, size=2, spare_banks=15_000),
+    dict(banks=24, size=2, spare_voltages=1000),
 ]
 # Narrowing goes over every mask again and again. These have from 80,000 to 2 million of them.
 for banks, size in [(100, 8), (250, 8), (500, 4), (1000, 2)]:
