@@ -438,6 +438,24 @@ test "four plain gpio requests need a budget, and the default is enough" with sc
   })
 }
 
+test "help is printed" with scenarios {
+  stdout = """
+    usage: pinfit [options] CHIP BOARD
+    Fits a board's peripherals onto a chip's shared pins, and prints the register writes to use them.
+      CHIP            the chip's banks and routes
+      BOARD           the board's requests
+      --keep OLD      an earlier fit's output, to change as little as possible
+      --budget STEPS  give up the search after this many steps (100000000 by default)
+      --power-down    switch off the supplies of idle banks during sleep
+      --trace         show what each write does to the simulated pins
+      -h, --help
+
+    """
+  with_tool(() => {
+    expect run_command(each("--help", "-h", "chip --help")) == CommandResult { stdout }
+  })
+}
+
 test "bad input names its file and line" with scenarios {
   with_tool(() => {
     expect run_command("chip nothing")

@@ -203,3 +203,9 @@ os.close(reader)
 command = [os.environ["PROGRAM"], "chip", "board"]
 done = subprocess.run(command, stdout=writer, stderr=subprocess.PIPE, timeout=120)
 assert done.returncode == 4 and b"the output is incomplete" in done.stderr, done
+
+# Nor does help that can't be written.
+command = [os.environ["PROGRAM"], "--help"]
+with open("/dev/full", "w") as full:
+    done = subprocess.run(command, stdout=full, stderr=subprocess.PIPE, timeout=120)
+assert done.returncode == 4 and b"the output is incomplete" in done.stderr, done
