@@ -121,6 +121,10 @@ fn answer(options: Options) -> (Ending, Text) {
 }
 
 fn main() -> u8 {
+  // Whatever is printed, it's by a write whose failure is noticed, and that gives exit code 4.
+  claim Console.print never called and Console.line never called and Exit.quit never called
+  claim (result == 4) == io.write_stdout failed _
+
   // There's at most one verdict. It's all that is printed, and it sets the exit code.
   claim refit.decide.calls.size <= 1
   claim not refit.decide called
