@@ -120,6 +120,15 @@ fn answer(options: Options) -> (Ending, Text) {
   }
 }
 
+// Returns the exit code, which is the given one unless the text couldn't be written.
+fn print_and_end(text: Str, exit_code: u8) -> u8 {
+  io.write_stdout(text) catch e {
+    return io.report(Ending.output_lost.exit_code, "pinfit: the output is incomplete: {e}")
+  }
+
+  exit_code
+}
+
 fn main() -> u8 {
   // Whatever is printed, it's by a write whose failure is noticed, and that gives exit code 4.
   claim Console.print never called and Console.line never called and Exit.quit never called
@@ -131,20 +140,21 @@ fn main() -> u8 {
     or (result == 4 and io.write_stdout failed _)
     or (io.printed() is some(text) and tells_verdict(result, text))
 
-  // Without a verdict, the command line or a file was refused.
+  // Without a verdict, help was asked for, or the command line or a file was refused.
   claim answer never failed _ or result == 2
   claim refit.decide called
     or cli.report called
+    or cli.read failed cli.Error { reason: :help, .. }
     or (answer failed _ and result == 2 and io.write_stdout never called)
 
-  options = cli.read<Options>("pinfit") catch e { return cli.report(e) }
+  options = cli.read<Options>("pinfit", prints_help: false) catch e {
+    if e.reason is not :help { return cli.report(e) }
+    return print_and_end(e.help.map(line => "{line.unquoted()}\n").join(""), 0)
+  }
+
   (ending, text) = answer(options) catch e {
     return io.report(Ending.bad_input.exit_code, "pinfit: {system.unquoted_line(e.message)}")
   }
 
-  io.write_stdout(text) catch e {
-    return io.report(Ending.output_lost.exit_code, "pinfit: the output is incomplete: {e}")
-  }
-
-  ending.exit_code
+  print_and_end(text, ending.exit_code)
 }
