@@ -360,6 +360,7 @@ fn one_way_for_each<K: Key + Plain>(
   budget.spend(signals: ways.size, masks: 0)
   var firsts = List<Size>(), seen = Set<K>()
   for position, way in ways {
+    // Every key so far has been seen, and each one that was seen has its way.
     invariant every done in ways[..position] { seen.has(key(done)) }
     invariant every found in seen {
       any first in firsts { first < ways.size and key(ways[first]) == found }
