@@ -1,11 +1,7 @@
 # Notes
 
 ## Open questions
-- **Is a bank idle if one of its signals sleeps as `off+up` or `off+down`?** By the words of the
-  ticket for `--power-down` it is, as that signal isn't `on`, `input`, `low` or `high`. But a pull
-  needs its bank's supply, and the controller refuses to change VOLT under one. The pin would float
-  when I asked for a pull, against rule 4, or rule 3 if it has that pull while running too. So such
-  a bank stays powered, and the output doesn't remark on it. `sleep=off` lets it be switched off.
+None.
 
 ## Rules that must always hold
 1. No pin serves two functions, and every signal that I asked for gets a pin that can carry it.
@@ -32,17 +28,21 @@ The owner has settled these:
 - A signal keeps its pin through sleep. A bank keeps its voltage, unless it's idle and I gave
   `--power-down`. Then sleep ends by switching it off, and wake begins by giving it boot's voltage,
   both in the chip's order of banks. Its other registers keep their values meanwhile.
+- A signal that sleeps as `off+up` or `off+down` keeps its bank powered, since a pull needs the
+  supply. The output doesn't remark on it.
 - `--power-down` has no say in the pins or the voltages, and `--keep` doesn't count it as a change
   of supply.
 - Pulls are set before functions, even where that lets a pin float for a moment.
 - A board with no requests fits, with no writes.
 - A file that isn't UTF-8 is refused, even if that's only in a comment.
-- Boards that are mostly gpio on 24 or more switchable banks may need a larger budget.
+- Boards that are mostly gpio on 24 or more switchable banks may need a larger budget. So may plain
+  gpio with too few banks, and a full chip whose peripherals have one or two signals.
 - If OLD's pins and voltages already meet the whole board, they are the answer, at any budget.
 - A board that fits without `--keep` also fits with it, at the same budget. If no fit is found, the
   report and the exit code are the same as without it.
 - The default budget should settle one more peripheral on a board of 70 signals and 7 banks, with
-  three routes for each peripheral.
+  three routes for each peripheral. It should also fit 160 signals on 256 pins. Both hold if every
+  bank and device takes the same two or three voltages.
 
 The rest were decided while building it:
 - All of one request's signals get the same voltage, since a device has one supply.
@@ -57,6 +57,8 @@ The rest were decided while building it:
 - A step is one look at a signal. A signal with more than 16 places to look, counting each bank,
   route and voltage, costs more steps in proportion. So does one with more than 4, if the requests
   being searched have over 100,000 such places in all.
+- Groups of requests that can't use any of the same banks take turns with the budget. The first turn
+  is 100,000 steps, and each later one doubles what a group has had.
 - Narrowing a conflict spends what's left of the same budget.
 - With `--keep`, the usual search comes first. The search for the least change then has the same
   budget again, even if the first gave up. So the wait may be twice as long.
