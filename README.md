@@ -20,9 +20,21 @@ If they don't, it names a small set of requests that conflict.
 | 4 | The output couldn't be written. |
 
 The budget counts steps, so a run ends the same way on every machine. The default of 100 million
-takes 1 to 10 seconds on chips of up to 2,000 pins. A full chip of 256 pins with three routes for
-each peripheral is fitted in about 10 ms. With five routes each, some such boards need more budget.
-So may a board that's mostly gpio at several voltages, on a chip with 24 or more switchable banks.
+takes up to 10 seconds on chips of up to 2,000 pins. Most boards need far less. With three routes
+for each peripheral, 160 signals on 256 pins are usually fitted in about 10 ms, whether the devices
+take one voltage or three. Plain gpio at several voltages is fitted on up to 40 equal banks, if
+there are enough of them.
+
+These boards may still need more budget:
+- A full chip whose peripherals all have one or two signals. On 256 pins, about one in three gives
+  up. With peripherals of four or six signals too, such a chip usually takes about 10 ms.
+- A full chip with five routes for each peripheral, or a board of 500 signals or more.
+- Gpio at several voltages that has enough pins but too few banks, or that nearly fills banks of
+  different sizes.
+- A board that's hard in one of those ways, and also has a conflict elsewhere. But if the requests
+  in conflict can't use any of the hard part's banks, and no other request links the two, they get
+  their share of the budget wherever they stand. A gpio signal with no `pins=` links every bank that
+  has its voltage.
 
 The files are UTF-8 text. A `#` starts a comment at the start of a line or after a space, and is a
 mistake inside a word, so write a datasheet's `CS#` as `cs_n`.
@@ -222,6 +234,7 @@ firmware gives its outputs before each sleep:
   digits.
 - A verdict's report is all that's printed, and the exit code is 0, 1 or 3 as the table says, or 4
   if the report couldn't be written. A file that's refused gives 2.
+- The exit code is 4 exactly when a write to standard output fails, and that includes `--help`.
 
 **Checked on every run,** before anything is printed. A failure here would be a crash:
 - In the replay, no write breaks the controller's rules, such as by a code that the pin doesn't
@@ -238,7 +251,8 @@ firmware gives its outputs before each sleep:
   words for giving up. On small boards, a brute-force solver checks the tables, the conflicts and
   the least change.
 - That the searches end, and that the default budget is usually enough. test/keep.py revises some
-  270 boards, on chips of up to 8,192 pins. REVIEWS.md has boards of a real size where it isn't.
+  270 boards, on chips of up to 8,192 pins, and test/settle.py runs 300 at up to three voltages.
+  Other tests draw plain gpio boards, and conflicts beside a hard board.
 - That a step takes about as long on any chip, however many banks, voltages and routes it has.
 - That `--power-down` leaves the rest of the output alone.
 - That a mask has just the fields that this page says, and the whole of each.

@@ -124,3 +124,10 @@ time, and one wrong exit code.
   `request key gpio 2.8V 3.3V` with `signal wake run=input+up`, and pass `--keep` too. The key gets
   PD1, with three banks empty, and PD now stays on in sleep. The only change listed is
   `added key.wake PD1`. README.md does say to keep such signals out by `pins=`.
+
+## Since those reviews
+
+The ticket "Name a device's new voltage, and stop giving up on easy boards" fixed the bugs above,
+except that some full chips of small peripherals still need more budget, as README.md says. It also
+closed the gap about a device's voltage, and the owner settled that a pull keeps its bank powered.
+The other gaps remain. `Board` is now in test/boards.py.
