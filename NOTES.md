@@ -23,52 +23,35 @@ None.
 
 ## Other rules
 The owner has settled these:
-- Between boot or wake and the next sleep, firmware may change the level of any signal whose `run`
-  is `low` or `high`. It changes nothing else.
-- A signal keeps its pin through sleep. A bank keeps its voltage, unless it's idle and I gave
-  `--power-down`. Then sleep ends by switching it off, and wake begins by giving it boot's voltage,
-  both in the chip's order of banks. Its other registers keep their values meanwhile.
-- A signal that sleeps as `off+up` or `off+down` keeps its bank powered, since a pull needs the
-  supply. The output doesn't remark on it.
-- `--power-down` has no say in the pins or the voltages, and `--keep` doesn't count it as a change
-  of supply.
-- Pulls are set before functions, even where that lets a pin float for a moment.
+- A signal keeps its pin through sleep.
+- The output doesn't remark on a pull that keeps its bank powered.
 - A board with no requests fits, with no writes.
 - A file that isn't UTF-8 is refused, even if that's only in a comment.
-- Boards that are mostly gpio on 24 or more switchable banks may need a larger budget. So may plain
-  gpio with too few banks, and a full chip whose peripherals have one or two signals.
-- If OLD's pins and voltages already meet the whole board, they are the answer, at any budget.
-- A board that fits without `--keep` also fits with it, at the same budget. If no fit is found, the
-  report and the exit code are the same as without it.
-- The default budget should settle one more peripheral on a board of 70 signals and 7 banks, with
-  three routes for each peripheral. It should also fit 160 signals on 256 pins. Both hold if every
-  bank and device takes the same two or three voltages.
+- With three routes for each peripheral, the default budget should fit 160 signals on 256 pins, and
+  settle one more peripheral on a board of 70 signals and 7 banks. Both hold if every bank and
+  device takes the same two or three voltages. A larger budget may be needed for a board that's
+  mostly gpio on 24 or more switchable banks, plain gpio with too few banks, or a full chip whose
+  peripherals have one or two signals.
 
 The rest were decided while building it:
-- All of one request's signals get the same voltage, since a device has one supply.
-- A peripheral can be requested once, apart from gpio. A second request is a mistake in the file.
 - A line may end in LF, CR LF or CR.
 - A code means one signal on each pin. A chip that gives it two is refused.
+- A peripheral can be requested once, apart from gpio. A second request is a mistake in the file.
 - A route that lacks one of a request's signals isn't used for that request.
-- A pin that nobody asked for stays off with no pull, and a bank with no assigned pin stays unpowered.
-- The same files and budget always give the same answer. If several assignments fit, none is
-  promised, and the choice doesn't try to shorten the sequences.
+- If several assignments fit, none is promised, and the choice doesn't try to shorten the sequences.
 - A conflict isn't always the board's smallest, or its only one. Fixing it may reveal another.
 - A step is one look at a signal. A signal with more than 16 places to look, counting each bank,
   route and voltage, costs more steps in proportion. So does one with more than 4, if the requests
   being searched have over 100,000 such places in all.
-- Groups of requests that can't use any of the same banks take turns with the budget. The first turn
-  is 100,000 steps, and each later one doubles what a group has had.
-- Narrowing a conflict spends what's left of the same budget.
-- With `--keep`, the usual search comes first. The search for the least change then has the same
-  budget again, even if the first gave up. So the wait may be twice as long.
+- Clusters of requests that can't use any of the same banks take turns with the budget. The first
+  turn is 100,000 steps, and each later one doubles what a cluster has had. Narrowing a conflict
+  spends what's left of the same budget.
 - A row of OLD names its pin as the table does. `PA3-3` is refused, and so is `PA` for a bank of
   one pin.
 - An OLD with a heading and no rows is accepted. Every signal is added, on as few banks as can be.
 - A bank counts as used in OLD even if all of its signals have since been removed.
-- Boot loads the level that a pin will drive in sleep. It doesn't load the pull that an output will
-  have in sleep, which would tug on the pin before it's driven.
-- Every sleep is the same list of writes. So it loads an output's sleeping pull each time, although
-  the pull is still there from the first.
-- A signal that's `off` with no pull, both running and sleeping, doesn't keep its bank powered. Its
-  pin floats either way, so it hasn't twitched, and the closing line counts it as holding still.
+- Boot doesn't load the pull that an output will have in sleep, which would tug on the pin before
+  it's driven. Every sleep is the same list of writes, so each one loads that pull, although it's
+  still there from the first.
+- A signal that's `off` with no pull, both running and sleeping, floats whether or not its bank is
+  switched off. So it hasn't twitched, and the closing line counts it as holding still.
