@@ -1,5 +1,5 @@
 // These tests run the real main on a simulated machine.
-import server/scenarios { CommandResult, run_command, write_file }
+import server/scenarios { CommandResult, run_command }
 import ./budget { Budget }
 import ./fit
 import ./worlds { World }
@@ -22,8 +22,28 @@ const board_text = """
 
   """
 
-fn with_tool(scene: fn()) {
-  scenarios.run(main, autostart: false, files: [("chip", chip_text), ("board", board_text)], scene)
+// Runs a command line on a new machine, which has just these files.
+fn run_pinfit(arguments: Str, files: [(Str, [u8])] = []) -> CommandResult {
+  var ran = CommandResult {}
+  scenarios.run(main, autostart: false, files: files, () => { ran = run_command(arguments) })
+  ran
+}
+
+// The files are named chip, board and old. `keeping` is the text to give to --keep.
+fn run_board(
+  chip_lines: [u8],
+  board_lines: [u8],
+  flags: Str = "",
+  keeping: [u8]? = none,
+) -> CommandResult {
+  var files: List<(Str, [u8])> = [("chip", chip_lines), ("board", board_lines)]
+  var arguments = "chip board"
+  if keeping is some(old_lines) {
+    files.push(("old", old_lines))
+    arguments.add(" --keep old")
+  }
+
+  run_pinfit("{arguments} {flags}", files)
 }
 
 test "a board that fits" with scenarios {
@@ -55,7 +75,7 @@ test "a board that fits" with scenarios {
     Replayed on the simulated controller: 2 pins switched cleanly, and 1 held still.
 
     """
-  with_tool(() => { expect run_command("chip board") == CommandResult { stdout } })
+  expect run_board(chip_text, board_text) == CommandResult { stdout }
 }
 
 test "a trace shows what each write does" with scenarios {
@@ -68,9 +88,7 @@ test "a trace shows what each write does" with scenarios {
       0x02000030 = 0x00000002 mask 0x0000000f  PB.FUNC0
           PB0: uart0.tx -> high
     """
-  with_tool(() => {
-    expect run_command("chip board --trace").stdout.split_text("\n\n").get(2) == sleep
-  })
+  expect run_board(chip_text, board_text, "--trace").stdout.split_text("\n\n").get(2) == sleep
 }
 
 test "a switch's mask leaves out the output beside the one that changes" with scenarios {
@@ -99,11 +117,7 @@ test "a switch's mask leaves out the output beside the one that changes" with sc
     Replayed on the simulated controller: 1 pin switched cleanly, and 1 held still.
 
     """
-  with_tool(() => {
-    write_file("chip", "bank PA 8 3.3V\n")
-    write_file("board", board_lines)
-    expect run_command("chip board") == CommandResult { stdout }
-  })
+  expect run_board("bank PA 8 3.3V\n", board_lines) == CommandResult { stdout }
 }
 
 test "a mask has the whole of each field that changes" with scenarios {
@@ -138,11 +152,8 @@ test "a mask has the whole of each field that changes" with scenarios {
     Replayed on the simulated controller: 2 pins switched cleanly, and 1 held still.
 
     """
-  with_tool(() => {
-    write_file("chip", "bank PA 8 3.3V\nroute uart0 tx=PA2:3 rx=PA3:3\n")
-    write_file("board", board_lines)
-    expect run_command("chip board") == CommandResult { stdout }
-  })
+  expect run_board("bank PA 8 3.3V\nroute uart0 tx=PA2:3 rx=PA3:3\n", board_lines)
+    == CommandResult { stdout }
 }
 
 test "equal modes are in no mask, whether or not sleep= is written out" with scenarios {
@@ -169,11 +180,7 @@ test "equal modes are in no mask, whether or not sleep= is written out" with sce
     Replayed on the simulated controller: 0 pins switched cleanly, and 2 held still.
 
     """
-  with_tool(() => {
-    write_file("chip", "bank PA 8 3.3V\n")
-    write_file("board", board_lines)
-    expect run_command("chip board") == CommandResult { stdout }
-  })
+  expect run_board("bank PA 8 3.3V\n", board_lines) == CommandResult { stdout }
 }
 
 test "wake reloads the level of an output that was off" with scenarios {
@@ -204,11 +211,7 @@ test "wake reloads the level of an output that was off" with scenarios {
     Replayed on the simulated controller: 1 pin switched cleanly, and 0 held still.
 
     """
-  with_tool(() => {
-    write_file("chip", "bank PA 8 3.3V\n")
-    write_file("board", board_lines)
-    expect run_command("chip board --trace") == CommandResult { stdout }
-  })
+  expect run_board("bank PA 8 3.3V\n", board_lines, "--trace") == CommandResult { stdout }
 }
 
 test "a reloaded level joins its bank's LEVEL write, and adds nothing to the trace" with scenarios {
@@ -264,11 +267,7 @@ test "a reloaded level joins its bank's LEVEL write, and adds nothing to the tra
     Replayed on the simulated controller: 5 pins switched cleanly, and 1 held still.
 
     """
-  with_tool(() => {
-    write_file("chip", "bank PA 8 3.3V\n")
-    write_file("board", board_lines)
-    expect run_command("chip board --trace") == CommandResult { stdout }
-  })
+  expect run_board("bank PA 8 3.3V\n", board_lines, "--trace") == CommandResult { stdout }
 }
 
 test "reloaded levels come first in every bank, up to the last pin" with scenarios {
@@ -311,11 +310,8 @@ test "reloaded levels come first in every bank, up to the last pin" with scenari
     Replayed on the simulated controller: 3 pins switched cleanly, and 0 held still.
 
     """
-  with_tool(() => {
-    write_file("chip", "bank PA 8 3.3V\nbank PB 32 1.8V\nroute spi0 clk=PB16:4 cs=PB31:15\n")
-    write_file("board", board_lines)
-    expect run_command("chip board") == CommandResult { stdout }
-  })
+  chip_lines = "bank PA 8 3.3V\nbank PB 32 1.8V\nroute spi0 clk=PB16:4 cs=PB31:15\n"
+  expect run_board(chip_lines, board_lines) == CommandResult { stdout }
 }
 
 test "a conflict lists its requests, and where each could go" with scenarios {
@@ -333,11 +329,9 @@ test "a conflict lists its requests, and where each could go" with scenarios {
       3.3V a=PA0-3,PB0-1
 
     """
-  with_tool(() => {
-    bystander = "request key gpio 1.8V\nsignal a run=input\n"
-    write_file("board", "{board_text}{bystander}request led gpio 3.3V\nsignal a run=low")
-    expect run_command("chip board") == CommandResult { exit_code: 1, stdout }
-  })
+  bystander = "request key gpio 1.8V\nsignal a run=input\n"
+  expect run_board(chip_text, "{board_text}{bystander}request led gpio 3.3V\nsignal a run=low")
+    == CommandResult { exit_code: 1, stdout }
 }
 
 const three_voltages_chip: Str = embed "../test/inputs/three_voltages.chip"
@@ -345,10 +339,8 @@ const three_voltages_board: Str = embed "../test/inputs/three_voltages.board"
 const three_voltages_report: Str = embed "../test/inputs/three_voltages.txt"
 
 test "a conflict is named when every bank and device takes three voltages" with scenarios {
-  with_tool(() => {
-    expect run_board(three_voltages_chip, three_voltages_board, "")
-      == CommandResult { exit_code: 1, stdout: three_voltages_report }
-  })
+  expect run_board(three_voltages_chip, three_voltages_board)
+    == CommandResult { exit_code: 1, stdout: three_voltages_report }
 }
 
 test "requests conflict if each pair shares a voltage, but not all three" with scenarios {
@@ -377,10 +369,8 @@ test "requests conflict if each pair shares a voltage, but not all three" with s
       3.3V s=PA0-3
 
     """
-  with_tool(() => {
-    expect run_board("bank PA 4 1.8V 2.8V 3.3V\n", board_lines, "")
-      == CommandResult { exit_code: 1, stdout }
-  })
+  expect run_board("bank PA 4 1.8V 2.8V 3.3V\n", board_lines, "")
+    == CommandResult { exit_code: 1, stdout }
 }
 
 test "a request that no bank can power" with scenarios {
@@ -390,32 +380,28 @@ test "a request that no bank can power" with scenarios {
     relay (gpio, line 6) has no way to reach an allowed pin for every signal at 5V or 12V
 
     """
-  with_tool(() => {
-    write_file("board", "{board_text}request relay gpio 5V 12V\nsignal a run=low")
-    expect run_command("chip board") == CommandResult { exit_code: 1, stdout }
-  })
+  expect run_board(chip_text, "{board_text}request relay gpio 5V 12V\nsignal a run=low")
+    == CommandResult { exit_code: 1, stdout }
 }
 
 test "as the budget grows, it gives up, then names a conflict, then narrows it" with scenarios {
-  with_tool(() => {
-    write_file("board", "{board_text}request led gpio 3.3V\nsignal a run=low")
-    expect run_command("chip board --budget 1").stdout
-      == "The search used up its budget of 1 step without an answer.\n"
-        + "The board may still fit. Try a larger --budget.\n"
+  board_lines = "{board_text}request led gpio 3.3V\nsignal a run=low"
+  expect run_board(chip_text, board_lines, "--budget 1").stdout
+    == "The search used up its budget of 1 step without an answer.\n"
+      + "The board may still fit. Try a larger --budget.\n"
 
-    var endings = List<(Int, Text)>()
-    for steps in 0..200 by 10 {
-      ran = run_command("chip board --budget {steps}")
-      endings.push((Int(ran.exit_code), ran.stdout.lines()[if ran.exit_code == 3 { 1 } else { 0 }]))
-    }
+  var endings = List<(Int, Text)>()
+  for steps in 0..200 by 10 {
+    ran = run_board(chip_text, board_lines, "--budget {steps}")
+    endings.push((Int(ran.exit_code), ran.stdout.lines()[if ran.exit_code == 3 { 1 } else { 0 }]))
+  }
 
-    endings.dedup()
-    expect endings == [
-      (3, "The board may still fit. Try a larger --budget."),
-      (1, "These 3 requests conflict. The budget ran out before the list could be narrowed."),
-      (1, "These 3 requests conflict. Any 2 of them would fit."),
-    ]
-  })
+  endings.dedup()
+  expect endings == [
+    (3, "The board may still fit. Try a larger --budget."),
+    (1, "These 3 requests conflict. The budget ran out before the list could be narrowed."),
+    (1, "These 3 requests conflict. Any 2 of them would fit."),
+  ]
 }
 
 test "four plain gpio requests need a budget, and the default is enough" with scenarios {
@@ -431,11 +417,8 @@ test "four plain gpio requests need a budget, and the default is enough" with sc
 
   stdout = "The search used up its budget of 0 steps without an answer.\n"
     + "The board may still fit. Try a larger --budget.\n"
-  with_tool(() => {
-    expect run_board(chip_lines, board_lines, "--budget 0")
-      == CommandResult { exit_code: 3, stdout }
-    expect run_command("chip board").exit_code == 0
-  })
+  expect run_board(chip_lines, board_lines, "--budget 0") == CommandResult { exit_code: 3, stdout }
+  expect run_board(chip_lines, board_lines).exit_code == 0
 }
 
 test "help is printed" with scenarios {
@@ -451,41 +434,32 @@ test "help is printed" with scenarios {
       -h, --help
 
     """
-  with_tool(() => {
-    expect run_command(each("--help", "-h", "chip --help")) == CommandResult { stdout }
-  })
+  expect run_pinfit(each("--help", "-h", "chip --help")) == CommandResult { stdout }
 }
 
 test "bad input names its file and line" with scenarios {
-  with_tool(() => {
-    expect run_command("chip nothing")
-      == CommandResult { exit_code: 2, stderr: "pinfit: nothing: no such file or folder\n" }
-    expect run_command("board chip") == CommandResult {
-      exit_code: 2,
-      stderr: "pinfit: board:1: expected 'bank' or 'route', but found 'request'\n",
-    }
+  files: List<(Str, [u8])> = [("chip", chip_text), ("board", board_text)]
+  expect run_pinfit("chip nothing", files)
+    == CommandResult { exit_code: 2, stderr: "pinfit: nothing: no such file or folder\n" }
+  expect run_pinfit("board chip", files) == CommandResult {
+    exit_code: 2,
+    stderr: "pinfit: board:1: expected 'bank' or 'route', but found 'request'\n",
+  }
 
-    write_file("board", "\nrequest a spi0 3.3V")
-    expect run_command("chip board")
-      == CommandResult { exit_code: 2, stderr: "pinfit: board:2: the chip has no spi0\n" }
-    expect run_command("chip board --budget -1").exit_code == 2
-  })
+  expect run_board(chip_text, "\nrequest a spi0 3.3V")
+    == CommandResult { exit_code: 2, stderr: "pinfit: board:2: the chip has no spi0\n" }
+  expect run_board(chip_text, board_text, "--budget -1").exit_code == 2
 }
 
 test "a # in a signal's name doesn't hide the rest of its line" with scenarios {
   stderr = "pinfit: board:2: 'tx#' isn't a name: use letters, digits and underscores\n"
-  with_tool(() => {
-    write_file("board", "request console uart0 3.3V\n  signal tx# sleep=high pins=PB0")
-    expect run_command("chip board") == CommandResult { exit_code: 2, stderr }
-  })
+  expect run_board(chip_text, "request console uart0 3.3V\n  signal tx# sleep=high pins=PB0")
+    == CommandResult { exit_code: 2, stderr }
 }
 
 test "a comment ends with its line, even if that ends in a lone CR" with scenarios {
-  with_tool(() => {
-    write_file("board", "# A relay.\rrequest relay gpio 5V\rsignal coil run=low\r")
-    ran = run_command("chip board")
-    expect ran.exit_code == 1 and ran.stdout.contains("relay (gpio, line 2)")
-  })
+  ran = run_board(chip_text, "# A relay.\rrequest relay gpio 5V\rsignal coil run=low\r")
+  expect ran.exit_code == 1 and ran.stdout.contains("relay (gpio, line 2)")
 }
 
 const lx100: [u8] = embed "../examples/lx100.chip"
@@ -495,14 +469,8 @@ const trailcam: [u8] = embed "../examples/trailcam.board"
 const doorbell: [u8] = embed "../examples/doorbell.board"
 
 test "the README's examples" with scenarios {
-  with_tool(() => {
-    write_file("chip", lx100)
-    write_file("board", sensor)
-    expect run_command("chip board").stdout
-      .ends_with("6 pins switched cleanly, and 4 held still.\n")
-    write_file("board", doorbell)
-    expect run_command("chip board").stdout.starts_with("These 4 requests conflict. Any 3")
-  })
+  expect run_board(lx100, sensor).stdout.ends_with("6 pins switched cleanly, and 4 held still.\n")
+  expect run_board(lx100, doorbell).stdout.starts_with("These 4 requests conflict. Any 3")
 }
 
 test "the README's revision" with scenarios {
@@ -519,13 +487,8 @@ test "the README's revision" with scenarios {
     No fit changes less.
 
     """
-  with_tool(() => {
-    write_file("chip", lx100)
-    write_file("board", sensor)
-    write_file("a.txt", run_command("chip board").stdout)
-    write_file("board", sensor_b)
-    expect run_command("chip board --keep a.txt").stdout.ends_with(ending)
-  })
+  first = run_board(lx100, sensor).stdout
+  expect run_board(lx100, sensor_b, keeping: first).stdout.ends_with(ending)
 }
 
 test "the README's trail camera" with scenarios {
@@ -540,11 +503,7 @@ test "the README's trail camera" with scenarios {
       0x02000070 = 0x00025555 mask 0x000fffff  PD.FUNC0
 
     """
-  with_tool(() => {
-    write_file("chip", lx100)
-    write_file("board", trailcam)
-    expect run_command("chip board --power-down").stdout.contains(switches)
-  })
+  expect run_board(lx100, trailcam, "--power-down").stdout.contains(switches)
 }
 
 // Requests and banks that come before a world's own, and have nothing to do with them. There are
@@ -582,28 +541,25 @@ fn check_conflict(world: World, lines: [Str]) {
 // This covers what the proofs start from and end at: reading the files, and wording the answer.
 test "on wide banks and a long board, the report is true of the files" with scenarios {
   set_time_limit(120s)
-  with_tool(() => {
-    (chip_padding, board_padding) = padding()
-    var fitted = 0, conflicts = 0
-    for seed in 0..200 {
-      world = World.spread(u64(seed))
-      write_file("chip", chip_padding + (world.chip_text() else continue))
-      write_file("board", board_padding + world.board_text())
-      ran = run_command("chip board")
-      if world.can_fit(List.filled_by(world.requests.size, r => Size(r))) {
-        expect ran.exit_code == 0
-        table = ran.stdout.cut_text("\n\n").0.lines()
-        world.check_table(table[1..].filter(line => not line.starts_with("F")))
-        fitted += 1
-      } else {
-        expect ran.exit_code == 1
-        check_conflict(world, ran.stdout.lines())
-        conflicts += 1
-      }
+  (chip_padding, board_padding) = padding()
+  var fitted = 0, conflicts = 0
+  for seed in 0..200 {
+    world = World.spread(u64(seed))
+    chip_lines = world.chip_text() else continue
+    ran = run_board(chip_padding + chip_lines, board_padding + world.board_text())
+    if world.can_fit(List.filled_by(world.requests.size, r => Size(r))) {
+      expect ran.exit_code == 0
+      table = ran.stdout.cut_text("\n\n").0.lines()
+      world.check_table(table[1..].filter(line => not line.starts_with("F")))
+      fitted += 1
+    } else {
+      expect ran.exit_code == 1
+      check_conflict(world, ran.stdout.lines())
+      conflicts += 1
     }
+  }
 
-    expect fitted > 50 and conflicts > 50
-  })
+  expect fitted > 50 and conflicts > 50
 }
 
 // Replaces one byte of either file with one that means something to the parsers.
@@ -674,18 +630,6 @@ const first_revision = """
 
   """
 
-fn run_keeping(
-  chip_lines: Str,
-  board_lines: Str,
-  old_lines: Str,
-  flags: Str = "",
-) -> CommandResult {
-  write_file("chip", chip_lines)
-  write_file("board", board_lines)
-  write_file("old", old_lines)
-  run_command("chip board --keep old {flags}".trim())
-}
-
 test "a revision moves only the signal that's in the way" with scenarios {
   board_lines = """
     request console uart0 3.3V
@@ -726,9 +670,7 @@ test "a revision moves only the signal that's in the way" with scenarios {
     No fit changes less.
 
     """
-  with_tool(() => {
-    expect run_keeping(revision_chip, board_lines, first_revision) == CommandResult { stdout }
-  })
+  expect run_board(revision_chip, board_lines, keeping: first_revision) == CommandResult { stdout }
 }
 
 test "pins that still meet the board are kept, even with no budget" with scenarios {
@@ -796,10 +738,8 @@ test "pins that still meet the board are kept, even with no budget" with scenari
     No fit changes less.
 
     """
-  with_tool(() => {
-    expect run_keeping(revision_chip, board_lines, old_lines, "--budget 0")
-      == CommandResult { stdout }
-  })
+  expect run_board(revision_chip, board_lines, "--budget 0", keeping: old_lines)
+    == CommandResult { stdout }
 }
 
 test "a supply changes before a signal moves" with scenarios {
@@ -857,9 +797,7 @@ test "a supply changes before a signal moves" with scenarios {
     No fit changes less.
 
     """
-  with_tool(() => {
-    expect run_keeping(chip_lines, board_lines, old_lines) == CommandResult { stdout }
-  })
+  expect run_board(chip_lines, board_lines, keeping: old_lines) == CommandResult { stdout }
 }
 
 test "two signals move before four do" with scenarios {
@@ -925,9 +863,7 @@ test "two signals move before four do" with scenarios {
     No fit changes less.
 
     """
-  with_tool(() => {
-    expect run_keeping(chip_lines, board_lines, old_lines) == CommandResult { stdout }
-  })
+  expect run_board(chip_lines, board_lines, keeping: old_lines) == CommandResult { stdout }
 }
 
 test "the changes follow a trace, in the chip's order of banks" with scenarios {
@@ -998,9 +934,8 @@ test "the changes follow a trace, in the chip's order of banks" with scenarios {
     No fit changes less.
 
     """
-  with_tool(() => {
-    expect run_keeping(chip_lines, board_lines, old_lines, "--trace") == CommandResult { stdout }
-  })
+  expect run_board(chip_lines, board_lines, "--trace", keeping: old_lines)
+    == CommandResult { stdout }
 }
 
 test "a device's new voltage is named, even if no supply changes" with scenarios {
@@ -1065,9 +1000,7 @@ test "a device's new voltage is named, even if no supply changes" with scenarios
     No fit changes less.
 
     """
-  with_tool(() => {
-    expect run_keeping(chip_lines, board_lines, old_lines) == CommandResult { stdout }
-  })
+  expect run_board(chip_lines, board_lines, keeping: old_lines) == CommandResult { stdout }
 }
 
 test "voltages follow the board's requests, and each one's old voltages lowest first"
@@ -1146,30 +1079,27 @@ test "voltages follow the board's requests, and each one's old voltages lowest f
     No fit changes less.
 
     """
-  with_tool(() => {
-    expect run_keeping(chip_lines, board_lines, old_lines) == CommandResult { stdout }
-  })
+  expect run_board(chip_lines, board_lines, keeping: old_lines) == CommandResult { stdout }
 }
 
 test "the changes name every device whose signals get a different voltage, and no other"
     with scenarios {
   set_time_limit(120s)
-  with_tool(() => {
-    var unchanged = 0, several = 0
-    for seed in 0..600 {
-      world = World.new(u64(seed))
-      rows = world.old_rows(u64(seed))
-      ran = run_keeping(world.chip_text() else continue, world.board_text(), world.old_text(rows))
-      if ran.exit_code == 1 { continue }
-      expected = world.voltage_lines(rows, ran.stdout.cut_text("\n\n").0.lines())
-      listed = ran.stdout.lines().filter(line => line.starts_with("  voltage "))
-      expect listed.join("\n") == expected.join("\n")
-      if expected.is_empty() { unchanged += 1 }
-      if expected.size >= 3 { several += 1 }
-    }
+  var unchanged = 0, several = 0
+  for seed in 0..600 {
+    world = World.new(u64(seed))
+    chip_lines = world.chip_text() else continue
+    rows = world.old_rows(u64(seed))
+    ran = run_board(chip_lines, world.board_text(), keeping: world.old_text(rows))
+    if ran.exit_code == 1 { continue }
+    expected = world.voltage_lines(rows, ran.stdout.cut_text("\n\n").0.lines())
+    listed = ran.stdout.lines().filter(line => line.starts_with("  voltage "))
+    expect listed.join("\n") == expected.join("\n")
+    if expected.is_empty() { unchanged += 1 }
+    if expected.size >= 3 { several += 1 }
+  }
 
-    expect unchanged > 10 and several > 10
-  })
+  expect unchanged > 10 and several > 10
 }
 
 test "a conflict is reported as it is without --keep" with scenarios {
@@ -1193,10 +1123,8 @@ test "a conflict is reported as it is without --keep" with scenarios {
       3.3V out=PA0
 
     """
-  with_tool(() => {
-    expect run_keeping(revision_chip, board_lines, first_revision)
-      == CommandResult { exit_code: 1, stdout }
-  })
+  expect run_board(revision_chip, board_lines, keeping: first_revision)
+    == CommandResult { exit_code: 1, stdout }
 }
 
 test "a bad OLD is refused even if the board doesn't fit" with scenarios {
@@ -1218,10 +1146,8 @@ test "a bad OLD is refused even if the board doesn't fit" with scenarios {
 
     """
   stderr = "pinfit: old:4: PB is already at 3.3V\n"
-  with_tool(() => {
-    expect run_keeping(revision_chip, board_lines, old_lines)
-      == CommandResult { exit_code: 2, stderr }
-  })
+  expect run_board(revision_chip, board_lines, keeping: old_lines)
+    == CommandResult { exit_code: 2, stderr }
 }
 
 test "an empty OLD is refused" with scenarios {
@@ -1234,9 +1160,8 @@ test "an empty OLD is refused" with scenarios {
 
     """
   stderr = "pinfit: old:1: expected a heading that begins 'PIN VOLTS SIGNAL'\n"
-  with_tool(() => {
-    expect run_keeping(revision_chip, board_lines, "") == CommandResult { exit_code: 2, stderr }
-  })
+  expect run_board(revision_chip, board_lines, keeping: "")
+    == CommandResult { exit_code: 2, stderr }
 }
 
 test "as the budget grows, a revision gives up, then is unsure, then is least" with scenarios {
@@ -1250,32 +1175,28 @@ test "as the budget grows, a revision gives up, then is unsure, then is least" w
       signal out
 
     """
-  with_tool(() => {
-    var endings = List<(Int, Text)>()
-    for steps in 0..400 by 10 {
-      ran = run_keeping(revision_chip, board_lines, first_revision, "--budget {steps}")
-      usual = run_command("chip board --budget {steps}")
-      expect ran.exit_code == 0 or ran == usual
-      endings.push((Int(ran.exit_code), ran.stdout.lines().last() else ""))
-    }
+  var endings = List<(Int, Text)>()
+  for steps in 0..400 by 10 {
+    ran = run_board(revision_chip, board_lines, "--budget {steps}", keeping: first_revision)
+    without = run_board(revision_chip, board_lines, "--budget {steps}")
+    expect ran.exit_code == 0 or ran == without
+    endings.push((Int(ran.exit_code), ran.stdout.lines().last() else ""))
+  }
 
-    endings.dedup()
-    expect endings == [
-      (3, "The board may still fit. Try a larger --budget."),
-      (0, "The budget ran out, so another fit may change less."),
-      (0, "No fit changes less."),
-    ]
-  })
+  endings.dedup()
+  expect endings == [
+    (3, "The board may still fit. Try a larger --budget."),
+    (0, "The budget ran out, so another fit may change less."),
+    (0, "No fit changes less."),
+  ]
 }
 
 test "an OLD that's missing or isn't UTF-8 is refused" with scenarios {
-  with_tool(() => {
-    expect run_command("chip board --keep old")
-      == CommandResult { exit_code: 2, stderr: "pinfit: old: no such file or folder\n" }
-    write_file("old", concat(["PIN VOLTS SIGNAL\nboot # ", [u8(0xff)]]))
-    ran = run_command("chip board --keep old")
-    expect ran.exit_code == 2 and ran.stdout == "" and ran.stderr.starts_with("pinfit: old: ")
-  })
+  expect run_board(chip_text, board_text, "--keep old")
+    == CommandResult { exit_code: 2, stderr: "pinfit: old: no such file or folder\n" }
+  not_utf8 = concat(["PIN VOLTS SIGNAL\nboot # ", [u8(0xff)]])
+  ran = run_board(chip_text, board_text, keeping: not_utf8)
+  expect ran.exit_code == 2 and ran.stdout == "" and ran.stderr.starts_with("pinfit: old: ")
 }
 
 test "a board with no requests removes every signal" with scenarios {
@@ -1287,11 +1208,9 @@ test "a board with no requests removes every signal" with scenarios {
     No fit changes less.
 
     """
-  with_tool(() => {
-    ran = run_keeping(revision_chip, "", first_revision, "--budget 0")
-    expect ran.exit_code == 0 and ran.stdout.ends_with(ending)
-    expect run_keeping(revision_chip, "", ran.stdout).stdout.contains("0 added, 0 removed.")
-  })
+  ran = run_board(revision_chip, "", "--budget 0", keeping: first_revision)
+  expect ran.exit_code == 0 and ran.stdout.ends_with(ending)
+  expect run_board(revision_chip, "", keeping: ran.stdout).stdout.contains("0 added, 0 removed.")
 }
 
 test "a damaged OLD is refused or kept, and never crashes it" (position: u16, pick: u8) {
@@ -1317,12 +1236,6 @@ const battery_chip = """
   route camera pclk=PD0:5 d0=PD1:5
 
   """
-
-fn run_board(chip_lines: Str, board_lines: Str, flags: Str) -> CommandResult {
-  write_file("chip", chip_lines)
-  write_file("board", board_lines)
-  run_command("chip board {flags}".trim())
-}
 
 const camera_board = """
   request console uart0 3.3V
@@ -1363,9 +1276,7 @@ test "sleep ends by switching off an idle bank, and wake begins by powering it" 
     Replayed on the simulated controller: 3 pins switched cleanly, and 1 held still.
 
     """
-  with_tool(() => {
-    expect run_board(battery_chip, camera_board, "--power-down") == CommandResult { stdout }
-  })
+  expect run_board(battery_chip, camera_board, "--power-down") == CommandResult { stdout }
 }
 
 test "without --power-down, an idle bank stays powered" with scenarios {
@@ -1395,9 +1306,7 @@ test "without --power-down, an idle bank stays powered" with scenarios {
     Replayed on the simulated controller: 3 pins switched cleanly, and 1 held still.
 
     """
-  with_tool(() => {
-    expect run_board(battery_chip, camera_board, "") == CommandResult { stdout }
-  })
+  expect run_board(battery_chip, camera_board) == CommandResult { stdout }
 }
 
 test "supplies are switched in the chip's order of banks, and add nothing to the trace"
@@ -1464,9 +1373,7 @@ test "supplies are switched in the chip's order of banks, and add nothing to the
     Replayed on the simulated controller: 3 pins switched cleanly, and 0 held still.
 
     """
-  with_tool(() => {
-    expect run_board(chip_lines, board_lines, "--power-down --trace") == CommandResult { stdout }
-  })
+  expect run_board(chip_lines, board_lines, "--power-down --trace") == CommandResult { stdout }
 }
 
 test "one signal that's on, input, low or high in sleep keeps its bank powered" with scenarios {
@@ -1523,9 +1430,7 @@ test "one signal that's on, input, low or high in sleep keeps its bank powered" 
     Replayed on the simulated controller: 6 pins switched cleanly, and 2 held still.
 
     """
-  with_tool(() => {
-    expect run_board(battery_chip, board_lines, "--power-down") == CommandResult { stdout }
-  })
+  expect run_board(battery_chip, board_lines, "--power-down") == CommandResult { stdout }
 }
 
 test "switching a bank off for sleep isn't a change of supply" with scenarios {
@@ -1594,10 +1499,8 @@ test "switching a bank off for sleep isn't a change of supply" with scenarios {
     No fit changes less.
 
     """
-  with_tool(() => {
-    expect run_keeping(battery_chip, board_lines, old_lines, "--power-down")
-      == CommandResult { stdout }
-  })
+  expect run_board(battery_chip, board_lines, "--power-down", keeping: old_lines)
+    == CommandResult { stdout }
 }
 
 test "a conflict is reported as it is without --power-down" with scenarios {
@@ -1619,24 +1522,19 @@ test "a conflict is reported as it is without --power-down" with scenarios {
       3.3V en=PB3
 
     """
-  with_tool(() => {
-    expect run_board(battery_chip, board_lines, "--power-down")
-      == CommandResult { exit_code: 1, stdout }
-  })
+  expect run_board(battery_chip, board_lines, "--power-down")
+    == CommandResult { exit_code: 1, stdout }
 }
 
 test "a pull in sleep keeps its bank powered" with scenarios {
   modes = each("run=low sleep=off+down", "run=input sleep=off+up", "run=off+up")
   board_lines = "request panel gpio 3.3V\nsignal heater {modes} pins=PC0\n"
-  with_tool(() => {
-    usual = run_board(battery_chip, board_lines, "")
-    expect usual.exit_code == 0 and run_command("chip board --power-down") == usual
-  })
+  without = run_board(battery_chip, board_lines)
+  expect without.exit_code == 0 and run_board(battery_chip, board_lines, "--power-down") == without
 }
 
 test "running out of budget is reported as it is without --power-down" with scenarios {
-  with_tool(() => {
-    usual = run_board(battery_chip, camera_board, "--budget 0")
-    expect usual.exit_code == 3 and run_command("chip board --budget 0 --power-down") == usual
-  })
+  without = run_board(battery_chip, camera_board, "--budget 0")
+  expect without.exit_code == 3
+    and run_board(battery_chip, camera_board, "--budget 0 --power-down") == without
 }
