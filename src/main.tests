@@ -1,26 +1,7 @@
 // These tests run the real main on a simulated machine.
 import server/scenarios { CommandResult, run_command }
-import ./budget { Budget }
-import ./fit
+import ./runs/samples { board_text, chip_text, first_revision, revision_chip }
 import ./worlds { World }
-
-const chip_text = """
-  bank PA 4 1.8V 3.3V
-  bank PB 2 3.3V
-  route uart0 tx=PA0:3 rx=PA1:3
-  route uart0 tx=PB0:4 rx=PB1:4
-  route i2c0 scl=PA0:4 sda=PA1:4
-
-  """
-
-const board_text = """
-  request console uart0 3.3V
-    signal tx sleep=high
-    signal rx run=on+up
-  request sensor i2c0 1.8V
-    signal scl run=on+up sleep=off
-
-  """
 
 // Runs a command line on a new machine, which has just these files.
 pub fn run_pinfit(arguments: Str, files: [(Str, [u8])] = []) -> CommandResult {
@@ -437,73 +418,9 @@ test "help is printed" with scenarios {
   expect run_pinfit(each("--help", "-h", "chip --help")) == CommandResult { stdout }
 }
 
-test "bad input names its file and line" with scenarios {
-  files: List<(Str, [u8])> = [("chip", chip_text), ("board", board_text)]
-  expect run_pinfit("chip nothing", files)
-    == CommandResult { exit_code: 2, stderr: "pinfit: nothing: no such file or folder\n" }
-  expect run_pinfit("board chip", files) == CommandResult {
-    exit_code: 2,
-    stderr: "pinfit: board:1: expected 'bank' or 'route', but found 'request'\n",
-  }
-
-  expect run_board(chip_text, "\nrequest a spi0 3.3V")
-    == CommandResult { exit_code: 2, stderr: "pinfit: board:2: the chip has no spi0\n" }
-  expect run_board(chip_text, board_text, "--budget -1").exit_code == 2
-}
-
-test "a # in a signal's name doesn't hide the rest of its line" with scenarios {
-  stderr = "pinfit: board:2: 'tx#' isn't a name: use letters, digits and underscores\n"
-  expect run_board(chip_text, "request console uart0 3.3V\n  signal tx# sleep=high pins=PB0")
-    == CommandResult { exit_code: 2, stderr }
-}
-
 test "a comment ends with its line, even if that ends in a lone CR" with scenarios {
   ran = run_board(chip_text, "# A relay.\rrequest relay gpio 5V\rsignal coil run=low\r")
   expect ran.exit_code == 1 and ran.stdout.contains("relay (gpio, line 2)")
-}
-
-const lx100: [u8] = embed "../examples/lx100.chip"
-const sensor: [u8] = embed "../examples/sensor.board"
-const sensor_b: [u8] = embed "../examples/sensor_b.board"
-const trailcam: [u8] = embed "../examples/trailcam.board"
-const doorbell: [u8] = embed "../examples/doorbell.board"
-
-test "the README's examples" with scenarios {
-  expect run_board(lx100, sensor).stdout.ends_with("6 pins switched cleanly, and 4 held still.\n")
-  expect run_board(lx100, doorbell).stdout.starts_with("These 4 requests conflict. Any 3")
-}
-
-test "the README's revision" with scenarios {
-  ending = """
-    Signals: 6 stayed, 4 moved, 2 added, 0 removed. Supplies: 1 changed.
-      moved flash.clk PA2 -> PC0
-      moved flash.mosi PA3 -> PC1
-      moved flash.miso PA4 -> PC2
-      moved flash.cs PA5 -> PC3
-      added modem.tx PA4
-      added modem.rx PA5
-      supply PC none -> 1.8V
-      voltage flash 3.3V -> 1.8V
-    No fit changes less.
-
-    """
-  first = run_board(lx100, sensor).stdout
-  expect run_board(lx100, sensor_b, keeping: first).stdout.ends_with(ending)
-}
-
-test "the README's trail camera" with scenarios {
-  switches = """
-    sleep (running to sleeping): 2 writes
-      0x02000070 = 0x00000000 mask 0x000fffff  PD.FUNC0
-      0x02000060 = 0x00000000 mask 0xffffffff  PD.VOLT
-
-    wake (sleeping to running): 3 writes
-      0x02000060 = 0x00000af0 mask 0xffffffff  PD.VOLT
-      0x02000064 = 0x00000000 mask 0x00000010  PD.LEVEL
-      0x02000070 = 0x00025555 mask 0x000fffff  PD.FUNC0
-
-    """
-  expect run_board(lx100, trailcam, "--power-down").stdout.contains(switches)
 }
 
 // Requests and banks that come before a world's own, and have nothing to do with them. There are
@@ -561,74 +478,6 @@ test "on wide banks and a long board, the report is true of the files" with scen
 
   expect fitted > 50 and conflicts > 50
 }
-
-// Replaces one byte of either file with one that means something to the parsers.
-test "damaged input is refused or answered, and never crashes it" (
-  is_chip: Bool,
-  fits: Bool,
-  position: u16,
-  pick: u8,
-) {
-  var files = [copy lx100, if fits { copy sensor } else { copy doorbell }]
-  edit damaged = files[if is_chip { 0 } else { 1 }]
-  symbols = " \n#=:,-+.019ABV".bytes
-  damaged[Int(position) % damaged.size] = symbols[Int(pick) % symbols.size]
-
-  target = Chip.parse(files[0].utf8_lossy()) catch Mistake { .. } { return }
-  requests = board.parse(files[1].utf8_lossy(), target) catch Mistake { .. } { return }
-  match fit.decide(target, requests, Budget.new(1_000_000)) {
-    :fits(wiring) => _ = replay.run(target, wiring, sequence.plan(target.banks.size, wiring))
-    :conflict(found) => expect report.conflict(target, requests, found).contains("line")
-    :out_of_budget => panic("a board this small is settled within the budget")
-  }
-}
-
-test "a # at the end of any word is refused" {
-  is_chip = each(true, false)
-  text = if is_chip { chip_text } else { board_text }
-  for at in 1..text.size {
-    if not text[at].is_space() or text[at - 1].is_space() { continue }
-    marked = "{text[..at]}#{text[at..]}"
-    if is_chip {
-      expect Chip.parse(marked) fails Mistake { .. }
-    } else {
-      expect board.parse(marked, Chip.parse(chip_text)) fails Mistake { .. }
-    }
-  }
-}
-
-const revision_chip = """
-  bank PA 4 3.3V
-  bank PB 4 1.8V 3.3V
-  route uart0 tx=PA0:3 rx=PA1:3
-  route uart0 tx=PB0:3 rx=PB1:3
-  route pwm0 out=PA0:4,PA3:4
-
-  """
-
-const first_revision = """
-  PIN  VOLTS  SIGNAL      RUNNING      SLEEPING
-  PA0  3.3V   console.tx  uart0.tx     high
-  PA1  3.3V   console.rx  uart0.rx+up  same
-  PA3  3.3V   panel.led   high         low
-
-  boot (reset to running): 4 writes
-    0x02000000 = 0x00000ce4  PA.VOLT
-    0x02000004 = 0x00000009  PA.LEVEL
-    0x02000008 = 0x00000004  PA.PULL0
-    0x02000010 = 0x00002033  PA.FUNC0
-
-  sleep (running to sleeping): 2 writes
-    0x02000004 = 0x00000000 mask 0x00000008  PA.LEVEL
-    0x02000010 = 0x00000002 mask 0x0000000f  PA.FUNC0
-
-  wake (sleeping to running): 2 writes
-    0x02000004 = 0x00000008 mask 0x00000008  PA.LEVEL
-    0x02000010 = 0x00000003 mask 0x0000000f  PA.FUNC0
-
-  Replayed on the simulated controller: 2 pins switched cleanly, and 1 held still.
-
-  """
 
 test "a revision moves only the signal that's in the way" with scenarios {
   board_lines = """
@@ -1127,43 +976,6 @@ test "a conflict is reported as it is without --keep" with scenarios {
     == CommandResult { exit_code: 1, stdout }
 }
 
-test "a bad OLD is refused even if the board doesn't fit" with scenarios {
-  board_lines = """
-    request console uart0 3.3V
-      signal tx pins=PA sleep=high
-      signal rx run=on+up
-    request panel gpio 3.3V
-      signal led run=high sleep=low
-    request chime pwm0 3.3V
-      signal out pins=PA0
-
-    """
-  old_lines = """
-    PIN VOLTS SIGNAL
-    PB0 3.3V console.tx
-    PA3 3.3V panel.led
-    PB1 1.8V console.rx
-
-    """
-  stderr = "pinfit: old:4: PB is already at 3.3V\n"
-  expect run_board(revision_chip, board_lines, keeping: old_lines)
-    == CommandResult { exit_code: 2, stderr }
-}
-
-test "an empty OLD is refused" with scenarios {
-  board_lines = """
-    request console uart0 3.3V
-      signal tx sleep=high
-      signal rx run=on+up
-    request panel gpio 3.3V
-      signal led run=high sleep=low
-
-    """
-  stderr = "pinfit: old:1: expected a heading that begins 'PIN VOLTS SIGNAL'\n"
-  expect run_board(revision_chip, board_lines, keeping: "")
-    == CommandResult { exit_code: 2, stderr }
-}
-
 test "as the budget grows, a revision gives up, then is unsure, then is least" with scenarios {
   board_lines = """
     request console uart0 3.3V
@@ -1191,14 +1003,6 @@ test "as the budget grows, a revision gives up, then is unsure, then is least" w
   ]
 }
 
-test "an OLD that's missing or isn't UTF-8 is refused" with scenarios {
-  expect run_board(chip_text, board_text, "--keep old")
-    == CommandResult { exit_code: 2, stderr: "pinfit: old: no such file or folder\n" }
-  not_utf8 = concat(["PIN VOLTS SIGNAL\nboot # ", [u8(0xff)]])
-  ran = run_board(chip_text, board_text, keeping: not_utf8)
-  expect ran.exit_code == 2 and ran.stdout == "" and ran.stderr.starts_with("pinfit: old: ")
-}
-
 test "a board with no requests removes every signal" with scenarios {
   ending = """
     Signals: 0 stayed, 0 moved, 0 added, 3 removed. Supplies: 0 changed.
@@ -1211,17 +1015,4 @@ test "a board with no requests removes every signal" with scenarios {
   ran = run_board(revision_chip, "", "--budget 0", keeping: first_revision)
   expect ran.exit_code == 0 and ran.stdout.ends_with(ending)
   expect run_board(revision_chip, "", keeping: ran.stdout).stdout.contains("0 added, 0 removed.")
-}
-
-test "a damaged OLD is refused or kept, and never crashes it" (position: u16, pick: u8) {
-  var damaged = copy first_revision.bytes
-  symbols = " \n#,-.0138ABV".bytes
-  table_size = first_revision.cut_text("boot").0.size
-  damaged[Int(position) % table_size] = symbols[Int(pick) % symbols.size]
-
-  target = Chip.parse(revision_chip)
-  earlier = Pinout.parse(damaged.utf8_lossy(), target) catch Mistake { .. } { return }
-  requests = board.parse("request console uart0 1.8V 3.3V\nsignal tx\nsignal rx", target)
-  expect report.revision(target, refit.decide(target, requests, earlier, 100_000).revision)
-    .ends_with("No fit changes less.\n")
 }
