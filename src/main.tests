@@ -1,6 +1,6 @@
-// These tests run the real main on a simulated machine.
+// Runs the real main on a simulated machine. The tests of what it prints for a board are in runs/,
+// which has a file for each subject.
 import server/scenarios { CommandResult, run_command }
-import ./runs/samples { board_text, chip_text }
 
 // Runs a command line on a new machine, which has just these files.
 pub fn run_pinfit(arguments: Str, files: [(Str, [u8])] = []) -> CommandResult {
@@ -26,381 +26,6 @@ pub fn run_board(
   run_pinfit("{arguments} {flags}", files)
 }
 
-test "a board that fits" with scenarios {
-  stdout = """
-    PIN  VOLTS  SIGNAL      RUNNING      SLEEPING
-    PA0  1.8V   sensor.scl  i2c0.scl+up  off
-    PB0  3.3V   console.tx  uart0.tx     high
-    PB1  3.3V   console.rx  uart0.rx+up  same
-
-    boot (reset to running): 7 writes
-      0x02000000 = 0x00000708  PA.VOLT
-      0x02000020 = 0x00000ce4  PB.VOLT
-      0x02000024 = 0x00000001  PB.LEVEL
-      0x02000008 = 0x00000001  PA.PULL0
-      0x02000028 = 0x00000004  PB.PULL0
-      0x02000010 = 0x00000004  PA.FUNC0
-      0x02000030 = 0x00000044  PB.FUNC0
-
-    sleep (running to sleeping): 3 writes
-      0x02000008 = 0x00000000 mask 0x00000003  PA.PULL0
-      0x02000010 = 0x00000000 mask 0x0000000f  PA.FUNC0
-      0x02000030 = 0x00000002 mask 0x0000000f  PB.FUNC0
-
-    wake (sleeping to running): 3 writes
-      0x02000008 = 0x00000001 mask 0x00000003  PA.PULL0
-      0x02000010 = 0x00000004 mask 0x0000000f  PA.FUNC0
-      0x02000030 = 0x00000004 mask 0x0000000f  PB.FUNC0
-
-    Replayed on the simulated controller: 2 pins switched cleanly, and 1 held still.
-
-    """
-  expect run_board(chip_text, board_text) == CommandResult { stdout }
-}
-
-test "a trace shows what each write does" with scenarios {
-  sleep = """
-    sleep (running to sleeping): 3 writes
-      0x02000008 = 0x00000000 mask 0x00000003  PA.PULL0
-          PA0: i2c0.scl+up -> i2c0.scl
-      0x02000010 = 0x00000000 mask 0x0000000f  PA.FUNC0
-          PA0: i2c0.scl -> off
-      0x02000030 = 0x00000002 mask 0x0000000f  PB.FUNC0
-          PB0: uart0.tx -> high
-    """
-  expect run_board(chip_text, board_text, "--trace").stdout.split_text("\n\n").get(2) == sleep
-}
-
-test "a switch's mask leaves out the output beside the one that changes" with scenarios {
-  board_lines = """
-    request panel gpio 3.3V
-      signal modem_en run=low pins=PA0
-      signal led run=high sleep=low pins=PA1
-
-    """
-  stdout = """
-    PIN  VOLTS  SIGNAL          RUNNING  SLEEPING
-    PA0  3.3V   panel.modem_en  low      same
-    PA1  3.3V   panel.led       high     low
-
-    boot (reset to running): 3 writes
-      0x02000000 = 0x00000ce4  PA.VOLT
-      0x02000004 = 0x00000002  PA.LEVEL
-      0x02000010 = 0x00000022  PA.FUNC0
-
-    sleep (running to sleeping): 1 write
-      0x02000004 = 0x00000000 mask 0x00000002  PA.LEVEL
-
-    wake (sleeping to running): 1 write
-      0x02000004 = 0x00000002 mask 0x00000002  PA.LEVEL
-
-    Replayed on the simulated controller: 1 pin switched cleanly, and 1 held still.
-
-    """
-  expect run_board("bank PA 8 3.3V\n", board_lines) == CommandResult { stdout }
-}
-
-test "a mask has the whole of each field that changes" with scenarios {
-  board_lines = """
-    request console uart0 3.3V
-      signal tx sleep=high
-      signal rx run=on+up
-    request panel gpio 3.3V
-      signal button run=input+up sleep=input pins=PA5
-
-    """
-  stdout = """
-    PIN  VOLTS  SIGNAL        RUNNING      SLEEPING
-    PA2  3.3V   console.tx    uart0.tx     high
-    PA3  3.3V   console.rx    uart0.rx+up  same
-    PA5  3.3V   panel.button  input+up     input
-
-    boot (reset to running): 4 writes
-      0x02000000 = 0x00000ce4  PA.VOLT
-      0x02000004 = 0x00000004  PA.LEVEL
-      0x02000008 = 0x00000440  PA.PULL0
-      0x02000010 = 0x00103300  PA.FUNC0
-
-    sleep (running to sleeping): 2 writes
-      0x02000008 = 0x00000000 mask 0x00000c00  PA.PULL0
-      0x02000010 = 0x00000200 mask 0x00000f00  PA.FUNC0
-
-    wake (sleeping to running): 2 writes
-      0x02000008 = 0x00000400 mask 0x00000c00  PA.PULL0
-      0x02000010 = 0x00000300 mask 0x00000f00  PA.FUNC0
-
-    Replayed on the simulated controller: 2 pins switched cleanly, and 1 held still.
-
-    """
-  expect run_board("bank PA 8 3.3V\nroute uart0 tx=PA2:3 rx=PA3:3\n", board_lines)
-    == CommandResult { stdout }
-}
-
-test "equal modes are in no mask, whether or not sleep= is written out" with scenarios {
-  board_lines = """
-    request panel gpio 3.3V
-      signal hold run=high pins=PA0
-      signal led run=low sleep=low pins=PA1
-
-    """
-  stdout = """
-    PIN  VOLTS  SIGNAL      RUNNING  SLEEPING
-    PA0  3.3V   panel.hold  high     same
-    PA1  3.3V   panel.led   low      same
-
-    boot (reset to running): 3 writes
-      0x02000000 = 0x00000ce4  PA.VOLT
-      0x02000004 = 0x00000001  PA.LEVEL
-      0x02000010 = 0x00000022  PA.FUNC0
-
-    sleep (running to sleeping): 0 writes
-
-    wake (sleeping to running): 0 writes
-
-    Replayed on the simulated controller: 0 pins switched cleanly, and 2 held still.
-
-    """
-  expect run_board("bank PA 8 3.3V\n", board_lines) == CommandResult { stdout }
-}
-
-test "wake reloads the level of an output that was off" with scenarios {
-  board_lines = """
-    request panel gpio 3.3V
-      signal heater run=low sleep=off+down pins=PA0
-
-    """
-  stdout = """
-    PIN  VOLTS  SIGNAL        RUNNING  SLEEPING
-    PA0  3.3V   panel.heater  low      off+down
-
-    boot (reset to running): 2 writes
-      0x02000000 = 0x00000ce4  PA.VOLT
-      0x02000010 = 0x00000002  PA.FUNC0
-          PA0: off -> low
-
-    sleep (running to sleeping): 2 writes
-      0x02000008 = 0x00000002 mask 0x00000003  PA.PULL0
-      0x02000010 = 0x00000000 mask 0x0000000f  PA.FUNC0
-          PA0: low -> off+down
-
-    wake (sleeping to running): 2 writes
-      0x02000004 = 0x00000000 mask 0x00000001  PA.LEVEL
-      0x02000010 = 0x00000002 mask 0x0000000f  PA.FUNC0
-          PA0: off+down -> low
-
-    Replayed on the simulated controller: 1 pin switched cleanly, and 0 held still.
-
-    """
-  expect run_board("bank PA 8 3.3V\n", board_lines, "--trace") == CommandResult { stdout }
-}
-
-test "a reloaded level joins its bank's LEVEL write, and adds nothing to the trace" with scenarios {
-  board_lines = """
-    request panel gpio 3.3V
-      signal hold run=high pins=PA0
-      signal led run=high sleep=low pins=PA1
-      signal fan run=low sleep=off pins=PA2
-      signal cs run=high sleep=input+up pins=PA3
-      signal sense run=input sleep=high pins=PA4
-      signal mute run=low sleep=high pins=PA5
-
-    """
-  stdout = """
-    PIN  VOLTS  SIGNAL       RUNNING  SLEEPING
-    PA0  3.3V   panel.hold   high     same
-    PA1  3.3V   panel.led    high     low
-    PA2  3.3V   panel.fan    low      off
-    PA3  3.3V   panel.cs     high     input+up
-    PA4  3.3V   panel.sense  input    high
-    PA5  3.3V   panel.mute   low      high
-
-    boot (reset to running): 3 writes
-      0x02000000 = 0x00000ce4  PA.VOLT
-      0x02000004 = 0x0000001b  PA.LEVEL
-      0x02000010 = 0x00212222  PA.FUNC0
-          PA0: off -> high
-          PA1: off -> high
-          PA2: off -> low
-          PA3: off -> high
-          PA4: off -> input
-          PA5: off -> low
-
-    sleep (running to sleeping): 3 writes
-      0x02000004 = 0x00000020 mask 0x00000022  PA.LEVEL
-          PA1: high -> low
-          PA5: low -> high
-      0x02000008 = 0x00000040 mask 0x000000c0  PA.PULL0
-      0x02000010 = 0x00021000 mask 0x000fff00  PA.FUNC0
-          PA2: low -> off
-          PA3: high -> input+up
-          PA4: input -> high
-
-    wake (sleeping to running): 2 writes
-      0x02000004 = 0x0000000a mask 0x0000002e  PA.LEVEL
-          PA1: low -> high
-          PA5: high -> low
-      0x02000010 = 0x00012200 mask 0x000fff00  PA.FUNC0
-          PA2: off -> low
-          PA3: input+up -> high
-          PA4: high -> input
-
-    Replayed on the simulated controller: 5 pins switched cleanly, and 1 held still.
-
-    """
-  expect run_board("bank PA 8 3.3V\n", board_lines, "--trace") == CommandResult { stdout }
-}
-
-test "reloaded levels come first in every bank, up to the last pin" with scenarios {
-  board_lines = """
-    request flash spi0 1.8V
-      signal clk sleep=input+down
-      signal cs run=high sleep=on+up
-    request panel gpio 3.3V
-      signal led run=low sleep=off pins=PA7
-
-    """
-  stdout = """
-    PIN   VOLTS  SIGNAL     RUNNING   SLEEPING
-    PA7   3.3V   panel.led  low       off
-    PB16  1.8V   flash.clk  spi0.clk  input+down
-    PB31  1.8V   flash.cs   high      spi0.cs+up
-
-    boot (reset to running): 6 writes
-      0x02000000 = 0x00000ce4  PA.VOLT
-      0x02000020 = 0x00000708  PB.VOLT
-      0x02000024 = 0x80000000  PB.LEVEL
-      0x02000010 = 0x20000000  PA.FUNC0
-      0x02000038 = 0x00000004  PB.FUNC2
-      0x0200003c = 0x20000000  PB.FUNC3
-
-    sleep (running to sleeping): 4 writes
-      0x0200002c = 0x40000002 mask 0xc0000003  PB.PULL1
-      0x02000010 = 0x00000000 mask 0xf0000000  PA.FUNC0
-      0x02000038 = 0x00000001 mask 0x0000000f  PB.FUNC2
-      0x0200003c = 0xf0000000 mask 0xf0000000  PB.FUNC3
-
-    wake (sleeping to running): 6 writes
-      0x02000004 = 0x00000000 mask 0x00000080  PA.LEVEL
-      0x02000024 = 0x80000000 mask 0x80000000  PB.LEVEL
-      0x0200002c = 0x00000000 mask 0x00000003  PB.PULL1
-      0x02000010 = 0x20000000 mask 0xf0000000  PA.FUNC0
-      0x02000038 = 0x00000004 mask 0x0000000f  PB.FUNC2
-      0x0200003c = 0x20000000 mask 0xf0000000  PB.FUNC3
-
-    Replayed on the simulated controller: 3 pins switched cleanly, and 0 held still.
-
-    """
-  chip_lines = "bank PA 8 3.3V\nbank PB 32 1.8V\nroute spi0 clk=PB16:4 cs=PB31:15\n"
-  expect run_board(chip_lines, board_lines) == CommandResult { stdout }
-}
-
-test "a conflict lists its requests, and where each could go" with scenarios {
-  stdout = """
-    These 3 requests conflict. Any 2 of them would fit.
-
-    console (uart0, line 1) needs one of these:
-      3.3V tx=PA0 rx=PA1
-      3.3V tx=PB0 rx=PB1
-
-    sensor (i2c0, line 4) needs this:
-      1.8V scl=PA0
-
-    led (gpio, line 8) needs this:
-      3.3V a=PA0-3,PB0-1
-
-    """
-  bystander = "request key gpio 1.8V\nsignal a run=input\n"
-  expect run_board(chip_text, "{board_text}{bystander}request led gpio 3.3V\nsignal a run=low")
-    == CommandResult { exit_code: 1, stdout }
-}
-
-const three_voltages_chip: Str = embed "../test/inputs/three_voltages.chip"
-const three_voltages_board: Str = embed "../test/inputs/three_voltages.board"
-const three_voltages_report: Str = embed "../test/inputs/three_voltages.txt"
-
-test "a conflict is named when every bank and device takes three voltages" with scenarios {
-  expect run_board(three_voltages_chip, three_voltages_board)
-    == CommandResult { exit_code: 1, stdout: three_voltages_report }
-}
-
-test "requests conflict if each pair shares a voltage, but not all three" with scenarios {
-  board_lines = """
-    request a gpio 1.8V 2.8V
-      signal s run=low
-    request b gpio 2.8V 3.3V
-      signal s run=low
-    request c gpio 1.8V 3.3V
-      signal s run=low
-
-    """
-  stdout = """
-    These 3 requests conflict. Any 2 of them would fit.
-
-    a (gpio, line 1) needs one of these:
-      1.8V s=PA0-3
-      2.8V s=PA0-3
-
-    b (gpio, line 3) needs one of these:
-      2.8V s=PA0-3
-      3.3V s=PA0-3
-
-    c (gpio, line 5) needs one of these:
-      1.8V s=PA0-3
-      3.3V s=PA0-3
-
-    """
-  expect run_board("bank PA 4 1.8V 2.8V 3.3V\n", board_lines, "")
-    == CommandResult { exit_code: 1, stdout }
-}
-
-test "a request that no bank can power" with scenarios {
-  stdout = """
-    This request can't be met, even by itself.
-
-    relay (gpio, line 6) has no way to reach an allowed pin for every signal at 5V or 12V
-
-    """
-  expect run_board(chip_text, "{board_text}request relay gpio 5V 12V\nsignal a run=low")
-    == CommandResult { exit_code: 1, stdout }
-}
-
-test "as the budget grows, it gives up, then names a conflict, then narrows it" with scenarios {
-  board_lines = "{board_text}request led gpio 3.3V\nsignal a run=low"
-  expect run_board(chip_text, board_lines, "--budget 1").stdout
-    == "The search used up its budget of 1 step without an answer.\n"
-      + "The board may still fit. Try a larger --budget.\n"
-
-  var endings = List<(Int, Text)>()
-  for steps in 0..200 by 10 {
-    ran = run_board(chip_text, board_lines, "--budget {steps}")
-    endings.push((Int(ran.exit_code), ran.stdout.lines()[if ran.exit_code == 3 { 1 } else { 0 }]))
-  }
-
-  endings.dedup()
-  expect endings == [
-    (3, "The board may still fit. Try a larger --budget."),
-    (1, "These 3 requests conflict. The budget ran out before the list could be narrowed."),
-    (1, "These 3 requests conflict. Any 2 of them would fit."),
-  ]
-}
-
-test "four plain gpio requests need a budget, and the default is enough" with scenarios {
-  var chip_lines = "", board_lines = ""
-  for letter in "ABCDEFGHIJKLMNOPQRST".chars {
-    chip_lines.add("bank P{letter} 8 1.8V 3.3V 2.5V 1.2V\n")
-  }
-
-  for position, (volts, count) in [("1.8V", 4), ("3.3V", 67), ("2.5V", 30), ("1.2V", 34)] {
-    board_lines.add("request g{position} gpio {volts}\n")
-    for n in 0..count { board_lines.add("signal s{n} run=low\n") }
-  }
-
-  stdout = "The search used up its budget of 0 steps without an answer.\n"
-    + "The board may still fit. Try a larger --budget.\n"
-  expect run_board(chip_lines, board_lines, "--budget 0") == CommandResult { exit_code: 3, stdout }
-  expect run_board(chip_lines, board_lines).exit_code == 0
-}
-
 test "help is printed" with scenarios {
   stdout = """
     usage: pinfit [options] CHIP BOARD
@@ -415,9 +40,4 @@ test "help is printed" with scenarios {
 
     """
   expect run_pinfit(each("--help", "-h", "chip --help")) == CommandResult { stdout }
-}
-
-test "a comment ends with its line, even if that ends in a lone CR" with scenarios {
-  ran = run_board(chip_text, "# A relay.\rrequest relay gpio 5V\rsignal coil run=low\r")
-  expect ran.exit_code == 1 and ran.stdout.contains("relay (gpio, line 2)")
 }
