@@ -125,3 +125,14 @@ test "a damaged OLD is refused or kept, and never crashes it" (position: u16, pi
   expect report.revision(target, refit.decide(target, requests, earlier, 100_000).revision)
     .ends_with("No fit changes less.\n")
 }
+
+test "a # inside a word is refused, although one after a space began a comment" with scenarios {
+  chip_lines = "bank PA 4 3.3V\n"
+  board_lines = """
+    request flash gpio 3.3V  # U4
+      signal cs# run=high pins=PA2
+
+    """
+  stderr = "pinfit: board:2: 'cs#' isn't a name: use letters, digits and underscores\n"
+  expect run_board(chip_lines, board_lines) == CommandResult { exit_code: 2, stderr }
+}

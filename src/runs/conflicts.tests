@@ -114,3 +114,23 @@ test "a comment ends with its line, even if that ends in a lone CR" with scenari
   ran = run_board(chip_text, "# A relay.\rrequest relay gpio 5V\rsignal coil run=low\r")
   expect ran.exit_code == 1 and ran.stdout.contains("relay (gpio, line 2)")
 }
+
+test "a route that lacks one of a request's signals isn't used" with scenarios {
+  chip_lines = "bank PA 4 1.8V 2.5V\r\n"
+    + "bank PB 4 3.3V\r\n"
+    + "route uart0 tx=PA0:3\r\n"
+    + "route uart0 tx=PB0:3 rts=PB1:3\r\n"
+  board_lines = "# Only the route in PB has rts.\r"
+    + "request panel gpio 3.3V\r"
+    + "  signal led run=low\r"
+    + "request modem uart0 2.5V 1.8V\r"
+    + "  signal tx\r"
+    + "  signal rts\r"
+  stdout = """
+    This request can't be met, even by itself.
+
+    modem (uart0, line 4) has no way to reach an allowed pin for every signal at 2.5V or 1.8V
+
+    """
+  expect run_board(chip_lines, board_lines) == CommandResult { exit_code: 1, stdout }
+}

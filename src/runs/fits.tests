@@ -270,3 +270,43 @@ test "reloaded levels come first in every bank, up to the last pin" with scenari
   chip_lines = "bank PA 8 3.3V\nbank PB 32 1.8V\nroute spi0 clk=PB16:4 cs=PB31:15\n"
   expect run_board(chip_lines, board_lines) == CommandResult { stdout }
 }
+
+test "between two writes, a pin can be pulled the other way" with scenarios {
+  chip_lines = """
+    bank PA 4 3.3V
+    route i2c0 sda=PA1:4
+
+    """
+  board_lines = """
+    request gauge i2c0 3.3V
+      signal sda run=on+up sleep=input+down
+
+    """
+  stdout = """
+    PIN  VOLTS  SIGNAL     RUNNING      SLEEPING
+    PA1  3.3V   gauge.sda  i2c0.sda+up  input+down
+
+    boot (reset to running): 3 writes
+      0x02000000 = 0x00000ce4  PA.VOLT
+      0x02000008 = 0x00000004  PA.PULL0
+          PA1: off -> off+up
+      0x02000010 = 0x00000040  PA.FUNC0
+          PA1: off+up -> i2c0.sda+up
+
+    sleep (running to sleeping): 2 writes
+      0x02000008 = 0x00000008 mask 0x0000000c  PA.PULL0
+          PA1: i2c0.sda+up -> i2c0.sda+down
+      0x02000010 = 0x00000010 mask 0x000000f0  PA.FUNC0
+          PA1: i2c0.sda+down -> input+down
+
+    wake (sleeping to running): 2 writes
+      0x02000008 = 0x00000004 mask 0x0000000c  PA.PULL0
+          PA1: input+down -> input+up
+      0x02000010 = 0x00000040 mask 0x000000f0  PA.FUNC0
+          PA1: input+up -> i2c0.sda+up
+
+    Replayed on the simulated controller: 1 pin switched cleanly, and 0 held still.
+
+    """
+  expect run_board(chip_lines, board_lines, "--trace") == CommandResult { stdout }
+}

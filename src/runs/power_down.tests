@@ -314,3 +314,88 @@ test "running out of budget is reported as it is without --power-down" with scen
   expect without.exit_code == 3
     and run_board(battery_chip, camera_board, "--budget 0 --power-down") == without
 }
+
+test "a pull keeps its bank powered, and a signal that's always off doesn't" with scenarios {
+  chip_lines = """
+    bank PA 4 3.3V
+    bank PB 4 1.8V
+
+    """
+  board_lines = """
+    request heater gpio 3.3V
+      signal en run=low sleep=off+down pins=PA0
+    request spare gpio 1.8V
+      signal pad run=off pins=PB1
+
+    """
+  stdout = """
+    PIN  VOLTS  SIGNAL     RUNNING  SLEEPING
+    PA0  3.3V   heater.en  low      off+down
+    PB1  1.8V   spare.pad  off      same
+
+    boot (reset to running): 3 writes
+      0x02000000 = 0x00000ce4  PA.VOLT
+      0x02000020 = 0x00000708  PB.VOLT
+      0x02000010 = 0x00000002  PA.FUNC0
+
+    sleep (running to sleeping): 3 writes
+      0x02000008 = 0x00000002 mask 0x00000003  PA.PULL0
+      0x02000010 = 0x00000000 mask 0x0000000f  PA.FUNC0
+      0x02000020 = 0x00000000 mask 0xffffffff  PB.VOLT
+
+    wake (sleeping to running): 3 writes
+      0x02000020 = 0x00000708 mask 0xffffffff  PB.VOLT
+      0x02000004 = 0x00000000 mask 0x00000001  PA.LEVEL
+      0x02000010 = 0x00000002 mask 0x0000000f  PA.FUNC0
+
+    Replayed on the simulated controller: 1 pin switched cleanly, and 1 held still.
+
+    """
+  expect run_board(chip_lines, board_lines, "--power-down") == CommandResult { stdout }
+}
+
+test "a revision can keep a bank powered that used to be idle, and doesn't say so" with scenarios {
+  chip_lines = """
+    bank PA 2 3.3V
+    bank PD 2 2.8V
+    route camera pclk=PD0:5
+
+    """
+  board_lines = """
+    request eye camera 2.8V
+      signal pclk sleep=off
+    request key gpio 2.8V 3.3V
+      signal wake run=input+up
+
+    """
+  old_lines = """
+    PIN VOLTS SIGNAL
+    PD0 2.8V eye.pclk
+
+    """
+  stdout = """
+    PIN  VOLTS  SIGNAL    RUNNING      SLEEPING
+    PD0  2.8V   eye.pclk  camera.pclk  off
+    PD1  2.8V   key.wake  input+up     same
+
+    boot (reset to running): 3 writes
+      0x02000020 = 0x00000af0  PD.VOLT
+      0x02000028 = 0x00000004  PD.PULL0
+      0x02000030 = 0x00000015  PD.FUNC0
+
+    sleep (running to sleeping): 1 write
+      0x02000030 = 0x00000000 mask 0x0000000f  PD.FUNC0
+
+    wake (sleeping to running): 1 write
+      0x02000030 = 0x00000005 mask 0x0000000f  PD.FUNC0
+
+    Replayed on the simulated controller: 1 pin switched cleanly, and 1 held still.
+
+    Signals: 1 stayed, 0 moved, 1 added, 0 removed. Supplies: 0 changed.
+      added key.wake PD1
+    No fit changes less.
+
+    """
+  expect run_board(chip_lines, board_lines, "--power-down", keeping: old_lines)
+    == CommandResult { stdout }
+}

@@ -520,3 +520,120 @@ test "a board with no requests removes every signal" with scenarios {
   expect ran.exit_code == 0 and ran.stdout.ends_with(ending)
   expect run_board(revision_chip, "", keeping: ran.stdout).stdout.contains("0 added, 0 removed.")
 }
+
+test "an OLD that's cut short after a row is accepted, and its missing signals are added"
+    with scenarios {
+  chip_lines = """
+    bank PA 4 3.3V
+    route uart0 tx=PA0:3 rx=PA1:3
+    route uart0 tx=PA2:5 rx=PA3:5
+
+    """
+  board_lines = """
+    request console uart0 3.3V
+      signal tx
+      signal rx
+
+    """
+  old_lines = """
+    PIN  VOLTS  SIGNAL      RUNNING   SLEEPING
+    PA2  3.3V   console.tx  uart0.tx  same
+
+    """
+  stdout = """
+    PIN  VOLTS  SIGNAL      RUNNING   SLEEPING
+    PA2  3.3V   console.tx  uart0.tx  same
+    PA3  3.3V   console.rx  uart0.rx  same
+
+    boot (reset to running): 2 writes
+      0x02000000 = 0x00000ce4  PA.VOLT
+      0x02000010 = 0x00005500  PA.FUNC0
+
+    sleep (running to sleeping): 0 writes
+
+    wake (sleeping to running): 0 writes
+
+    Replayed on the simulated controller: 0 pins switched cleanly, and 2 held still.
+
+    Signals: 1 stayed, 0 moved, 1 added, 0 removed. Supplies: 0 changed.
+      added console.rx PA3
+    No fit changes less.
+
+    """
+  expect run_board(chip_lines, board_lines, keeping: old_lines) == CommandResult { stdout }
+}
+
+test "with no rows in OLD, every signal is added, on as few banks as can be" with scenarios {
+  chip_lines = """
+    bank PA 1 3.3V
+    bank PB 1 3.3V
+    bank PC 2 3.3V
+
+    """
+  board_lines = """
+    request panel gpio 3.3V
+      signal red run=low pins=PA0,PC0
+      signal green run=high pins=PB0,PC1
+
+    """
+  old_lines = "PIN VOLTS SIGNAL\n"
+  stdout = """
+    PIN  VOLTS  SIGNAL       RUNNING  SLEEPING
+    PC0  3.3V   panel.red    low      same
+    PC1  3.3V   panel.green  high     same
+
+    boot (reset to running): 3 writes
+      0x02000040 = 0x00000ce4  PC.VOLT
+      0x02000044 = 0x00000002  PC.LEVEL
+      0x02000050 = 0x00000022  PC.FUNC0
+
+    sleep (running to sleeping): 0 writes
+
+    wake (sleeping to running): 0 writes
+
+    Replayed on the simulated controller: 0 pins switched cleanly, and 2 held still.
+
+    Signals: 0 stayed, 0 moved, 2 added, 0 removed. Supplies: 1 changed.
+      added panel.red PC0
+      added panel.green PC1
+      supply PC none -> 3.3V
+    No fit changes less.
+
+    """
+  expect run_board(chip_lines, board_lines, keeping: old_lines) == CommandResult { stdout }
+}
+
+test "an empty board needs no budget, and removes signals in the chip's order of banks"
+    with scenarios {
+  chip_lines = """
+    bank PB 2 1.8V
+    bank PA 2 3.3V
+
+    """
+  board_lines = "# Nothing is fitted in this revision.\n"
+  old_lines = """
+    PIN VOLTS SIGNAL
+    PA0 3.3V panel.led
+    PB1 1.8V radio.irq
+
+    """
+  stdout = """
+    PIN  VOLTS  SIGNAL  RUNNING  SLEEPING
+
+    boot (reset to running): 0 writes
+
+    sleep (running to sleeping): 0 writes
+
+    wake (sleeping to running): 0 writes
+
+    Replayed on the simulated controller: 0 pins switched cleanly, and 0 held still.
+
+    Signals: 0 stayed, 0 moved, 0 added, 2 removed. Supplies: 0 changed.
+      removed radio.irq PB1
+      removed panel.led PA0
+    No fit changes less.
+
+    """
+  expect run_board(chip_lines, board_lines, "--budget 0 --power-down", keeping: old_lines)
+    == CommandResult { stdout }
+}
