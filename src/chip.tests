@@ -53,3 +53,6 @@ test "a code means one signal on each pin, though routes may share it" {
   expect mistake_in("route a x=PA1:3 y=PA1:3") == "4: PA1:3 is already a.x"
   expect mistake_in("route a x=PA1:3\nroute a x=PA1:3") == "nothing"
 }
+
+// Names the nth of a test's many banks. A bank's name can't have a digit, so it counts in letters.
+pub fn nth_bank_name(prefix: Str, n: Size) -> Text { "{prefix}{"X".repeat(n)}" }

@@ -1,4 +1,5 @@
 import random
+import ./chip
 import ./worlds { World }
 
 fn decide_text(chip_text: Str, board_text: Str, steps: Int = 1_000_000) -> Verdict {
@@ -71,7 +72,7 @@ test "wherever the budget runs out, nothing false is said" {
 // Two requests that need 8 and 7 of these 14 banks, which takes a long search to find out. No world
 // has their voltages, so they share no bank with one.
 fn hard_part() -> (Text, List<Text>) {
-  banks = List.filled_by(14, n => "bank H{"X".repeat(n)} 8 5V 12V\n").join("")
+  banks = List.filled_by(14, n => "bank {chip.nth_bank_name("H", n)} 8 5V 12V\n").join("")
   requests = [(5, 57), (12, 55)].map(((volts, count)) => {
     "request at{volts} gpio {volts}V\n"
       + List.filled_by(count, n => "signal s{n} run=low\n").join("")
@@ -112,7 +113,7 @@ const two_each = ["1.8V 1.9V", "3.3V 3V", "2.5V 2.8V", "1.2V 1.1V"]
 fn decide_gpio(bank_count: Int, bank_size: Int, kinds: [Str], requests: [(Int, Int)]) -> Verdict {
   var chip_text = "", board_text = ""
   for n in 0..bank_count {
-    chip_text.add("bank P{"X".repeat(n)} {bank_size} {kinds.join(" ")}\n")
+    chip_text.add("bank {chip.nth_bank_name("P", n)} {bank_size} {kinds.join(" ")}\n")
   }
 
   for position, (kind, count) in requests {

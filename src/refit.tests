@@ -1,3 +1,4 @@
+import ./chip
 import ./worlds { World }
 
 fn cost_of(revision: Revision) -> (Int, Int) {
@@ -60,7 +61,7 @@ test "wherever the budget runs out, no fit is lost and nothing false is said" {
 test "a small revision is settled even if the usual search gives up" {
   var chip_text = "", board_text = "", old_text = "PIN VOLTS SIGNAL\n"
   for n in 0..24 {
-    chip_text.add("bank P{"X".repeat(n)} {if n == 0 { 3 } else { 4 }} 1.8V 3.3V\n")
+    chip_text.add("bank {chip.nth_bank_name("P", n)} {if n == 0 { 3 } else { 4 }} 1.8V 3.3V\n")
   }
 
   for number in 0..4 {
@@ -69,7 +70,7 @@ test "a small revision is settled even if the usual search gives up" {
       volts = if n % 2 == 0 { "3.3V" } else { "1.8V" }
       board_text.add("request r{n}_{number} gpio {volts}\nsignal s run=low\n")
       if n + number > 0 {
-        old_text.add("P{"X".repeat(n)}{number} {volts} r{n}_{number}.s\n")
+        old_text.add("{chip.nth_bank_name("P", n)}{number} {volts} r{n}_{number}.s\n")
       }
     }
   }

@@ -37,7 +37,7 @@ test "two voltages can't share a bank" {
 test "a conflict is found without retrying the 2^40 choices that have nothing to do with it" {
   var chip_text = "", board_text = ""
   for n in 0..40 {
-    bank = "P{"X".repeat(n)}"
+    bank = chip.nth_bank_name("P", n)
     chip_text.add(
       "bank {bank} 4 3.3V\nroute p{n} x={bank}0:3 y={bank}3:3\nroute p{n} x={bank}2:3 y={bank}1:3\n"
     )

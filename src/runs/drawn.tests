@@ -1,5 +1,6 @@
 // On drawn chips and boards, the plain solver in worlds.tests checks what's printed.
 import server/scenarios
+import ../chip
 import ../main { run_board }
 import ../worlds { World }
 
@@ -8,7 +9,7 @@ import ../worlds { World }
 fn padding() -> (Text, Text) {
   var chip_lines = "", board_lines = ""
   for n in 0..70 {
-    bank = "F{"X".repeat(n)}"
+    bank = chip.nth_bank_name("F", n)
     chip_lines.add("bank {bank} 4 1.8V 3.3V\n")
     chip_lines.add("route f{n} x={bank}0:3 y={bank}3:3\nroute f{n} x={bank}2:3 y={bank}1:3\n")
     chip_lines.add("route g{n} x={bank}0:4,{bank}2:4\n")
