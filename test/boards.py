@@ -1,25 +1,19 @@
-"""Boards of a real size, and running the built program on them."""
-import os
+"""Draws chips and boards of a real size. A seed always draws the same board."""
 import random
-import subprocess
+from collections import namedtuple
+from itertools import islice, product
+from string import ascii_uppercase
 
 VOLTAGES = ["1.8V", "3.3V"]
 
-
-def run(board, *options):
-    for name, lines in [("chip", board.chip), ("board", board.lines)]:
-        with open(name, "w") as file:
-            file.write("\n".join(lines))
-    command = [os.environ["PROGRAM"], "chip", "board", *options]
-    done = subprocess.run(command, capture_output=True, text=True, timeout=120)
-    assert done.stderr == "", done.stderr
-    return done.returncode, done.stdout
+# The lines of a chip's file and of a board's.
+Files = namedtuple("Files", "chip board")
 
 
-def keep(board, old, *options):
-    with open("old", "w") as file:
-        file.write(old)
-    return run(board, "--keep", "old", *options)
+def bank_names(count, letters=2):
+    """PAA, PAB and so on, since a bank's name can't have a digit."""
+    assert count <= len(ascii_uppercase) ** letters
+    return ["P" + "".join(name) for name in islice(product(ascii_uppercase, repeat=letters), count)]
 
 
 class Board:
@@ -32,7 +26,7 @@ class Board:
     def __init__(self, seed, banks, size, signals, widths, gpio, either):
         self.rng = rng = random.Random(seed)
         self.size, self.either = size, either
-        self.banks = ["P" + chr(65 + bank // 26) + chr(65 + bank % 26) for bank in range(banks)]
+        self.banks = bank_names(banks)
         self.chip = [f"bank {bank} {size} 1.8V 3.3V" for bank in self.banks]
         self.lines, self.codes, self.rows, groups = [], {}, [], []
         for bank in self.banks:
@@ -65,6 +59,9 @@ class Board:
                 self.codes[pin] = self.codes.get(pin, 2) + 1
             words = [f"s{n}={pin}:{self.codes[pin]}" for n, pin in enumerate(route)]
             self.chip.append(f"route {name} {' '.join(words)}")
+
+    def files(self):
+        return Files(self.chip, self.lines)
 
     def planted_table(self):
         rows = sorted(self.rows, key=lambda row: (row[:3], int(row.split()[0][3:])))

@@ -2,20 +2,19 @@
 """Checks that a step of the budget takes about as long on any chip, so the budget limits the wait.
 
 It compares processor times with each other, so the speed of the machine doesn't matter. That speed
-drifts on a shared machine, so each board is timed in turn with the usual one.
+drifts on a shared machine, so each board is timed in turn with a baseline board.
 """
-import os
 import random
 import resource
 import statistics
-import subprocess
+
+from boards import Files, bank_names
+from command import run
 
 STEPS = 5_000_000
 SLACK = 4
-
-
-def bank_name(bank):
-    return "P" + "".join(chr(65 + bank // 26**place % 26) for place in range(3))
+BASELINE = dict(banks=14, size=8)
+BANKS = bank_names(26**3, letters=3)  # One chip has over 15,000 banks.
 
 
 def hard_board(
@@ -29,52 +28,47 @@ def hard_board(
     """
     high = " ".join(["3.3V"] + [f"4.{n:03}V" for n in range(voltages)])
     spare = " ".join(f"5.{n:03}V" for n in range(spare_voltages))
-    chip = [f"bank {bank_name(bank)} {size} 1.8V {high} {spare}" for bank in range(banks)]
-    chip += [f"bank {bank_name(banks + bank)} 1 12V" for bank in range(spare_banks)]
+    chip = [f"bank {BANKS[bank]} {size} 1.8V {high} {spare}" for bank in range(banks)]
+    chip += [f"bank {BANKS[banks + bank]} 1 12V" for bank in range(spare_banks)]
     board = []
     for n in range(banks * size + is_overfull):
         volts = "1.8V" if n <= banks // 2 * size and not is_overfull else high
         is_routed = routes > 0 and n < 13
         if is_routed:
-            chip += [f"route p{n} s={bank_name(bank)}:{3 + n}" for bank in range(banks)] * routes
+            chip += [f"route p{n} s={BANKS[bank]}:{3 + n}" for bank in range(banks)] * routes
         board.append(f"request r{n} {f'p{n}' if is_routed else 'gpio'} {volts}\nsignal s run=low")
-    return chip, board
+    return Files(chip, board)
 
 
-def seconds_for(steps, *options):
-    command = [os.environ["PROGRAM"], "chip", "board", "--budget", str(steps), *options]
+def seconds_for(files, steps, keeping):
     before = resource.getrusage(resource.RUSAGE_CHILDREN).ru_utime
-    done = subprocess.run(command, capture_output=True, text=True, timeout=120)
-    assert done.returncode in (1, 3) and "budget" in done.stdout.splitlines()[0], done
+    code, output = run(files, "--budget", str(steps), keeping=keeping)
+    assert code in (1, 3) and "budget" in output.splitlines()[0], output
     return resource.getrusage(resource.RUSAGE_CHILDREN).ru_utime - before
 
 
-def search_seconds(chip, board):
+def search_seconds(files, keeping=None):
     """The time to spend the budget, without the time to read the files."""
-    for name, lines in [("chip", chip), ("board", board)]:
-        with open(name, "w") as file:
-            file.write("\n".join(lines))
-    return seconds_for(STEPS) - seconds_for(0)
+    return seconds_for(files, STEPS, keeping) - seconds_for(files, 0, keeping)
 
 
-def times_the_usual(shape):
-    usual, board = hard_board(banks=14, size=8), hard_board(**shape)
-    return statistics.median(search_seconds(*board) / search_seconds(*usual) for _ in range(3))
+def times_the_baseline(shape):
+    baseline, files = hard_board(**BASELINE), hard_board(**shape)
+    return statistics.median(search_seconds(files) / search_seconds(baseline) for _ in range(3))
 
 
-def keeping_times_the_usual(shape, share):
-    """The same for the second search of --keep, where OLD has this share of the signals."""
+def refit_times_the_baseline(shape, share):
+    """The same for the refit search, where OLD has this share of the signals."""
+    baseline, files = hard_board(**BASELINE), hard_board(**shape)
     size = shape["size"]
     count = int(shape["banks"] * size * share)
-    rows = [f"{bank_name(n // size)}{n % size} 3.3V r{n}.s" for n in range(count)]
-    with open("old", "w") as file:
-        file.write("\n".join(["PIN VOLTS SIGNAL"] + rows))
+    rows = [f"{BANKS[n // size]}{n % size} 3.3V r{n}.s" for n in range(count)]
+    old = "\n".join(["PIN VOLTS SIGNAL"] + rows)
 
     def ratio():
-        usual = search_seconds(*hard_board(banks=14, size=8))
-        first = search_seconds(*hard_board(**shape))
-        both = seconds_for(STEPS, "--keep", "old") - seconds_for(0, "--keep", "old")
-        return (both - first) / usual
+        baseline_seconds = search_seconds(baseline)
+        fit_seconds = search_seconds(files)
+        return (search_seconds(files, keeping=old) - fit_seconds) / baseline_seconds
 
     return statistics.median(ratio() for _ in range(3))
 
@@ -99,9 +93,9 @@ for _ in range(10):
         spare_banks=rng.choice([0, 1000]),
     ))
 
-ratios = [(times_the_usual(shape), shape) for shape in shapes]
+ratios = [(times_the_baseline(shape), shape) for shape in shapes]
 keeping = shapes[:4] + [dict(banks=24, size=32), dict(banks=62, size=2, voltages=12, routes=8)]
 for shape, share in zip(keeping, [0.9, 0, 0, 0.9, 0.9, 0]):
-    ratios.append((keeping_times_the_usual(shape, share), f"{shape} with --keep"))
+    ratios.append((refit_times_the_baseline(shape, share), f"{shape} with --keep"))
 slow = [f"{ratio:.1f} times as long on {shape}" for ratio, shape in ratios if ratio > SLACK]
 assert not slow, "\n".join(slow)

@@ -1,6 +1,7 @@
 #!/usr/bin/env python3
 """Revises boards of a real size with the built program, and checks the changes that it lists."""
-from boards import Board, keep, run
+from boards import Board
+from command import run
 
 LEAST = "No fit changes less."
 UNSURE = "The budget ran out, so another fit may change less."
@@ -42,22 +43,22 @@ def difference(old, new):
 
 def revise(board, is_planted=False):
     """Adds a peripheral, and returns how many signals moved, or None if it doesn't fit."""
-    code, old = (0, board.planted_table()) if is_planted else run(board)
+    code, old = (0, board.planted_table()) if is_planted else run(board.files())
     assert code == 0, old
     first_lines = list(board.lines)
     board.add_peripheral()
-    usual, (code, new) = run(board), keep(board, old)
+    without, (code, new) = run(board.files()), run(board.files(), keeping=old)
     if code != 0:
-        assert (code, new) == usual
+        assert (code, new) == without
         return None
 
     lines, cost = difference(old, new)
     assert new.split("\n\n")[-1].splitlines() == lines + [LEAST], new
-    assert usual[0] == 3 or cost <= difference(old, usual[1])[1]
+    assert without[0] == 3 or cost <= difference(old, without[1])[1]
 
     # The output can be the next OLD, and dropping the peripheral again moves nothing.
     board.lines = first_lines
-    code, last = keep(board, new, "--budget", "0")
+    code, last = run(board.files(), "--budget", "0", keeping=new)
     lines, last_cost = difference(new, last)
     assert last.split("\n\n")[-1].splitlines() == lines + [LEAST] and last_cost == (0, 0), last
     return cost[0]
@@ -81,7 +82,7 @@ assert [revise(Board(seed, **larger), is_planted=True) for seed in [3, 8, 9]] ==
 board = Board(1, **larger)
 old = board.planted_table()
 board.add_peripheral()
-code, new = keep(board, old)
+code, new = run(board.files(), keeping=old)
 lines, cost = difference(old, new)
 assert code == 0 and cost >= (60, 1) and new.split("\n\n")[-1].splitlines() == lines + [UNSURE], new
 

@@ -3,7 +3,9 @@
 import os
 import random
 import re
-import subprocess
+
+from boards import Files, bank_names
+from command import run, run_pinfit
 
 MODES = ["low", "high", "off", "off+up", "input", "input+up", "input+down"]
 PULLS = ["", "+up", "+down"]
@@ -11,28 +13,14 @@ LEVELS = ["low", "high"]
 RUNNING, SLEEPING = 1, 2  # where a signal's modes are in Planted.wanted
 
 
-def bank_name(bank):
-    return "P" + chr(65 + bank // 26) + chr(65 + bank % 26)
-
-
-def run(chip, board, *options):
-    for name, lines in [("chip", chip), ("board", board)]:
-        with open(name, "w") as file:
-            file.write("\n".join(lines))
-    command = [os.environ["PROGRAM"], "chip", "board", *options]
-    done = subprocess.run(command, capture_output=True, text=True, timeout=120)
-    assert done.stderr == "", done.stderr
-    return done.returncode, done.stdout
-
-
 class Planted:
     """A board that's known to fit, with each real route hidden among two decoys."""
 
     def __init__(self, seed, banks, fill, released=0):
         self.rng = rng = random.Random(seed)
-        self.banks = banks
+        self.banks = bank_names(banks)
         self.released = released  # the share of the signals that are made to sleep as `off`
-        self.chip = [f"bank {bank_name(bank)} 32 1.8V 3.3V" for bank in range(banks)]
+        self.chip = [f"bank {bank} 32 1.8V 3.3V" for bank in self.banks]
         self.board = []
         self.codes = {}  # for each pin, the signals of its codes from 3 up
         self.wanted = {}  # for each signal, its voltage and its two modes
@@ -63,15 +51,18 @@ class Planted:
             self.wanted[f"{name}.s{n}"] = (volts, running, sleeping)
         if is_gpio:
             return
-        starts = [(rng.randrange(self.banks), rng.randrange(33 - size)) for _ in range(2)]
+        starts = [(rng.randrange(len(self.banks)), rng.randrange(33 - size)) for _ in range(2)]
         starts.insert(rng.randrange(3), (bank, first))
         self.routes[name] = [[(b, start + n) for n in range(size)] for b, start in starts]
         for pins in self.routes[name]:
             words = []
             for n, pin in enumerate(pins):
                 self.codes.setdefault(pin, []).append(f"{name}.s{n}")
-                words.append(f"s{n}={bank_name(pin[0])}{pin[1]}:{2 + len(self.codes[pin])}")
+                words.append(f"s{n}={self.banks[pin[0]]}{pin[1]}:{2 + len(self.codes[pin])}")
             self.chip.append(f"route {name} {' '.join(words)}")
+
+    def files(self):
+        return Files(self.chip, self.board)
 
     def mode(self, registers, pin, signal):
         bank, n = pin
@@ -105,13 +96,13 @@ class Planted:
         return sorted(masks.items())
 
     def check(self, *options):
-        code, output = run(self.chip, self.board, *options)
+        code, output = run(self.files(), *options)
         assert code == 0, output
         table, boot, sleep, wake, _ = [part.splitlines()[1:] for part in output.split("\n\n")]
         signals = {}
         for row in table:
             name, volts, signal = row.split()[:3]
-            pin = ((ord(name[1]) - 65) * 26 + ord(name[2]) - 65, int(name[3:]))
+            pin = (self.banks.index(name[:3]), int(name[3:]))
             assert pin not in signals and volts == self.wanted[signal][0]
             signals[pin] = signal
         assert sorted(signals.values()) == sorted(self.wanted)
@@ -119,7 +110,7 @@ class Planted:
         for name, routes in self.routes.items():
             assert [pins[f"{name}.s{n}"] for n in range(len(routes[0]))] in routes
 
-        registers = [[0] * 8 for _ in range(self.banks)]
+        registers = [[0] * 8 for _ in self.banks]
         self.switch(registers, signals, boot, RUNNING, is_boot=True)
         busy = {pin[0] for pin, signal in signals.items() if self.wanted[signal][SLEEPING] != "off"}
         self.idle = {bank for bank, _ in signals} - busy if "--power-down" in options else set()
@@ -188,24 +179,22 @@ for seed, banks, fill in [(seed, 8, 1.0) for seed in range(10)] + [(0, 256, 0.3)
 
 # A board that fits isn't called impossible when the budget is short.
 planted = Planted(0, banks=8, fill=1.0)
-code, output = run(planted.chip, planted.board, "--budget", "1000")
+code, output = run(planted.files(), "--budget", "1000")
 assert code == 3 and "may still fit" in output, output
 
 # One pin too many, which plain backtracking would never finish with.
-chip = [f"bank {bank_name(bank)} 32 3.3V" for bank in range(16)]
+chip = [f"bank {bank} 32 3.3V" for bank in bank_names(16)]
 board = [f"request r{n} gpio 3.3V\nsignal s run=low" for n in range(513)]
-code, output = run(chip, board)
+code, output = run(Files(chip, board))
 assert code == 1 and output.startswith("These 513 requests conflict. Any 512 of them would fit.")
 
 # A report that nobody is left to read doesn't end with a verdict's exit code.
 reader, writer = os.pipe()
 os.close(reader)
-command = [os.environ["PROGRAM"], "chip", "board"]
-done = subprocess.run(command, stdout=writer, stderr=subprocess.PIPE, timeout=120)
-assert done.returncode == 4 and b"the output is incomplete" in done.stderr, done
+done = run_pinfit("chip", "board", stdout=writer)
+assert done.returncode == 4 and "the output is incomplete" in done.stderr, done
 
 # Nor does help that can't be written.
-command = [os.environ["PROGRAM"], "--help"]
 with open("/dev/full", "w") as full:
-    done = subprocess.run(command, stdout=full, stderr=subprocess.PIPE, timeout=120)
-assert done.returncode == 4 and b"the output is incomplete" in done.stderr, done
+    done = run_pinfit("--help", stdout=full)
+assert done.returncode == 4 and "the output is incomplete" in done.stderr, done

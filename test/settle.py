@@ -1,9 +1,9 @@
 #!/usr/bin/env python3
 """Checks that the default budget settles the kinds of board that README.md says it does."""
-import copy
 import random
 
-from boards import Board, keep, run
+from boards import Board, Files
+from command import run
 
 THREE = ["1.8V", "2.8V", "3.3V"]
 
@@ -17,10 +17,9 @@ def verdict(done):
 
 def with_voltages(board, chip_voltages, request_voltages):
     """Each bank and request that took both voltages takes what these functions return instead."""
-    other = copy.copy(board)
-    other.chip = [line.replace("1.8V 3.3V", " ".join(chip_voltages())) for line in board.chip]
-    other.lines = [line.replace("1.8V 3.3V", " ".join(request_voltages())) for line in board.lines]
-    return other
+    chip = [line.replace("1.8V 3.3V", " ".join(chip_voltages())) for line in board.chip]
+    lines = [line.replace("1.8V 3.3V", " ".join(request_voltages())) for line in board.lines]
+    return Files(chip, lines)
 
 
 def at_more_voltages(board, seed):
@@ -28,7 +27,7 @@ def at_more_voltages(board, seed):
     rng = random.Random(seed)
     return [
         with_voltages(board, lambda: THREE, lambda: ["3.3V"]),
-        board,
+        board.files(),
         with_voltages(board, lambda: THREE, lambda: THREE),
         with_voltages(board, lambda: rng.sample(THREE, 3), lambda: rng.sample(THREE, 3)),
     ]
@@ -47,7 +46,7 @@ for seed in range(200):
     first.add_peripheral()
     revised = at_more_voltages(first, seed)
     verdicts = {verdict(run(board)) for board in revised}
-    verdicts.add(verdict(keep(revised[1], tables[1][1])))
+    verdicts.add(verdict(run(revised[1], keeping=tables[1][1])))
     assert len(verdicts) == 1, seed
     revisions += verdicts
 assert revisions.count("fit") > 10 and revisions.count("conflict") > 10
@@ -64,7 +63,7 @@ for seed in [0, 3, 5]:
     board.chip.append("bank PZ 4 1.8V 3.3V")
     board.lines += ["request x gpio 1.8V", "signal s run=low pins=PZ"]
     board.lines += ["request y gpio 3.3V", "signal s run=low pins=PZ"]
-    done = run(board)
+    done = run(board.files())
     assert done == (1, (
         "These 2 requests conflict. Any 1 of them would fit.\n\n"
         f"x (gpio, line {line}) needs this:\n  1.8V s=PZ0-3\n\n"
