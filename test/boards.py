@@ -5,6 +5,8 @@ from itertools import islice, product
 from string import ascii_uppercase
 
 VOLTAGES = ["1.8V", "3.3V"]
+MODES = ["low", "high", "off", "off+up", "input", "input+up", "input+down"]
+VOLTS, RUNNING, SLEEPING = 0, 1, 2  # positions in an entry of BoardWithModes.wanted
 
 # The lines of a chip's file and of a board's.
 Files = namedtuple("Files", "chip board")
@@ -69,3 +71,65 @@ class Board:
 
     def add_peripheral(self):
         self.add_request(self.some_pins(self.rng.choice([2, 4, 6])), self.rng.choice(VOLTAGES))
+
+
+class BoardWithModes:
+    """A board that's known to fit, whose signals have all kinds of modes.
+
+    Each real route is hidden among two decoys. A pin is a bank's position and a number.
+    """
+
+    def __init__(self, seed, banks, fill, released=0):
+        self.rng = rng = random.Random(seed)
+        self.banks = bank_names(banks)
+        self.released = released  # the share of the signals that are made to sleep as `off`
+        self.chip = [f"bank {bank} 32 1.8V 3.3V" for bank in self.banks]
+        self.board = []
+        self.codes = {}  # for each pin, the signals of its codes from 3 up
+        self.wanted = {}  # for each signal, its voltage and its two modes
+        self.routes = {}  # for each peripheral, the lists of pins that it can take
+        groups = []
+        for bank in range(banks):
+            volts, first = rng.choice(VOLTAGES), 0
+            while first < 32:
+                size = min(32 - first, rng.choice([1, 2, 2, 4, 4, 6, 8]))
+                if rng.random() < fill:
+                    groups.append((bank, first, size, volts))
+                first += size
+        rng.shuffle(groups)
+        for number, group in enumerate(groups):
+            self.add_request(f"p{number}", *group)
+
+    def add_request(self, name, bank, first, size, volts):
+        rng = self.rng
+        is_gpio = rng.random() < 0.25
+        modes = MODES if is_gpio else MODES + ["on", "on+up", "on+down"]
+        self.board.append(f"request {name} {'gpio' if is_gpio else name} {volts}")
+        for n in range(size):
+            running = rng.choice(modes)
+            sleeping = rng.choice([running, rng.choice(modes)])
+            if self.released and rng.random() < self.released:
+                sleeping = "off"
+            self.board.append(f"signal s{n} run={running} sleep={sleeping}")
+            self.wanted[f"{name}.s{n}"] = (volts, running, sleeping)
+        if is_gpio:
+            return
+        starts = [(rng.randrange(len(self.banks)), rng.randrange(33 - size)) for _ in range(2)]
+        starts.insert(rng.randrange(3), (bank, first))
+        self.routes[name] = [[(b, start + n) for n in range(size)] for b, start in starts]
+        for pins in self.routes[name]:
+            words = []
+            for n, pin in enumerate(pins):
+                self.codes.setdefault(pin, []).append(f"{name}.s{n}")
+                words.append(f"s{n}={self.banks[pin[0]]}{pin[1]}:{2 + len(self.codes[pin])}")
+            self.chip.append(f"route {name} {' '.join(words)}")
+
+    def files(self):
+        return Files(self.chip, self.board)
+
+
+def one_signal_too_many(banks):
+    """Banks of 32 pins, with a gpio request for every pin and one more."""
+    chip = [f"bank {bank} 32 3.3V" for bank in bank_names(banks)]
+    board = [f"request r{n} gpio 3.3V\nsignal s run=low" for n in range(banks * 32 + 1)]
+    return Files(chip, board)
