@@ -11,6 +11,9 @@ VOLTS, RUNNING, SLEEPING = 0, 1, 2  # positions in an entry of BoardWithModes.wa
 # The lines of a chip's file and of a board's.
 Files = namedtuple("Files", "chip board")
 
+# `volts` is None if the device takes either voltage.
+Request = namedtuple("Request", "name peripheral volts signal_count")
+
 
 def bank_names(count, letters=2):
     """PAA, PAB and so on, since a bank's name can't have a digit."""
@@ -29,8 +32,7 @@ class Board:
         self.rng = rng = random.Random(seed)
         self.size, self.either = size, either
         self.banks = bank_names(banks)
-        self.chip = [f"bank {bank} {size} 1.8V 3.3V" for bank in self.banks]
-        self.lines, self.codes, self.rows, groups = [], {}, [], []
+        self.requests, self.route_lines, self.codes, self.rows, groups = [], [], {}, [], []
         for bank in self.banks:
             volts, pins = rng.choice(VOLTAGES), [f"{bank}{n}" for n in range(size)]
             while pins:
@@ -48,11 +50,10 @@ class Board:
         return [f"{bank}{n}" for n in self.rng.sample(range(self.size), width)]
 
     def add_request(self, pins, volts, is_gpio=False):
-        name = f"p{len(self.lines)}"
+        name = f"p{len(self.requests) + len(self.rows)}"  # after its line's index in the file
         self.rows += [f"{pin} {volts} {name}.s{n}" for n, pin in enumerate(pins)]
-        volts = "1.8V 3.3V" if self.rng.random() < self.either else volts
-        self.lines.append(f"request {name} {'gpio' if is_gpio else name} {volts}")
-        self.lines += [f"signal s{n} run=low" for n in range(len(pins))]
+        only = None if self.rng.random() < self.either else volts
+        self.requests.append(Request(name, "gpio" if is_gpio else name, only, len(pins)))
         if is_gpio:
             return
         routes = [pins, self.some_pins(len(pins)), self.some_pins(len(pins))]
@@ -60,10 +61,24 @@ class Board:
             for pin in route:
                 self.codes[pin] = self.codes.get(pin, 2) + 1
             words = [f"s{n}={pin}:{self.codes[pin]}" for n, pin in enumerate(route)]
-            self.chip.append(f"route {name} {' '.join(words)}")
+            self.route_lines.append(f"route {name} {' '.join(words)}")
 
-    def files(self):
-        return Files(self.chip, self.lines)
+    def files(self, bank_voltages=lambda line: VOLTAGES, either_voltages=lambda line: VOLTAGES):
+        """The files as they are now, which later requests don't change.
+
+        The functions are given a line's index in its file. They return the voltages to list there,
+        for a bank or for a request that takes either voltage.
+        """
+        chip = [
+            f"bank {bank} {self.size} {' '.join(bank_voltages(line))}"
+            for line, bank in enumerate(self.banks)
+        ]
+        board = []
+        for request in self.requests:
+            volts = request.volts or " ".join(either_voltages(len(board)))
+            board.append(f"request {request.name} {request.peripheral} {volts}")
+            board += [f"signal s{n} run=low" for n in range(request.signal_count)]
+        return Files(chip + self.route_lines, board)
 
     def planted_table(self):
         rows = sorted(self.rows, key=lambda row: (row[:3], int(row.split()[0][3:])))

@@ -1,6 +1,6 @@
 #!/usr/bin/env python3
 """Revises boards of a real size with the built program, and checks the changes that it lists."""
-from boards import Board
+from boards import Board, Files
 from command import run
 
 LEAST = "No fit changes less."
@@ -43,11 +43,12 @@ def difference(old, new):
 
 def revise(board, is_planted=False):
     """Adds a peripheral, and returns how many signals moved, or None if it doesn't fit."""
-    code, old = (0, board.planted_table()) if is_planted else run(board.files())
+    first = board.files()
+    code, old = (0, board.planted_table()) if is_planted else run(first)
     assert code == 0, old
-    first_lines = list(board.lines)
     board.add_peripheral()
-    without, (code, new) = run(board.files()), run(board.files(), keeping=old)
+    revised = board.files()
+    without, (code, new) = run(revised), run(revised, keeping=old)
     if code != 0:
         assert (code, new) == without
         return None
@@ -57,8 +58,7 @@ def revise(board, is_planted=False):
     assert without[0] == 3 or cost <= difference(old, without[1])[1]
 
     # The output can be the next OLD, and dropping the peripheral again moves nothing.
-    board.lines = first_lines
-    code, last = run(board.files(), "--budget", "0", keeping=new)
+    code, last = run(Files(revised.chip, first.board), "--budget", "0", keeping=new)
     lines, last_cost = difference(new, last)
     assert last.split("\n\n")[-1].splitlines() == lines + [LEAST] and last_cost == (0, 0), last
     return cost[0]
