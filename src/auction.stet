@@ -1,7 +1,7 @@
 // Matches signals to pins with the fewest moves, and finds the prices that show it.
 //
 // Each signal bids for the pins that would cost it least. If some signals crowd onto too few pins,
-// those pins go up in price, until one of the signals would as soon go elsewhere. As in the first
+// those pins go up in price, until one of the signals would as soon go elsewhere. As in the fit
 // search, a signal may take any pin that one of its open options would give it.
 import ./budget { Budget }
 import ./cases { Case, Problem }

@@ -1,5 +1,5 @@
-// The search for the fit that changes least splits all the fits into cases, by a request's route
-// and voltage, and by what happens to a bank's supply.
+// The refit search splits all the fits into cases, by a request's route and voltage, and by what
+// happens to a bank's supply.
 part proofs/cases
 
 import ./board { Request }
@@ -148,13 +148,14 @@ pub fn Case.everything(problem: Problem) -> Case {
 
 pub fn Case.choice_count(self) -> Size { @routes.size + @voltages.size + @supplies.size }
 
-pub type Decision =
+// One way to make a choice. A case splits into a part for each branch.
+pub type Branch =
   | route(request: Size, route: Size?)
   | voltage(request: Size, millivolts: Millivolts)
   | supply(bank: Size, supply: Supply)
 
-pub spec fn Problem.agrees(self, placements: [Placement], decision: Decision) -> Bool {
-  match decision {
+pub spec fn Problem.agrees(self, placements: [Placement], branch: Branch) -> Bool {
+  match branch {
     :route(request, route) =>
       placements.get(request) is some(placement) and placement.route == route
     :voltage(request, millivolts) =>
@@ -168,30 +169,29 @@ pub spec fn Problem.agrees(self, placements: [Placement], decision: Decision) ->
   }
 }
 
-pub fn Problem.options(self, choice: Choice) -> List<Decision> {
+pub fn Problem.branches(self, choice: Choice) -> List<Branch> {
   // The options leave out no fit.
   claim every placements: List<Placement> {
-    not @is_met_by(placements) or any decision in result { @agrees(placements, decision) }
+    not @is_met_by(placements) or any branch in result { @agrees(placements, branch) }
   }
 
   match choice {
     :route(request) => Set.of(@wishes[request].ways.map(way => way.route))
       .keys()
-      .map(route => Decision.route(request, route))
+      .map(route => Branch.route(request, route))
     :voltage(request) => Set.of(@wishes[request].ways.map(way => way.millivolts))
       .keys()
-      .map(millivolts => Decision.voltage(request, millivolts))
+      .map(millivolts => Branch.voltage(request, millivolts))
     :supply(bank) => {
       others = @banks[bank].voltages.filter(millivolts => millivolts != @old_supplies[bank])
-      [Decision.supply(bank, :unchanged)]
-        + others.map(other => Decision.supply(bank, :changed(other)))
+      [Branch.supply(bank, :unchanged)] + others.map(other => Branch.supply(bank, :changed(other)))
     }
   }
 }
 
-// Returns the part of the case that agrees with a decision. Its choice has to be still undecided.
-pub fn Case.after(self, decision: Decision) -> Case {
-  require match decision {
+// Returns the part of the case that agrees with a branch. Its choice has to be still undecided.
+pub fn Case.after(self, branch: Branch) -> Case {
+  require match branch {
     :route(request, _) => @routes[request] is none
     :voltage(request, _) => @voltages[request] is none
     :supply(bank, _) => @supplies[bank] == :undecided
@@ -199,14 +199,14 @@ pub fn Case.after(self, decision: Decision) -> Case {
 
   claim every problem: Problem {
     every placements: List<Placement> {
-      if @holds(problem, placements) and problem.agrees(placements, decision) {
+      if @holds(problem, placements) and problem.agrees(placements, branch) {
         result.holds(problem, placements)
       }
     }
   }
 
   var part = copy self
-  match decision {
+  match branch {
     :route(request, route) => part.routes[request] = route
     :voltage(request, millivolts) => part.voltages[request] = millivolts
     :supply(bank, supply) => part.supplies[bank] = supply

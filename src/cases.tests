@@ -26,7 +26,7 @@ fn floor_at(amounts: [Size]) -> Int? {
 }
 
 fn Case.split(self, problem: Problem, choice: Choice) -> List<Case> {
-  problem.options(choice).map(decision => @after(decision))
+  problem.branches(choice).map(branch => @after(branch))
 }
 
 test "a bank stays as it was, or changes to one of its other voltages" {

@@ -5,7 +5,7 @@ import ./board { Request }
 import ./budget { Budget, OutOfBudget }
 import ./chip { Bank, Chip }
 import ./layout { Layout, Placement, can_fit }
-import ./search { Demand, can_meet, is_ascending, is_well_formed, meets }
+import ./fit_search { Demand, can_meet, is_ascending, is_well_formed, meets }
 import ./ways
 import ./wiring { Wiring, wires_the_board }
 
@@ -48,7 +48,7 @@ pub fn decide(target: Chip, requests: [Request], take budget: Budget) -> Verdict
   })
 
   everything = List.filled_by(demands.size, position => Size(position))
-  outcome = search.solve(target.banks, demands, everything, edit budget) catch OutOfBudget {} {
+  outcome = fit_search.solve(target.banks, demands, everything, edit budget) catch OutOfBudget {} {
     return :out_of_budget
   }
 
@@ -87,7 +87,7 @@ fn narrow(
 
     var others = copy culprits
     _ = others.remove(needed)
-    outcome = search.solve(banks, demands, others, edit budget) catch OutOfBudget {} {
+    outcome = fit_search.solve(banks, demands, others, edit budget) catch OutOfBudget {} {
       return Conflict { requests: culprits, is_minimal: false }
     }
 
@@ -107,5 +107,5 @@ fn narrow(
 }
 
 spec fn was_found(culprits: [Size]) -> Bool {
-  any search.solve(_, _, _, _) returned :conflict(found) { found == culprits }
+  any fit_search.solve(_, _, _, _) returned :conflict(found) { found == culprits }
 }

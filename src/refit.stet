@@ -58,10 +58,10 @@ pub spec fn is_kept(request: Request, earlier: Pinout, placement: Placement) -> 
   }
 }
 
-// The usual search comes first, and has the whole budget, so that keeping pins never loses a fit or
-// alters a conflict. The second has as much again, since it may succeed where the first gave up.
+// The fit search comes first, and has the whole budget, so that keeping pins never loses a fit or
+// alters a conflict. The refit search has as much again, since it may succeed where that gave up.
 pub fn decide(target: Chip, requests: [Request], earlier: Pinout?, steps: Int) -> Answer {
-  // The usual search is given the same problem and budget, whether or not there's a fit to keep.
+  // The fit search is given the same problem and budget, whether or not there's a fit to keep.
   claim fit.decide.calls.size <= 1
   claim before fit.decide(decided, asked, given) {
     identical(decided, target) and asked == requests and given.steps_left == steps
@@ -69,12 +69,12 @@ pub fn decide(target: Chip, requests: [Request], earlier: Pinout?, steps: Int) -
 
   // Without a revision, the verdict is that search's. With a fit to keep, it never loses a fit.
   claim if result.revision is none {
-    any fit.decide(_, _, _) returned usual { usual == result.verdict }
+    any fit.decide(_, _, _) returned searched { searched == result.verdict }
   }
 
   claim (result.revision is not none) == (earlier is not none and result.verdict is :fits(_))
-  claim every fit.decide(_, _, _) returned usual {
-    usual is not :fits(_) or result.verdict is :fits(_)
+  claim every fit.decide(_, _, _) returned searched {
+    searched is not :fits(_) or result.verdict is :fits(_)
   }
 
   // Keeping pins bends no rule.
@@ -118,7 +118,7 @@ pub fn decide(target: Chip, requests: [Request], earlier: Pinout?, steps: Int) -
     none
   }
 
-  var search = Search.new(target, requests, pinout, first)
+  var search = RefitSearch.new(target, requests, pinout, first)
   var budget = Budget.new(steps)
   var is_least = true
   search.run(edit budget) catch OutOfBudget {} { is_least = false }
@@ -236,7 +236,7 @@ fn follows(way: Way, pins: [Pin]) -> Bool {
 // How often a choice has split a case, and how many leads that has left in all.
 data Record { splits: Size = 0, leads: Size = 0 }
 
-type Search {
+type RefitSearch {
   target: read Chip,
   requests: [Request],
   earlier: read Pinout,
@@ -249,19 +249,19 @@ type Search {
   cost: Cost,  // the best's, or else more than any fit's
 }
 
-fn Search.new(
+fn RefitSearch.new(
   target: Chip,
   requests: [Request],
   earlier: Pinout,
   take first: Candidate?,
-) -> Search {
+) -> RefitSearch {
   problem = Problem.new(target, requests, earlier)
   cost = first.map(found => found.cost()) else Cost { moves: earlier.pins.size + 1, supplies: 0 }
 
   // Besides its auction's rounds, a case takes a few passes over the board, and over the prices.
   signals_per_case = 16 + 4 * requests.sum(request => request.signals.size)
   masks_per_case = 4 * problem.mask_count() + 16 * target.banks.size
-  Search {
+  RefitSearch {
     target,
     requests,
     earlier,
@@ -274,7 +274,7 @@ fn Search.new(
   }
 }
 
-fn Search.consider(edit self, take wiring: Wiring) {
+fn RefitSearch.consider(edit self, take wiring: Wiring) {
   proved require @is_sound() and is_fit(@target, @requests, wiring)
   claim @improves_on(old self) and @is_sound()
 
@@ -288,7 +288,7 @@ fn Search.consider(edit self, take wiring: Wiring) {
 // The leads that are set aside may hold this many choices between them, which is about 50 MB.
 const max_stored_choices = 4_000_000
 
-fn Search.run(edit self, edit budget: Budget) {
+fn RefitSearch.run(edit self, edit budget: Budget) {
   proved require @is_sound()
   claim @improves_on(old self) and @is_sound()
   claim fails == Budget.spend failed _
@@ -316,7 +316,7 @@ fn Search.run(edit self, edit budget: Budget) {
 }
 
 // Returns the parts of the lead's case that may still have a better fit.
-fn Search.split(edit self, lead: Lead, edit budget: Budget) -> List<Lead> {
+fn RefitSearch.split(edit self, lead: Lead, edit budget: Budget) -> List<Lead> {
   proved require @is_sound()
   claim @improves_on(old self) and @is_sound()
   claim fails == Budget.spend failed _
@@ -329,18 +329,18 @@ fn Search.split(edit self, lead: Lead, edit budget: Budget) -> List<Lead> {
   }
 
   var parts = List<Lead>()
-  options = @problem.options(lead.choice)
-  for at, decision in options {
+  branches = @problem.branches(lead.choice)
+  for at, branch in branches {
     invariant @improves_on(old self) and @is_sound()
     invariant every rival: List<Placement> {
       if beats(@problem, rival, @cost) and leads_to(@problem, lead, rival) {
         (any part in parts { leads_to(@problem, part, rival) })
-          or every done in options[..at] { not @problem.agrees(rival, done) }
+          or every done in branches[..at] { not @problem.agrees(rival, done) }
       }
     }
 
     if not lead.floor.is_below(@cost) { break }
-    if @examine(lead.case.after(decision), edit budget) is some(part) { parts.push(part) }
+    if @examine(lead.case.after(branch), edit budget) is some(part) { parts.push(part) }
   }
 
   edit record = @records.get_or_insert(lead.choice, Record {})
@@ -350,7 +350,7 @@ fn Search.split(edit self, lead: Lead, edit budget: Budget) -> List<Lead> {
 }
 
 // Returns none if the case has no better fit than the best, which it may just have found there.
-fn Search.examine(edit self, take case: Case, edit budget: Budget) -> Lead? {
+fn RefitSearch.examine(edit self, take case: Case, edit budget: Budget) -> Lead? {
   proved require @is_sound()
   claim @improves_on(old self) and @is_sound()
   claim fails == Budget.spend failed _
@@ -387,7 +387,7 @@ type Inspection = settled(List<Placement>) | straddles(Choice)
 
 // Sees whether the pins are a real fit, with no supply changed but those that the case changes.
 // If they straddle several choices, it picks the one that has left the fewest leads so far.
-fn Search.inspect(self, case: Case, pins: [Pin]) -> Inspection {
+fn RefitSearch.inspect(self, case: Case, pins: [Pin]) -> Inspection {
   supplies = List.filled_by(case.supplies.size, bank => {
     if case.supplies[bank] is :changed(supply) { some(supply) } else { @problem.old_supplies[bank] }
   })
@@ -410,13 +410,13 @@ fn Search.inspect(self, case: Case, pins: [Pin]) -> Inspection {
 }
 
 // A choice that hasn't been tried gets its turn first.
-fn Search.leads_per_split(self, choice: Choice) -> F64 {
+fn RefitSearch.leads_per_split(self, choice: Choice) -> F64 {
   record = @records.get(choice) else return -1.0
   F64(record.leads) / F64(record.splits)
 }
 
 // If an open way has all of the request's pins, only a bank's supply is against it.
-fn Search.straddled_by(
+fn RefitSearch.straddled_by(
   self,
   case: Case,
   request: Size,

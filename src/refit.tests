@@ -39,12 +39,12 @@ test "wherever the budget runs out, no fit is lost and nothing false is said" {
     earlier = Pinout.parse(world.old_text(rows), target)
     least = world.least_change(rows)
     for steps in 0..1000 by 7 {
-      usual = fit.decide(target, requests, Budget.new(steps))
+      without = fit.decide(target, requests, Budget.new(steps))
       answer = decide(target, requests, earlier, steps)
       match answer.revision {
         none => {
-          expect usual is not :fits(_) and answer.verdict == usual
-          if usual is :out_of_budget { gave_up += 1 }
+          expect without is not :fits(_) and answer.verdict == without
+          if without is :out_of_budget { gave_up += 1 }
         }
         some(revision) => {
           expect answer.verdict is :fits(_) and least is some(cost) and cost <= cost_of(revision)
@@ -57,8 +57,8 @@ test "wherever the budget runs out, no fit is lost and nothing false is said" {
   expect unsure > 100 and gave_up > 100
 }
 
-// The board only fits if the one small bank is at 3.3V, and the usual search tries that last.
-test "a small revision is settled even if the usual search gives up" {
+// The board only fits if the one small bank is at 3.3V, and the fit search tries that last.
+test "a small revision is settled even if the fit search gives up" {
   var chip_text = "", board_text = "", old_text = "PIN VOLTS SIGNAL\n"
   for n in 0..24 {
     chip_text.add("bank {chip.nth_bank_name("P", n)} {if n == 0 { 3 } else { 4 }} 1.8V 3.3V\n")

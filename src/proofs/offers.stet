@@ -1,10 +1,10 @@
 // The search's records stay in step with its decisions, and the matching is never offered fewer
 // pins than those decisions leave.
-part of search
+part of fit_search
 
-// What stays the same throughout a search. As in a Search, a request is a position among the
+// What stays the same throughout a search. As in a FitSearch, a request is a position among the
 // selected demands.
-spec data Problem {
+spec data Setup {
   banks: List<Bank>,
   demands: List<Demand>,
   first_signals: List<Size>,
@@ -12,61 +12,61 @@ spec data Problem {
   users: List<List<Size>>,
 }
 
-spec fn is_selection(problem: Problem, demands: [Demand], selected: [Size]) -> Bool {
-  problem.demands.size == selected.size and every request, position in selected {
-    position < demands.size and problem.demands[request] == demands[position]
+spec fn is_selection(setup: Setup, demands: [Demand], selected: [Size]) -> Bool {
+  setup.demands.size == selected.size and every request, position in selected {
+    position < demands.size and setup.demands[request] == demands[position]
   }
 }
 
 // Each request has its own run of signals.
-spec fn is_numbered(problem: Problem) -> Bool {
+spec fn is_numbered(setup: Setup) -> Bool {
   opaque
-  problem.first_signals.size == problem.demands.size
-    and (every request, demand in problem.demands {
-      first = problem.first_signals[request]
-      first + demand.signal_count <= problem.owners.size
-        and every signal in first..first + demand.signal_count { problem.owners[signal] == request }
+  setup.first_signals.size == setup.demands.size
+    and (every request, demand in setup.demands {
+      first = setup.first_signals[request]
+      first + demand.signal_count <= setup.owners.size
+        and every signal in first..first + demand.signal_count { setup.owners[signal] == request }
     })
-    and every signal, request in problem.owners {
-      request < problem.demands.size
-        and 0 <= signal - problem.first_signals[request] < problem.demands[request].signal_count
+    and every signal, request in setup.owners {
+      request < setup.demands.size
+        and 0 <= signal - setup.first_signals[request] < setup.demands[request].signal_count
     }
 }
 
-spec fn lists_its_users(problem: Problem) -> Bool {
+spec fn lists_its_users(setup: Setup) -> Bool {
   opaque
-  every request, demand in problem.demands {
+  every request, demand in setup.demands {
     every way in demand.ways {
       every groups in way.choices {
         every group in groups {
-          problem.users.get(group.bank) is some(users) and users.has(Size(request))
+          setup.users.get(group.bank) is some(users) and users.has(Size(request))
         }
       }
     }
   }
 }
 
-spec fn are_well_formed(problem: Problem) -> Bool {
+spec fn are_well_formed(setup: Setup) -> Bool {
   opaque
-  every demand in problem.demands { is_well_formed(problem.banks, demand) }
+  every demand in setup.demands { is_well_formed(setup.banks, demand) }
 }
 
-spec fn Search.is_laid_out(self) -> Bool {
-  is_numbered(@problem)
-    and lists_its_users(@problem)
-    and are_well_formed(@problem)
-    and @owners == @problem.owners
+spec fn FitSearch.is_laid_out(self) -> Bool {
+  is_numbered(@setup)
+    and lists_its_users(@setup)
+    and are_well_formed(@setup)
+    and @owners == @setup.owners
     and @matching.choices.size == @owners.size
-    and @requests.size == @problem.demands.size
-    and @requests.size == @problem.first_signals.size
-    and @banks.size == @problem.banks.size
-    and @banks.size == @problem.users.size
+    and @requests.size == @setup.demands.size
+    and @requests.size == @setup.first_signals.size
+    and @banks.size == @setup.banks.size
+    and @banks.size == @setup.users.size
     and (every request, state in @requests {
-      state.demand == @problem.demands[request]
-        and state.first_signal == @problem.first_signals[request]
+      state.demand == @setup.demands[request]
+        and state.first_signal == @setup.first_signals[request]
     })
     and every bank, state in @banks {
-      state.voltages == @problem.banks[bank].voltages and state.users == @problem.users[bank]
+      state.voltages == @setup.banks[bank].voltages and state.users == @setup.users[bank]
     }
 }
 
@@ -91,20 +91,20 @@ spec fn is_closed(supplies: [Millivolts?], bank: Size, millivolts: Millivolts) -
   bank < supplies.size and supplies[bank] is some(supply) and supply != millivolts
 }
 
-spec fn Search.supplies(self) -> [Millivolts?] { @banks.map(state => state.supply) }
+spec fn FitSearch.supplies(self) -> [Millivolts?] { @banks.map(state => state.supply) }
 
-spec fn Search.has_offered(self, request: Int) -> Bool {
+spec fn FitSearch.has_offered(self, request: Int) -> Bool {
   @requests.get(request) is some(state) and every signal in 0..state.demand.signal_count {
     @matching.choices.get(state.first_signal + signal) is some(offered)
       and offers(offered, signal, state.demand.ways, state, @supplies())
   }
 }
 
-spec fn Search.has_offered_all(self) -> Bool {
+spec fn FitSearch.has_offered_all(self) -> Bool {
   every request in 0..@requests.size { @has_offered(request) }
 }
 
-spec fn Search.is_set_to(self, choice: Choice, option: Size?) -> Bool {
+spec fn FitSearch.is_set_to(self, choice: Choice, option: Size?) -> Bool {
   match choice {
     :route(request) => @requests.get(request) is some(state)
       and if option is some(position) {
@@ -128,7 +128,7 @@ spec fn Search.is_set_to(self, choice: Choice, option: Size?) -> Bool {
 }
 
 // Each choice that has been made is among the decisions, except for one that's being changed.
-spec fn Search.is_as_decided(self, changing: Choice?) -> Bool {
+spec fn FitSearch.is_as_decided(self, changing: Choice?) -> Bool {
   (every request, state in @requests {
     state.route is none or changing == Choice.route(Size(request)) or any decision in @decisions {
       decision.choice == Choice.route(Size(request))
@@ -184,7 +184,7 @@ spec fn has_users(banks: [BankState], chip_banks: [Bank], requests: [RequestStat
 }
 
 // A bank's voltage makes no difference to a request that isn't among its users.
-proof fn others_are_still_offered(before: Search, after: Search, bank: Size) {
+proof fn others_are_still_offered(before: FitSearch, after: FitSearch, bank: Size) {
   require before.is_laid_out(), before.has_offered_all(), bank < before.banks.size
   require identical(after.requests, before.requests),
     after.matching.choices == before.matching.choices

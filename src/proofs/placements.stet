@@ -1,7 +1,7 @@
 // Why the pins that the search settles on are a real answer.
-part of search
+part of fit_search
 
-spec fn Search.pin_at(self, signal: Int) -> Pin? {
+spec fn FitSearch.pin_at(self, signal: Int) -> Pin? {
   if 0 <= signal < @matching.assigned.size { @matching.assigned[signal] } else { none }
 }
 
@@ -12,7 +12,12 @@ spec fn keeps_supplies(supplies: [Millivolts?], before: [Millivolts?]) -> Bool {
 }
 
 // The request's pins follow this way, in banks that have its voltage.
-spec fn Search.is_pencilled(self, request: Int, position: Size, supplies: [Millivolts?]) -> Bool {
+spec fn FitSearch.is_pencilled(
+  self,
+  request: Int,
+  position: Size,
+  supplies: [Millivolts?],
+) -> Bool {
   state = @requests.get(request) else return false
   way = state.demand.ways.get(position) else return false
   way.choices.size == state.demand.signal_count and every signal, groups in way.choices {
@@ -23,15 +28,15 @@ spec fn Search.is_pencilled(self, request: Int, position: Size, supplies: [Milli
   }
 }
 
-spec fn Search.are_pencilled(self, ways: [Size], supplies: [Millivolts?]) -> Bool {
+spec fn FitSearch.are_pencilled(self, ways: [Size], supplies: [Millivolts?]) -> Bool {
   every request, position in ways { @is_pencilled(request, position, supplies) }
 }
 
-spec fn Search.is_settled(self, ways: [Size]) -> Bool {
+spec fn FitSearch.is_settled(self, ways: [Size]) -> Bool {
   ways.size == @requests.size and any supplies: List<Millivolts?> { @are_pencilled(ways, supplies) }
 }
 
-spec fn Search.is_placement(self, request: Int, position: Size, placement: Placement) -> Bool {
+spec fn FitSearch.is_placement(self, request: Int, position: Size, placement: Placement) -> Bool {
   state = @requests.get(request) else return false
   way = state.demand.ways.get(position) else return false
   placement.route == way.route
@@ -41,7 +46,7 @@ spec fn Search.is_placement(self, request: Int, position: Size, placement: Place
 }
 
 proof fn pins_are_apart(
-  search: Search,
+  search: FitSearch,
   ways: [Size],
   supplies: [Millivolts?],
   placements: [Placement],
@@ -64,20 +69,20 @@ proof fn pins_are_apart(
   }
 }
 
-proof fn settled_pins_are_valid(search: Search, ways: [Size], placements: [Placement]) {
+proof fn settled_pins_are_valid(search: FitSearch, ways: [Size], placements: [Placement]) {
   require search.is_laid_out(), search.is_settled(ways), placements.size == ways.size
   require every request, position in ways {
     search.is_placement(request, position, placements[request])
   }
 
   claim Layout.of(placements).has_no_clash()
-  claim every request, demand in search.problem.demands {
+  claim every request, demand in search.setup.demands {
     any_admits(demand.ways, placements[request])
   }
 
   prove every supplies: List<Millivolts?> {
     if search.are_pencilled(ways, supplies) {
-      Layout.of(placements).has_no_clash() and every request, demand in search.problem.demands {
+      Layout.of(placements).has_no_clash() and every request, demand in search.setup.demands {
         any_admits(demand.ways, placements[request])
       }
     }
@@ -87,7 +92,7 @@ proof fn settled_pins_are_valid(search: Search, ways: [Size], placements: [Place
 }
 
 proof fn pencilled_pins_are_valid(
-  search: Search,
+  search: FitSearch,
   ways: [Size],
   supplies: [Millivolts?],
   placements: [Placement],
@@ -99,7 +104,7 @@ proof fn pencilled_pins_are_valid(
   }
 
   claim Layout.of(placements).has_no_clash()
-  claim every request, demand in search.problem.demands {
+  claim every request, demand in search.setup.demands {
     any_admits(demand.ways, placements[request])
   }
 

@@ -16,7 +16,7 @@ spec fn leads_to(problem: Problem, lead: Lead, rival: [Placement]) -> Bool {
 }
 
 // The best so far is a real fit, with its real changes.
-spec fn Search.is_sound(self) -> Bool {
+spec fn RefitSearch.is_sound(self) -> Bool {
   @best is not some(best)
     or (is_fit(@target, @requests, best.wiring)
       and is_difference(best.changes, @earlier, @requests, best.wiring.wires)
@@ -25,7 +25,7 @@ spec fn Search.is_sound(self) -> Bool {
 }
 
 // It's the same search, and has lost nothing that it had found.
-spec fn Search.improves_on(self, before: Search) -> Bool {
+spec fn RefitSearch.improves_on(self, before: RefitSearch) -> Bool {
   identical(@target, before.target)
     and @requests == before.requests
     and identical(@earlier, before.earlier)

@@ -1,4 +1,5 @@
-// Backtracks over three kinds of choice: a request's route, its voltage, and a bank's supply.
+// The fit search, which finds any fit or else a conflict. It backtracks over three kinds of choice:
+// a request's route, its voltage, and a bank's supply.
 //
 // While a choice is open, a signal may take any pin that one of its options would give it. That's
 // more than it really may, so if the signals can't be matched to pins even then, this is a dead
@@ -82,10 +83,10 @@ pub fn solve(banks: [Bank], demands: [Demand], selected: [Size], edit budget: Bu
     places(found, demands, selected) and can_meet(demands, selected)
   }
 
-  var search = Search.new(banks, demands, selected)
+  var search = FitSearch.new(banks, demands, selected)
   budget.begin_search(search.mask_count())
   budget.spend(signals: 0, masks: search.mask_count())  // Narrowing sets up many searches.
-  spec problem = search.problem
+  spec setup = search.setup
   for request in 0..selected.size {
     invariant every done in 0..request { search.has_offered(done) }
 
@@ -93,13 +94,13 @@ pub fn solve(banks: [Bank], demands: [Demand], selected: [Size], edit budget: Bu
   }
 
   loop {
-    invariant search.problem == problem and search.is_ready()
+    invariant search.setup == setup and search.is_ready()
 
     if search.matching.complete(edit budget) is some(crowd) {
       blamed = search.blame_for(crowd, edit budget)
       if search.backtrack(blamed, edit budget) is some(blame) {
         culprits = blame.requests.list().map(request => selected[request])
-        proof blame_is_a_conflict(problem, demands, selected, blame, culprits)
+        proof blame_is_a_conflict(setup, demands, selected, blame, culprits)
         return :conflict(culprits)
       }
     } else {
@@ -112,7 +113,7 @@ pub fn solve(banks: [Bank], demands: [Demand], selected: [Size], edit budget: Bu
         :straddles(choice) => {
           search.turns.work_on(search.group_of(choice), budget)
           options = search.options(choice, edit budget)
-          proof no_option_is_lost(problem, Blame {}, search.decisions, choice, options)
+          proof no_option_is_lost(setup, Blame {}, search.decisions, choice, options)
           search.decide(choice, options, Blame {}, edit budget)
         }
       }
@@ -155,7 +156,7 @@ type BankState {
   dead_ends: Size = 0,
 }
 
-type Search {
+type FitSearch {
   requests: List<RequestState>,
   banks: List<BankState>,
   owners: List<Size>,  // for each signal, its request
@@ -163,12 +164,12 @@ type Search {
   turns: Turns,
   matching: Matching,
   decisions: List<Decision> = [],
-  problem: ProofOnly<Problem>,
+  setup: ProofOnly<Setup>,
 }
 
-fn Search.new(chip_banks: [Bank], demands: [Demand], selected: [Size]) -> Search {
+fn FitSearch.new(chip_banks: [Bank], demands: [Demand], selected: [Size]) -> FitSearch {
   proved require every demand in demands { is_well_formed(chip_banks, demand) }
-  claim is_selection(result.problem, demands, selected) and result.is_laid_out()
+  claim is_selection(result.setup, demands, selected) and result.is_laid_out()
   claim result.decisions.is_empty() and result.is_as_decided(none)
 
   var banks = chip_banks.map(bank => BankState { size: bank.size, voltages: bank.voltages })
@@ -184,7 +185,7 @@ fn Search.new(chip_banks: [Bank], demands: [Demand], selected: [Size]) -> Search
   }
 
   matching = Matching.new(owners.size, banks.size)
-  spec problem = Problem {
+  spec setup = Setup {
     banks: copy chip_banks,
     demands: requests.map(state => copy state.demand),
     first_signals: requests.map(state => state.first_signal),
@@ -194,7 +195,7 @@ fn Search.new(chip_banks: [Bank], demands: [Demand], selected: [Size]) -> Search
 
   groups = groups_of(requests.size, banks)
   turns = Turns.new(requests.size)
-  Search { requests, banks, owners, groups, turns, matching, problem: proof_only(problem) }
+  FitSearch { requests, banks, owners, groups, turns, matching, setup: proof_only(setup) }
 }
 
 fn groups_of(request_count: Size, banks: [BankState]) -> List<Size> {
@@ -220,7 +221,7 @@ fn add_user(edit banks: [BankState], request: Size, demand: Demand) {
 }
 
 // What a pass over the whole search looks at. A bank counts as one mask.
-fn Search.mask_count(self) -> Size { @banks.size + @requests.sum(state => state.mask_count) }
+fn FitSearch.mask_count(self) -> Size { @banks.size + @requests.sum(state => state.mask_count) }
 
 inline fn RequestState.is_open_to(self, way: Way) -> Bool {
   (@route is none or @route == way.route) and (@millivolts is none or @millivolts == way.millivolts)
@@ -231,7 +232,7 @@ inline fn BankState.is_open_to(self, millivolts: Millivolts) -> Bool {
 }
 
 // Tells the matching which pins the request's signals may take, under the choices made so far.
-fn Search.offer_pins(edit self, request: Size, edit budget: Budget) {
+fn FitSearch.offer_pins(edit self, request: Size, edit budget: Budget) {
   proved require @is_laid_out()
   claim fails == Budget.spend failed _
   claim @is_laid_out()
@@ -265,7 +266,7 @@ fn Search.offer_pins(edit self, request: Size, edit budget: Budget) {
 }
 
 // Makes a choice, or reopens it if the option is none.
-fn Search.set(edit self, choice: Choice, option: Size?, edit budget: Budget) {
+fn FitSearch.set(edit self, choice: Choice, option: Size?, edit budget: Budget) {
   proved require @is_laid_out() and @has_offered_all() and @is_as_decided(choice)
   claim if succeeds {
     @is_laid_out() and @has_offered_all() and @is_as_decided(choice) and @is_set_to(choice, option)
@@ -299,10 +300,10 @@ fn Search.set(edit self, choice: Choice, option: Size?, edit budget: Budget) {
 }
 
 // Returns a choice's options, in the order in which to try them.
-fn Search.options(self, choice: Choice, edit budget: Budget) -> List<Size> {
+fn FitSearch.options(self, choice: Choice, edit budget: Budget) -> List<Size> {
   proved require @is_laid_out()
   claim fails == Budget.spend failed _
-  claim if succeeds { are_all_options(@problem, choice, result) }
+  claim if succeeds { are_all_options(@setup, choice, result) }
 
   match choice {
     :route(request) =>
@@ -326,7 +327,7 @@ fn Search.options(self, choice: Choice, edit budget: Budget) -> List<Size> {
 
 // For each voltage, the group's signals that want it, less the pins that already have it. A request
 // that still has a choice counts toward its lowest, so that those with the same choices agree.
-fn Search.shortfalls(self, group: Size) -> Map<Millivolts, Int> {
+fn FitSearch.shortfalls(self, group: Size) -> Map<Millivolts, Int> {
   var shortfalls = Map<Millivolts, Int>()
   for request, state in @requests {
     if @groups[request] != group { continue }
@@ -373,7 +374,7 @@ fn one_way_for_each<K: Key + Plain>(
 }
 
 // Takes the first of the options. `blame` is why any others have already failed.
-fn Search.decide(
+fn FitSearch.decide(
   edit self,
   choice: Choice,
   take options: List<Size>,
@@ -381,8 +382,8 @@ fn Search.decide(
   edit budget: Budget,
 ) {
   proved require @is_laid_out() and @has_offered_all() and @is_as_decided(choice)
-  proved require are_justified(@problem, @decisions)
-  proved require options.is_empty() or leaves_only(@problem, blame, @decisions, choice, options)
+  proved require are_justified(@setup, @decisions)
+  proved require options.is_empty() or leaves_only(@setup, blame, @decisions, choice, options)
   claim fails == Budget.spend failed _
   claim if succeeds { @is_ready() }
 
@@ -392,10 +393,10 @@ fn Search.decide(
 }
 
 // A crowd is the fault of its own requests, and of each bank whose voltage keeps it from a pin.
-fn Search.blame_for(edit self, crowd: [Size], edit budget: Budget) -> Blame {
+fn FitSearch.blame_for(edit self, crowd: [Size], edit budget: Budget) -> Blame {
   proved require @is_ready() and is_crowd(crowd, @matching.choices, @matching.assigned)
   claim fails == Budget.spend failed _
-  claim if succeeds { @is_ready() and rules_out(@problem, result, @decisions) }
+  claim if succeeds { @is_ready() and rules_out(@setup, result, @decisions) }
 
   var blame = Blame {}
   for at, signal in crowd {
@@ -445,15 +446,15 @@ fn Search.blame_for(edit self, crowd: [Size], edit budget: Budget) -> Blame {
 
 // Moves on to the next option of the latest choice that's to blame. If there's no such option, it
 // returns the blame, which then holds whatever is chosen.
-fn Search.backtrack(edit self, take blame: Blame, edit budget: Budget) -> Blame? {
-  proved require @is_ready() and rules_out(@problem, blame, @decisions)
+fn FitSearch.backtrack(edit self, take blame: Blame, edit budget: Budget) -> Blame? {
+  proved require @is_ready() and rules_out(@setup, blame, @decisions)
   claim fails == Budget.spend failed _
   claim if succeeds {
-    if result is some(left) { rules_out(@problem, left, []) } else { @is_ready() }
+    if result is some(left) { rules_out(@setup, left, []) } else { @is_ready() }
   }
 
   while @decisions.pop() is some(decision) {
-    invariant @is_ready() and rules_out(@problem, blame, @decisions)
+    invariant @is_ready() and rules_out(@setup, blame, @decisions)
 
     is_blamed = match decision.choice {
       :route(request) | :voltage(request) => blame.requests.has(request)
@@ -464,15 +465,15 @@ fn Search.backtrack(edit self, take blame: Blame, edit budget: Budget) -> Blame?
       spec latest = blame
       blame.requests.add_all(decision.blame.requests)
       blame.banks.add_all(decision.blame.banks)
-      proof one_more_option_fails(@problem, latest, blame, @decisions, decision)
+      proof one_more_option_fails(@setup, latest, blame, @decisions, decision)
       if not decision.untried.is_empty() {
         @decide(decision.choice, decision.untried, blame, edit budget)
         return none
       }
 
-      proof every_option_fails(@problem, blame, @decisions, decision.choice)
+      proof every_option_fails(@setup, blame, @decisions, decision.choice)
     } else {
-      proof jump_is_safe(@problem, blame, @decisions, decision)
+      proof jump_is_safe(@setup, blame, @decisions, decision)
     }
 
     @set(decision.choice, none, edit budget)
@@ -483,7 +484,7 @@ fn Search.backtrack(edit self, take blame: Blame, edit budget: Budget) -> Blame?
 
 // Sees whether the matched pins are a real answer. If they straddle several choices, it picks the
 // most urgent.
-fn Search.inspect(self, edit budget: Budget) -> Inspection {
+fn FitSearch.inspect(self, edit budget: Budget) -> Inspection {
   proved require @is_laid_out()
   claim fails == Budget.spend failed _
   claim if succeeds and result is :settled(found) { @is_settled(found) }
@@ -508,7 +509,7 @@ type Settling = follows(way: Size) | straddles(Choice)
 
 // Looks for a way that the request's pins follow, at a voltage that agrees with the supplies that
 // earlier requests have pencilled in, and pencils in its own. A choice that it returns is open.
-fn Search.settle(self, request: Size, edit supplies: [Millivolts?]) -> Settling {
+fn FitSearch.settle(self, request: Size, edit supplies: [Millivolts?]) -> Settling {
   proved require @is_laid_out()
   claim keeps_supplies(supplies, old supplies)
   claim if result is :follows(found) { @is_pencilled(request, found, supplies) }
@@ -533,7 +534,7 @@ fn Search.settle(self, request: Size, edit supplies: [Millivolts?]) -> Settling 
   :straddles(straddled)
 }
 
-fn Search.follows(self, state: RequestState, way: Way) -> Bool {
+fn FitSearch.follows(self, state: RequestState, way: Way) -> Bool {
   claim if result {
     every signal, groups in way.choices {
       @pin_at(state.first_signal + signal) is some(pin) and is_among(pin, groups)
@@ -550,7 +551,7 @@ fn Search.follows(self, state: RequestState, way: Way) -> Bool {
   true
 }
 
-fn Search.clashing_bank(self, state: RequestState, way: Way, supplies: [Millivolts?]) -> Size? {
+fn FitSearch.clashing_bank(self, state: RequestState, way: Way, supplies: [Millivolts?]) -> Size? {
   claim if result is none {
     every signal in 0..state.demand.signal_count {
       @pin_at(state.first_signal + signal) is some(pin)
@@ -568,39 +569,39 @@ fn Search.clashing_bank(self, state: RequestState, way: Way, supplies: [Millivol
 
 // The group that has used the fewest turns goes first. Then comes the choice that has been in the
 // most dead ends, so that the hard part of a board is tried first.
-fn Search.urgency(self, choice: Choice) -> (Int, Size) {
+fn FitSearch.urgency(self, choice: Choice) -> (Int, Size) {
   (-@turns.used_by(@group_of(choice)), @dead_ends(choice))
 }
 
-fn Search.group_of(self, choice: Choice) -> Size {
+fn FitSearch.group_of(self, choice: Choice) -> Size {
   match choice {
     :route(request) | :voltage(request) => @groups[request]
     :supply(bank) => @groups[@banks[bank].users[0]]
   }
 }
 
-fn Search.dead_ends(self, choice: Choice) -> Size {
+fn FitSearch.dead_ends(self, choice: Choice) -> Size {
   match choice {
     :route(request) | :voltage(request) => @requests[request].dead_ends
     :supply(bank) => @banks[bank].dead_ends
   }
 }
 
-inline fn Search.pin_of(self, state: RequestState, signal: Size) -> Pin {
+inline fn FitSearch.pin_of(self, state: RequestState, signal: Size) -> Pin {
   @matching.pin_of(state.first_signal + signal)
 }
 
-fn Search.placements(self, ways: [Size]) -> List<Placement> {
+fn FitSearch.placements(self, ways: [Size]) -> List<Placement> {
   proved require @is_laid_out() and @is_settled(ways)
   claim result.size == @requests.size and Layout.of(result).has_no_clash()
-  claim every request, demand in @problem.demands { any_admits(demand.ways, result[request]) }
+  claim every request, demand in @setup.demands { any_admits(demand.ways, result[request]) }
 
   placements = List.filled_by(@requests.size, request => @placement(Size(request), ways[request]))
   proof settled_pins_are_valid(self, ways, placements)
   placements
 }
 
-fn Search.placement(self, request: Size, position: Size) -> Placement {
+fn FitSearch.placement(self, request: Size, position: Size) -> Placement {
   claim @is_placement(request, position, result)
 
   state = @requests[request]
