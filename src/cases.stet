@@ -5,6 +5,7 @@ part proofs/cases
 import ./board { Request }
 import ./changes
 import ./chip { Bank, Chip }
+import ./choice { Choice }
 import ./layout { Layout, Placement, is_allowed, is_solution }
 import ./pinout { Label, Pinout }
 import ./pins { Pin }
@@ -100,9 +101,7 @@ pub spec fn moves_of(old_pins: [Pin?], pins: [Pin]) -> Int {
     .count(signal => old_pins.get(signal) is some(some(pin)) and pins.get(signal) != pin)
 }
 
-pub fn Problem.mask_count(self) -> Size {
-  @wishes.sum(wish => wish.ways.sum(way => way.choices.sum(groups => groups.size)))
-}
+pub fn Problem.mask_count(self) -> Size { @wishes.sum(wish => ways.mask_count(wish.ways)) }
 
 // A bank that's `unchanged` has its old supply or isn't used. One that's `changed` is used.
 pub type Supply = undecided | unchanged | changed(Millivolts)
@@ -110,9 +109,6 @@ pub type Supply = undecided | unchanged | changed(Millivolts)
 // The fits that agree with these choices. A request's route or voltage is none while it's
 // undecided.
 pub data Case { routes: List<Size?>, voltages: List<Millivolts?>, supplies: List<Supply> }
-
-// A route is chosen apart from its voltage, or every route would be tried again at each voltage.
-pub type Choice = route(request: Size) | voltage(request: Size) | supply(bank: Size)
 
 pub spec fn Case.holds(self, problem: Problem, placements: [Placement]) -> Bool {
   @supplies.size == problem.banks.size

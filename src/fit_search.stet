@@ -17,6 +17,7 @@ import bitset { BitSet }
 import graph { UnionFind }
 import ./budget { Budget }
 import ./chip { Bank, BankSize }
+import ./choice { Choice, Inspection }
 import ./layout { Layout, Placement, is_among }
 import ./matching { Matching, is_crowd }
 import ./pins { BankPins, Pin }
@@ -105,8 +106,7 @@ pub fn solve(banks: [Bank], demands: [Demand], selected: [Size], edit budget: Bu
       }
     } else {
       match search.inspect(edit budget) {
-        :settled(ways) => {
-          placements = search.placements(ways)
+        :settled(placements) => {
           proof placing_meets(placements, demands, selected)
           return :placed(placements)
         }
@@ -121,20 +121,13 @@ pub fn solve(banks: [Bank], demands: [Demand], selected: [Size], edit budget: Bu
   }
 }
 
-// A route is chosen apart from its voltage, or every route would be tried again at each voltage.
-// A request's option is the position of a way that has that route or voltage, and a bank's is a
-// position among its voltages.
-type Choice = route(request: Size) | voltage(request: Size) | supply(bank: Size)
-
 // These requests can't all be met, given the routes and voltages that are chosen for them and the
 // supplies that are chosen for these banks.
 data Blame { requests: BitSet = BitSet.new(), banks: BitSet = BitSet.new() }
 
-// `blame` is why the earlier options failed.
+// A request's option is the position of a way that has that route or voltage, and a bank's is a
+// position among its voltages. `blame` is why the earlier options failed.
 data Decision { choice: Choice, option: Size, untried: List<Size>, blame: Blame }
-
-// `settled` has the way that each request's pins follow.
-type Inspection = settled(List<Size>) | straddles(Choice)
 
 // Here a request is a position among the selected demands, and the signals of all the requests are
 // numbered in a row.
@@ -178,7 +171,7 @@ fn FitSearch.new(chip_banks: [Bank], demands: [Demand], selected: [Size]) -> Fit
     invariant has_users(banks, chip_banks, requests)
 
     demand = demands[position]
-    mask_count = demand.ways.sum(way => way.choices.sum(groups => groups.size))
+    mask_count = ways.mask_count(demand.ways)
     requests.push(RequestState { demand, first_signal: owners.size, mask_count })
     owners.grow_by(demand.signal_count, request)
     add_user(edit banks, request, demand)
@@ -487,7 +480,7 @@ fn FitSearch.backtrack(edit self, take blame: Blame, edit budget: Budget) -> Bla
 fn FitSearch.inspect(self, edit budget: Budget) -> Inspection {
   proved require @is_laid_out()
   claim fails == Budget.spend failed _
-  claim if succeeds and result is :settled(found) { @is_settled(found) }
+  claim if succeeds and result is :settled(found) { @is_met_by(found) }
 
   budget.spend(signals: @owners.size, masks: @mask_count())
   var supplies = @banks.map(bank => bank.supply), ways = List<Size>(), chosen: Choice? = none
@@ -502,7 +495,7 @@ fn FitSearch.inspect(self, edit budget: Budget) -> Inspection {
     }
   }
 
-  if chosen is some(choice) { :straddles(choice) } else { :settled(ways) }
+  if chosen is some(choice) { :straddles(choice) } else { :settled(@placements(ways)) }
 }
 
 type Settling = follows(way: Size) | straddles(Choice)
@@ -593,8 +586,7 @@ inline fn FitSearch.pin_of(self, state: RequestState, signal: Size) -> Pin {
 
 fn FitSearch.placements(self, ways: [Size]) -> List<Placement> {
   proved require @is_laid_out() and @is_settled(ways)
-  claim result.size == @requests.size and Layout.of(result).has_no_clash()
-  claim every request, demand in @setup.demands { any_admits(demand.ways, result[request]) }
+  claim @is_met_by(result)
 
   placements = List.filled_by(@requests.size, request => @placement(Size(request), ways[request]))
   proof settled_pins_are_valid(self, ways, placements)

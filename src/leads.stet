@@ -3,7 +3,8 @@
 // The search dives into the best part of each case that it splits, so that it soon has a fit. When
 // a dive ends, it starts again from the lowest floor of all, or a bad start could use up its
 // budget.
-import ./cases { Case, Choice }
+import ./cases { Case }
+import ./choice { Choice }
 
 // What a fit changes. Moves count first.
 pub data Cost { moves: Int, supplies: Int }

@@ -9,9 +9,10 @@ part proofs/refit
 import ./auction { Auction }
 import ./board { Request }
 import ./budget { Budget, OutOfBudget }
-import ./cases { Case, Choice, Problem }
+import ./cases { Case, Problem }
 import ./changes { Changes, is_difference }
 import ./chip { Chip }
+import ./choice { Choice, Inspection }
 import ./fit { Verdict }
 import ./layout { Layout, Placement, is_allowed, is_solution }
 import ./leads { Cost, Lead, Leads }
@@ -382,8 +383,6 @@ fn RefitSearch.examine(edit self, take case: Case, edit budget: Budget) -> Lead?
   if not floor.is_below(@cost) { return none }
   Lead { case, floor, choice: straddled else panic("an auction's prices are as good as its pins") }
 }
-
-type Inspection = settled(List<Placement>) | straddles(Choice)
 
 // Sees whether the pins are a real fit, with no supply changed but those that the case changes.
 // If they straddle several choices, it picks the one that has left the fewest leads so far.

@@ -1,4 +1,4 @@
-// Boils the chip's options and a request's needs down to masks, which are all that the search sees.
+// Boils the chip's options and a request's needs down to masks, which are all that a search sees.
 import ./board { Request, Signal }
 import ./chip { Chip }
 import ./layout { Placement, has_route, is_allowed, is_among, is_routed, is_usable }
@@ -18,6 +18,9 @@ pub spec fn Way.admits(self, placement: Placement) -> Bool {
 pub spec fn any_admits(ways: [Way], placement: Placement) -> Bool {
   any way in ways { way.admits(placement) }
 }
+
+// What a pass over the ways looks at, which is what the budget charges for.
+pub fn mask_count(ways: [Way]) -> Size { ways.sum(way => way.choices.sum(groups => groups.size)) }
 
 // Returns the ways to meet a request on an otherwise empty chip, in the order of the chip's routes
 // and then of the request's voltages.

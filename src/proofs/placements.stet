@@ -36,6 +36,13 @@ spec fn FitSearch.is_settled(self, ways: [Size]) -> Bool {
   ways.size == @requests.size and any supplies: List<Millivolts?> { @are_pencilled(ways, supplies) }
 }
 
+// Each request has a placement that follows one of its ways, and no two of them clash.
+spec fn FitSearch.is_met_by(self, placements: [Placement]) -> Bool {
+  placements.size == @requests.size
+    and Layout.of(placements).has_no_clash()
+    and every request, demand in @setup.demands { any_admits(demand.ways, placements[request]) }
+}
+
 spec fn FitSearch.is_placement(self, request: Int, position: Size, placement: Placement) -> Bool {
   state = @requests.get(request) else return false
   way = state.demand.ways.get(position) else return false
