@@ -9,19 +9,17 @@
 // Each dead end says which requests and banks are to blame. The search jumps back over any choice
 // that isn't among them, and the blame that's left when no choice remains is a conflict.
 //
-// Requests are in one group if they can use the same bank, or are linked by others that can. Groups
-// can't get in each other's way, and take turns, so that a hard one can't hide another's conflict.
-part proofs/offers, proofs/conflicts, proofs/placements
+// This file makes the answers right. What only decides the order of the search is in
+// fit_order.stet.
+part fit_order, proofs/offers, proofs/conflicts, proofs/placements
 
 import bitset { BitSet }
-import graph { UnionFind }
 import ./budget { Budget }
 import ./chip { Bank, BankSize }
 import ./choice { Choice, Inspection }
 import ./layout { Layout, Placement, is_among }
 import ./matching { Matching, is_crowd }
 import ./pins { BankPins, Pin }
-import ./turns { Turns }
 import ./voltage { Millivolts }
 import ./ways { Way, any_admits }
 
@@ -111,7 +109,7 @@ pub fn solve(banks: [Bank], demands: [Demand], selected: [Size], edit budget: Bu
           return :placed(placements)
         }
         :straddles(choice) => {
-          search.turns.work_on(search.group_of(choice), budget)
+          search.order.work_on(choice, budget)
           options = search.options(choice, edit budget)
           proof no_option_is_lost(setup, Blame {}, search.decisions, choice, options)
           search.decide(choice, options, Blame {}, edit budget)
@@ -137,7 +135,6 @@ type RequestState {
   mask_count: Size,  // in all of its ways
   route: Size? = none,
   millivolts: Millivolts? = none,
-  dead_ends: Size = 0,
 }
 
 // `users` are the requests that have a way with a pin in the bank.
@@ -146,15 +143,13 @@ type BankState {
   voltages: [Millivolts],
   users: List<Size> = [],
   supply: Millivolts? = none,
-  dead_ends: Size = 0,
 }
 
 type FitSearch {
   requests: List<RequestState>,
   banks: List<BankState>,
   owners: List<Size>,  // for each signal, its request
-  groups: List<Size>,  // for each request, the first one in its group
-  turns: Turns,
+  order: Order,
   matching: Matching,
   decisions: List<Decision> = [],
   setup: ProofOnly<Setup>,
@@ -186,18 +181,8 @@ fn FitSearch.new(chip_banks: [Bank], demands: [Demand], selected: [Size]) -> Fit
     users: banks.map(state => state.users),
   }
 
-  groups = groups_of(requests.size, banks)
-  turns = Turns.new(requests.size)
-  FitSearch { requests, banks, owners, groups, turns, matching, setup: proof_only(setup) }
-}
-
-fn groups_of(request_count: Size, banks: [BankState]) -> List<Size> {
-  var linked = UnionFind.new()
-  for bank in banks {
-    for user in bank.users { _ = linked.union(bank.users[0], user) }
-  }
-
-  linked.labels(request_count)
+  order = Order.new(requests.size, banks)
+  FitSearch { requests, banks, owners, order, matching, setup: proof_only(setup) }
 }
 
 fn add_user(edit banks: [BankState], request: Size, demand: Demand) {
@@ -306,36 +291,12 @@ fn FitSearch.options(self, choice: Choice, edit budget: Budget) -> List<Size> {
     :supply(bank) => {
       state = @banks[bank]
       budget.spend(signals: state.voltages.size, masks: 0)
-
-      // The matching can't see that a bank is wasted until nearly every other has its supply too.
-      // So the voltage that would fill the most of its pins comes first.
-      shortfalls = @shortfalls(@group_of(choice))
-      filled = state.voltages.map(supply => (shortfalls.get(supply) else 0).clamp(0, state.size))
+      scores = @order.supply_scores(bank, @requests, @banks)
       List
-        .filled_by(filled.size, position => Size(position))
-        .sorted_by(position => -filled[position])
+        .filled_by(state.voltages.size, position => Size(position))
+        .sorted_by(position => -scores[position])
     }
   }
-}
-
-// For each voltage, the group's signals that want it, less the pins that already have it. A request
-// that still has a choice counts toward its lowest, so that those with the same choices agree.
-fn FitSearch.shortfalls(self, group: Size) -> Map<Millivolts, Int> {
-  var shortfalls = Map<Millivolts, Int>()
-  for request, state in @requests {
-    if @groups[request] != group { continue }
-    lowest = state.demand.ways.min_by(way => way.millivolts) else continue
-    wanted = state.millivolts else lowest.millivolts
-    shortfalls.get_or_insert(wanted, 0) += state.demand.signal_count
-  }
-
-  for state in @banks {
-    if state.users.first() is not some(user) or @groups[user] != group { continue }
-    supply = if state.voltages is [only] { only } else { state.supply else continue }
-    shortfalls.get_or_insert(supply, 0) -= state.size
-  }
-
-  shortfalls
 }
 
 // Returns the position of the first way with each key.
@@ -424,15 +385,11 @@ fn FitSearch.blame_for(edit self, crowd: [Size], edit budget: Budget) -> Blame {
   }
 
   proof crowd_is_to_blame(self, blame, crowd)
-  var masks_seen: Size = 0
-  for request in blame.requests.iter() {
-    @requests[request].dead_ends += 1
-    masks_seen += @requests[request].mask_count
-  }
-
-  for bank in blame.banks.iter() { @banks[bank].dead_ends += 1 }
+  @order.note_dead_end(blame)
 
   // The matching has paid for these signals, but not for the masks that were closed to them.
+  var masks_seen: Size = 0
+  for request in blame.requests.iter() { masks_seen += @requests[request].mask_count }
   budget.spend(signals: 0, masks: masks_seen)
   blame
 }
@@ -489,8 +446,8 @@ fn FitSearch.inspect(self, edit budget: Budget) -> Inspection {
 
     match @settle(request, edit supplies) {
       :follows(way) => ways.push(way)
-      :straddles(choice) => if chosen is not some(other) or @urgency(choice) > @urgency(other) {
-        chosen = choice
+      :straddles(choice) => {
+        if chosen is not some(other) or @order.prefers(choice, other) { chosen = choice }
       }
     }
   }
@@ -558,26 +515,6 @@ fn FitSearch.clashing_bank(self, state: RequestState, way: Way, supplies: [Milli
   }
 
   none
-}
-
-// The group that has used the fewest turns goes first. Then comes the choice that has been in the
-// most dead ends, so that the hard part of a board is tried first.
-fn FitSearch.urgency(self, choice: Choice) -> (Int, Size) {
-  (-@turns.used_by(@group_of(choice)), @dead_ends(choice))
-}
-
-fn FitSearch.group_of(self, choice: Choice) -> Size {
-  match choice {
-    :route(request) | :voltage(request) => @groups[request]
-    :supply(bank) => @groups[@banks[bank].users[0]]
-  }
-}
-
-fn FitSearch.dead_ends(self, choice: Choice) -> Size {
-  match choice {
-    :route(request) | :voltage(request) => @requests[request].dead_ends
-    :supply(bank) => @banks[bank].dead_ends
-  }
 }
 
 inline fn FitSearch.pin_of(self, state: RequestState, signal: Size) -> Pin {

@@ -1,31 +1,34 @@
-// Shares a search's budget among groups of requests, so that a hard group can't starve the others.
+// Shares the fit search's budget among clusters of requests, so that a hard one can't starve the
+// others.
 import ./budget { Budget }
 
-// Most groups are settled within their first turn. Backtracking in one group may undo another's
+// Most clusters are settled within their first turn. Backtracking in one may undo another's
 // choices, so each later turn is as long as all those before it, and little of the work is lost.
 const first_turn_steps = 100_000
 
-// The group that's being worked on, and what was left of the budget when that was noted.
-data Work { group: Size, steps_left: Int }
+// The cluster that's being worked on, and what was left of the budget when that was noted.
+data Work { cluster: Size, steps_left: Int }
 
 pub type Turns { steps_spent: List<Int>, work: Work? = none }
 
-pub fn Turns.new(group_count: Size) -> Turns { Turns { steps_spent: List.filled(group_count, 0) } }
+pub fn Turns.new(cluster_count: Size) -> Turns {
+  Turns { steps_spent: List.filled(cluster_count, 0) }
+}
 
-// The group pays for the steps that are spent from now until the next call.
-pub fn Turns.work_on(edit self, group: Size, budget: Budget) {
+// The cluster pays for the steps that are spent from now until the next call.
+pub fn Turns.work_on(edit self, cluster: Size, budget: Budget) {
   if @work is some(work) {
-    @steps_spent[work.group] += work.steps_left - budget.steps_left
+    @steps_spent[work.cluster] += work.steps_left - budget.steps_left
   }
 
-  @work = Work { group, steps_left: budget.steps_left }
+  @work = Work { cluster, steps_left: budget.steps_left }
 }
 
-pub fn Turns.used_by(self, group: Size) -> Int {
-  (@steps_spent[group] / first_turn_steps).bit_width()
+pub fn Turns.used_by(self, cluster: Size) -> Int {
+  (@steps_spent[cluster] / first_turn_steps).bit_width()
 }
 
-test "a group's turns end when it has spent 100,000 steps, 200,000, 400,000 and so on" {
+test "a cluster's turns end when it has spent 100,000 steps, 200,000, 400,000 and so on" {
   var turns = Turns.new(2), budget = Budget.new(1_000_000), used = List<Int>()
   turns.work_on(1, budget)
   for _ in 0..9 {
