@@ -85,7 +85,7 @@ fn Auction.offer_pins(edit self, problem: Problem, case: Case) {
   var first_signal = 0
   for request, wish in problem.wishes {
     for way in wish.ways {
-      if not case.allows_way(request, way) or not has_pins(problem, case, way) { continue }
+      if not case.allows_way(request, way) or not has_open_pins(problem, case, way) { continue }
       for signal, groups in way.choices {
         for group in groups {
           if case.allows_supply(problem, group.bank, way.millivolts) {
@@ -99,7 +99,7 @@ fn Auction.offer_pins(edit self, problem: Problem, case: Case) {
   }
 }
 
-fn has_pins(problem: Problem, case: Case, way: Way) -> Bool {
+fn has_open_pins(problem: Problem, case: Case, way: Way) -> Bool {
   way.choices.all(
     groups => groups.any(group => case.allows_supply(problem, group.bank, way.millivolts))
   )

@@ -14,13 +14,14 @@ import ./changes { Changes, is_difference }
 import ./chip { Chip }
 import ./choice { Choice, Inspection }
 import ./fit { Verdict }
-import ./layout { Layout, Placement, is_allowed, is_solution }
+import ./layout { Placement, is_solution }
 import ./leads { Cost, Lead, Leads }
 import ./pinout { Label, Pinout }
 import ./pins { Pin }
+import ./unchanged { is_as_it_was }
 import ./voltage { Millivolts }
-import ./ways { Way, any_admits }
-import ./wiring { Wiring, wires_the_board }
+import ./ways
+import ./wiring { Wiring, is_fit, wires_the_board }
 
 // Unless `is_least`, the budget ran out, and another fit may change less.
 pub data Revision { changes: Changes, is_least: Bool }
@@ -41,21 +42,6 @@ pub spec fn no_fit_changes_less(
     not is_solution(target, requests, other)
       or moves > listed.moved.size
       or (moves == listed.moved.size and supplies >= listed.supplies.size)
-  }
-}
-
-// Every signal has its earlier pin, at its earlier voltage.
-pub spec fn is_as_it_was(requests: [Request], earlier: Pinout, placements: [Placement]) -> Bool {
-  every position, request in requests {
-    placements.get(position) is some(placement) and is_kept(request, earlier, placement)
-  }
-}
-
-pub spec fn is_kept(request: Request, earlier: Pinout, placement: Placement) -> Bool {
-  every index, signal in request.signals {
-    placement.pins.get(index) is some(pin)
-      and earlier.pins.get(Label { request: request.name, signal: signal.name }) == pin
-      and earlier.supplies.get(pin.bank) == placement.millivolts
   }
 }
 
@@ -104,10 +90,10 @@ pub fn decide(target: Chip, requests: [Request], earlier: Pinout?, steps: Int) -
   }
 
   pinout = earlier else return Answer { verdict: fit.decide(target, requests, Budget.new(steps)) }
-  if as_it_was(target, requests, pinout) is some(wiring) {
-    unchanged = Candidate.new(pinout, requests, wiring)
-    proof nothing_changes(target, requests, pinout, unchanged)
-    return unchanged.answer(is_least: true)
+  if unchanged.as_it_was(target, requests, pinout) is some(wiring) {
+    found = Candidate.new(pinout, requests, wiring)
+    proof nothing_changes(target, requests, pinout, found)
+    return found.answer(is_least: true)
   }
 
   verdict = fit.decide(target, requests, Budget.new(steps))
@@ -127,10 +113,6 @@ pub fn decide(target: Chip, requests: [Request], earlier: Pinout?, steps: Int) -
   best.answer(is_least)
 }
 
-pub spec fn is_fit(target: Chip, requests: [Request], wiring: Wiring) -> Bool {
-  any placements: List<Placement> { wires_the_board(target, requests, placements, wiring.wires) }
-}
-
 data Candidate { wiring: Wiring, changes: Changes }
 
 fn Candidate.new(earlier: Pinout, requests: [Request], take wiring: Wiring) -> Candidate {
@@ -143,95 +125,6 @@ fn Candidate.cost(self) -> Cost {
 
 fn Candidate.answer(self, is_least: Bool) -> Answer {
   Answer { verdict: :fits(@wiring), revision: Revision { changes: @changes, is_least } }
-}
-
-// Returns none unless the earlier pins and voltages meet the whole board.
-fn as_it_was(target: Chip, requests: [Request], earlier: Pinout) -> Wiring? {
-  claim if result is some(found) {
-    any placements: List<Placement> {
-      wires_the_board(target, requests, placements, found.wires)
-        and is_as_it_was(requests, earlier, placements)
-    }
-  }
-
-  claim every placements: List<Placement> {
-    if is_solution(target, requests, placements) and is_as_it_was(requests, earlier, placements) {
-      result is not none
-    }
-  }
-
-  supplies = List.filled_by(target.banks.size, bank => earlier.supply_of(bank))
-  var placements = List<Placement>()
-  for at, request in requests {
-    invariant placements.size == at and every done, placement in placements {
-      is_allowed(target, requests[done], placement) and is_kept(requests[done], earlier, placement)
-    }
-
-    placements.push(try old_placement(target, request, earlier, supplies))
-  }
-
-  proof any_kept_solution_will_do(target, requests, earlier, placements)
-  Wiring.check(target, requests, placements) catch _ { return none }
-}
-
-fn old_placement(
-  target: Chip,
-  request: Request,
-  earlier: Pinout,
-  supplies: [Millivolts?],
-) -> Placement? {
-  proved require supplies.size == target.banks.size
-    and every bank, supply in supplies { supply == earlier.supplies.get(Size(bank)) }
-  claim if result is some(found) {
-    is_allowed(target, request, found) and is_kept(request, earlier, found)
-  }
-
-  claim every placement: Placement {
-    if is_allowed(target, request, placement) and is_kept(request, earlier, placement) {
-      result is not none
-    }
-  }
-
-  var pins = List<Pin>()
-  for at, signal in request.signals {
-    invariant pins.size == at and every done, pin in pins {
-      earlier.pins.get(Label { request: request.name, signal: request.signals[done].name }) == pin
-    }
-
-    pins.push(try earlier.pin_of(request, signal))
-  }
-
-  placement_on(ways.of(target, request), pins, supplies)
-}
-
-// Looks for a way that the pins follow, at the voltage that their banks have.
-fn placement_on(options: [Way], pins: [Pin], supplies: [Millivolts?]) -> Placement? {
-  claim if result is some(found) and every way in options { way.choices.size == pins.size } {
-    any_admits(options, found) and found.pins == pins and every pin in pins {
-      supplies.get(pin.bank) is some(supply) and supply == found.millivolts
-    }
-  }
-
-  claim every placement: Placement {
-    if any_admits(options, placement) and placement.pins == pins and every pin in pins {
-      supplies.get(pin.bank) is some(supply) and supply == placement.millivolts
-    } {
-      result is not none
-    }
-  }
-
-  way = try options.first_where(
-    way => follows(way, pins) and pins.all(pin => supplies[pin.bank] == way.millivolts)
-  )
-  Placement { route: way.route, millivolts: way.millivolts, pins: copy pins }
-}
-
-fn follows(way: Way, pins: [Pin]) -> Bool {
-  for signal, groups in way.choices {
-    if not groups.any(group => group.has(pins[signal])) { return false }
-  }
-
-  true
 }
 
 // How often a choice has split a case, and how many leads that has left in all.
@@ -395,7 +288,7 @@ fn RefitSearch.inspect(self, case: Case, pins: [Pin]) -> Inspection {
   for request, wish in @problem.wishes {
     own = rest[..wish.old_pins.size]
     rest = rest[own.size..]
-    if placement_on(wish.ways, own, supplies) is some(placement) {
+    if ways.placement_on(wish.ways, own, supplies) is some(placement) {
       placements.push(placement)
     } else {
       choice = @straddled_by(case, request, own, supplies)
@@ -424,7 +317,7 @@ fn RefitSearch.straddled_by(
 ) -> Choice {
   var has_route = false
   for way in @problem.wishes[request].ways {
-    if not case.allows_way(request, way) or not follows(way, pins) { continue }
+    if not case.allows_way(request, way) or not way.has_pins(pins) { continue }
     has_route = true
     if pins.all(pin => case.allows_supply(@problem, pin.bank, way.millivolts))
         and pins.first_where(pin => supplies[pin.bank] != way.millivolts) is some(pin) {

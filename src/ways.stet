@@ -112,3 +112,33 @@ fn usable_part(target: Chip, signal: Signal, millivolts: Millivolts, group: Bank
 
   if mask == 0 { none } else { BankPins { bank: group.bank, mask } }
 }
+
+// Looks for a way that the pins follow, at the voltage that their banks have.
+pub fn placement_on(options: [Way], pins: [Pin], supplies: [Millivolts?]) -> Placement? {
+  claim if result is some(found) and every way in options { way.choices.size == pins.size } {
+    any_admits(options, found) and found.pins == pins and every pin in pins {
+      supplies.get(pin.bank) is some(supply) and supply == found.millivolts
+    }
+  }
+
+  claim every placement: Placement {
+    if any_admits(options, placement) and placement.pins == pins and every pin in pins {
+      supplies.get(pin.bank) is some(supply) and supply == placement.millivolts
+    } {
+      result is not none
+    }
+  }
+
+  way = try options.first_where(
+    way => way.has_pins(pins) and pins.all(pin => supplies[pin.bank] == way.millivolts)
+  )
+  Placement { route: way.route, millivolts: way.millivolts, pins: copy pins }
+}
+
+pub fn Way.has_pins(self, pins: [Pin]) -> Bool {
+  for signal, groups in @choices {
+    if not groups.any(group => group.has(pins[signal])) { return false }
+  }
+
+  true
+}

@@ -77,6 +77,10 @@ pub spec fn wires_the_board(
     and every wire in wires { is_as_asked(target, requests, placements, wire) }
 }
 
+pub spec fn is_fit(target: Chip, requests: [Request], wiring: Wiring) -> Bool {
+  any placements: List<Placement> { wires_the_board(target, requests, placements, wiring.wires) }
+}
+
 pub spec fn has_wire(wires: [Wire], request: Int, signal: Int) -> Bool {
   any wire in wires { wire.request == request and wire.signal == signal }
 }

@@ -34,32 +34,6 @@ spec fn RefitSearch.improves_on(self, before: RefitSearch) -> Bool {
     and (before.best is none or @best is not none)
 }
 
-// Two sets of placements that keep every pin and voltage differ only in their routes.
-proof fn any_kept_solution_will_do(
-  target: Chip,
-  requests: [Request],
-  earlier: Pinout,
-  found: [Placement],
-) {
-  require found.size == requests.size
-  require every position, placement in found {
-    is_allowed(target, requests[position], placement)
-      and is_kept(requests[position], earlier, placement)
-  }
-
-  claim is_as_it_was(requests, earlier, found)
-  claim every other: List<Placement> {
-    if is_solution(target, requests, other) and is_as_it_was(requests, earlier, other) {
-      is_solution(target, requests, found)
-    }
-  } by {
-    prove every position, placement in found {
-      placement.pins == other[position].pins
-        and (placement.pins.is_empty() or placement.millivolts == other[position].millivolts)
-    }
-  }
-}
-
 proof fn nothing_changes(target: Chip, requests: [Request], earlier: Pinout, found: Candidate) {
   require is_difference(found.changes, earlier, requests, found.wiring.wires)
   require any placements: List<Placement> {
