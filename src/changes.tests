@@ -1,7 +1,7 @@
+import ./answers { Revision }
 import ./budget { Budget }
 import ./chip { Chip }
 import ./fit
-import ./refit { Revision }
 import ./report
 
 // Each board here can be met in only one way. The banks aren't in the order of their names.

@@ -2,10 +2,13 @@
 import cli
 import io
 import system
+import ./answers { Answer, Revision }
 import ./board { Request }
+import ./budget { Budget }
 import ./chip { Chip }
+import ./fit
 import ./pinout { Pinout }
-import ./refit { Revision }
+import ./refit
 import ./replay
 import ./report
 import ./sequence
@@ -45,9 +48,35 @@ fn read_file<T: Owned>(file: cli.File, parse: fn(Str) -> T fails Mistake) -> T {
   }
 }
 
+fn decide(target: Chip, requests: [Request], earlier: Pinout?, steps: Int) -> Answer {
+  // The fit search is given the same board and budget, whether or not there's a fit to keep.
+  claim fit.decide.calls.size <= 1
+  claim before fit.decide(decided, asked, given) {
+    identical(decided, target) and asked == requests and given.steps_left == steps
+  }
+
+  // The answer is passed on as it is, so all that fit.decide or refit.decide claims is true of it.
+  claim if earlier is some(pinout) {
+    any refit.decide(decided, asked, kept, given) returned revised {
+      identical(decided, target)
+        and asked == requests
+        and identical(kept, pinout)
+        and given == steps
+        and revised == result
+    }
+  } else {
+    result.revision is none and any fit.decide(_, _, _) returned found { found == result.verdict }
+  }
+
+  match earlier {
+    some(pinout) => refit.decide(target, requests, pinout, steps)
+    none => Answer { verdict: fit.decide(target, requests, Budget.new(steps)) }
+  }
+}
+
 // This is the exit code that the README gives for the verdict, and this is its report.
 spec fn tells_verdict(exit_code: u8, text: [u8]) -> Bool {
-  any refit.decide(target, requests, _, _) returned decided {
+  any decide(target, requests, _, _) returned decided {
     match decided.verdict {
       :fits(wiring) =>
         exit_code == 0 and tells_plan(target, requests, wiring, decided.revision, text)
@@ -78,16 +107,16 @@ spec fn tells_plan(
 
 fn answer(options: Options) -> (Ending, Text) {
   claim if succeeds { tells_verdict(result.0.exit_code, result.1) }
-  claim refit.decide.calls.size == if succeeds { 1 } else { 0 }
+  claim decide.calls.size == if succeeds { 1 } else { 0 }
 
   // The verdict is about the chip and the whole board, as they were read.
-  claim before refit.decide(decided, asked, _, _) {
+  claim before decide(decided, asked, _, _) {
     (any Chip.parse(_) returned parsed { identical(parsed, decided) })
       and any board.parse(_, _) returned parsed { parsed == asked }
   }
 
   // So is the earlier fit, if one was given.
-  claim before refit.decide(_, _, kept, _) {
+  claim before decide(_, _, kept, _) {
     if kept is some(pinout) {
       any Pinout.parse(_, _) returned parsed { identical(parsed, pinout) }
     } else {
@@ -96,7 +125,7 @@ fn answer(options: Options) -> (Ending, Text) {
   }
 
   // The search gets the whole budget that was given, and the report follows the options.
-  claim before refit.decide(_, _, _, given) { given == options.budget }
+  claim before decide(_, _, _, given) { given == options.budget }
   claim before report.out_of_budget(steps) { steps == options.budget }
   claim before sequence.plan(_, _, powers_down) { powers_down == options.power_down }
   claim before report.plan(_, _, _, _, has_trace) { has_trace == options.trace }
@@ -104,7 +133,7 @@ fn answer(options: Options) -> (Ending, Text) {
   target = read_file(options.chip, text => Chip.parse(text))
   requests = read_file(options.board, text => board.parse(text, target))
   earlier = options.keep.map(file => read_file(file, text => Pinout.parse(text, target)))
-  decided = refit.decide(target, requests, earlier, options.budget)
+  decided = decide(target, requests, earlier, options.budget)
   match decided.verdict {
     :fits(wiring) => {
       sequences = sequence.plan(target.banks.size, wiring, options.power_down)
@@ -135,14 +164,14 @@ fn main() -> u8 {
   claim (result == 4) == io.write_stdout failed _
 
   // There's at most one verdict. It's all that is printed, and it sets the exit code.
-  claim refit.decide.calls.size <= 1
-  claim not refit.decide called
+  claim decide.calls.size <= 1
+  claim not decide called
     or (result == 4 and io.write_stdout failed _)
     or (io.printed() is some(text) and tells_verdict(result, text))
 
   // Without a verdict, help was asked for, or the command line or a file was refused.
   claim answer never failed _ or result == 2
-  claim refit.decide called
+  claim decide called
     or cli.report called
     or cli.read failed cli.Error { reason: :help, .. }
     or (answer failed _ and result == 2 and io.write_stdout never called)

@@ -2,22 +2,17 @@
 // least, as far as the budget goes.
 part proofs/refit
 
+import ./answers { Answer, Revision }
 import ./board { Request }
 import ./budget { Budget, OutOfBudget }
 import ./changes { Changes, is_difference }
 import ./chip { Chip }
-import ./fit { Verdict }
+import ./fit
 import ./layout { Placement, is_solution }
 import ./pinout { Label, Pinout }
 import ./refit_search { Candidate, RefitSearch }
 import ./unchanged { is_as_it_was }
 import ./wiring { is_fit, wires_the_board }
-
-// Unless `is_least`, the budget ran out, and another fit may change less.
-pub data Revision { changes: Changes, is_least: Bool }
-
-// There's a revision if the board fits, and there was an earlier fit to keep.
-pub data Answer { verdict: Verdict, revision: Revision? = none }
 
 // No fit moves fewer signals than are listed, and none that moves as many changes fewer supplies.
 pub spec fn no_fit_changes_less(
@@ -37,19 +32,19 @@ pub spec fn no_fit_changes_less(
 
 // The fit search comes first, and has the whole budget, so that keeping pins never loses a fit or
 // alters a conflict. The refit search has as much again, since it may succeed where that gave up.
-pub fn decide(target: Chip, requests: [Request], earlier: Pinout?, steps: Int) -> Answer {
-  // The fit search is given the same problem and budget, whether or not there's a fit to keep.
+pub fn decide(target: Chip, requests: [Request], earlier: Pinout, steps: Int) -> Answer {
+  // The fit search is given the same board and budget as without --keep.
   claim fit.decide.calls.size <= 1
   claim before fit.decide(decided, asked, given) {
     identical(decided, target) and asked == requests and given.steps_left == steps
   }
 
-  // Without a revision, the verdict is that search's. With a fit to keep, it never loses a fit.
+  // Without a revision, the verdict is that search's. A fit that it found is never lost.
   claim if result.revision is none {
     any fit.decide(_, _, _) returned searched { searched == result.verdict }
   }
 
-  claim (result.revision is not none) == (earlier is not none and result.verdict is :fits(_))
+  claim (result.revision is not none) == (result.verdict is :fits(_))
   claim every fit.decide(_, _, _) returned searched {
     searched is not :fits(_) or result.verdict is :fits(_)
   }
@@ -57,20 +52,18 @@ pub fn decide(target: Chip, requests: [Request], earlier: Pinout?, steps: Int) -
   // Keeping pins bends no rule.
   claim if result.verdict is :fits(found) { is_fit(target, requests, found) }
 
-  claim if earlier is some(kept)
-      and result.verdict is :fits(found)
-      and result.revision is some(revision) {
-    is_difference(revision.changes, kept, requests, found.wires)
+  claim if result.verdict is :fits(found) and result.revision is some(revision) {
+    is_difference(revision.changes, earlier, requests, found.wires)
       and if revision.is_least {
-        no_fit_changes_less(target, requests, kept, revision.changes)
+        no_fit_changes_less(target, requests, earlier, revision.changes)
       } else {
         Budget.spend failed _
       }
   }
 
   // If the earlier pins and voltages meet the whole board, then at any budget they're the answer.
-  claim if earlier is some(kept) and any placements: List<Placement> {
-    is_solution(target, requests, placements) and is_as_it_was(requests, kept, placements)
+  claim if any placements: List<Placement> {
+    is_solution(target, requests, placements) and is_as_it_was(requests, earlier, placements)
   } {
     result.revision is some(revision)
       and revision.is_least
@@ -79,10 +72,9 @@ pub fn decide(target: Chip, requests: [Request], earlier: Pinout?, steps: Int) -
       and revision.changes.supplies.is_empty()
   }
 
-  pinout = earlier else return Answer { verdict: fit.decide(target, requests, Budget.new(steps)) }
-  if unchanged.as_it_was(target, requests, pinout) is some(wiring) {
-    found = Candidate.new(pinout, requests, wiring)
-    proof nothing_changes(target, requests, pinout, found)
+  if unchanged.as_it_was(target, requests, earlier) is some(wiring) {
+    found = Candidate.new(earlier, requests, wiring)
+    proof nothing_changes(target, requests, earlier, found)
     return answer_with(found, is_least: true)
   }
 
@@ -90,12 +82,12 @@ pub fn decide(target: Chip, requests: [Request], earlier: Pinout?, steps: Int) -
   if verdict is :conflict(_) { return Answer { verdict } }
 
   first = if verdict is :fits(wiring) {
-    some(Candidate.new(pinout, requests, wiring))
+    some(Candidate.new(earlier, requests, wiring))
   } else {
     none
   }
 
-  var search = RefitSearch.new(target, requests, pinout, first)
+  var search = RefitSearch.new(target, requests, earlier, first)
   var budget = Budget.new(steps)
   var is_least = true
   search.run(edit budget) catch OutOfBudget {} { is_least = false }

@@ -77,7 +77,7 @@ test "a small revision is settled even if the fit search gives up" {
 
   target = Chip.parse(chip_text)
   requests = board.parse(board_text, target)
-  expect decide(target, requests, none, 100_000).verdict is :out_of_budget
+  expect fit.decide(target, requests, Budget.new(100_000)) is :out_of_budget
   answer = decide(target, requests, Pinout.parse(old_text, target), 100_000)
   expect answer.revision is some(revision) and revision.is_least and cost_of(revision) == (0, 0)
 }

@@ -1,12 +1,12 @@
 // Words the results for a person.
 import unicode
+import ./answers { Revision }
 import ./board { Request }
 import ./changes { Changes }
 import ./chip { Chip, Setting }
 import ./controller
 import ./fit { Conflict }
 import ./pins { BankPins, Pin }
-import ./refit { Revision }
 import ./replay { Change, Replay, Step }
 import ./voltage
 import ./ways { Way }
