@@ -16,9 +16,8 @@ pub data Conflict { requests: List<Size>, is_minimal: Bool }
 pub type Verdict = fits(Wiring) | conflict(Conflict) | out_of_budget
 
 pub fn decide(target: Chip, requests: [Request], take budget: Budget) -> Verdict {
-  // A conflict is only reported if a search ended in it, and giving up only if the budget ran out.
+  // A conflict is only reported if a search ended in it.
   claim if result is :conflict(found) { was_found(found.requests) }
-  claim if result is :out_of_budget { Budget.spend failed _ }
 
   // The verdict says that the budget ran out if it did, and only then.
   claim (Budget.spend failed _)
