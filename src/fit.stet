@@ -6,7 +6,6 @@ import ./budget { Budget, OutOfBudget }
 import ./chip { Bank, Chip }
 import ./layout { Layout, Placement, can_fit }
 import ./fit_search { Demand, can_meet, is_ascending, is_well_formed, meets }
-import ./ways
 import ./wiring { Wiring, wires_the_board }
 
 // The requests at these positions can't all be met. If the conflict is minimal, any one of them can
@@ -41,10 +40,7 @@ pub fn decide(target: Chip, requests: [Request], take budget: Budget) -> Verdict
   // The search's answer always passes its check, so the panic below is never reached.
   claim Wiring.check never failed
 
-  demands = requests.map(request => Demand {
-    signal_count: request.signals.size,
-    ways: ways.of(target, request),
-  })
+  demands = requests.map(request => Demand.new(target, request))
 
   everything = List.filled_by(demands.size, position => Size(position))
   outcome = fit_search.solve(target.banks, demands, everything, edit budget) catch OutOfBudget {} {

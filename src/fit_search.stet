@@ -14,8 +14,9 @@
 part fit_order, proofs/offers, proofs/conflicts, proofs/placements
 
 import bitset { BitSet }
+import ./board { Request }
 import ./budget { Budget }
-import ./chip { Bank, BankSize }
+import ./chip { Bank, BankSize, Chip }
 import ./choice { Choice, Inspection }
 import ./layout { Layout, Placement, is_among }
 import ./matching { Matching, is_crowd }
@@ -23,8 +24,16 @@ import ./pins { BankPins, Pin }
 import ./voltage { Millivolts }
 import ./ways { Way, any_admits }
 
-// What one request needs. It has at least one signal.
-pub data Demand { signal_count: Size, ways: List<Way> }
+// What one request needs. It has at least one signal. Gpio has no route to choose.
+pub data Demand { signal_count: Size, is_gpio: Bool, ways: List<Way> }
+
+pub fn Demand.new(target: Chip, request: Request) -> Demand {
+  Demand {
+    signal_count: request.signals.size,
+    is_gpio: request.is_gpio(),
+    ways: ways.of(target, request),
+  }
+}
 
 // `placed` has a placement for each selected demand. `conflict` has the positions of some selected
 // demands that can't all be met, in the order in which they were selected.
@@ -465,7 +474,7 @@ fn FitSearch.settle(self, request: Size, edit supplies: [Millivolts?]) -> Settli
   claim if result is :follows(found) { @is_pencilled(request, found, supplies) }
 
   state = @requests[request]
-  is_route_open = state.route is none and state.demand.ways[0].route is not none
+  is_route_open = state.route is none and not state.demand.is_gpio
   var straddled: Choice = if is_route_open { :route(request) } else { :voltage(request) }
   for position, way in state.demand.ways {
     if not state.is_open_to(way) or not @follows(state, way) { continue }

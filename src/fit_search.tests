@@ -7,10 +7,7 @@ import ./worlds { World }
 fn solve_text(chip_text: Str, board_text: Str, steps: Int = 1_000_000) -> Outcome {
   target = Chip.parse(chip_text)
   requests = board.parse(board_text, target)
-  demands = requests.map(request => Demand {
-    signal_count: request.signals.size,
-    ways: ways.of(target, request),
-  })
+  demands = requests.map(request => Demand.new(target, request))
 
   var budget = Budget.new(steps)
   outcome = solve(target.banks, demands, List.filled_by(demands.size, n => Size(n)), edit budget)
