@@ -39,7 +39,8 @@ pub fn Prices.cheapest(self, group: BankPins) -> (Size, u32) {
   free = group.mask & ~@priced[group.bank]
   if free != 0 { return (0, free) }
 
-  var lowest = Size(1 << 56), mask: u32 = 0
+  // No price is above this, so the first pin's takes its place.
+  var lowest = Size.largest(), mask: u32 = 0
   var remaining = group.mask
   while remaining != 0 {
     invariant every done: Pin {

@@ -89,6 +89,10 @@ fn RefitSearch.consider(edit self, take wiring: Wiring) {
 // The leads that are set aside may hold this many choices between them, which is about 50 MB.
 const max_stored_choices = 4_000_000
 
+// A lead's floor and its lists' own bookkeeping take about as much memory as this many choices. On
+// a small board, that's most of the lead.
+const lead_overhead = 16
+
 // If the budget runs out, it fails, and `best` is the best fit so far.
 pub fn RefitSearch.run(edit self, edit budget: Budget) {
   proved require @is_sound()
@@ -102,7 +106,7 @@ pub fn RefitSearch.run(edit self, edit budget: Budget) {
 
   budget.begin_search(@problem.mask_count())
   everything = Case.everything(@problem)
-  var leads = Leads.new(room: max_stored_choices / (everything.choice_count() + 16))
+  var leads = Leads.new(room: max_stored_choices / (everything.choice_count() + lead_overhead))
   if @examine(everything, edit budget) is some(lead) { leads.add([lead]) }
   while leads.pop() is some(lead) {
     invariant @improves_on(old self) and @is_sound()

@@ -1,4 +1,4 @@
-// What the chip's file and the board's have in common: lines of words, and comments.
+// What the files of a chip, a board and an earlier fit share: lines of words, and comments.
 
 // A mistake in an input file. Lines are numbered from 1.
 pub data Mistake { line: Int, message: Text }
