@@ -185,15 +185,10 @@ fn added_to(earlier: Pinout, entries: [Entry]) -> List<Entry> {
 
 fn entry_of(requests: [Request], wire: Wire) -> Entry {
   request = requests[wire.request]
-  Entry {
-    label: Label { request: request.name, signal: request.signals[wire.signal].name },
-    pin: wire.pin,
-  }
+  Entry { label: Label.new(request, request.signals[wire.signal]), pin: wire.pin }
 }
 
-fn in_order(entries: [Entry]) -> List<Entry> {
-  entries.sorted_by(entry => (entry.pin.bank, entry.pin.number))
-}
+fn in_order(entries: [Entry]) -> List<Entry> { entries.sorted_by(entry => entry.pin) }
 
 fn move_of(earlier: Pinout, entry: Entry) -> Move? {
   from = try earlier.pins.get(entry.label)

@@ -11,13 +11,17 @@ import ./voltage { Millivolts }
 // A signal is known by these names from one revision to the next.
 pub data Label { request: Text, signal: Text }
 
+pub fn Label.new(request: Request, signal: Signal) -> Label {
+  Label { request: request.name, signal: signal.name }
+}
+
 pub fn Label.text(self) -> Text { "{@request}.{@signal}" }
 
 // `supplies` has the voltage of each bank that was used.
 pub data Pinout { pins: Map<Label, Pin> = Map(), supplies: Map<Size, Millivolts> = Map() }
 
 pub fn Pinout.pin_of(self, request: Request, signal: Signal) -> Pin? {
-  @pins.get(Label { request: request.name, signal: signal.name })
+  @pins.get(Label.new(request, signal))
 }
 
 pub fn Pinout.supply_of(self, bank: Size) -> Millivolts? { @supplies.get(bank) }

@@ -8,6 +8,9 @@ pub type PinNumber = Int where 0 <= it < max_bank_size
 // `bank` is a position in the chip's list of banks.
 pub data Pin { bank: Size, number: PinNumber }
 
+// Pins are in the chip's order: by bank, and then by number.
+pub Pin is Ordered
+
 // Some of one bank's pins. Pin n is bit n of the mask.
 pub data BankPins { bank: Size, mask: u32 }
 

@@ -6,6 +6,7 @@ import ./changes { Changes }
 import ./chip { Chip, Setting }
 import ./controller
 import ./fit { Conflict }
+import ./pinout { Label }
 import ./pins { BankPins, Pin }
 import ./replay { Change, Replay, Step }
 import ./voltage
@@ -104,12 +105,12 @@ fn trace_text(target: Chip, changes: [Change]) -> Text {
 
 fn pin_table(target: Chip, requests: [Request], wiring: Wiring) -> Text {
   var rows: List<List<Text>> = [["PIN", "VOLTS", "SIGNAL", "RUNNING", "SLEEPING"]]
-  for wire in wiring.wires.sorted_by(wire => (wire.pin.bank, wire.pin.number)) {
+  for wire in wiring.wires.sorted_by(wire => wire.pin) {
     request = requests[wire.request]
     rows.push([
       target.pin_name(wire.pin),
       voltage.text(wire.millivolts),
-      "{request.name}.{request.signals[wire.signal].name}",
+      Label.new(request, request.signals[wire.signal]).text(),
       setting_text(target, wire.pin, wire.run),
       if wire.sleep == wire.run { "same" } else { setting_text(target, wire.pin, wire.sleep) },
     ])
