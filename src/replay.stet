@@ -3,8 +3,8 @@
 import ./chip { Chip, Setting }
 import ./controller { Controller, Fault }
 import ./pins { Pin, max_bank_size }
-import ./sequence { Sequences, Write }
 import ./wiring { Wiring }
+import ./writes { Sequences, Write }
 
 pub data Change { pin: Pin, from: Setting, to: Setting }
 

@@ -1,4 +1,5 @@
 import ./pins { PinNumber }
+import ./sequence
 import ./wiring { Wire }
 
 const chip_text = "bank PA 32 1.8V 3.3V\nroute a x=PA:3 y=PA:15"
