@@ -29,7 +29,7 @@ proof fn merges_each_pin(start: Image, to: Image, masks: Image, pin: PinNumber) 
 spec fn sets_under(to: Image, masks: Image, bank: Int, writes: [Write]) -> Bool {
   is_in_order(writes)
     and masks[Int(Register.volt)] == 0
-    and not is_written(writes, bank, Int(Register.volt))
+    and not writes_volt(writes, bank)
     and (every at in 0..register_count { masks[at] == 0 or is_written(writes, bank, at) })
     and every write in writes {
       at = Int(write.register)
@@ -43,7 +43,7 @@ proof fn merges(start: Image, to: Image, masks: Image, bank: Int, writes: [Write
   require sets_under(to, masks, bank, writes)
   claim connects(start, merged(start, to, masks), bank, writes)
   claim after_writes(start, bank, writes) == merged(start, to, masks)
-  claim merged(start, to, masks)[0] == start[0]
+  claim volt_in(merged(start, to, masks)) == volt_in(start)
 
   arrives(start, merged(start, to, masks), bank, writes)
 }
@@ -138,7 +138,7 @@ spec fn moves(wire: Wire, from: Stage, to: Stage, writes: [Write]) -> Bool {
   every start: Image {
     end = after_writes(start, wire.pin.bank, writes)
     connects(start, end, wire.pin.bank, writes)
-      and end[0] == start[0]
+      and volt_in(end) == volt_in(start)
       and fields_in(end, wire.pin.number)
         == after_switch(wire, from, to, fields_in(start, wire.pin.number))
   }
@@ -160,7 +160,7 @@ proof fn switch_moves(
   prove every start: Image {
     end = after_writes(start, wire.pin.bank, writes)
     connects(start, end, wire.pin.bank, writes)
-      and end[0] == start[0]
+      and volt_in(end) == volt_in(start)
       and fields_in(end, wire.pin.number)
         == after_switch(wire, from, to, fields_in(start, wire.pin.number))
   } by {
@@ -170,7 +170,7 @@ proof fn switch_moves(
 }
 
 spec fn is_ready(wire: Wire, image: Image) -> Bool {
-  is_running(wire, fields_in(image, wire.pin.number)) and image[0] == wire.millivolts
+  is_running(wire, fields_in(image, wire.pin.number)) and volt_in(image) == wire.millivolts
 }
 
 proof fn firmware_keeps_it_ready(wire: Wire, image: Image, levels: u32) {
@@ -180,8 +180,8 @@ proof fn firmware_keeps_it_ready(wire: Wire, image: Image, levels: u32) {
 
 spec fn cycles(wire: Wire, sequences: Sequences) -> Bool {
   wire.run != wire.sleep
-    and not is_written(sequences.sleep, wire.pin.bank, 0)
-    and not is_written(sequences.wake, wire.pin.bank, 0)
+    and not writes_volt(sequences.sleep, wire.pin.bank)
+    and not writes_volt(sequences.wake, wire.pin.bank)
     and moves(wire, :booted, :asleep, sequences.sleep)
     and moves(wire, :asleep, :woken, sequences.wake)
 }
@@ -300,7 +300,7 @@ spec fn pin_repeats(
 }
 
 proof fn bank_repeats(booted: Image, asleep: Image, woken: Image, sleep: Image, wake: Image) {
-  require sleep[0] == 0, wake[0] == 0
+  require volt_in(sleep) == 0, volt_in(wake) == 0
   require every n in 0..32 { pin_repeats(n, booted, asleep, woken, sleep, wake) }
 
   spec slept = merged(booted, asleep, sleep)
@@ -315,7 +315,7 @@ proof fn bank_repeats(booted: Image, asleep: Image, woken: Image, sleep: Image, 
     merges_each_pin(awake, asleep, sleep, n)
   }
 
-  prove every at in 1..register_count { again[at] == slept[at] } by {
+  prove every at in Int(Register.level)..register_count { again[at] == slept[at] } by {
     same_pins_make_same_register(again, slept, at)
   }
 }

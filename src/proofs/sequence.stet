@@ -6,6 +6,12 @@ spec fn is_written(writes: [Write], bank: Int, register: Int) -> Bool {
   any write in writes { write.bank == bank and Int(write.register) == register }
 }
 
+spec fn writes_volt(writes: [Write], bank: Int) -> Bool {
+  is_written(writes, bank, Int(Register.volt))
+}
+
+spec fn volt_in(image: Image) -> u32 { image[Int(Register.volt)] }
+
 // Each of the bank's writes gives its register the new value, and would do so again.
 spec fn leads_to(from: Image, to: Image, bank: Int, writes: [Write]) -> Bool {
   every write in writes {
@@ -51,7 +57,7 @@ proof fn stays(pin: Pin, from: Image, to: Image, writes: [Write]) {
   claim every count in 0..=writes.size {
     image = after_writes(from, pin.bank, writes[..count])
     fields_in(image, pin.number) == fields_in(from, pin.number)
-      and (image[0] == from[0] or image[0] == to[0])
+      and (volt_in(image) == volt_in(from) or volt_in(image) == volt_in(to))
   } by {
     is_old_or_new(from, to, pin.bank, writes[..count])
   }
@@ -61,7 +67,7 @@ spec fn has_wires_at(stage: Stage, wires: [Wire], images: [Image]) -> Bool {
   every wire in wires {
     wire.pin.bank < images.size
       and fields_in(images[wire.pin.bank], wire.pin.number) == fields_at(stage, wire)
-      and images[wire.pin.bank][Int(Register.volt)] == wire.millivolts
+      and volt_in(images[wire.pin.bank]) == wire.millivolts
   }
 }
 
@@ -114,14 +120,14 @@ proof fn same_fields_are_equal(a: u32, b: u32) {
 }
 
 proof fn same_pins_make_same_register(a: Image, b: Image, register: Int) {
-  require 1 <= register < register_count
+  require Int(Register.level) <= register < register_count
   require every n in 0..32 { fields_in(a, n) == fields_in(b, n) }
   claim a[register] == b[register]
 
-  if register == 1 {
+  if register == Int(Register.level) {
     // LEVEL has one bit for each pin, as PULL below has two and FUNC has four.
     prove every n in 0..32 { (a[register] >> n) & 1 == (b[register] >> n) & 1 }
-  } else if register < 4 {
+  } else if register < Int(Register.func0) {
     prove every n in 0..16 { (a[register] >> (n * 2)) & 3 == (b[register] >> (n * 2)) & 3 }
   } else {
     prove every n in 0..8 {

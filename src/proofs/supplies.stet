@@ -20,7 +20,7 @@ spec fn sets_supply(bank: Int, millivolts: u32, writes: [Write]) -> Bool {
 proof fn only_supply_changes(start: Image, bank: Int, millivolts: u32, writes: [Write]) {
   require sets_supply(bank, millivolts, writes)
   claim after_writes(start, bank, writes)
-    == if is_written(writes, bank, 0) { with_supply(start, millivolts) } else { start }
+    == if writes_volt(writes, bank) { with_supply(start, millivolts) } else { start }
 
   if writes.size > 0 {
     only_supply_changes(start, bank, millivolts, writes[..writes.size - 1])
@@ -28,8 +28,8 @@ proof fn only_supply_changes(start: Image, bank: Int, millivolts: u32, writes: [
 }
 
 proof fn unwritten_supply_stays(start: Image, bank: Int, writes: [Write]) {
-  require not is_written(writes, bank, 0)
-  claim after_writes(start, bank, writes)[0] == start[0]
+  require not writes_volt(writes, bank)
+  claim volt_in(after_writes(start, bank, writes)) == volt_in(start)
 
   if writes.size > 0 {
     unwritten_supply_stays(start, bank, writes[..writes.size - 1])
@@ -37,7 +37,7 @@ proof fn unwritten_supply_stays(start: Image, bank: Int, writes: [Write]) {
 }
 
 proof fn voltage_is_kept(bank: Int, writes: [Write]) {
-  require not is_written(writes, bank, 0)
+  require not writes_volt(writes, bank)
   claim keeps_voltage(bank, writes)
 }
 
@@ -56,7 +56,7 @@ proof fn sleep_stops(start: Image, bank: Int, sleep: [Write], power_off: [Write]
   spec slept = after_writes(start, bank, sleep)
   claim if count <= sleep.size { image == after_writes(start, bank, sleep[..count]) }
   claim if count >= sleep.size {
-    image == slept or (is_written(power_off, bank, 0) and image == with_supply(slept, 0))
+    image == slept or (writes_volt(power_off, bank) and image == with_supply(slept, 0))
   }
 
   if count >= sleep.size {
@@ -76,7 +76,7 @@ proof fn wake_stops(
   require sets_supply(bank, millivolts, power_on), 0 <= count <= power_on.size + wake.size
 
   spec image = after_writes(start, bank, (power_on + wake)[..count])
-  spec powered = if is_written(power_on, bank, 0) { with_supply(start, millivolts) } else { start }
+  spec powered = if writes_volt(power_on, bank) { with_supply(start, millivolts) } else { start }
   claim if count <= power_on.size { image == start or image == powered }
   claim if count >= power_on.size {
     image == after_writes(powered, bank, wake[..count - power_on.size])
@@ -97,12 +97,12 @@ spec fn PowerDown.treats(self, bank: Int, millivolts: u32, is_switched_off: Bool
   @whole.boot == @plain.boot
     and @whole.sleep == @plain.sleep + @off
     and @whole.wake == @on + @plain.wake
-    and not is_written(@plain.sleep, bank, 0)
-    and not is_written(@plain.wake, bank, 0)
+    and not writes_volt(@plain.sleep, bank)
+    and not writes_volt(@plain.wake, bank)
     and sets_supply(bank, 0, @off)
     and sets_supply(bank, millivolts, @on)
-    and is_written(@off, bank, 0) == is_switched_off
-    and is_written(@on, bank, 0) == is_switched_off
+    and writes_volt(@off, bank) == is_switched_off
+    and writes_volt(@on, bank) == is_switched_off
 }
 
 proof fn still_holds_still(plans: PowerDown, pin: Pin, millivolts: u32, is_switched_off: Bool) {
@@ -133,14 +133,14 @@ proof fn supply_is_switched(plans: PowerDown, wire: Wire) {
 
   spec bank = wire.pin.bank
   spec wake = plans.whole.wake
-  prove every start: Image { after_writes(start, bank, plans.whole.sleep)[0] == 0 } by {
+  prove every start: Image { volt_in(after_writes(start, bank, plans.whole.sleep)) == 0 } by {
     round_ends_the_same(plans, start, bank, wire.millivolts, true)
   }
 
   prove every start: Image {
     every count in 0..=wake.size {
       if count == wake.size or wake[count].register != :volt {
-        after_writes(start, bank, wake[..count])[0] == wire.millivolts
+        volt_in(after_writes(start, bank, wake[..count])) == wire.millivolts
       }
     }
   } by {
@@ -161,24 +161,24 @@ proof fn round_ends_the_same(
   spec slept = after_writes(running, bank, plans.plain.sleep)
   spec asleep = after_writes(running, bank, plans.whole.sleep)
   spec woken = after_writes(asleep, bank, plans.whole.wake)
-  claim slept[0] == running[0]
+  claim volt_in(slept) == volt_in(running)
   claim asleep == if is_switched_off { with_supply(slept, 0) } else { slept }
-  claim if running[0] == millivolts {
-    woken == after_writes(slept, bank, plans.plain.wake) and woken[0] == millivolts
+  claim if volt_in(running) == millivolts {
+    woken == after_writes(slept, bank, plans.plain.wake) and volt_in(woken) == millivolts
   }
 
   unwritten_supply_stays(running, bank, plans.plain.sleep)
   only_supply_changes(slept, bank, 0, plans.off)
   runs_in_turn(asleep, bank, plans.on, plans.plain.wake)
-  prove if running[0] == millivolts { after_writes(asleep, bank, plans.on) == slept }
+  prove if volt_in(running) == millivolts { after_writes(asleep, bank, plans.on) == slept }
 }
 
 proof fn rounds_end_the_same(plans: PowerDown, wire: Wire, is_switched_off: Bool, rounds: [u32]) {
   require plans.treats(wire.pin.bank, wire.millivolts, is_switched_off)
-  require after_writes(controller.reset_image, wire.pin.bank, plans.plain.boot)[0]
+  require volt_in(after_writes(controller.reset_image, wire.pin.bank, plans.plain.boot))
     == wire.millivolts
   claim after_rounds(wire, plans.whole, rounds) == after_rounds(wire, plans.plain, rounds)
-  claim after_rounds(wire, plans.whole, rounds)[0] == wire.millivolts
+  claim volt_in(after_rounds(wire, plans.whole, rounds)) == wire.millivolts
 
   if rounds.last() is some(levels) {
     spec running = driven(after_rounds(wire, plans.plain, rounds[..rounds.size - 1]), wire, levels)
@@ -194,7 +194,7 @@ proof fn sleep_is_still_clean(wire: Wire, running: Image, sleep: [Write], power_
   require goes_straight(wire.pin, wire.run, wire.sleep, running, sleep)
   require is_powered_in_use(wire, running, sleep)
   require shows(after_writes(running, bank, sleep), wire, wire.sleep)
-  require wire.sleep == :off(:floating) or not is_written(power_off, bank, 0)
+  require wire.sleep == :off(:floating) or not writes_volt(power_off, bank)
 
   claim goes_straight(wire.pin, wire.run, wire.sleep, running, sleep + power_off)
   claim is_powered_in_use(wire, running, sleep + power_off)
@@ -208,7 +208,7 @@ proof fn sleep_is_still_clean(wire: Wire, running: Image, sleep: [Write], power_
 
   prove every count in 0..=writes.size {
     image = after_writes(running, bank, writes[..count])
-    image[0] == wire.millivolts
+    volt_in(image) == wire.millivolts
       or fields_in(image, wire.pin.number).setting() == Setting.off(:floating)
   } by {
     sleep_stops(running, bank, sleep, power_off, count)
@@ -228,8 +228,8 @@ proof fn wake_is_still_clean(
   require goes_straight(wire.pin, wire.sleep, wire.run, slept, wake)
   require is_powered_in_use(wire, slept, wake)
   require shows(slept, wire, wire.sleep)
-  require wire.sleep == :off(:floating) or not is_written(power_on, bank, 0)
-  require asleep == if is_written(power_on, bank, 0) { with_supply(slept, 0) } else { slept }
+  require wire.sleep == :off(:floating) or not writes_volt(power_on, bank)
+  require asleep == if writes_volt(power_on, bank) { with_supply(slept, 0) } else { slept }
 
   claim goes_straight(wire.pin, wire.sleep, wire.run, asleep, power_on + wake)
   claim is_powered_in_use(wire, asleep, power_on + wake)
@@ -246,7 +246,7 @@ proof fn wake_is_still_clean(
 
   prove every count in 0..=writes.size {
     image = after_writes(asleep, bank, writes[..count])
-    image[0] == wire.millivolts
+    volt_in(image) == wire.millivolts
       or fields_in(image, wire.pin.number).setting() == Setting.off(:floating)
   } by {
     wake_stops(asleep, bank, wire.millivolts, power_on, wake, count)
@@ -274,8 +274,8 @@ spec fn has_supplies_before(end: Int, banks: Set<Size>, images: [Image], writes:
       and banks.has(write.bank)
       and write.register == :volt
       and write.mask == 0xffff_ffff
-      and write.value == images[write.bank][0]
-  }) and every bank in banks { bank >= end or is_written(writes, bank, 0) }
+      and write.value == volt_in(images[write.bank])
+  }) and every bank in banks { bank >= end or writes_volt(writes, bank) }
 }
 
 proof fn wire_still_switches_cleanly(plans: PowerDown, wire: Wire, is_switched_off: Bool) {
@@ -304,7 +304,7 @@ proof fn wire_still_switches_cleanly(plans: PowerDown, wire: Wire, is_switched_o
 // Just the idle banks are switched off, and they get back the voltages that boot gave them.
 spec fn PowerDown.treats_all(self, wires: [Wire], booted: [Image]) -> Bool {
   has_wires_at(:booted, wires, booted)
-    and every bank, image in booted { @treats(bank, image[0], is_idle(wires, bank)) }
+    and every bank, image in booted { @treats(bank, volt_in(image), is_idle(wires, bank)) }
 }
 
 proof fn idle_banks_are_switched(plans: PowerDown, wires: [Wire], booted: [Image]) {
@@ -359,7 +359,7 @@ proof fn spare_pins_are_still_left_alone(plans: PowerDown, wires: [Wire], booted
       }
     }
   } by {
-    still_holds_still(plans, Pin { bank, number }, booted[bank][0], is_idle(wires, bank))
+    still_holds_still(plans, Pin { bank, number }, volt_in(booted[bank]), is_idle(wires, bank))
   }
 }
 
@@ -371,12 +371,12 @@ proof fn second_sleep_still_repeats(plans: PowerDown, wires: [Wire], booted: [Im
     spec image = booted[bank]
     spec woken = after_writes(after_writes(image, bank, plans.whole.sleep), bank, plans.whole.wake)
     arrives(controller.reset_image, image, bank, plans.plain.boot)
-    round_ends_the_same(plans, image, bank, image[0], is_idle(wires, bank))
-    round_ends_the_same(plans, woken, bank, image[0], is_idle(wires, bank))
+    round_ends_the_same(plans, image, bank, volt_in(image), is_idle(wires, bank))
+    round_ends_the_same(plans, woken, bank, volt_in(image), is_idle(wires, bank))
   }
 }
 
 proof fn zeroes_switch_off(on: [Write], off: [Write]) {
   require off == on.map(write => Write { ..write, value: 0 })
-  claim every bank: Int { is_written(off, bank, 0) == is_written(on, bank, 0) }
+  claim every bank: Int { writes_volt(off, bank) == writes_volt(on, bank) }
 }
