@@ -16,8 +16,11 @@ pub table Register | label: Str {
 
 pub const register_count = 8
 
-// The values of one bank's registers.
-pub type Image = [u32; register_count]
+// A word for each of one bank's registers.
+pub type Words = [u32; register_count]
+
+// The values that the registers hold.
+pub type Image = Words
 
 pub const reset_image: Image = [0; register_count]
 
@@ -54,11 +57,11 @@ pub spec fn documented_address(bank: Int, register: Register) -> Int {
 // One pin's share of its bank's registers.
 pub data Fields { level: u32, pull: u32, function: u32 }
 
-pub fn fields_in(image: Image, pin: PinNumber) -> Fields {
+pub fn fields_in(words: Words, pin: PinNumber) -> Fields {
   Fields {
-    level: (image[Int(Register.level)] >> pin) & 1,
-    pull: (image[Int(Register.pull0) + pin / 16] >> (pin % 16 * 2)) & 3,
-    function: (image[Int(Register.func0) + pin / 8] >> (pin % 8 * 4)) & 15,
+    level: (words[Int(Register.level)] >> pin) & 1,
+    pull: (words[Int(Register.pull0) + pin / 16] >> (pin % 16 * 2)) & 3,
+    function: (words[Int(Register.func0) + pin / 8] >> (pin % 8 * 4)) & 15,
   }
 }
 

@@ -3,7 +3,7 @@
 part proofs/sequence, proofs/glitches, proofs/masks, proofs/supplies
 
 import ./chip { Setting }
-import ./controller { Fields, Image, Register, fields_in, register_count }
+import ./controller { Fields, Image, Register, Words, fields_in, register_count }
 import ./pins { Pin, PinNumber, Pull }
 import ./wiring { Wire, Wiring, is_idle }
 import ./writes {
@@ -197,18 +197,21 @@ fn fields_for(setting: Setting, other: Setting) -> Fields {
   Fields { level: if is_high { 1 } else { 0 }, pull: pull.code, function }
 }
 
-// Each register's mask, for a switch between two stages.
-fn masks_for(bank_count: Size, wiring: Wiring, from: Stage, to: Stage) -> List<Image> {
+// The bits of one bank's registers that a switch writes.
+data Masks { words: Words = [0; register_count] }
+
+// Each bank's masks, for a switch between two stages.
+fn masks_for(bank_count: Size, wiring: Wiring, from: Stage, to: Stage) -> List<Masks> {
   claim result.size == bank_count
   claim has_masks_for(from, to, wiring.wires, result)
-  claim has_spare_pins_off(wiring.wires, result)
-  claim has_spare_banks_reset(wiring.wires, result)
-  claim every image in result { image[Int(Register.volt)] == 0 }
+  claim leaves_out_spare_pins(wiring.wires, result)
+  claim leaves_out_spare_banks(wiring.wires, result)
+  claim every bank in result { bank.words[Int(Register.volt)] == 0 }
 
-  var masks = List.filled(bank_count, controller.reset_image)
+  var masks = List.filled(bank_count, Masks {})
   for wire in wiring.wires {
-    edit image = masks[wire.pin.bank]
-    image = with_pin(image, wire.pin.number, mask_for(wire, from, to))
+    edit words = masks[wire.pin.bank].words
+    words = with_pin(words, wire.pin.number, mask_for(wire, from, to))
   }
 
   masks
@@ -228,23 +231,23 @@ fn mask_for(wire: Wire, from: Stage, to: Stage) -> Fields {
   }
 }
 
-fn with_pin(image: Image, pin: PinNumber, fields: Fields) -> Image {
+fn with_pin(words: Words, pin: PinNumber, fields: Fields) -> Words {
   require fields.level <= 1 and fields.pull <= 3 and fields.function <= 15
   claim fields_in(result, pin) == fields
   claim every other in 0..32 {
-    other == pin or fields_in(result, other) == fields_in(image, other)
+    other == pin or fields_in(result, other) == fields_in(words, other)
   }
 
-  claim result[Int(Register.volt)] == image[Int(Register.volt)]
+  claim result[Int(Register.volt)] == words[Int(Register.volt)]
 
   level = Int(Register.level)
   pull = Int(Register.pull0) + pin / 16
   function = Int(Register.func0) + pin / 8
 
-  var changed = image
-  changed[level] = with_bits(image[level], 1, pin, fields.level)
-  changed[pull] = with_bits(image[pull], 3, pin % 16 * 2, fields.pull)
-  changed[function] = with_bits(image[function], 15, pin % 8 * 4, fields.function)
+  var changed = words
+  changed[level] = with_bits(words[level], 1, pin, fields.level)
+  changed[pull] = with_bits(words[pull], 3, pin % 16 * 2, fields.pull)
+  changed[function] = with_bits(words[function], 15, pin % 8 * 4, fields.function)
   changed
 }
 
@@ -254,7 +257,7 @@ inline fn with_bits(word: u32, mask: u32, shift: Int, value: u32) -> u32 {
 
 // Writes each register that needs it, once. Going by register and then by bank puts every voltage
 // first, then every level and pull, and the functions last.
-fn writes_to(images: [Image], masks: [Image]?) -> List<Write> {
+fn writes_to(images: [Image], masks: [Masks]?) -> List<Write> {
   require masks is not some(all) or all.size == images.size
   claim is_in_order(result)
   claim has_writes_before(register_count, 0, images, masks, result)
@@ -272,12 +275,12 @@ fn writes_to(images: [Image], masks: [Image]?) -> List<Write> {
 }
 
 // Without masks the writes follow a reset, so a register that's to be 0 needs none.
-fn write_for(images: [Image], masks: [Image]?, bank: Size, register: Register) -> Write? {
+fn write_for(images: [Image], masks: [Masks]?, bank: Size, register: Register) -> Write? {
   value = images[bank][Int(register)]
   match masks {
     none => if value != 0 { Write { bank, register, value } } else { none }
     some(all) => {
-      mask = all[bank][Int(register)]
+      mask = all[bank].words[Int(register)]
       if mask != 0 { Write { bank, register, value: value & mask, mask } } else { none }
     }
   }

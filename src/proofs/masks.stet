@@ -2,13 +2,16 @@
 // itself, through any number of sleeps and wakes.
 part of sequence
 
-spec fn merged(start: Image, to: Image, masks: Image) -> Image {
+spec fn merged(start: Image, to: Image, masks: Masks) -> Image {
   claim every at in 0..register_count {
-    result[at] == controller.written(start[at], to[at], masks[at])
+    result[at] == controller.written(start[at], to[at], masks.words[at])
   }
 
   var image = start
-  for at in 0..register_count { image[at] = controller.written(start[at], to[at], masks[at]) }
+  for at in 0..register_count {
+    image[at] = controller.written(start[at], to[at], masks.words[at])
+  }
+
   image
 }
 
@@ -20,26 +23,40 @@ spec fn merged_fields(start: Fields, to: Fields, mask: Fields) -> Fields {
   }
 }
 
-proof fn merges_each_pin(start: Image, to: Image, masks: Image, pin: PinNumber) {
+proof fn merges_each_pin(start: Image, to: Image, masks: Masks, pin: PinNumber) {
   claim fields_in(merged(start, to, masks), pin)
-    == merged_fields(fields_in(start, pin), fields_in(to, pin), fields_in(masks, pin))
+    == merged_fields(fields_in(start, pin), fields_in(to, pin), fields_in(masks.words, pin))
+
+  spec pull = Int(Register.pull0) + pin / 16
+  spec function = Int(Register.func0) + pin / 8
+  merges_a_field(start[pull], to[pull], masks.words[pull], pin % 16 * 2, 3)
+  merges_a_field(start[function], to[function], masks.words[function], pin % 8 * 4, 15)
+}
+
+proof fn merges_a_field(start: u32, to: u32, mask: u32, shift: Int, bits: u32) {
+  require 0 <= shift < 32
+  claim (controller.written(start, to, mask) >> shift) & bits == controller.written(
+    (start >> shift) & bits,
+    (to >> shift) & bits,
+    (mask >> shift) & bits,
+  ) by bits
 }
 
 // The bank's writes are one for each register that has a mask, which VOLT doesn't.
-spec fn sets_under(to: Image, masks: Image, bank: Int, writes: [Write]) -> Bool {
+spec fn sets_under(to: Image, masks: Masks, bank: Int, writes: [Write]) -> Bool {
   is_in_order(writes)
-    and masks[Int(Register.volt)] == 0
+    and masks.words[Int(Register.volt)] == 0
     and not writes_volt(writes, bank)
-    and (every at in 0..register_count { masks[at] == 0 or is_written(writes, bank, at) })
+    and (every at in 0..register_count { masks.words[at] == 0 or is_written(writes, bank, at) })
     and every write in writes {
       at = Int(write.register)
       if write.bank == bank {
-        write.mask == masks[at] and write.value == to[at] & masks[at]
+        write.mask == masks.words[at] and write.value == to[at] & masks.words[at]
       }
     }
 }
 
-proof fn merges(start: Image, to: Image, masks: Image, bank: Int, writes: [Write]) {
+proof fn merges(start: Image, to: Image, masks: Masks, bank: Int, writes: [Write]) {
   require sets_under(to, masks, bank, writes)
   claim connects(start, merged(start, to, masks), bank, writes)
   claim after_writes(start, bank, writes) == merged(start, to, masks)
@@ -48,10 +65,28 @@ proof fn merges(start: Image, to: Image, masks: Image, bank: Int, writes: [Write
   arrives(start, merged(start, to, masks), bank, writes)
 }
 
-spec fn has_masks_for(from: Stage, to: Stage, wires: [Wire], masks: [Image]) -> Bool {
+spec fn has_masks_for(from: Stage, to: Stage, wires: [Wire], masks: [Masks]) -> Bool {
   every wire in wires {
     wire.pin.bank < masks.size
-      and fields_in(masks[wire.pin.bank], wire.pin.number) == mask_for(wire, from, to)
+      and fields_in(masks[wire.pin.bank].words, wire.pin.number) == mask_for(wire, from, to)
+  }
+}
+
+spec fn Masks.leaves_out(self, number: PinNumber) -> Bool {
+  fields_in(@words, number) == Fields { level: 0, pull: 0, function: 0 }
+}
+
+spec fn leaves_out_spare_pins(wires: [Wire], masks: [Masks]) -> Bool {
+  every bank in 0..masks.size {
+    every number in 0..32 {
+      is_wired(wires, bank, number) or masks[bank].leaves_out(number)
+    }
+  }
+}
+
+spec fn leaves_out_spare_banks(wires: [Wire], masks: [Masks]) -> Bool {
+  every bank in 0..masks.size {
+    masks[bank] == Masks {} or any wire in wires { wire.pin.bank == bank }
   }
 }
 
@@ -60,18 +95,18 @@ spec fn is_switch(
   from: Stage,
   to: Stage,
   images: [Image],
-  masks: [Image],
+  masks: [Masks],
   writes: [Write],
 ) -> Bool {
   images.size == masks.size
     and has_wires_at(to, wires, images)
     and has_masks_for(from, to, wires, masks)
-    and has_spare_pins_off(wires, masks)
+    and leaves_out_spare_pins(wires, masks)
     and every bank, image in images { sets_under(image, masks[bank], bank, writes) }
 }
 
-proof fn unmasked_pin_holds_still(pin: Pin, to: Image, masks: Image, writes: [Write]) {
-  require sets_under(to, masks, pin.bank, writes), is_blank(masks, pin.number)
+proof fn unmasked_pin_holds_still(pin: Pin, to: Image, masks: Masks, writes: [Write]) {
+  require sets_under(to, masks, pin.bank, writes), masks.leaves_out(pin.number)
   claim holds_still(pin, writes)
 
   prove every start: Image {
@@ -92,7 +127,7 @@ proof fn steady_pins_hold_still(
   from: Stage,
   to: Stage,
   images: [Image],
-  masks: [Image],
+  masks: [Masks],
   writes: [Write],
 ) {
   require is_switch(wires, from, to, images, masks, writes)
@@ -149,12 +184,12 @@ proof fn switch_moves(
   from: Stage,
   to: Stage,
   image: Image,
-  masks: Image,
+  masks: Masks,
   writes: [Write],
 ) {
   require sets_under(image, masks, wire.pin.bank, writes)
   require fields_in(image, wire.pin.number) == fields_at(to, wire)
-  require fields_in(masks, wire.pin.number) == mask_for(wire, from, to)
+  require fields_in(masks.words, wire.pin.number) == mask_for(wire, from, to)
   claim moves(wire, from, to, writes)
 
   prove every start: Image {
@@ -242,8 +277,8 @@ proof fn every_round_is_clean(
   booted: [Image],
   asleep: [Image],
   woken: [Image],
-  sleep_masks: [Image],
-  wake_masks: [Image],
+  sleep_masks: [Masks],
+  wake_masks: [Masks],
   sequences: Sequences,
 ) {
   require is_boot(wires, booted, sequences.boot)
@@ -287,20 +322,20 @@ spec fn pin_repeats(
   booted: Image,
   asleep: Image,
   woken: Image,
-  sleep: Image,
-  wake: Image,
+  sleep: Masks,
+  wake: Masks,
 ) -> Bool {
   repeats(
     fields_in(booted, n),
     fields_in(asleep, n),
     fields_in(woken, n),
-    fields_in(sleep, n),
-    fields_in(wake, n),
+    fields_in(sleep.words, n),
+    fields_in(wake.words, n),
   )
 }
 
-proof fn bank_repeats(booted: Image, asleep: Image, woken: Image, sleep: Image, wake: Image) {
-  require volt_in(sleep) == 0, volt_in(wake) == 0
+proof fn bank_repeats(booted: Image, asleep: Image, woken: Image, sleep: Masks, wake: Masks) {
+  require sleep.words[Int(Register.volt)] == 0, wake.words[Int(Register.volt)] == 0
   require every n in 0..32 { pin_repeats(n, booted, asleep, woken, sleep, wake) }
 
   spec slept = merged(booted, asleep, sleep)
@@ -325,8 +360,8 @@ proof fn second_sleep_repeats(
   booted: [Image],
   asleep: [Image],
   woken: [Image],
-  sleep_masks: [Image],
-  wake_masks: [Image],
+  sleep_masks: [Masks],
+  wake_masks: [Masks],
   sequences: Sequences,
 ) {
   require booted.size == asleep.size, woken.size == asleep.size
@@ -340,7 +375,7 @@ proof fn second_sleep_repeats(
       if wires.first_where(wire => wire.pin.bank == bank and wire.pin.number == n) is some(wire) {
         wired_pin_repeats(wire)
       } else {
-        prove is_blank(sleep_masks[bank], n) and is_blank(wake_masks[bank], n)
+        prove sleep_masks[bank].leaves_out(n) and wake_masks[bank].leaves_out(n)
       }
     }
 

@@ -88,7 +88,7 @@ spec fn has_writes_before(
   at: Int,
   bank: Int,
   images: [Image],
-  masks: [Image]?,
+  masks: [Masks]?,
   writes: [Write],
 ) -> Bool {
   (every write in writes {
