@@ -19,65 +19,32 @@ pub fn plan(bank_count: Size, wiring: Wiring, powers_down: Bool = false) -> Sequ
 
   // Boot leaves every wired pin as the board asked, in a bank at the wire's voltage. The pin passes
   // through nothing but its new pull.
-  claim every wire in wiring.wires {
-    shows(after_writes(controller.reset_image, wire.pin.bank, result.boot), wire, wire.run)
-      and goes_straight(wire.pin, :off(:floating), wire.run, controller.reset_image, result.boot)
-  }
+  claim result.boots_cleanly(wiring.wires)
 
   // A pin that doesn't change never twitches, whatever firmware has put in the registers.
-  claim every wire in wiring.wires {
-    if wire.run == wire.sleep {
-      holds_still(wire.pin, result.sleep) and holds_still(wire.pin, result.wake)
-    }
-  }
+  claim result.holds_steady_pins(wiring.wires)
 
   // Sleep and wake do as boot does for every other wired pin, whatever levels firmware has set, and
   // however often the board has switched before.
-  claim every wire in wiring.wires {
-    if wire.run != wire.sleep {
-      always_switches_cleanly(wire, result, powers_down and is_idle(wiring.wires, wire.pin.bank))
-    }
-  }
+  claim result.switches_other_pins(wiring.wires, powers_down)
 
   // Boot writes whole registers. Sleep and wake have masks, and their values are 0 outside them.
   claim every write in result.boot { write.mask is none }
-  claim every write in result.sleep + result.wake {
-    write.mask is some(mask) and mask != 0 and write.value & ~mask == 0
-  }
+  claim result.masks_every_switch()
 
   // Sleep and wake only write the supply of a bank that's to be switched off, and write all of it.
-  claim every write in result.sleep + result.wake {
-    if write.register == :volt {
-      powers_down and is_idle(wiring.wires, write.bank) and write.mask == 0xffff_ffff
-    }
-  }
+  claim result.writes_only_idle_supplies(wiring.wires, powers_down)
 
   // Such a bank is off after sleep, and has its voltage back before wake writes anything else to
   // it. Every other bank keeps its voltage.
-  claim every wire in wiring.wires {
-    if powers_down and is_idle(wiring.wires, wire.pin.bank) {
-      ends_unpowered(wire.pin.bank, result.sleep) and powers_first(wire, result.wake)
-    } else {
-      keeps_voltage(wire.pin.bank, result.sleep) and keeps_voltage(wire.pin.bank, result.wake)
-    }
-  }
+  claim result.switches_idle_banks(wiring.wires, powers_down)
 
   // Whichever banks are called idle, a pin with a function or a pull in sleep keeps its supply.
-  claim every wire in wiring.wires {
-    wire.sleep == :off(:floating)
-      or (keeps_voltage(wire.pin.bank, result.sleep) and keeps_voltage(wire.pin.bank, result.wake))
-  }
+  claim result.keeps_needed_supplies(wiring.wires)
 
   // A pin that nobody asked for stays as a reset left it, and a bank of such pins is never written.
-  claim every bank in 0..bank_count {
-    every number in 0..32 {
-      is_wired(wiring.wires, bank, number) or is_left_alone(Pin { bank, number }, result)
-    }
-  }
-
-  claim every write in result.boot + result.sleep + result.wake {
-    any wire in wiring.wires { wire.pin.bank == write.bank }
-  }
+  claim result.leaves_spare_pins_alone(wiring.wires, bank_count)
+  claim result.leaves_spare_banks_alone(wiring.wires)
 
   // If firmware leaves the levels alone, a second sleep ends as the first did.
   claim every bank in 0..bank_count { sleep_repeats(bank, result) }

@@ -3,13 +3,83 @@
 import ./chip { Setting }
 import ./controller { Fields, Image, Register, fields_in }
 import ./pins { Pin, PinNumber }
-import ./wiring { Wire }
+import ./wiring { Wire, is_idle }
 
 // A write with a mask changes only the bits under it. One without stores the whole register.
 pub data Write { bank: Size, register: Register, value: u32, mask: u32? = none }
 
 // `boot` starts from a reset, and ends in the running configuration, as `wake` does.
 pub data Sequences { boot: List<Write>, sleep: List<Write>, wake: List<Write> }
+
+// What a whole plan promises. `sequence.plan` says each of these in words.
+
+pub spec fn Sequences.boots_cleanly(self, wires: [Wire]) -> Bool {
+  every wire in wires {
+    shows(after_writes(controller.reset_image, wire.pin.bank, @boot), wire, wire.run)
+      and goes_straight(wire.pin, :off(:floating), wire.run, controller.reset_image, @boot)
+  }
+}
+
+pub spec fn Sequences.holds_steady_pins(self, wires: [Wire]) -> Bool {
+  every wire in wires {
+    if wire.run == wire.sleep {
+      holds_still(wire.pin, @sleep) and holds_still(wire.pin, @wake)
+    }
+  }
+}
+
+pub spec fn Sequences.switches_other_pins(self, wires: [Wire], powers_down: Bool) -> Bool {
+  every wire in wires {
+    if wire.run != wire.sleep {
+      always_switches_cleanly(wire, self, powers_down and is_idle(wires, wire.pin.bank))
+    }
+  }
+}
+
+pub spec fn Sequences.masks_every_switch(self) -> Bool {
+  every write in @sleep + @wake {
+    write.mask is some(mask) and mask != 0 and write.value & ~mask == 0
+  }
+}
+
+pub spec fn Sequences.writes_only_idle_supplies(self, wires: [Wire], powers_down: Bool) -> Bool {
+  every write in @sleep + @wake {
+    if write.register == :volt {
+      powers_down and is_idle(wires, write.bank) and write.mask == 0xffff_ffff
+    }
+  }
+}
+
+pub spec fn Sequences.switches_idle_banks(self, wires: [Wire], powers_down: Bool) -> Bool {
+  every wire in wires {
+    if powers_down and is_idle(wires, wire.pin.bank) {
+      ends_unpowered(wire.pin.bank, @sleep) and powers_first(wire, @wake)
+    } else {
+      keeps_voltage(wire.pin.bank, @sleep) and keeps_voltage(wire.pin.bank, @wake)
+    }
+  }
+}
+
+pub spec fn Sequences.keeps_needed_supplies(self, wires: [Wire]) -> Bool {
+  every wire in wires {
+    wire.sleep == :off(:floating)
+      or (keeps_voltage(wire.pin.bank, @sleep) and keeps_voltage(wire.pin.bank, @wake))
+  }
+}
+
+pub spec fn Sequences.leaves_spare_pins_alone(self, wires: [Wire], bank_count: Int) -> Bool {
+  every bank in 0..bank_count {
+    every number in 0..32 {
+      is_wired(wires, bank, number) or is_left_alone(Pin { bank, number }, self)
+    }
+  }
+}
+
+pub spec fn Sequences.leaves_spare_banks_alone(self, wires: [Wire]) -> Bool {
+  every write in @boot + @sleep + @wake {
+    any wire in wires { wire.pin.bank == write.bank }
+  }
+}
 
 // Voltages come before levels, levels before pulls and pulls before functions, and no register is
 // written twice.
