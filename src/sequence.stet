@@ -1,6 +1,6 @@
 // Turns a wiring into the values of the registers, and into the writes that get from one
 // configuration to the next.
-part proofs/sequence, proofs/glitches, proofs/masks, proofs/supplies
+part proofs/plan, proofs/sequence, proofs/glitches, proofs/masks, proofs/supplies
 
 import ./chip { Setting }
 import ./controller { Fields, Image, Register, Words, fields_in, register_count }
@@ -50,53 +50,48 @@ pub fn plan(bank_count: Size, wiring: Wiring, powers_down: Bool = false) -> Sequ
   claim every bank in 0..bank_count { sleep_repeats(bank, result) }
 
   booted = images_for(bank_count, wiring, :booted)
-  asleep = images_for(bank_count, wiring, :asleep)
-  woken = images_for(bank_count, wiring, :woken)
-  sleep_masks = masks_for(bank_count, wiring, :booted, :asleep)
-  wake_masks = masks_for(bank_count, wiring, :asleep, :woken)
+  sleep = Switch.new(bank_count, wiring, :booted, :asleep)
+  wake = Switch.new(bank_count, wiring, :asleep, :woken)
+  power = PowerWrites.new(if powers_down { wiring.idle_banks() } else { Set() }, booted)
   sequences = Sequences {
     boot: writes_to(booted, masks: none),
-    sleep: writes_to(asleep, sleep_masks),
-    wake: writes_to(woken, wake_masks),
+    sleep: power.end_sleep(sleep.writes),
+    wake: power.begin_wake(wake.writes),
   }
 
-  spec wires = wiring.wires
-  proof boot_is_clean(wires, booted, sequences.boot)
-  proof steady_pins_hold_still(wires, :booted, :asleep, asleep, sleep_masks, sequences.sleep)
-  proof steady_pins_hold_still(wires, :asleep, :woken, woken, wake_masks, sequences.wake)
-  proof every_round_is_clean(wires, booted, asleep, woken, sleep_masks, wake_masks, sequences)
-  proof second_sleep_repeats(wires, booted, asleep, woken, sleep_masks, wake_masks, sequences)
-  if not powers_down { return sequences }
-
-  power_on = supply_writes(wiring.idle_banks(), booted)
-  power_off = power_on.map(write => Write { ..write, value: 0 })
-  spec plain = sequences
-  spec off = power_off
-  spec on = power_on
-  whole = Sequences {
-    boot: sequences.boot,
-    sleep: sequences.sleep + power_off,
-    wake: power_on + sequences.wake,
-  }
-
-  spec plans = PowerDown { plain, off, on, whole }
-  proof zeroes_switch_off(on, off)
-
-  // The new writes switch just the idle banks, off and back to boot's voltage. The rest follows.
-  prove plans.treats_all(wires, booted)
-  proof idle_banks_are_switched(plans, wires, booted)
-  proof pins_are_still_clean(plans, wires, booted)
-  proof spare_pins_are_still_left_alone(plans, wires, booted)
-  proof second_sleep_still_repeats(plans, wires, booted)
-  whole
+  proof plan_is_clean(wiring.wires, powers_down, booted, sleep, wake, power, sequences)
+  sequences
 }
 
-// Powering down adds writes to VOLT, after the whole of the usual sleep and before the usual wake.
+// Powering down adds writes to VOLT, at the end of sleep and the start of wake, and nothing else.
 pub proof fn powering_down_only_adds(bank_count: Size, wiring: Wiring) {
   claim if plan(bank_count, wiring, false) returns plain {
     if plan(bank_count, wiring, true) returns whole { only_adds_supplies(plain, whole) }
   }
 }
+
+// Takes the pins from one stage to another. The writes store each bank's image under its masks.
+data Switch { images: List<Image>, masks: List<Masks>, writes: List<Write> }
+
+fn Switch.new(bank_count: Size, wiring: Wiring, from: Stage, to: Stage) -> Switch {
+  images = images_for(bank_count, wiring, to)
+  masks = masks_for(bank_count, wiring, from, to)
+  Switch { writes: writes_to(images, masks), images, masks }
+}
+
+// The writes that switch some banks off, and those that give them back boot's voltages.
+data PowerWrites { off: List<Write>, on: List<Write> }
+
+fn PowerWrites.new(banks: Set<Size>, booted: [Image]) -> PowerWrites {
+  on = supply_writes(banks, booted)
+  off = on.map(write => Write { ..write, value: 0 })
+  proof zeroes_switch_off(on, off)
+  PowerWrites { off, on }
+}
+
+fn PowerWrites.end_sleep(self, sleep: [Write]) -> List<Write> { sleep + @off }
+
+fn PowerWrites.begin_wake(self, wake: [Write]) -> List<Write> { @on + wake }
 
 // Gives each of these banks the voltage in its image, in the chip's order.
 fn supply_writes(banks: Set<Size>, images: [Image]) -> List<Write> {

@@ -90,19 +90,14 @@ spec fn leaves_out_spare_banks(wires: [Wire], masks: [Masks]) -> Bool {
   }
 }
 
-spec fn is_switch(
-  wires: [Wire],
-  from: Stage,
-  to: Stage,
-  images: [Image],
-  masks: [Masks],
-  writes: [Write],
-) -> Bool {
-  images.size == masks.size
-    and has_wires_at(to, wires, images)
-    and has_masks_for(from, to, wires, masks)
-    and leaves_out_spare_pins(wires, masks)
-    and every bank, image in images { sets_under(image, masks[bank], bank, writes) }
+spec fn is_switch(wires: [Wire], from: Stage, to: Stage, switch: Switch) -> Bool {
+  switch.images.size == switch.masks.size
+    and has_wires_at(to, wires, switch.images)
+    and has_masks_for(from, to, wires, switch.masks)
+    and leaves_out_spare_pins(wires, switch.masks)
+    and every bank, image in switch.images {
+      sets_under(image, switch.masks[bank], bank, switch.writes)
+    }
 }
 
 proof fn unmasked_pin_holds_still(pin: Pin, to: Image, masks: Masks, writes: [Write]) {
@@ -122,27 +117,30 @@ proof fn unmasked_pin_holds_still(pin: Pin, to: Image, masks: Masks, writes: [Wr
   }
 }
 
-proof fn steady_pins_hold_still(
-  wires: [Wire],
-  from: Stage,
-  to: Stage,
-  images: [Image],
-  masks: [Masks],
-  writes: [Write],
-) {
-  require is_switch(wires, from, to, images, masks, writes)
+proof fn steady_pins_hold_still(wires: [Wire], from: Stage, to: Stage, switch: Switch) {
+  require is_switch(wires, from, to, switch)
   claim every wire in wires {
-    if wire.run == wire.sleep { holds_still(wire.pin, writes) }
+    if wire.run == wire.sleep { holds_still(wire.pin, switch.writes) }
   } by {
-    unmasked_pin_holds_still(wire.pin, images[wire.pin.bank], masks[wire.pin.bank], writes)
+    unmasked_pin_holds_still(
+      wire.pin,
+      switch.images[wire.pin.bank],
+      switch.masks[wire.pin.bank],
+      switch.writes,
+    )
   }
 
-  claim every bank in 0..images.size {
+  claim every bank in 0..switch.images.size {
     every number in 0..32 {
-      if not is_wired(wires, bank, number) { holds_still(Pin { bank, number }, writes) }
+      if not is_wired(wires, bank, number) { holds_still(Pin { bank, number }, switch.writes) }
     }
   } by {
-    unmasked_pin_holds_still(Pin { bank, number }, images[bank], masks[bank], writes)
+    unmasked_pin_holds_still(
+      Pin { bank, number },
+      switch.images[bank],
+      switch.masks[bank],
+      switch.writes,
+    )
   }
 }
 
@@ -275,22 +273,20 @@ proof fn wire_always_switches_cleanly(wire: Wire, sequences: Sequences) {
 proof fn every_round_is_clean(
   wires: [Wire],
   booted: [Image],
-  asleep: [Image],
-  woken: [Image],
-  sleep_masks: [Masks],
-  wake_masks: [Masks],
+  sleep: Switch,
+  wake: Switch,
   sequences: Sequences,
 ) {
   require is_boot(wires, booted, sequences.boot)
-  require is_switch(wires, :booted, :asleep, asleep, sleep_masks, sequences.sleep)
-  require is_switch(wires, :asleep, :woken, woken, wake_masks, sequences.wake)
+  require is_switch(wires, :booted, :asleep, sleep), sequences.sleep == sleep.writes
+  require is_switch(wires, :asleep, :woken, wake), sequences.wake == wake.writes
   claim every wire in wires {
     if wire.run != wire.sleep { always_switches_cleanly(wire, sequences, false) }
   } by {
     spec bank = wire.pin.bank
     arrives(controller.reset_image, booted[bank], bank, sequences.boot)
-    switch_moves(wire, :booted, :asleep, asleep[bank], sleep_masks[bank], sequences.sleep)
-    switch_moves(wire, :asleep, :woken, woken[bank], wake_masks[bank], sequences.wake)
+    switch_moves(wire, :booted, :asleep, sleep.images[bank], sleep.masks[bank], sequences.sleep)
+    switch_moves(wire, :asleep, :woken, wake.images[bank], wake.masks[bank], sequences.wake)
     wire_always_switches_cleanly(wire, sequences)
   }
 }
@@ -358,33 +354,44 @@ proof fn bank_repeats(booted: Image, asleep: Image, woken: Image, sleep: Masks, 
 proof fn second_sleep_repeats(
   wires: [Wire],
   booted: [Image],
-  asleep: [Image],
-  woken: [Image],
-  sleep_masks: [Masks],
-  wake_masks: [Masks],
+  sleep: Switch,
+  wake: Switch,
   sequences: Sequences,
 ) {
-  require booted.size == asleep.size, woken.size == asleep.size
+  require booted.size == sleep.images.size, wake.images.size == sleep.images.size
   require is_boot(wires, booted, sequences.boot)
-  require is_switch(wires, :booted, :asleep, asleep, sleep_masks, sequences.sleep)
-  require is_switch(wires, :asleep, :woken, woken, wake_masks, sequences.wake)
+  require is_switch(wires, :booted, :asleep, sleep), sequences.sleep == sleep.writes
+  require is_switch(wires, :asleep, :woken, wake), sequences.wake == wake.writes
   claim every bank in 0..booted.size { sleep_repeats(bank, sequences) } by {
     prove every n in 0..32 {
-      pin_repeats(n, booted[bank], asleep[bank], woken[bank], sleep_masks[bank], wake_masks[bank])
+      pin_repeats(
+        n,
+        booted[bank],
+        sleep.images[bank],
+        wake.images[bank],
+        sleep.masks[bank],
+        wake.masks[bank],
+      )
     } by {
       if wires.first_where(wire => wire.pin.bank == bank and wire.pin.number == n) is some(wire) {
         wired_pin_repeats(wire)
       } else {
-        prove sleep_masks[bank].leaves_out(n) and wake_masks[bank].leaves_out(n)
+        prove sleep.masks[bank].leaves_out(n) and wake.masks[bank].leaves_out(n)
       }
     }
 
-    spec slept = merged(booted[bank], asleep[bank], sleep_masks[bank])
-    spec awake = merged(slept, woken[bank], wake_masks[bank])
+    spec slept = merged(booted[bank], sleep.images[bank], sleep.masks[bank])
+    spec awake = merged(slept, wake.images[bank], wake.masks[bank])
     arrives(controller.reset_image, booted[bank], bank, sequences.boot)
-    merges(booted[bank], asleep[bank], sleep_masks[bank], bank, sequences.sleep)
-    merges(slept, woken[bank], wake_masks[bank], bank, sequences.wake)
-    merges(awake, asleep[bank], sleep_masks[bank], bank, sequences.sleep)
-    bank_repeats(booted[bank], asleep[bank], woken[bank], sleep_masks[bank], wake_masks[bank])
+    merges(booted[bank], sleep.images[bank], sleep.masks[bank], bank, sequences.sleep)
+    merges(slept, wake.images[bank], wake.masks[bank], bank, sequences.wake)
+    merges(awake, sleep.images[bank], sleep.masks[bank], bank, sequences.sleep)
+    bank_repeats(
+      booted[bank],
+      sleep.images[bank],
+      wake.images[bank],
+      sleep.masks[bank],
+      wake.masks[bank],
+    )
   }
 }

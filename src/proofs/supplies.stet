@@ -89,8 +89,14 @@ proof fn wake_stops(
   }
 }
 
-// A plan that doesn't power down, the writes that do, and the plan that has both.
-spec data PowerDown { plain: Sequences, off: [Write], on: [Write], whole: Sequences }
+// A whole plan, its writes to the supplies, and the plain plan that's left without them.
+spec data PowerDown {
+  is_wanted: Bool,
+  plain: Sequences,
+  off: [Write],
+  on: [Write],
+  whole: Sequences,
+}
 
 // The bank is switched off and back to these millivolts, or else its supply is left alone.
 spec fn PowerDown.treats(self, bank: Int, millivolts: u32, is_switched_off: Bool) -> Bool {
@@ -301,23 +307,27 @@ proof fn wire_still_switches_cleanly(plans: PowerDown, wire: Wire, is_switched_o
   }
 }
 
-// Just the idle banks are switched off, and they get back the voltages that boot gave them.
+spec fn PowerDown.switches_off(self, wires: [Wire], bank: Int) -> Bool {
+  @is_wanted and is_idle(wires, bank)
+}
+
+// Just those banks are switched off, and they get back the voltages that boot gave them.
 spec fn PowerDown.treats_all(self, wires: [Wire], booted: [Image]) -> Bool {
   has_wires_at(:booted, wires, booted)
-    and every bank, image in booted { @treats(bank, volt_in(image), is_idle(wires, bank)) }
+    and every bank, image in booted { @treats(bank, volt_in(image), @switches_off(wires, bank)) }
 }
 
 proof fn idle_banks_are_switched(plans: PowerDown, wires: [Wire], booted: [Image]) {
   require plans.treats_all(wires, booted)
   claim every wire in wires {
-    if is_idle(wires, wire.pin.bank) {
+    if plans.switches_off(wires, wire.pin.bank) {
       ends_unpowered(wire.pin.bank, plans.whole.sleep) and powers_first(wire, plans.whole.wake)
     } else {
       keeps_voltage(wire.pin.bank, plans.whole.sleep)
         and keeps_voltage(wire.pin.bank, plans.whole.wake)
     }
   } by {
-    if is_idle(wires, wire.pin.bank) { supply_is_switched(plans, wire) }
+    if plans.switches_off(wires, wire.pin.bank) { supply_is_switched(plans, wire) }
   }
 }
 
@@ -339,13 +349,13 @@ proof fn pins_are_still_clean(plans: PowerDown, wires: [Wire], booted: [Image]) 
     if wire.run == wire.sleep {
       holds_still(wire.pin, whole.sleep) and holds_still(wire.pin, whole.wake)
     } else {
-      always_switches_cleanly(wire, whole, is_idle(wires, wire.pin.bank))
+      always_switches_cleanly(wire, whole, plans.switches_off(wires, wire.pin.bank))
     }
   } by {
     if wire.run == wire.sleep {
-      still_holds_still(plans, wire.pin, wire.millivolts, is_idle(wires, wire.pin.bank))
+      still_holds_still(plans, wire.pin, wire.millivolts, plans.switches_off(wires, wire.pin.bank))
     } else {
-      wire_still_switches_cleanly(plans, wire, is_idle(wires, wire.pin.bank))
+      wire_still_switches_cleanly(plans, wire, plans.switches_off(wires, wire.pin.bank))
     }
   }
 }
@@ -359,7 +369,12 @@ proof fn spare_pins_are_still_left_alone(plans: PowerDown, wires: [Wire], booted
       }
     }
   } by {
-    still_holds_still(plans, Pin { bank, number }, volt_in(booted[bank]), is_idle(wires, bank))
+    still_holds_still(
+      plans,
+      Pin { bank, number },
+      volt_in(booted[bank]),
+      plans.switches_off(wires, bank),
+    )
   }
 }
 
@@ -371,8 +386,8 @@ proof fn second_sleep_still_repeats(plans: PowerDown, wires: [Wire], booted: [Im
     spec image = booted[bank]
     spec woken = after_writes(after_writes(image, bank, plans.whole.sleep), bank, plans.whole.wake)
     arrives(controller.reset_image, image, bank, plans.plain.boot)
-    round_ends_the_same(plans, image, bank, volt_in(image), is_idle(wires, bank))
-    round_ends_the_same(plans, woken, bank, volt_in(image), is_idle(wires, bank))
+    round_ends_the_same(plans, image, bank, volt_in(image), plans.switches_off(wires, bank))
+    round_ends_the_same(plans, woken, bank, volt_in(image), plans.switches_off(wires, bank))
   }
 }
 
