@@ -111,8 +111,9 @@ fn Order.shortfalls(
     shortfalls.get_or_insert(wanted, 0) += state.demand.signal_count
   }
 
-  for bank, state in banks {
-    if @bank_clusters[bank] != cluster { continue }
+  for bank, own_cluster in @bank_clusters {
+    if own_cluster != cluster { continue }
+    state = banks[bank]
     supply = if state.voltages is [only] { only } else { state.supply else continue }
     shortfalls.get_or_insert(supply, 0) -= state.size
   }

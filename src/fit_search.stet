@@ -9,8 +9,7 @@
 // Each dead end says which requests and banks are to blame. The search jumps back over any choice
 // that isn't among them, and the blame that's left when no choice remains is a conflict.
 //
-// This file makes the answers right. What only decides the order of the search is in
-// fit_order.stet.
+// This file makes the answers right. What only orders the search is in fit_order.stet.
 part fit_order, proofs/offers, proofs/conflicts, proofs/placements
 
 import bitset { BitSet }
@@ -162,6 +161,9 @@ type FitSearch {
   matching: Matching,
   decisions: List<Decision> = [],
   setup: ProofOnly<Setup>,
+
+  // This belongs to `offer_pins`, and is only kept here to save allocations.
+  offered: List<BankPins> = [],
 }
 
 fn FitSearch.new(chip_banks: [Bank], demands: [Demand], selected: [Size]) -> FitSearch {
@@ -230,7 +232,7 @@ fn FitSearch.offer_pins(edit self, request: Size, edit budget: Budget) {
 
   state = @requests[request]
   budget.spend(signals: state.demand.signal_count, masks: state.mask_count)
-  var offered = List<BankPins>()
+  var offered = replace(edit @offered, [])
   for signal in 0..state.demand.signal_count {
     // Saying this keeps the proof short.
     invariant every done in 0..signal {
@@ -250,6 +252,8 @@ fn FitSearch.offer_pins(edit self, request: Size, edit budget: Budget) {
 
     @matching.set_choices(state.first_signal + signal, offered)
   }
+
+  @offered = offered
 }
 
 // Makes a choice, or reopens it if the option is none.

@@ -15,7 +15,7 @@ pub fn Label.new(request: Request, signal: Signal) -> Label {
   Label { request: request.name, signal: signal.name }
 }
 
-pub fn Label.text(self) -> Text { "{@request}.{@signal}" }
+pub inline fn Label.text(self) -> Text { "{@request}.{@signal}" }
 
 // `supplies` has the voltage of each bank that was used.
 pub data Pinout { pins: Map<Label, Pin> = Map(), supplies: Map<Size, Millivolts> = Map() }
