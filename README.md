@@ -1,15 +1,97 @@
 # pinfit
 
-Fits a board's peripherals onto an invented chip's shared pins. If they fit, it prints the pins and
-the register writes for boot, sleep and wake, after replaying them on a simulated pin controller.
-If they don't, it names a small set of requests that conflict.
+A chip's peripherals share its pins, so two that a board needs may want the same one. pinfit reads a
+description of an invented chip and a list of the board's needs, and gives each signal a pin of its
+own, at a voltage that suits its whole bank of pins. It then prints the register writes that boot
+the board, put it to sleep and wake it without glitches. If the board can't fit, it names a small
+set of requests that conflict.
+
+## A first fit
+
+The chip in examples/tiny.chip has two banks of pins. Its serial port can come out in either bank,
+but its timer can only use the pin PA0:
+
+    bank PA 4 3.3V
+    bank PB 2 1.8V 3.3V
+    route uart0 tx=PA0:3 rx=PA1:3
+    route uart0 tx=PB0:4 rx=PB1:4
+    route pwm0 out=PA0:5
+
+The board in examples/tiny.board needs both, and says what their pins do while it runs and sleeps:
+
+    request console uart0 3.3V
+      signal tx sleep=high
+      signal rx run=on+up
+    request buzzer pwm0 3.3V
+      signal out sleep=low
+
+From the top of this project, build pinfit and give it the two files:
 
     stet build -o tmp/pinfit
-    tmp/pinfit examples/lx100.chip examples/sensor.board
-    tmp/pinfit examples/lx100.chip examples/sensor.board --trace     # what each write does
-    tmp/pinfit examples/lx100.chip examples/trailcam.board --power-down   # idle banks off in sleep
-    tmp/pinfit examples/lx100.chip examples/doorbell.board           # a conflict
-    tmp/pinfit examples/lx100.chip examples/doorbell.board --budget 20   # gives up
+    tmp/pinfit examples/tiny.chip examples/tiny.board
+
+It prints this:
+
+    PIN  VOLTS  SIGNAL      RUNNING      SLEEPING
+    PA0  3.3V   buzzer.out  pwm0.out     low
+    PB0  3.3V   console.tx  uart0.tx     high
+    PB1  3.3V   console.rx  uart0.rx+up  same
+
+    boot (reset to running): 6 writes
+      0x02000000 = 0x00000ce4  PA.VOLT
+      0x02000020 = 0x00000ce4  PB.VOLT
+      0x02000024 = 0x00000001  PB.LEVEL
+      0x02000028 = 0x00000004  PB.PULL0
+      0x02000010 = 0x00000005  PA.FUNC0
+      0x02000030 = 0x00000044  PB.FUNC0
+
+    sleep (running to sleeping): 2 writes
+      0x02000010 = 0x00000002 mask 0x0000000f  PA.FUNC0
+      0x02000030 = 0x00000002 mask 0x0000000f  PB.FUNC0
+
+    wake (sleeping to running): 2 writes
+      0x02000010 = 0x00000005 mask 0x0000000f  PA.FUNC0
+      0x02000030 = 0x00000004 mask 0x0000000f  PB.FUNC0
+
+    Replayed on the simulated controller: 2 pins switched cleanly, and 1 held still.
+
+The table says how to wire the board. The buzzer needs PA0, so the console goes to bank PB. The
+three lists are the writes for your firmware to make, in order. pinfit has already replayed them on
+a simulated pin controller, and `--trace` shows what each one did to the pins.
+
+It's proved that no pin serves two signals, that a bank's pins agree on voltage, and that a pin
+which is the same running and sleeping never twitches. It's also proved that a conflict is real.
+Reading the files and most of the printing are only tested. [How sure it is](#how-sure-it-is) has
+the full list.
+
+## When a board doesn't fit
+
+This doorbell asks too much of a larger chip:
+
+    tmp/pinfit examples/lx100.chip examples/doorbell.board
+
+pinfit lists the requests that conflict, with every place where each could go:
+
+    These 4 requests conflict. Any 3 of them would fit.
+
+    card (sd0, line 3) needs this:
+      1.8V clk=PB0 cmd=PB1 d0=PB2
+
+    console (uart0, line 8) needs one of these:
+      3.3V tx=PA0 rx=PA1
+      3.3V tx=PB8 rx=PB9
+
+    codec (i2c0, line 15) needs one of these:
+      3.3V scl=PA0 sda=PA1
+      3.3V scl=PD0 sda=PD1
+
+    eye (camera, line 22) needs this:
+      2.8V pclk=PD0 sync=PD1 d0=PD2
+
+The card holds PB at 1.8V and the camera holds PD at 2.8V, so the console and the codec are both
+left with PA0 and PA1.
+
+The exit code says how a run ended:
 
 | Exit code | Meaning |
 |-|-|
@@ -19,27 +101,14 @@ If they don't, it names a small set of requests that conflict.
 | 3 | The search ran out of budget. The board may still fit. |
 | 4 | The output couldn't be written. |
 
-The budget counts steps, so a run ends the same way on every machine. The default of 100 million
-takes up to 10 seconds on chips of up to 2,000 pins. Most boards need far less. With three routes
-for each peripheral, 160 signals on 256 pins are usually fitted in about 10 ms, whether the devices
-take one voltage or three. Plain gpio at several voltages is fitted on up to 40 equal banks, if
-there are enough of them.
-
-These boards may still need more budget:
-- A full chip whose peripherals all have one or two signals. On 256 pins, about one in three gives
-  up. With peripherals of four or six signals too, such a chip usually takes about 10 ms.
-- A full chip with five routes for each peripheral, or a board of 500 signals or more.
-- Gpio at several voltages that has enough pins but too few banks, or that nearly fills banks of
-  different sizes.
-- A board that's hard in one of those ways, and also has a conflict elsewhere. But if the requests
-  in conflict can't use any of the hard part's banks, and no other request links the two, they get
-  their share of the budget wherever they stand. A gpio signal with no `pins=` links every bank that
-  has its voltage.
+## Writing the files
 
 The files are UTF-8 text. A `#` starts a comment at the start of a line or after a space, and is a
 mistake inside a word, so write a datasheet's `CS#` as `cs_n`.
 
-## The chip
+### The chip
+
+The chip's file lists its banks, and the routes by which each peripheral can reach their pins:
 
     bank PA 16 1.8V 3.3V                      # PA0 to PA15, at either voltage
     route uart0 tx=PA0:3 rx=PA1:3,PA5:4       # rx is function 3 of PA1, or function 4 of PA5
@@ -48,7 +117,9 @@ mistake inside a word, so write a datasheet's `CS#` as `cs_n`.
 A peripheral takes all of its signals from one route. A bank has up to 32 pins, and comes before the
 routes that use it. Pins are written `PA3`, `PA3-7`, or `PA` for the whole bank.
 
-## The board
+### The board
+
+The board's file has a request for each device, followed by the signals that it uses:
 
     request console uart0 3.3V                # a name, a peripheral, and the voltages that will do
       signal tx sleep=high
@@ -60,11 +131,6 @@ routes that use it. Pins are written `PA3`, `PA3-7`, or `PA` for the whole bank.
 Only the signals that are listed get pins, and `pins=` limits where one may go. A mode is `on` (the
 peripheral has the pin), `input` or `off`, each with an optional `+up` or `+down`, or else `low` or
 `high`. `run` is `on` unless it's given, and `sleep` is the same as `run`.
-
-**A pin whose pull changes can float for a moment.** Pulls are set before functions, so between the
-two writes a pin has its old function and its new pull. On waking, a chip select with
-`run=on sleep=input+up` loses its pull while it's still an input. To cure that, give the pull in
-both modes, as in `run=on+up sleep=input+up`.
 
 ## Revising a board
 
@@ -108,13 +174,11 @@ chip can't have its pins and voltages, or if it lists a pin or a signal twice.
     PA0 3.3V console.tx
 
 If the old pins and voltages still meet the whole board, they are the answer at any budget.
-Otherwise the usual search runs, and then the search for the least change has the same budget again,
-so the wait may be twice as long. If neither finds a fit, the report is as it is without `--keep`.
+Otherwise the fit search runs, as it does without `--keep`. Then the refit search looks for the
+least change, with the same budget again, even if the fit search gave up. So the wait may be twice
+as long. If neither finds a fit, the report and the exit code are as they are without `--keep`.
 If the budget runs out with a fit in hand, you get the best one found, with exit code 0 and the last
 line `The budget ran out, so another fit may change less.`
-
-One more peripheral on a board of 70 signals and 7 banks usually takes about 10 ms. A revision that
-has to move 50 or more signals of a larger board, or to power many more banks, may need more budget.
 
 ## Switching off idle banks
 
@@ -182,12 +246,65 @@ The lowest pin has the lowest bits. A bank's other registers keep their values w
 | 0x08 | PULL0-1 | 2 bits a pin: 0 none, 1 up, 2 down. An output's resistor is disconnected. |
 | 0x10 | FUNC0-3 | 4 bits a pin: 0 off, 1 input, 2 output, and 3 to 15 as the routes say. |
 
+## The budget
+
+A search for a fit could take very long, so it has a budget, which `--budget STEPS` sets. If that
+runs out, pinfit says so, and doesn't call the board impossible:
+
+    tmp/pinfit examples/lx100.chip examples/doorbell.board --budget 20
+
+    The search used up its budget of 20 steps without an answer.
+    The board may still fit. Try a larger --budget.
+
+The budget counts steps, so a run ends the same way on every machine. The default of 100 million
+takes up to 10 seconds on chips of up to 2,000 pins. Most boards need far less. With three routes
+for each peripheral, 160 signals on 256 pins are usually fitted in about 10 ms, whether the devices
+take one voltage or three. Plain gpio at several voltages is fitted on up to 40 equal banks, if
+there are enough of them.
+
+These boards may still need more budget:
+- A full chip whose peripherals all have one or two signals. On 256 pins, about one in three gives
+  up. With peripherals of four or six signals too, such a chip usually takes about 10 ms.
+- A full chip with five routes for each peripheral, or a board of 500 signals or more.
+- Gpio at several voltages that has enough pins but too few banks, or that nearly fills banks of
+  different sizes.
+- A board that's hard in one of those ways, and also has a conflict elsewhere. But if the requests
+  in conflict can't use any of the hard part's banks, and no other request links the two, they get
+  their share of the budget wherever they stand. A gpio signal with no `pins=` links every bank that
+  has its voltage.
+
+With `--keep`, one more peripheral on a board of 70 signals and 7 banks usually takes about 10 ms. A
+revision that has to move 50 or more signals of a larger board, or to power many more banks, may
+need more budget.
+
+## Limits
+
+**A pin whose pull changes can float for a moment.** Pulls are set before functions, so between the
+two writes a pin has its old function and its new pull. On waking, a chip select with
+`run=on sleep=input+up` loses its pull while it's still an input. To cure that, give the pull in
+both modes, as in `run=on+up sleep=input+up`.
+
+**It can also be pulled the other way.** On the way to sleep, a signal with
+`run=on+up sleep=input+down` is pulled down while its peripheral still has the pin, which could drop
+an open-drain line. The closing line counts both this pin and one that floats as switched cleanly,
+and `--trace` shows the step between.
+
+**An old table that's cut short at the end of a row is accepted,** since it looks like one that was
+written by hand. Its missing signals are listed as added, even if they have really moved. So check
+that each signal that `--keep` lists as added is new.
+
+**A revision can keep a bank powered without saying so.** It may add a signal to a bank that
+`--power-down` used to switch off. The changes list the signal, but don't say that the bank now
+stays on in sleep. Use `pins=` to keep such signals out of that bank.
+
 ## How sure it is
 
 The proofs start from the files as they were read. They cover every run that ends with a verdict: a
 fit, a conflict or giving up. They don't say that the budget will be enough, and most of the
-printing is only tested. src/layout.stet defines what it means to fit, and src/controller.stet what
-a register's bits mean.
+printing is only tested. src/layout.stet defines what it means to fit, src/controller.stet what a
+register's bits mean, and src/writes.stet what it means to switch cleanly.
+
+`stet prove` checks the proofs, and `stet test --scripts` runs the tests.
 
 **Proved about the verdict:**
 - In a fit, each signal gets exactly one pin, with the modes that the board gave. The pin, its route
@@ -240,8 +357,8 @@ firmware gives its outputs before each sleep:
 - In the replay, no write breaks the controller's rules, such as by a code that the pin doesn't
   have. The replay also watches the pins again, with the levels left alone, and it's only tested
   that it accepts a good plan.
-- Each fit that the search for the least change proposes obeys the chip and the board. That search
-  also expects its bounds to be tight enough to go on. It's only tested that neither check fails.
+- Each fit that the refit search proposes obeys the chip and the board. That search also expects its
+  bounds to be tight enough to go on. It's only tested that neither check fails.
 - Indexes, and a few assumptions inside the search, such as that a waiting signal has no pin.
 
 **Only tested:**

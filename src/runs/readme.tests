@@ -3,6 +3,26 @@ import server/scenarios { CommandResult }
 import ../main { run_board }
 import ./samples { doorbell, lx100, sensor, sensor_b, trailcam }
 
+const readme: Str = embed "../../README.md"
+const tiny_chip: Str = embed "../../examples/tiny.chip"
+const tiny_board: Str = embed "../../examples/tiny.board"
+
+// Whether the README has the whole text, as an indented block.
+fn is_shown(text: Str) -> Bool {
+  lines = text.lines().map(line => if line.is_empty() { "\n" } else { "    {line}\n" })
+  readme.contains("\n\n{lines.join("")}\n")
+}
+
+test "the README shows its first fit's files and whole output" with scenarios {
+  ran = run_board(tiny_chip, tiny_board)
+  expect is_shown(tiny_chip) and is_shown(tiny_board)
+  expect ran.exit_code == 0 and is_shown(ran.stdout)
+}
+
+test "the README shows the whole report of a conflict, and of giving up" with scenarios {
+  expect is_shown(run_board(lx100, doorbell, each("", "--budget 20")).stdout)
+}
+
 test "the README's examples" with scenarios {
   expect run_board(lx100, sensor).stdout.ends_with("6 pins switched cleanly, and 4 held still.\n")
   expect run_board(lx100, doorbell).stdout.starts_with("These 4 requests conflict. Any 3")
