@@ -376,3 +376,20 @@ firmware gives its outputs before each sleep:
 - That src/controller.stet places each pin's bits, reads their codes and applies a mask as this page
   says. test/large.py runs the printed writes on a separate controller, with firmware setting levels
   between them, for chips of up to 8,192 pins.
+
+## Finding your way in the code
+
+A run goes through these files in src/. Their longer proofs are in src/proofs/.
+
+| Job | Files |
+|-|-|
+| Reading the three files | chip, board and pinout, which share source |
+| Deciding whether a board fits, and narrowing a conflict | fit |
+| The fit search, which backtracks | fit_search. Its order, which is safe to adjust, is in fit_order and turns. |
+| Deciding a run with `--keep` | refit, and unchanged for pins that still meet the board |
+| The refit search, which is a branch and bound | refit_search, cases, leads, auction and prices |
+| What both searches use | ways, choice, matching and budget, and wiring to check their answers |
+| Planning, replaying and printing the writes | sequence, replay and report |
+
+The tests in src/runs/ run the whole command on a simulated machine, and the scripts in test/ run
+the built program on boards of a real size.
