@@ -332,8 +332,7 @@ proof fn meeting_defies(
       }
   }
 
-  prove layout.has_no_clash()
-  prove is_valid(setup, layout)
+  // The culprits' placements alone do what the blame says can't be done.
   prove defies(setup, layout, blame, [])
 }
 

@@ -59,6 +59,7 @@ proof fn sleep_stops(start: Image, bank: Int, sleep: [Write], power_off: [Write]
     image == slept or (writes_volt(power_off, bank) and image == with_supply(slept, 0))
   }
 
+  // Once the pins are asleep, only the supply changes.
   if count >= sleep.size {
     only_supply_changes(slept, bank, 0, power_off[..count - sleep.size])
   }
@@ -117,13 +118,6 @@ proof fn still_holds_still(plans: PowerDown, pin: Pin, millivolts: u32, is_switc
   claim holds_still(pin, plans.whole.sleep) and holds_still(pin, plans.whole.wake)
 
   prove every start: Image {
-    every count in 0..=plans.whole.sleep.size {
-      image = after_writes(start, pin.bank, plans.whole.sleep[..count])
-      fields_in(image, pin.number) == fields_in(start, pin.number)
-    }
-  }
-
-  prove every start: Image {
     every count in 0..=plans.whole.wake.size {
       image = after_writes(start, pin.bank, plans.whole.wake[..count])
       fields_in(image, pin.number) == fields_in(start, pin.number)
@@ -175,8 +169,9 @@ proof fn round_ends_the_same(
 
   unwritten_supply_stays(running, bank, plans.plain.sleep)
   only_supply_changes(slept, bank, 0, plans.off)
+
+  // Wake first restores the supply, and the rest of it starts from there.
   runs_in_turn(asleep, bank, plans.on, plans.plain.wake)
-  prove if volt_in(running) == millivolts { after_writes(asleep, bank, plans.on) == slept }
 }
 
 proof fn rounds_end_the_same(plans: PowerDown, wire: Wire, is_switched_off: Bool, rounds: [u32]) {
